@@ -1,0 +1,3 @@
+# Tie, Dye and Shift
+
+A pattern game based on ikat cloth, for two to five players, served over TCP. SPEC.md describes it.

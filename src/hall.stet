@@ -1,0 +1,55 @@
+// The tables, which all connections share. A change runs on a draft, so if it fails or panics, the
+// hall stays as it was and the other connections carry on.
+import shared_state { SharedState, Table, Visitor }
+import tasks
+import ./outbox { Outbox }
+import ./room { Room }
+
+const output_added = tasks.Notify.new()
+
+pub shared port Shared = SharedState<Hall>
+
+// A room lasts only while someone sits in it, so the listener's limit on connections bounds these.
+pub type Hall { rooms: Table<Text, Room> = Table() }
+
+fn Hall.visit_tables(edit self, edit visitor: Visitor) { @rooms.visit(edit visitor) }
+
+pub fn new() -> SharedState<Hall> { shared_state.new(Hall {}, Hall.visit_tables) }
+
+// The right to act as one player. However a connection ends, its Seat is dropped and so given up.
+pub unique type Seat { table_name: Text, name: Text } cleanup leave(table_name, name)
+
+pub fn join(table_name: Str, name: Str) -> Seat {
+  shared_state.change(Shared, (hall, tx) => {
+    hall.rooms.get_or_insert(table_name, Room(table_name)).join(name)
+    tx.wake_all(news_at(table_name))
+  })
+
+  Seat { table_name, name }
+}
+
+fn leave(table_name: Str, name: Str) {
+  shared_state.change(Shared, (hall, tx) => {
+    edit room = hall.rooms.get_to_edit(table_name) else return  // A cleanup can run twice.
+    room.leave(name)
+    if room.is_empty() { hall.rooms.remove(table_name) }
+    tx.wake_all(news_at(table_name))
+  })
+}
+
+fn news_at(table_name: Str) -> tasks.Notify { output_added.derive_from_text(table_name) }
+
+// This is woken whenever the player may have been sent something.
+pub fn Seat.news(self) -> tasks.Notify { news_at(@table_name) }
+
+pub fn Seat.tell(self, message: Str) {
+  shared_state.change(Shared, (hall, _) => hall.rooms.at_to_edit(@table_name).tell(@name, message))
+}
+
+pub fn Seat.has_output(self) -> Bool {
+  shared_state.read(Shared, hall => hall.rooms.at(@table_name).has_output(@name))
+}
+
+pub fn Seat.take_output(self) -> Outbox {
+  shared_state.change(Shared, (hall, _) => hall.rooms.at_to_edit(@table_name).take_output(@name))
+}

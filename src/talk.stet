@@ -1,0 +1,107 @@
+// Handles one connection: first at the door, and then in a seat at a table.
+import net
+import tasks
+import server/listener { Connection }
+import ./command
+import ./hall { Seat }
+import ./outbox
+
+const max_line_size = 256
+const welcome = "Welcome to Tie, Dye and Shift. Type: join NAME, or join NAME TABLE"
+const farewell = "Goodbye."
+
+pub const options: listener.Options = listener.Options {
+  idle_timeout: 10m,
+  shutdown_timeout: 4s,
+  files_per_connection: 0,
+  memory_per_connection: 2 * outbox.max_size,
+  limits: tasks.Limits { cpu: :per_slice(10s), memory: 8 << 20 },
+}
+
+pub fn handle_connection(edit connection: Connection) {
+  connection.send("{welcome}\n")
+  seat = find_seat(edit connection) else return
+
+  // A player may wait a long time for the others. TCP keepalive drops one who is gone.
+  connection.read_timeout = connection.idle_timeout
+  connection.idle_timeout = forever
+  serve_seat(edit connection, seat)
+}
+
+// Returns none if the visitor leaves without sitting down.
+fn find_seat(edit connection: Connection) -> Seat? {
+  var has_given_command = false
+  loop {
+    connection.mark_idle()
+    line = connection.read_line(max_line_size)
+    if line.trim().is_empty() { continue }
+    request = command.parse(line) catch bad {
+      // A client that opens with something else may be speaking another protocol.
+      if bad is :unknown and not has_given_command {
+        connection.send("! That isn't a command. Connect again, and type: join NAME\n")
+        return none
+      }
+
+      has_given_command = true
+      connection.send("! {bad.advice()}\n")
+      continue
+    }
+
+    has_given_command = true
+    match request {
+      :join(name, table_name) => {
+        return hall.join(table_name, name) catch refusal {
+          connection.send("! {refusal.advice}\n")
+          continue
+        }
+      }
+      :quit => {
+        connection.send("{farewell}\n")
+        return none
+      }
+    }
+  }
+}
+
+// Every reply goes through the player's outbox, to keep its place among the table's news.
+fn serve_seat(edit connection: Connection, seat: Seat) {
+  loop {
+    output = seat.take_output()
+    connection.send(output.text)
+    if output.has_overflowed { return }
+
+    connection.mark_idle()
+    arrived = connection.read_line_or(
+      max_line_size,
+      seat.news(),
+      () => seat.has_output(),
+    ) catch :too_long {
+      connection.skip_line()
+      seat.tell("! That line is too long.")
+      continue
+    }
+
+    line = arrived else continue
+    if line.trim().is_empty() { continue }
+    request = command.parse(line) catch bad {
+      seat.tell("! {bad.advice()}")
+      continue
+    }
+
+    match request {
+      :join(_, _) => seat.tell("! You already have a seat.")
+      :quit => return connection.send("{seat.take_output().text}{farewell}\n")
+    }
+  }
+}
+
+// The listener calls this whenever a connection ends, unless handle_connection returned normally.
+pub fn send_goodbye(socket: net.Conn, reason: listener.EndReason) {
+  match reason {
+    :full => _ = Net.write(socket, "! The server is full. Try again later.\n")
+    :draining => _ = Net.write(socket, "! The server is shutting down.\n")
+    :idle => _ = Net.write(socket, "! You've been silent for too long. Goodbye.\n")
+    :too_long => _ = Net.write(socket, "! That line is too long. Goodbye.\n")
+    :stopped(_) | :closed | :aborted => {}
+  }
+}
