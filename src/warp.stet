@@ -1,14 +1,22 @@
-// One player's threads, and the cords that bind them.
+// One player's threads: the cords that bind them, how far each has slid, and the cloth they make.
 import arrays
 import ./color { Color, Dye, mix }
 
 pub const thread_count = 6
 pub const thread_length = 16
 pub const cord_count = 5
+pub const slide_count = 3
+
+// A thread is longer than the cloth is wide, by this much at each end, so that it can slide.
+pub const slack = 2
+pub const cloth_width = thread_length - 2 * slack
 
 pub type Thread = Int where 0 <= it < thread_count
 pub type Cell = Int where 0 <= it < thread_length
 pub type Cord = Int where 0 <= it < cord_count
+pub type Column = Int where 0 <= it < cloth_width
+pub type Offset = Int where -slack <= it <= slack  // This is positive to the right.
+pub type Cloth = [[Color; cloth_width]; thread_count]
 
 // One cord binds the same stretch of a bundle of neighboring threads. Both ranges are inclusive.
 pub data Tie { top: Thread, bottom: Thread, left: Cell, right: Cell }
@@ -17,11 +25,15 @@ pub data Tie { top: Thread, bottom: Thread, left: Cell, right: Cell }
 pub type Warp {
   pub readonly threads: [[Color; thread_length]; thread_count],
   pub readonly cords: [Tie?; cord_count],  // A spare cord is none.
+  pub readonly offsets: [Offset; thread_count] = [0; thread_count],
+  pub readonly slides_left: Size = slide_count,
 }
 
 pub table WarpRefusal | advice: Str {
   no_spare_cord       | "All your cords are in use. Free one with: untie CORD"
   cord_not_tied       | "That cord isn't tied."
+  no_slides_left      | "You have no slides left."
+  not_enough_slack    | "That thread hasn't enough slack to slide so far."
 }
 
 pub fn Warp.new() -> Warp {
@@ -68,12 +80,50 @@ fn Tie.covers(self, thread: Thread, cell: Cell) -> Bool {
 
 pub fn Warp.dip(edit self, dye: Dye) {
   claim is_dipped(old self, self, dye)
-  claim @cords == old @cords
+  claim self == Warp { ..old self, threads: @threads }
 
   @threads = arrays.filled_by(thread => arrays.filled_by(cell => {
     color = @threads[thread][cell]
     if @is_bound(thread, cell) { color } else { mix(color, dye) }
   }))
+}
+
+pub fn Warp.cut_cords(edit self) {
+  claim @threads == old @threads
+
+  @cords = [none; cord_count]
+}
+
+// Moves one thread `distance` cells to the right, or to the left if that's negative.
+pub fn Warp.slide(edit self, thread: Thread, distance: Int) {
+  claim fails == (old @slides_left == 0 or (old @offsets[thread] + distance).abs() > slack)
+  claim if fails { self == old self }
+  claim @threads == old @threads
+  claim if succeeds {
+    @offsets[thread] == old @offsets[thread] + distance and @slides_left == old @slides_left - 1
+  }
+
+  claim every other: Thread {
+    if other != thread { @offsets[other] == old @offsets[other] }
+  }
+
+  if @slides_left == 0 { fail WarpRefusal.no_slides_left }
+  offset = @offsets[thread]
+  if not (-slack - offset <= distance <= slack - offset) { fail WarpRefusal.not_enough_slack }
+  @offsets[thread] = offset + distance
+  @slides_left -= 1
+}
+
+pub fn Warp.weave(self) -> Cloth {
+  // Each row of the cloth is an unbroken run of its thread, in the order that it was dyed.
+  claim every thread: Thread, column: Column {
+    result[thread][column] == @threads[thread][slack - @offsets[thread] + column]
+  }
+
+  arrays.filled_by(thread => {
+    start = slack - @offsets[thread]
+    arrays.filled_by(column => @threads[thread][start + column])
+  })
 }
 
 spec fn is_inside(tie: Tie, thread: Int, cell: Int) -> Bool {

@@ -32,3 +32,35 @@ test "the cords run out, and one that's untied can be used again" (tie: Tie, cor
   warp.tie(tie)
   expect warp.cords[cord] == tie
 }
+
+// Every thread is red, with white at cells 0, 7, 8 and 15.
+fn striped() -> Warp {
+  var warp = Warp()
+  for (left, right) in [(0, 0), (7, 8), (15, 15)] {
+    warp.tie(Tie { top: 0, bottom: 5, left, right })
+  }
+
+  warp.dip(:red)
+  warp
+}
+
+test "a slide moves one thread, and brings its slack into the cloth" {
+  var warp = striped()
+  warp.slide(1, 2)
+  warp.slide(2, -1)
+  warp.slide(2, -1)
+
+  cloth = warp.weave()
+  expect spell(cloth[0]) == "RRRRR..RRRRR"
+  expect spell(cloth[1]) == ".RRRRRR..RRR"
+  expect spell(cloth[2]) == "RRR..RRRRRR."
+  expect warp.slide(0, 1) fails :no_slides_left
+}
+
+test "a slide past the slack is refused, and costs nothing" {
+  var warp = striped()
+  warp.slide(0, -2)
+  expect warp.slide(0, each(-1, 5, Int.min_value(), Int.max_value())) fails :not_enough_slack
+  expect warp.slides_left == 2
+  warp.slide(0, 4)
+}
