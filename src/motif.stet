@@ -1,0 +1,67 @@
+// The motifs that a game can offer, and where they show in a cloth.
+import random { Rng }
+import ./color { Color }
+import ./warp { Cloth, cloth_width, thread_count }
+
+const offer_size = 5
+const prized_colors: [Color] = [:red, :yellow, :blue, :orange, :green, :purple]
+
+// In a picture, `x` is the figure and `-` is the ground. The points follow the cords and slides
+// that a shape takes.
+pub table Shape | points: u8 | width: u8 | height: u8 | picture: Str {
+  reed          | 2          | 3         | 3          | "-x- -x- -x-"
+  chevron       | 3          | 3         | 3          | "xx- -xx xx-"
+  stairs        | 4          | 3         | 3          | "x-- -x- --x"
+  serpent       | 4          | 2         | 4          | "x- -x x- -x"
+  cross         | 4          | 3         | 3          | "-x- xxx -x-"
+  eye           | 5          | 3         | 3          | "-x- x-x -x-"
+  hourglass     | 5          | 3         | 3          | "xxx -x- xxx"
+  hook          | 5          | 3         | 3          | "xxx --x x-x"
+  arrow         | 6          | 3         | 5          | "x-- -x- --x -x- x--"
+  diamond       | 7          | 5         | 5          | "--x-- -xxx- xxxxx -xxx- --x--"
+}
+
+pub data Motif { shape: Shape, prized: Color }
+
+// A motif that shows in a cloth. It takes up its whole rectangle, ground and all.
+pub data Find { motif: Motif, top: u8, left: u8, color: Color }
+
+pub fn Find.points(self) -> Size {
+  points = Int(@motif.shape.points)
+  if @color == @motif.prized { 2 * points } else { points }
+}
+
+// Deals the motifs for one game. No two have the same shape or prize the same color.
+pub fn deal(edit rng: Rng) -> List<Motif> {
+  shapes = rng.sample(Shape.all, offer_size).sorted_by(shape => Int(shape))
+  colors = rng.sample(prized_colors, offer_size)
+  List.filled_by(offer_size, i => Motif { shape: shapes[i], prized: colors[i] })
+}
+
+// Returns every place where one of the motifs shows. They may overlap.
+pub fn find_all(cloth: Cloth, motifs: [Motif]) -> List<Find> {
+  var finds = List<Find>()
+  for motif in motifs {
+    for top in 0..=thread_count - Int(motif.shape.height) {
+      for left in 0..=cloth_width - Int(motif.shape.width) {
+        color = figure_color(cloth, motif.shape, top, left) else continue
+        finds.push(Find { motif, top: u8(top), left: u8(left), color })
+      }
+    }
+  }
+
+  finds
+}
+
+// A shape shows if its figure is all one color, and none of its ground is that color.
+fn figure_color(cloth: Cloth, shape: Shape, top: Int, left: Int) -> Color? {
+  first = shape.picture.find('x') else panic("every shape has a figure in its first row")
+  color = cloth[top][left + first]
+  for row, marks in shape.picture.words().list() {
+    for column, mark in marks.bytes {
+      if (cloth[top + row][left + column] == color) != (mark == 'x') { return none }
+    }
+  }
+
+  color
+}
