@@ -1,0 +1,126 @@
+// The part of a game that everyone may see: the motifs, the baths so far, and whose turn it is.
+// It knows nothing of anyone's threads, so it can't give them away.
+import ./color { Dye }
+import ./motif { Motif }
+
+pub const min_players = 2
+pub const max_players = 5
+const min_baths = 4
+
+// Tying and dyeing alternate, once for each bath.
+pub type Phase = tying | dyeing | sliding | woven
+
+pub data Player { name: Text, is_ready: Bool = false }
+
+// A seat is a position in `players`.
+pub type Board {
+  pub readonly motifs: List<Motif>,
+  pub readonly players: List<Player>,
+  pub readonly bath_count: Size,
+  pub readonly baths: List<Dye> = [],
+  pub readonly dyer: Size = 0,  // the seat that chooses the next bath
+  pub readonly phase: Phase = :tying,
+}
+  claim @dyer < @players.size
+  claim @baths.size <= @bath_count
+  claim (@phase is :tying | :dyeing) == (@baths.size < @bath_count)
+  // The game goes on to a bath, or to the weaving, exactly when everyone is ready.
+  claim (@phase is :dyeing | :woven) == every player in @players { player.is_ready }
+
+pub table TurnRefusal | advice: Str {
+  not_tying           | "You can only tie and untie before a bath."
+  not_sliding         | "You can only slide threads after the last bath."
+  not_dyeing          | "A bath is chosen once everyone has finished tying."
+  not_the_dyer        | "It isn't your turn to choose the bath."
+  vat_is_resting      | "That vat was just used. Choose one of the others."
+  already_ready       | "You've already said that you're ready."
+}
+
+pub fn Board.new(names: [Text], motifs: [Motif]) -> Board {
+  require min_players <= names.size <= max_players
+  claim result.players.size == names.size and result.dyer == 0 and result.baths.is_empty()
+
+  // Everyone gets to choose the same number of baths.
+  claim result.bath_count > 0 and result.bath_count % names.size == 0
+
+  players = names.map(name => Player { name })
+  Board { motifs, players, bath_count: min_baths.round_up(names.size) }
+}
+
+pub fn Board.seat_of(self, name: Str) -> Size {
+  @players.find_where(player => player.name == name) else panic("only a player has a seat")
+}
+
+// Whether the game can't go on until this player acts.
+pub fn Board.is_waiting_for(self, seat: Size) -> Bool {
+  if @phase is :dyeing { seat == @dyer } else { not @players[seat].is_ready }
+}
+
+// A vat rests for one bath after it's used, which leaves the others two dyes to guess between.
+pub fn Board.open_vats(self) -> List<Dye> { Dye.all.filter(dye => @baths.last() != dye) }
+
+pub fn Board.check_may_tie(self, seat: Size) {
+  if @phase is not :tying { fail TurnRefusal.not_tying }
+  if @players[seat].is_ready { fail TurnRefusal.already_ready }
+}
+
+pub fn Board.check_may_slide(self, seat: Size) {
+  if @phase is not :sliding { fail TurnRefusal.not_sliding }
+  if @players[seat].is_ready { fail TurnRefusal.already_ready }
+}
+
+pub fn Board.mark_ready(edit self, seat: Size) {
+  claim fails == old @players[seat].is_ready
+  claim @players.size == old @players.size and @players[seat].is_ready
+  claim every other in 0..@players.size {
+    if other != seat { @players[other] == old @players[other] }
+  }
+
+  claim @baths == old @baths and @dyer == old @dyer
+
+  if @players[seat].is_ready { fail TurnRefusal.already_ready }
+  @players[seat].is_ready = true
+  @phase = phase_once_ready(@phase, @players)
+}
+
+pub fn Board.choose_bath(edit self, seat: Size, dye: Dye) {
+  claim succeeds == (old @phase is :dyeing and seat == old @dyer and (old @baths).last() != dye)
+  claim if fails { self == old self }
+  claim if succeeds {
+    @baths == old @baths + [dye] and @dyer == (seat + 1) % @players.size
+  }
+
+  claim @players.size == old @players.size
+
+  if @phase is not :dyeing { fail TurnRefusal.not_dyeing }
+  if seat != @dyer { fail TurnRefusal.not_the_dyer }
+  if not @open_vats().has(dye) { fail TurnRefusal.vat_is_resting }
+
+  @baths.push(dye)
+  @dyer = (@dyer + 1) % @players.size
+  @players = @players.map(player => Player { name: player.name })
+  @phase = if @baths.size < @bath_count { :tying } else { :sliding }
+}
+
+// The others play on with the same number of baths, since they've tied with that number in mind.
+pub fn Board.remove(edit self, seat: Size) {
+  require seat < @players.size, @players.size > 1
+  claim @players == (old @players)[..seat] + (old @players)[seat + 1..]
+  claim @baths == old @baths and @bath_count == old @bath_count
+
+  // The dyer keeps their turn, or passes it to the next player if they're the one who left.
+  claim @players[@dyer]
+    == (old @players)[if seat == old @dyer { (seat + 1) % old @players.size } else { old @dyer }]
+
+  @players.remove(seat)
+  @dyer = if seat < @dyer { @dyer - 1 } else { @dyer % @players.size }
+  @phase = phase_once_ready(@phase, @players)
+}
+
+fn phase_once_ready(phase: Phase, players: [Player]) -> Phase {
+  if not players.all(player => player.is_ready) { return phase }
+  match phase {
+    :tying | :dyeing => :dyeing
+    :sliding | :woven => :woven
+  }
+}
