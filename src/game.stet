@@ -1,0 +1,117 @@
+// One game: the board that everyone sees, and the warp that each player keeps secret.
+import ./board { Board, max_players, min_players }
+import ./color { Dye }
+import ./motif { Find, Motif }
+import ./score { is_fair, score, total }
+import ./warp { Cloth, Cord, Thread, Tie, Warp, is_dipped }
+
+pub type Move = tie(Tie) | untie(Cord) | slide(thread: Thread, distance: Int) | ready | dye(Dye)
+
+// Keep `warps` private. A warp leaves this module only by `warp_of`, or as a finished piece.
+pub type Game { pub readonly board: Board, warps: List<Warp> }
+  claim @warps.size == @board.players.size
+
+// A player's finished cloth, and the motifs that count in it.
+pub data Piece { weaver: Text, cloth: Cloth, finds: List<Find> }
+
+pub fn Game.new(names: [Text], motifs: [Motif]) -> Game {
+  require min_players <= names.size <= max_players
+
+  Game { board: Board(names, motifs), warps: List.filled(names.size, Warp()) }
+}
+
+pub fn Game.warp_of(self, seat: Size) -> read Warp { @warps[seat] }
+
+pub fn Game.play(edit self, seat: Size, move: Move) {
+  require seat < @warps.size
+  claim @warps.size == old @warps.size
+  claim if fails { self == old self }
+
+  // Everyone enters every bath, and nothing else changes a color.
+  claim every each in 0..@warps.size {
+    if succeeds and move is :dye(dye) {
+      is_dipped(old @warps[each], @warps[each], dye)
+    } else {
+      @warps[each].threads == old @warps[each].threads
+    }
+  }
+
+  // Tying, untying and sliding leave no mark on the board.
+  claim if move is not :dye(_) | :ready { @board == old @board }
+
+  // Only a bath touches another player's warp, and then it leaves their ties for the next one.
+  claim every other in 0..@warps.size {
+    if other != seat and move is not :dye(_) { @warps[other] == old @warps[other] }
+  }
+
+  claim every each in 0..@warps.size {
+    if move is :dye(_) and @board.phase is :tying { @warps[each].cords == old @warps[each].cords }
+  }
+
+  // Nobody is dipped before they're ready, or gets to change a tie once the dye could be known.
+  claim if succeeds and move is :dye(_) {
+    seat == old @board.dyer and every player in old @board.players { player.is_ready }
+  }
+
+  claim if succeeds and move is :tie(_) | :untie(_) {
+    @board.phase is :tying and not @board.players[seat].is_ready
+  }
+
+  match move {
+    :tie(tie) => {
+      @board.check_may_tie(seat)
+      @warps[seat].tie(tie)
+    }
+    :untie(cord) => {
+      @board.check_may_tie(seat)
+      @warps[seat].untie(cord)
+    }
+    :slide(thread, distance) => {
+      @board.check_may_slide(seat)
+      @warps[seat].slide(thread, distance)
+    }
+    :ready => @board.mark_ready(seat)
+    :dye(dye) => {
+      @board.choose_bath(seat, dye)
+      @warps = @warps.map(warp => after_bath(warp, dye, is_last: @board.phase is :sliding))
+    }
+  }
+}
+
+fn after_bath(take warp: Warp, dye: Dye, is_last: Bool) -> Warp {
+  warp.dip(dye)
+  if is_last { warp.cut_cords() }
+  warp
+}
+
+// A player who leaves takes their warp with them.
+pub fn Game.remove(edit self, seat: Size) {
+  require seat < @warps.size, @warps.size > 1
+  claim @warps == (old @warps)[..seat] + (old @warps)[seat + 1..]
+
+  @board.remove(seat)
+  @warps.remove(seat)
+}
+
+// Returns everyone's piece, in the order of their seats, or none while the game is still on.
+pub fn Game.pieces(self) -> List<Piece>? {
+  claim (result is not none) == (@board.phase is :woven)
+  claim if result is some(pieces) {
+    pieces.size == @warps.size and every seat in 0..pieces.size {
+      pieces[seat].cloth == @warps[seat].weave() and is_fair(pieces[seat].finds)
+    }
+  }
+
+  if @board.phase is not :woven { return none }
+  List.filled_by(@warps.size, seat => {
+    cloth = @warps[seat].weave()
+    Piece { weaver: @board.players[seat].name, cloth, finds: score(cloth, @board.motifs) }
+  })
+}
+
+// Players who tie for the highest score share the win.
+pub fn winners(pieces: [Piece]) -> List<Text> {
+  pieces
+    .filter(piece => pieces.all(rival => total(rival.finds) <= total(piece.finds)))
+    .map(piece => piece.weaver)
+}

@@ -1,0 +1,47 @@
+import ./helpers { cloth_of }
+
+const chevron = Motif { shape: :chevron, prized: :red }
+
+fn Game.bathe(edit self, dye: Dye) {
+  for seat in 0..@warps.size { @play(seat, :ready) }
+  @play(@board.dyer, :dye(dye))
+}
+
+test "a red block and one slide make a prized chevron" {
+  var game = Game(["ann", "bob"], [chevron])
+  block = Tie { top: 0, bottom: 2, left: 2, right: 3 }
+  game.play(1, :tie(block))
+  game.bathe(:red)
+  game.play(0, :tie(block))
+  for dye in [Dye.blue, :red, :blue] { game.bathe(dye) }
+
+  expect game.warp_of(0).cords.all(cord => cord is none)
+  for seat in 0..2 {
+    game.play(seat, :slide(1, 1))
+    expect game.pieces() is none
+    game.play(seat, :ready)
+  }
+
+  pieces = game.pieces() else panic("the game is over")
+  plain = "PPPPPPPPPPPP"
+  expect pieces[0].cloth
+    == cloth_of(["RRPPPPPPPPPP", "PRRPPPPPPPPP", "RRPPPPPPPPPP", plain, plain, plain])
+  expect pieces.map(piece => total(piece.finds)) == [6, 3]
+  expect winners(pieces) == ["ann"]
+}
+
+test "equal scores share the win" {
+  var game = Game(["ann", "bob"], [chevron])
+  for dye in [Dye.red, :blue, :red, :blue] { game.bathe(dye) }
+  for seat in 0..2 { game.play(seat, :ready) }
+  expect winners(game.pieces() else []) == ["ann", "bob"]
+}
+
+test "a player keeps their own warp when another leaves" {
+  var game = Game(["ann", "bob", "cy"], [])
+  tie = Tie { top: 1, bottom: 1, left: 4, right: 4 }
+  game.play(2, :tie(tie))
+  game.remove(0)
+  expect game.warp_of(game.board.seat_of("cy")).cords[0] == tie
+  expect game.warp_of(game.board.seat_of("bob")) == Warp()
+}
