@@ -2,15 +2,17 @@
 
 pub type Dye = red | yellow | blue
 
-pub table Color | symbol: Char {
-  white         | '.'
-  red           | 'R'
-  yellow        | 'Y'
-  blue          | 'B'
-  orange        | 'O'
-  green         | 'G'
-  purple        | 'P'
-  black         | '#'
+// A chart of threads shows a color by its symbol. Woven cloth shows it by its texture, which is
+// denser the more dyes it holds, since one capital looks much like another from a distance.
+pub table Color | symbol: Char | texture: Char {
+  white         | '.'          | '.'
+  red           | 'R'          | '+'
+  yellow        | 'Y'          | ':'
+  blue          | 'B'          | '~'
+  orange        | 'O'          | 'O'
+  green         | 'G'          | '%'
+  purple        | 'P'          | '@'
+  black         | '#'          | '#'
 }
 
 pub table mix(color: Color, dye: Dye) -> Color {

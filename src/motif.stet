@@ -21,6 +21,8 @@ pub table Shape | points: u8 | width: u8 | height: u8 | picture: Str {
   diamond       | 7          | 5         | 5          | "--x-- -xxx- xxxxx -xxx- --x--"
 }
 
+pub fn Shape.rows(self) -> List<Str> { @picture.words().list() }
+
 pub data Motif { shape: Shape, prized: Color }
 
 // A motif that shows in a cloth. It takes up its whole rectangle, ground and all.
@@ -57,7 +59,7 @@ pub fn find_all(cloth: Cloth, motifs: [Motif]) -> List<Find> {
 fn figure_color(cloth: Cloth, shape: Shape, top: Int, left: Int) -> Color? {
   first = shape.picture.find('x') else panic("every shape has a figure in its first row")
   color = cloth[top][left + first]
-  for row, marks in shape.picture.words().list() {
+  for row, marks in shape.rows() {
     for column, mark in marks.bytes {
       if (cloth[top + row][left + column] == color) != (mark == 'x') { return none }
     }

@@ -4,7 +4,7 @@ const cross = Motif { shape: :cross, prized: :red }
 
 test "a picture has the size that its shape gives" {
   shape = each(Shape.all)
-  rows = shape.picture.words().list()
+  rows = shape.rows()
   expect rows.size == shape.height and rows.all(row => row.size == shape.width)
 }
 
@@ -13,7 +13,7 @@ test "every shape is found in each corner of the cloth" {
   top = each(0, 6 - Int(shape.height))
   left = each(0, 12 - Int(shape.width))
   var cloth = cloth_of([])
-  for row, marks in shape.picture.words().list() {
+  for row, marks in shape.rows() {
     for column, mark in marks.bytes {
       if mark == 'x' { cloth[top + row][left + column] = :green }
     }
