@@ -1,20 +1,24 @@
 // The tables, which all connections share. A change runs on a draft, so if it fails or panics, the
 // hall stays as it was and the other connections carry on.
+import random { Rng }
 import shared_state { SharedState, Table, Visitor }
 import tasks
 import ./outbox { Outbox }
-import ./room { Room }
+import ./room { Action, Room }
 
 const output_added = tasks.Notify.new()
 
 pub shared port Shared = SharedState<Hall>
 
 // A room lasts only while someone sits in it, so the listener's limit on connections bounds these.
-pub type Hall { rooms: Table<Text, Room> = Table() }
+pub type Hall { rooms: Table<Text, Room> = Table(), rng: Rng }
 
 fn Hall.visit_tables(edit self, edit visitor: Visitor) { @rooms.visit(edit visitor) }
 
-pub fn new() -> SharedState<Hall> { shared_state.new(Hall {}, Hall.visit_tables) }
+// The seed decides which motifs each game offers.
+pub fn new(seed: Int) -> SharedState<Hall> {
+  shared_state.new(Hall { rng: random.new(seed) }, Hall.visit_tables)
+}
 
 // The right to act as one player. However a connection ends, its Seat is dropped and so given up.
 pub unique type Seat { table_name: Text, name: Text } cleanup leave(table_name, name)
@@ -41,6 +45,13 @@ fn news_at(table_name: Str) -> tasks.Notify { output_added.derive_from_text(tabl
 
 // This is woken whenever the player may have been sent something.
 pub fn Seat.news(self) -> tasks.Notify { news_at(@table_name) }
+
+pub fn Seat.act(self, action: Action) {
+  shared_state.change(Shared, (hall, tx) => {
+    hall.rooms.at_to_edit(@table_name).act(@name, action, edit hall.rng)
+    tx.wake_all(@news())
+  })
+}
 
 pub fn Seat.tell(self, message: Str) {
   shared_state.change(Shared, (hall, _) => hall.rooms.at_to_edit(@table_name).tell(@name, message))

@@ -1,4 +1,4 @@
-// ikat --listen HOST:PORT
+// ikat --listen HOST:PORT [--seed NUMBER]
 //
 // Serves Tie, Dye and Shift to players with a line-by-line client, such as nc or telnet.
 
@@ -11,12 +11,13 @@ import ./talk
 
 data Options is cli.Cli {
   listen: net.Address,  // where players connect
+  seed: Int?,           // deals the same motifs on every run
 }
 
 // The exit code is 2 for a bad option, and 1 for any other failure.
 fn main() {
-  Options { listen: address } = cli.read<Options>("ikat")
-  with Shared = hall.new() {
+  Options { listen: address, seed } = cli.read<Options>("ikat")
+  with Shared = hall.new(seed else Random.below(Int.max_value())) {
     has_listened = listener.serve(
       address.host,
       address.port,

@@ -1,10 +1,10 @@
 // These tests run the real main on a simulated network and clock, so a wait takes no time and a
 // race can be repeated.
 import tasks
-import server/scenarios { checkpoint, close, send_sigterm, wait, write_bytes }
+import server/scenarios { checkpoint, close, send_sigterm, start, wait, write_bytes }
 
 fn with_server(scenario: fn()) {
-  scenarios.run(main, settings: ["--listen", "127.0.0.1:8090"], scenario)
+  scenarios.run(main, settings: ["--listen", "127.0.0.1:8090", "--seed", "1"], scenario)
 }
 
 // Sends a line on the named connection, which stays open, and returns what arrives.
@@ -67,5 +67,115 @@ test "a shutdown tells the players, and doesn't wait for them" with scenarios {
     send_sigterm()
     expect receive("ann") == "! The server is shutting down.\n"
     expect since.exit_codes() == [0]
+  })
+}
+
+// Plays lines such as "ann tie a 1", and returns all that each player was sent. With the tests'
+// seed, the first offer has a red chevron, a yellow eye, an hourglass, a hook and an arrow.
+fn play(script: Str) -> Map<Text, Text> {
+  var heard = Map<Text, Text>()
+  for step in script.lines().flat_map(line => line.split(';').list()) {
+    (name, line) = step.trim().cut(' ')
+    heard.get_or_insert(name, "").add(send(name, line else panic("a step needs a command")))
+  }
+
+  for name in heard.keys() { heard.get_or_insert(name, "").add(receive(name)) }
+  heard
+}
+
+fn heard_by(name: Str, script: Str) -> Text { play(script).get(name) else panic("no such player") }
+
+const opening = "ann join ann; bob join bob; ann start"
+
+// Ann saves an eye for the yellow bath and a chevron from all but the red. Bob ties one hook.
+const busy_game = """
+  ann tie d-f 5; ann tie e 7; bob tie b 8-9; bob tie c 9; ann ready; bob ready; ann dye red
+  ann tie a-c 3-4; ann ready; bob ready; bob dye blue
+  ann untie 1; ann untie 2; ann look; ann ready; bob ready; ann dye yellow
+  ann tie d-f 5; ann tie e 7; ann ready; bob ready; bob dye red
+  ann slide b right; ann slide e left 1; ann slide e left 4; ann ready
+  """
+
+test "a whole game is played and scored, and the table can play again" with scenarios {
+  with_server(() => {
+    heard = heard_by("bob", "{opening}\n{busy_game}; bob ready")
+    expect heard.contains(" 6 for the red chevron at a-c 3-5, in the prized color\n")
+    expect heard.contains("10 for the yellow eye at d-f 4-6, in the prized color\n")
+    expect heard.contains(" 5 for the black hook at a-c 8-10\n")
+    expect heard.contains("Scores: ann 16, bob 5. ann wins!")
+
+    expect send("cy", "join cy").contains("At table main: bob, ann, cy.")
+    expect send("cy", "start").contains("Baths: (bob) (ann) (cy) (bob) (ann) (cy)")
+  })
+}
+
+test "what bob hears before the weaving doesn't depend on ann's secret moves" with scenarios {
+  with_server(() => {
+    heard = heard_by("bob", "{opening}\n{busy_game}; bob look; ann quit; bob quit")
+    for name in ["ann", "bob"] { close(name) }
+    expect heard.contains("The cords are off.")
+
+    // The same game in which ann does nothing in secret, on a server with the same seed.
+    send_sigterm()
+    start([])
+    steps = busy_game.replace("\n", ";").split(';').map(step => "{step.trim()}")
+    secret = ["ann tie", "ann untie", "ann slide", "ann look"]
+    idle_game = steps.filter(step => not secret.any(prefix => step.starts_with(prefix))).join(";")
+    expect heard_by("bob", "{opening}\n{idle_game}; bob look; ann quit; bob quit") == heard
+  })
+}
+
+test "a command at the wrong time is refused, and only its sender hears" with scenarios {
+  with_server(() => {
+    expect send("ann", "start").ends_with("! Sit down first. Type: join NAME\n")
+    _ = send("ann", "join ann")
+    expect send("ann", "start") == "! A game needs at least two players.\n"
+    expect send("ann", "ready") == "! The game hasn't started.\n"
+    expect send("ann", "look") == "At table main: ann.\nWaiting for another player.\n"
+
+    _ = play("bob join bob; ann start")
+    expect send("ann", "start") == "! The game has already started.\n"
+    expect send("ann", "untie 1") == "! That cord isn't tied.\n"
+    expect send("ann", "dye red") == "! A bath is chosen once everyone has finished tying.\n"
+    expect send("cy", "join cy").contains("! That table is in the middle of a game.")
+    expect receive("bob") == ""
+  })
+}
+
+test "when the dyer leaves the next player chooses, and the last one may finish" with scenarios {
+  with_server(() => {
+    _ = play("ann join ann; bob join bob; cy join cy; ann start; ann ready; bob ready; cy ready")
+    close("ann")
+    expect receive("bob").ends_with("> Your turn to choose the bath: dye red, yellow or blue\n")
+    expect receive("cy").ends_with("Waiting for bob to choose the bath.\n")
+
+    close("cy")
+    rounds = "bob dye red; bob ready; bob dye blue; bob ready;".repeat(3)
+    expect heard_by("bob", "{rounds} bob look").contains("Scores: bob 0. bob wins!")
+  })
+}
+
+test "a table that everyone has left in mid-game is free again" with scenarios {
+  with_server(() => {
+    _ = play("{opening}; ann quit; bob quit")
+    expect send("cy", "join cy").contains("At table main: cy.")
+  })
+}
+
+test "players who all start, get ready and choose at once cause one bath" with scenarios {
+  with_server(() => {
+    names = ["ann", "bob", "cy"]
+    _ = play("ann join ann; bob join bob; cy join cy")
+    simulate(only: [], () => {
+      for line in ["start", "tie a 1\nready", "dye red\ndye blue"] {
+        _ = tasks.map(names, name => send(name, line))
+      }
+    })
+
+    for name in names {
+      view = send(name, "look")
+      expect view.contains("Baths: red (bob) (cy) (ann) (bob) (cy)\n")
+      expect view.contains("  a      [.] R | R ")
+    }
   })
 }

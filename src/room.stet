@@ -1,15 +1,26 @@
-// One table: who sits there, and what each of them is told.
+// One table: who sits there, the game that they're playing, and what each of them is told.
+import random { Rng }
+import ./board { Phase, TurnRefusal, max_players, min_players }
+import ./game { Game, Move }
+import ./motif
 import ./outbox { Outbox }
+import ./screen
+import ./warp { WarpRefusal }
 
-const max_players = 5
+pub type Action = start | look | play(Move)
 
 type Guest { name: Text, outbox: Outbox = Outbox() }
 
-pub type Room { name: Text, guests: List<Guest> = [] }
+// While there's a game, its players are exactly the guests.
+pub type Room { name: Text, guests: List<Guest> = [], game: Game? = none }
+
+// What a game is waiting for. The players are prompted whenever this changes.
+data Step { phase: Phase, chooser: Text? }
 
 pub table JoinRefusal | advice: Str {
   name_taken          | "Someone at that table has that name."
   table_full          | "That table is full. Try another: join NAME TABLE"
+  game_under_way      | "That table is in the middle of a game. Try another: join NAME TABLE"
 }
 
 pub fn Room.new(name: Str) -> Room { Room { name } }
@@ -18,14 +29,108 @@ pub fn Room.is_empty(self) -> Bool { @guests.is_empty() }
 
 pub fn Room.join(edit self, name: Str) {
   if @guests.any(guest => guest.name == name) { fail JoinRefusal.name_taken }
+  if @game is not none { fail JoinRefusal.game_under_way }
   if @guests.size >= max_players { fail JoinRefusal.table_full }
   @guests.push(Guest { name })
-  @tell_everyone("{name} sits down. {@roll_call()}")
+  @tell_everyone("{name} sits down. {@roll_call()}\n{@invitation()}")
 }
 
 pub fn Room.leave(edit self, name: Str) {
-  @guests.retain(guest => guest.name != name)
+  position = @guests.find_where(guest => guest.name == name) else return
+  @guests.remove(position)
   @tell_everyone("{name} has left. {@roll_call()}")
+  if @guests.is_empty() { @game = none }
+
+  edit game = @game else return
+  before = step_of(game)
+  game.remove(game.board.seat_of(name))
+  @announce_progress(before)
+}
+
+pub fn Room.act(edit self, name: Str, action: Action, edit rng: Rng) {
+  match action {
+    :start => @start(name, edit rng)
+    :look => @tell(name, @overview(name))
+    :play(move) => @play(name, move) catch refusal {
+      advice = match refusal {
+        TurnRefusal(turn) => turn.advice
+        WarpRefusal(warp) => warp.advice
+      }
+
+      @tell(name, "! {advice}")
+    }
+  }
+}
+
+fn Room.start(edit self, name: Str, edit rng: Rng) {
+  if @game is not none { return @tell(name, "! The game has already started.") }
+  if @guests.size < min_players { return @tell(name, "! A game needs at least two players.") }
+
+  @game = Game(@guests.map(guest => guest.name), motif.deal(edit rng))
+  @tell_everyone("{name} starts the game.")
+  @show_overviews()
+}
+
+fn Room.play(edit self, name: Str, move: Move) {
+  edit game = @game else return @tell(name, "! The game hasn't started.")
+  seat = game.board.seat_of(name)
+  before = step_of(game)
+  game.play(seat, move)
+
+  match move {
+    // These are secret, so the others don't even hear that a move was made.
+    :tie(_) | :untie(_) | :slide(_, _) => {
+      return @tell(name, screen.threads(game.board, game.warp_of(seat)))
+    }
+    :ready => @tell_everyone("{name} is ready.")
+    :dye(dye) => @tell_everyone("{name} chooses {dye.name}, and all the threads go into the vat.")
+  }
+
+  @announce_progress(before)
+}
+
+fn step_of(game: Game) -> Step {
+  board = game.board
+  Step {
+    phase: board.phase,
+    chooser: if board.phase is :dyeing { board.players[board.dyer].name } else { none },
+  }
+}
+
+// Tells the players where the game has got to, after a move or a departure that they all saw.
+fn Room.announce_progress(edit self, before: Step) {
+  game = @game else panic("only a game makes progress")
+  if game.pieces() is some(pieces) { return @finish(screen.results(pieces)) }
+  if step_of(game) == before { return @tell_everyone(screen.waiting(game.board)) }
+  if game.board.phase is not :dyeing { return @show_overviews() }
+
+  for edit guest in @guests {
+    guest.outbox.add(screen.prompt(game.board, game.board.seat_of(guest.name)))
+  }
+}
+
+fn Room.finish(edit self, results: Str) {
+  @game = none
+  @guests.push(@guests.remove(0))  // Someone else chooses the first bath next time.
+  @tell_everyone("{results}\n{@invitation()}")
+}
+
+fn Room.show_overviews(edit self) {
+  for name in @guests.map(guest => guest.name) { @tell(name, @overview(name)) }
+}
+
+fn Room.overview(self, name: Str) -> Text {
+  game = @game else return "{@roll_call()}\n{@invitation()}"
+  seat = game.board.seat_of(name)
+  screen.overview(game.board, seat, game.warp_of(seat))
+}
+
+fn Room.invitation(self) -> Str {
+  if @guests.size < min_players {
+    "Waiting for another player."
+  } else {
+    "> When everyone is here, type: start"
+  }
 }
 
 fn Room.roll_call(self) -> Text {

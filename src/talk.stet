@@ -55,6 +55,7 @@ fn find_seat(edit connection: Connection) -> Seat? {
           continue
         }
       }
+      :act(_) => connection.send("! Sit down first. Type: join NAME\n")
       :quit => {
         connection.send("{farewell}\n")
         return none
@@ -90,6 +91,7 @@ fn serve_seat(edit connection: Connection, seat: Seat) {
 
     match request {
       :join(_, _) => seat.tell("! You already have a seat.")
+      :act(action) => seat.act(action)
       :quit => return connection.send("{seat.take_output().text}{farewell}\n")
     }
   }
