@@ -11,13 +11,13 @@ const output_added = tasks.Notify.new()
 pub shared port Shared = SharedState<Hall>
 
 // A room lasts only while someone sits in it, so the listener's limit on connections bounds these.
-pub type Hall { rooms: Table<Text, Room> = Table(), rng: Rng }
+pub type Hall { rooms: Table<Text, Room> = Table(), turn_time: Duration, rng: Rng }
 
 fn Hall.visit_tables(edit self, edit visitor: Visitor) { @rooms.visit(edit visitor) }
 
-// The seed decides which motifs each game offers.
-pub fn new(seed: Int) -> SharedState<Hall> {
-  shared_state.new(Hall { rng: random.new(seed) }, Hall.visit_tables)
+// The seed decides which motifs each game offers, and the baths that are drawn by lot.
+pub fn new(turn_time: Duration, seed: Int) -> SharedState<Hall> {
+  shared_state.new(Hall { turn_time, rng: random.new(seed) }, Hall.visit_tables)
 }
 
 // The right to act as one player. However a connection ends, its Seat is dropped and so given up.
@@ -25,7 +25,7 @@ pub unique type Seat { table_name: Text, name: Text } cleanup leave(table_name, 
 
 pub fn join(table_name: Str, name: Str) -> Seat {
   shared_state.change(Shared, (hall, tx) => {
-    hall.rooms.get_or_insert(table_name, Room(table_name)).join(name)
+    hall.rooms.get_or_insert(table_name, Room(table_name, hall.turn_time)).join(name)
     tx.wake_all(news_at(table_name))
   })
 
@@ -35,8 +35,30 @@ pub fn join(table_name: Str, name: Str) -> Seat {
 fn leave(table_name: Str, name: Str) {
   shared_state.change(Shared, (hall, tx) => {
     edit room = hall.rooms.get_to_edit(table_name) else return  // A cleanup can run twice.
-    room.leave(name)
+    room.leave(name, Clock.monotonic())
     if room.is_empty() { hall.rooms.remove(table_name) }
+    tx.wake_all(news_at(table_name))
+  })
+}
+
+// Runs until the server stops, and moves on each game that has waited too long for a player.
+pub fn keep_time() {
+  while tasks.sleep(1s) is :woke {
+    now = Clock.monotonic()
+    overdue =
+      shared_state.read(Shared, hall => hall.rooms.keys_where((_, room) => room.is_overdue(now)))
+    for table_name in overdue {
+      tasks.isolated(() => hurry(table_name)) catch why {
+        Log.line("a table couldn't be hurried: {why}")
+      }
+    }
+  }
+}
+
+fn hurry(table_name: Str) {
+  shared_state.change(Shared, (hall, tx) => {
+    edit room = hall.rooms.get_to_edit(table_name) else return  // Everyone may just have left.
+    room.hurry(Clock.monotonic(), edit hall.rng)
     tx.wake_all(news_at(table_name))
   })
 }
@@ -48,7 +70,7 @@ pub fn Seat.news(self) -> tasks.Notify { news_at(@table_name) }
 
 pub fn Seat.act(self, action: Action) {
   shared_state.change(Shared, (hall, tx) => {
-    hall.rooms.at_to_edit(@table_name).act(@name, action, edit hall.rng)
+    hall.rooms.at_to_edit(@table_name).act(@name, action, Clock.monotonic(), edit hall.rng)
     tx.wake_all(@news())
   })
 }

@@ -1,4 +1,4 @@
-// ikat --listen HOST:PORT [--seed NUMBER]
+// ikat --listen HOST:PORT [--turn-time DURATION] [--seed NUMBER]
 //
 // Serves Tie, Dye and Shift to players with a line-by-line client, such as nc or telnet.
 
@@ -9,15 +9,18 @@ import server/listener
 import ./hall { Shared }
 import ./talk
 
+type TurnTime = Duration where it >= 1s, "has to be at least 1s"
+
 data Options is cli.Cli {
-  listen: net.Address,  // where players connect
-  seed: Int?,           // deals the same motifs on every run
+  listen: net.Address,       // where players connect
+  turn_time: TurnTime = 5m,  // how long a game waits for a player at each step
+  seed: Int?,                // deals the same motifs on every run
 }
 
 // The exit code is 2 for a bad option, and 1 for any other failure.
 fn main() {
-  Options { listen: address, seed } = cli.read<Options>("ikat")
-  with Shared = hall.new(seed else Random.below(Int.max_value())) {
+  Options { listen: address, turn_time, seed } = cli.read<Options>("ikat")
+  with Shared = hall.new(turn_time, seed else Random.below(Int.max_value())) {
     has_listened = listener.serve(
       address.host,
       address.port,
@@ -25,6 +28,7 @@ fn main() {
       port => Console.line("listening on {address.line_with_port(port)}"),
       connection => talk.handle_connection(edit connection),
       talk.send_goodbye,
+      background: hall.keep_time,
     )
     if not has_listened { tasks.quit(1) }
   }

@@ -179,3 +179,32 @@ test "players who all start, get ready and choose at once cause one bath" with s
     }
   })
 }
+
+test "a late player keeps their ties, and a late dyer's bath is drawn" with scenarios {
+  with_server(() => {
+    _ = play("{opening}; ann tie a 1")
+    wait(4m)
+    _ = play("bob ready; ann tie a 2")  // Moves within a step don't buy more time.
+    wait(50s)
+    expect receive("bob") == ""
+    wait(15s)
+    expect receive("bob")
+      == "ann has run out of time.\nann is ready.\nWaiting for ann to choose the bath.\n"
+
+    wait(4m)
+    expect receive("bob") == ""
+    wait(1m)
+    expect receive("bob").starts_with("ann has run out of time.\nann chooses ")
+    expect receive("ann").contains("  a      [.][.]|")
+  })
+}
+
+test "a game ends even if nobody moves, and then the clock stops" with scenarios {
+  scenarios.run(main, settings: ["--listen", "127.0.0.1:8090", "--turn-time", "2s"], () => {
+    _ = play(opening)
+    wait(30s)
+    expect receive("ann").contains("Scores: ann 0, bob 0.")
+    wait(30s)
+    expect receive("ann") == ""
+  })
+}

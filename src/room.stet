@@ -12,7 +12,13 @@ pub type Action = start | look | play(Move)
 type Guest { name: Text, outbox: Outbox = Outbox() }
 
 // While there's a game, its players are exactly the guests.
-pub type Room { name: Text, guests: List<Guest> = [], game: Game? = none }
+pub type Room {
+  name: Text,
+  turn_time: Duration,  // how long a game waits at each step
+  guests: List<Guest> = [],
+  game: Game? = none,
+  deadline: MonotonicTime? = none,  // when the game's current step runs out of time
+}
 
 // What a game is waiting for. The players are prompted whenever this changes.
 data Step { phase: Phase, chooser: Text? }
@@ -23,7 +29,7 @@ pub table JoinRefusal | advice: Str {
   game_under_way      | "That table is in the middle of a game. Try another: join NAME TABLE"
 }
 
-pub fn Room.new(name: Str) -> Room { Room { name } }
+pub fn Room.new(name: Str, turn_time: Duration) -> Room { Room { name, turn_time } }
 
 pub fn Room.is_empty(self) -> Bool { @guests.is_empty() }
 
@@ -35,7 +41,7 @@ pub fn Room.join(edit self, name: Str) {
   @tell_everyone("{name} sits down. {@roll_call()}\n{@invitation()}")
 }
 
-pub fn Room.leave(edit self, name: Str) {
+pub fn Room.leave(edit self, name: Str, now: MonotonicTime) {
   position = @guests.find_where(guest => guest.name == name) else return
   @guests.remove(position)
   @tell_everyone("{name} has left. {@roll_call()}")
@@ -44,14 +50,14 @@ pub fn Room.leave(edit self, name: Str) {
   edit game = @game else return
   before = step_of(game)
   game.remove(game.board.seat_of(name))
-  @announce_progress(before)
+  @announce_progress(before, now)
 }
 
-pub fn Room.act(edit self, name: Str, action: Action, edit rng: Rng) {
+pub fn Room.act(edit self, name: Str, action: Action, now: MonotonicTime, edit rng: Rng) {
   match action {
-    :start => @start(name, edit rng)
+    :start => @start(name, now, edit rng)
     :look => @tell(name, @overview(name))
-    :play(move) => @play(name, move) catch refusal {
+    :play(move) => @play(name, move, now) catch refusal {
       advice = match refusal {
         TurnRefusal(turn) => turn.advice
         WarpRefusal(warp) => warp.advice
@@ -62,16 +68,17 @@ pub fn Room.act(edit self, name: Str, action: Action, edit rng: Rng) {
   }
 }
 
-fn Room.start(edit self, name: Str, edit rng: Rng) {
+fn Room.start(edit self, name: Str, now: MonotonicTime, edit rng: Rng) {
   if @game is not none { return @tell(name, "! The game has already started.") }
   if @guests.size < min_players { return @tell(name, "! A game needs at least two players.") }
 
   @game = Game(@guests.map(guest => guest.name), motif.deal(edit rng))
-  @tell_everyone("{name} starts the game.")
+  @deadline = now + @turn_time
+  @tell_everyone("{name} starts the game. You have {@turn_time} for each step.")
   @show_overviews()
 }
 
-fn Room.play(edit self, name: Str, move: Move) {
+fn Room.play(edit self, name: Str, move: Move, now: MonotonicTime) {
   edit game = @game else return @tell(name, "! The game hasn't started.")
   seat = game.board.seat_of(name)
   before = step_of(game)
@@ -86,7 +93,29 @@ fn Room.play(edit self, name: Str, move: Move) {
     :dye(dye) => @tell_everyone("{name} chooses {dye.name}, and all the threads go into the vat.")
   }
 
-  @announce_progress(before)
+  @announce_progress(before, now)
+}
+
+pub fn Room.is_overdue(self, now: MonotonicTime) -> Bool {
+  @game is not none and @deadline is some(deadline) and now >= deadline
+}
+
+// Ends a step that's out of time. Whoever is late keeps their warp as it stands, and a late dyer's
+// bath is drawn by lot.
+pub fn Room.hurry(edit self, now: MonotonicTime, edit rng: Rng) {
+  if not @is_overdue(now) { return }
+  board = (@game else panic("only a game is overdue")).board
+  move: Move = if board.phase is :dyeing {
+    :dye(rng.choice(board.open_vats()) else panic("only one vat rests"))
+  } else {
+    :ready
+  }
+
+  for seat, player in board.players {
+    if not board.is_waiting_for(seat) { continue }
+    @tell_everyone("{player.name} has run out of time.")
+    @play(player.name, move, now) catch _ { panic("the game was waiting for this move") }
+  }
 }
 
 fn step_of(game: Game) -> Step {
@@ -98,12 +127,13 @@ fn step_of(game: Game) -> Step {
 }
 
 // Tells the players where the game has got to, after a move or a departure that they all saw.
-fn Room.announce_progress(edit self, before: Step) {
+fn Room.announce_progress(edit self, before: Step, now: MonotonicTime) {
   game = @game else panic("only a game makes progress")
   if game.pieces() is some(pieces) { return @finish(screen.results(pieces)) }
   if step_of(game) == before { return @tell_everyone(screen.waiting(game.board)) }
-  if game.board.phase is not :dyeing { return @show_overviews() }
 
+  @deadline = now + @turn_time
+  if game.board.phase is not :dyeing { return @show_overviews() }
   for edit guest in @guests {
     guest.outbox.add(screen.prompt(game.board, game.board.seat_of(guest.name)))
   }
