@@ -8,14 +8,14 @@ const max_name_size = 16
 const max_slide = 2 * slack
 const default_table = "main"
 
-pub type Command = join(name: Text, table_name: Text) | act(Action) | quit
+pub type Command = join(name: Text, table_name: Text) | act(Action) | help | quit
 
 // A misused command is a known word with the wrong things after it.
 pub type BadLine = unknown | misused(usage: Text)
 
 pub fn BadLine.advice(self) -> Text {
   match self {
-    :unknown => "That isn't a command."
+    :unknown => "That isn't a command. Type: help"
     :misused(usage) => usage
   }
 }
@@ -29,6 +29,7 @@ table Verb | usage: Str {
   ready    | "Type just: ready"
   dye      | "Choose red, yellow or blue, as in: dye red"
   slide    | "Name a thread, a direction and 1 to 4 cells, as in: slide b right 1"
+  help     | "Type just: help"
   quit     | "Type just: quit"
 }
 
@@ -51,6 +52,7 @@ fn parse_arguments(verb: Verb, arguments: [Str]) -> Command? {
     (:dye, [dye]) => play(:dye(try Dye.from_name(dye)))
     (:slide, [thread, direction]) => play(try parse_slide(thread, direction, "1"))
     (:slide, [thread, direction, cells]) => play(try parse_slide(thread, direction, cells))
+    (:help, []) => :help
     (:quit, []) => :quit
     else => none
   }

@@ -44,7 +44,7 @@ test "a stranger's bad line closes the connection, and a player's doesn't" with 
     expect reply.is_closed() and not reply.bytes().contains("sits down")
 
     _ = send("ann", "join ann")
-    expect send("ann", "knit") == "! That isn't a command.\n"
+    expect send("ann", "knit") == "! That isn't a command. Type: help\n"
     expect send("ann", "x".repeat(5000)) == "! That line is too long.\n"
     expect send("ann", "\njoin bob") == "! You already have a seat.\n"
   })
@@ -206,5 +206,13 @@ test "a game ends even if nobody moves, and then the clock stops" with scenarios
     expect receive("ann").contains("Scores: ann 0, bob 0.")
     wait(30s)
     expect receive("ann") == ""
+  })
+}
+
+test "help is there before and after sitting down" with scenarios {
+  with_server(() => {
+    expect send("ann", "help").contains("Bound cells keep their color")
+    _ = send("ann", "join ann")
+    expect send("ann", "help").contains("Bound cells keep their color")
   })
 }

@@ -4,10 +4,11 @@ import tasks
 import server/listener { Connection }
 import ./command
 import ./hall { Seat }
+import ./help
 import ./outbox
 
 const max_line_size = 256
-const welcome = "Welcome to Tie, Dye and Shift. Type: join NAME, or join NAME TABLE"
+const welcome = "Welcome to Tie, Dye and Shift.\n> Type: join NAME, join NAME TABLE, or help"
 const farewell = "Goodbye."
 
 pub const options: listener.Options = listener.Options {
@@ -56,6 +57,7 @@ fn find_seat(edit connection: Connection) -> Seat? {
         }
       }
       :act(_) => connection.send("! Sit down first. Type: join NAME\n")
+      :help => connection.send("{help.text()}\n")
       :quit => {
         connection.send("{farewell}\n")
         return none
@@ -92,6 +94,7 @@ fn serve_seat(edit connection: Connection, seat: Seat) {
     match request {
       :join(_, _) => seat.tell("! You already have a seat.")
       :act(action) => seat.act(action)
+      :help => seat.tell(help.text())
       :quit => return connection.send("{seat.take_output().text}{farewell}\n")
     }
   }
