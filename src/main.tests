@@ -216,3 +216,19 @@ test "help is there before and after sitting down" with scenarios {
     expect send("ann", "help").contains("Bound cells keep their color")
   })
 }
+
+test "a player who stops reading delays nobody, and loses their seat" with scenarios {
+  scenarios.run(main, settings: ["--listen", "127.0.0.1:8090", "--turn-time", "1s"], () => {
+    _ = play("ann join ann; bob join bob; cy join cy")
+    var heard = ""
+    for _ in 0..10 {
+      heard.add(send("ann", "start"))
+      wait(30s)
+      heard.add(receive("ann"))
+      _ = receive("cy")
+    }
+
+    expect heard.count("The cloths are woven.") == 10
+    expect heard.count("has left.") == 1 and heard.contains("bob has left.")
+  })
+}

@@ -44,3 +44,40 @@ test "an offer has five shapes and five colors" (seed: Int) {
   expect Set.of(motifs.map(motif => motif.shape)).size == 5
   expect Set.of(motifs.map(motif => motif.prized)).size == 5
 }
+
+// Written from the words of the rule, to check `find_all` against.
+fn model_shows(cloth: Cloth, shape: Shape, top: Int, left: Int, color: Color) -> Bool {
+  var figure = List<Color>(), ground = List<Color>()
+  for row, marks in shape.picture.split(' ').list() {
+    for column, mark in marks.bytes {
+      cell = cloth.get(top + row)?.get(left + column) else return false
+      if mark == 'x' { figure.push(cell) } else { ground.push(cell) }
+    }
+  }
+
+  figure.all(cell => cell == color) and not ground.has(color)
+}
+
+test "the finds are just those that a plain search gives" (seed: Int) {
+  // With few colors, most cloths show a motif or two by chance.
+  var rng = random.new(seed), cloth = cloth_of([])
+  colors: [Color] = [:white, :white, :white, :red, :red, :red, :blue]
+  for edit row in cloth {
+    for edit cell in row { cell = colors[rng.below(colors.size)] }
+  }
+
+  motifs = Shape.all.map(shape => Motif { shape, prized: :red })
+  var expected = List<Find>()
+  for motif in motifs {
+    for place in 0..6 * 12 {
+      (top, left) = (place / 12, place % 12)
+      for color in [Color.white, :red, :blue] {
+        if model_shows(cloth, motif.shape, top, left, color) {
+          expected.push(Find { motif, top: u8(top), left: u8(left), color })
+        }
+      }
+    }
+  }
+
+  expect find_all(cloth, motifs) == expected
+}

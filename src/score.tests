@@ -24,3 +24,12 @@ test "two small motifs beat a larger one that overlaps both" {
 }
 
 expect total(score(cloth_of([]), [])) == 0
+
+// A search for the cloth with the most ways to combine motifs found this one, which has 4,641.
+test "a cloth that's crowded with motifs is scored" {
+  rows = [
+    "YYY.Y.Y.YB.Y", "RBYY.Y.Y.B.R", "YRY.Y.Y.YB.Y", ".YRY.Y.Y.B.Y", "Y.YRY.Y.YB.R", "RY.YRY.Y.B.B",
+  ]
+  shapes: [Shape] = [:reed, :stairs, :serpent, :eye, :hook]
+  expect shapes_scored(rows, shapes) == shapes
+}
