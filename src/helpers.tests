@@ -1,11 +1,15 @@
-import arrays
 import ./color { Color }
-import ./warp { Cloth }
+import ./warp { Cloth, cloth_width, thread_count }
 
 // Makes a cloth from rows of color symbols. Whatever they leave out is white.
 pub fn cloth_of(rows: [Str]) -> Cloth {
-  arrays.filled_by(thread => arrays.filled_by(column => {
-    symbol = rows.get(thread)?.get(column) else '.'
-    Color.all.first_where(color => color.symbol == Char(symbol)) else panic("not a color")
-  }))
+  var cloth = [[Color.white; cloth_width]; thread_count]
+  for thread, row in rows {
+    for column, symbol in row.char_list() {
+      cloth[thread][column] =
+        Color.all.first_where(color => color.symbol == symbol) else panic("not a color")
+    }
+  }
+
+  cloth
 }

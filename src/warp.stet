@@ -1,5 +1,4 @@
 // One player's threads: the cords that bind them, how far each has slid, and the cloth they make.
-import arrays
 import ./color { Color, Dye, mix }
 
 pub const thread_count = 6
@@ -16,6 +15,7 @@ pub type Cell = Int where 0 <= it < thread_length
 pub type Cord = Int where 0 <= it < cord_count
 pub type Column = Int where 0 <= it < cloth_width
 pub type Offset = Int where -slack <= it <= slack  // This is positive to the right.
+pub type Colors = [Color; thread_length]
 pub type Cloth = [[Color; cloth_width]; thread_count]
 
 // One cord binds the same stretch of a bundle of neighboring threads. Both ranges are inclusive.
@@ -23,7 +23,7 @@ pub data Tie { top: Thread, bottom: Thread, left: Cell, right: Cell }
   where top <= bottom and left <= right
 
 pub type Warp {
-  pub readonly threads: [[Color; thread_length]; thread_count],
+  pub readonly threads: [Colors; thread_count],
   pub readonly cords: [Tie?; cord_count],  // A spare cord is none.
   pub readonly offsets: [Offset; thread_count] = [0; thread_count],
   pub readonly slides_left: Size = slide_count,
@@ -82,10 +82,23 @@ pub fn Warp.dip(edit self, dye: Dye) {
   claim is_dipped(old self, self, dye)
   claim self == Warp { ..old self, threads: @threads }
 
-  @threads = arrays.filled_by(thread => arrays.filled_by(cell => {
-    color = @threads[thread][cell]
-    if @is_bound(thread, cell) { color } else { mix(color, dye) }
-  }))
+  for thread in 0..thread_count {
+    invariant every done in 0..thread { is_thread_dipped(old self, @threads[done], done, dye) }
+    invariant every left in thread..thread_count { @threads[left] == old @threads[left] }
+
+    @threads[thread] = @dipped_thread(thread, dye)
+  }
+}
+
+fn Warp.dipped_thread(self, thread: Thread, dye: Dye) -> Colors {
+  claim is_thread_dipped(self, result, thread, dye)
+
+  var colors = @threads[thread]
+  for cell, color in @threads[thread] {
+    if not @is_bound(thread, cell) { colors[cell] = mix(color, dye) }
+  }
+
+  colors
 }
 
 pub fn Warp.cut_cords(edit self) {
@@ -120,10 +133,18 @@ pub fn Warp.weave(self) -> Cloth {
     result[thread][column] == @threads[thread][slack - @offsets[thread] + column]
   }
 
-  arrays.filled_by(thread => {
-    start = slack - @offsets[thread]
-    arrays.filled_by(column => @threads[thread][start + column])
-  })
+  var cloth = [[Color.white; cloth_width]; thread_count]
+  for thread in 0..thread_count {
+    cloth[thread] = woven_part(@threads[thread], @offsets[thread])
+  }
+
+  cloth
+}
+
+fn woven_part(colors: Colors, offset: Offset) -> [Color; cloth_width] {
+  var row = [Color.white; cloth_width]
+  for column in 0..cloth_width { row[column] = colors[slack - offset + column] }
+  row
 }
 
 spec fn is_inside(tie: Tie, thread: Int, cell: Int) -> Bool {
@@ -136,9 +157,12 @@ spec fn is_under_cord(warp: Warp, thread: Int, cell: Int) -> Bool {
 
 // A bound stretch keeps its color, and every exposed stretch changes by the mixing table.
 pub spec fn is_dipped(before: Warp, after: Warp, dye: Dye) -> Bool {
-  every thread: Thread, cell: Cell {
+  every thread: Thread { is_thread_dipped(before, after.threads[thread], thread, dye) }
+}
+
+spec fn is_thread_dipped(before: Warp, after: Colors, thread: Thread, dye: Dye) -> Bool {
+  every cell: Cell {
     color = before.threads[thread][cell]
-    after.threads[thread][cell]
-      == if is_under_cord(before, thread, cell) { color } else { mix(color, dye) }
+    after[cell] == if is_under_cord(before, thread, cell) { color } else { mix(color, dye) }
   }
 }
