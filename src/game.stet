@@ -57,6 +57,11 @@ pub fn Game.play(edit self, seat: Size, move: Move) {
     @board.phase is :tying and not @board.players[seat].is_ready
   }
 
+  // The dyer is never refused a vat that's open.
+  claim if move is :dye(dye) and old @board.phase is :dyeing and seat == old @board.dyer {
+    succeeds == ((old @board.baths).last() != dye)
+  }
+
   match move {
     :tie(tie) => {
       @board.check_may_tie(seat)
@@ -96,6 +101,10 @@ pub fn Game.remove(edit self, seat: Size) {
 // Returns everyone's piece, in the order of their seats, or none while the game is still on.
 pub fn Game.pieces(self) -> List<Piece>? {
   claim (result is not none) == (@board.phase is :woven)
+  claim if result is some(pieces) {
+    every piece in pieces { piece.finds == score(piece.cloth, @board.motifs) }
+  }
+
   claim if result is some(pieces) {
     pieces.size == @warps.size and every seat in 0..pieces.size {
       pieces[seat].cloth == @warps[seat].weave() and is_fair(pieces[seat].finds)

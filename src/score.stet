@@ -35,6 +35,7 @@ fn choose_best(finds: [Find]) -> List<Find> {
   claim is_fair(result)
   claim every find in result { finds.has(find) }
   claim worth(result) == best_worth(finds)
+  claim terminates
 
   first = finds.first() else return []
   without_first = choose_best(finds[1..])
