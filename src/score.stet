@@ -38,6 +38,8 @@ fn choose_best(finds: [Find]) -> List<Find> {
   claim terminates
 
   first = finds.first() else return []
+
+  // allow(deep-input): there's at most one level for each place that a motif on offer could be.
   without_first = choose_best(finds[1..])
   var with_first = choose_best(finds[1..].filter(find => can_both_count(first, find)))
   with_first.insert(0, first)

@@ -82,12 +82,7 @@ pub fn Warp.dip(edit self, dye: Dye) {
   claim is_dipped(old self, self, dye)
   claim self == Warp { ..old self, threads: @threads }
 
-  for thread in 0..thread_count {
-    invariant every done in 0..thread { is_thread_dipped(old self, @threads[done], done, dye) }
-    invariant every left in thread..thread_count { @threads[left] == old @threads[left] }
-
-    @threads[thread] = @dipped_thread(thread, dye)
-  }
+  for thread in 0..thread_count { @threads[thread] = @dipped_thread(thread, dye) }
 }
 
 fn Warp.dipped_thread(self, thread: Thread, dye: Dye) -> Colors {
