@@ -14,3 +14,16 @@
 5. Nobody sees or changes my ties, threads or slides before the cloths are woven.
 6. We choose baths in turn, and only once everyone has finished tying.
 7. A player who leaves or goes quiet can't hold up the rest of us for good.
+
+## Other rules that a player would notice
+- A name or a table is 1 to 16 ASCII letters or digits, and case doesn't matter. The default table is `main`. There are no passwords, so anyone who knows a table's name may sit there between games.
+- Nobody can join a table during its game.
+- Baths are chosen in the order that players sat down. After each game the first chooser moves to the end.
+- `ready` and slides can't be taken back. A refused slide costs nothing. Ties may overlap, and stay on until they're untied.
+- When a step runs out of time, late players are marked ready as they stand, and a late dyer's bath is drawn by lot.
+- A player who quits or loses their connection forfeits, and can't return to that game. The rest play on with the same number of baths, even if only one is left.
+- Players who tie for the highest score share the win.
+- A motif can't be turned or mirrored.
+- A refusal begins with `!`, and a request to act with `>`.
+- Until a visitor has typed a command, a line that isn't one closes the connection. So does a line of over 256 bytes, or ten minutes of silence, before they sit down.
+- A player who stops reading what they're sent loses their seat.
