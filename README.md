@@ -38,4 +38,4 @@ For a first try, `tie a-c 5-6` before the first bath and `slide b right 1` after
 
 ## What's only tested
 
-Reading commands, all the text and pictures, seating, the turn clock, and slow or vanished clients. That includes secrecy on the wire: a test checks that one player is sent the same bytes before the weaving, with and without another's secret moves. A script plays 80 full tables at once on the built server.
+Reading commands and passing each to its rule, all the text and pictures, seating, the turn clock, and slow or vanished clients. That includes secrecy on the wire: a test checks that one player is sent the same bytes before the weaving, with and without another's secret moves. A script plays 80 full tables at once on the built server.
