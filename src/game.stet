@@ -3,7 +3,7 @@ import ./board { Board, max_players, min_players }
 import ./color { Dye }
 import ./motif { Find, Motif }
 import ./score { is_fair, score, total }
-import ./warp { Cloth, Cord, Thread, Tie, Warp, is_dipped }
+import ./warp { Cloth, Cord, Thread, Tie, Warp, is_dipped, slack }
 
 pub type Move = tie(Tie) | untie(Cord) | slide(thread: Thread, distance: Int) | ready | dye(Dye)
 
@@ -25,6 +25,7 @@ pub fn Game.warp_of(self, seat: Size) -> read Warp { @warps[seat] }
 pub fn Game.play(edit self, seat: Size, move: Move) {
   require seat < @warps.size
   claim @warps.size == old @warps.size
+  claim succeeds == is_rightful(old self, seat, move)
   claim if fails { self == old self }
 
   // Everyone enters every bath, and nothing else changes a color.
@@ -57,6 +58,11 @@ pub fn Game.play(edit self, seat: Size, move: Move) {
     @board.phase is :tying and not @board.players[seat].is_ready
   }
 
+  // Nobody slides a thread while a bath is still to come, or once they've said that they're ready.
+  claim if succeeds and move is :slide(_, _) {
+    @board.baths.size == @board.bath_count and not @board.players[seat].is_ready
+  }
+
   // The dyer is never refused a vat that's open.
   claim if move is :dye(dye) and old @board.phase is :dyeing and seat == old @board.dyer {
     succeeds == ((old @board.baths).last() != dye)
@@ -80,6 +86,24 @@ pub fn Game.play(edit self, seat: Size, move: Move) {
       @board.choose_bath(seat, dye)
       @warps = @warps.map(warp => after_bath(warp, dye, is_last: @board.phase is :sliding))
     }
+  }
+}
+
+spec fn is_rightful(game: Game, seat: Size, move: Move) -> Bool {
+  require seat < game.warps.size
+
+  board = game.board
+  warp = game.warps[seat]
+  is_working = not board.players[seat].is_ready
+  match move {
+    :tie(_) => board.phase is :tying and is_working and any cord in warp.cords { cord is none }
+    :untie(cord) => board.phase is :tying and is_working and warp.cords[cord] is not none
+    :slide(thread, distance) => board.phase is :sliding
+      and is_working
+      and warp.slides_left > 0
+      and (warp.offsets[thread] + distance).abs() <= slack
+    :ready => is_working
+    :dye(dye) => board.phase is :dyeing and seat == board.dyer and board.baths.last() != dye
   }
 }
 

@@ -1,3 +1,4 @@
+import ./board { TurnRefusal }
 import ./helpers { cloth_of }
 
 const chevron = Motif { shape: :chevron, prized: :red }
@@ -28,6 +29,22 @@ test "a red block and one slide make a prized chevron" {
     == cloth_of(["RRPPPPPPPPPP", "PRRPPPPPPPPP", "RRPPPPPPPPPP", plain, plain, plain])
   expect pieces.map(piece => total(piece.finds)) == [6, 3]
   expect winners(pieces) == ["ann"]
+}
+
+test "a thread slides only after the last bath, and before its owner is ready" {
+  var game = Game(["ann", "bob"], [])
+  for dye in [Dye.red, :blue, :red, :blue] {
+    expect game.play(0, :slide(1, 1)) fails TurnRefusal.not_sliding
+    for seat in 0..2 { game.play(seat, :ready) }
+    expect game.play(0, :slide(1, 1)) fails TurnRefusal.not_sliding
+    game.play(game.board.dyer, :dye(dye))
+  }
+
+  game.play(0, :slide(1, 1))
+  game.play(0, :ready)
+  expect game.play(0, :slide(1, 1)) fails TurnRefusal.already_ready
+  expect game.warp_of(0).offsets == [0, 1, 0, 0, 0, 0]
+  expect game.play(1, :slide(1, 1)) succeeds
 }
 
 test "equal scores share the win" {

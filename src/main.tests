@@ -136,6 +136,7 @@ test "a command at the wrong time is refused, and only its sender hears" with sc
     _ = play("bob join bob; ann start")
     expect send("ann", "start") == "! The game has already started.\n"
     expect send("ann", "untie 1") == "! That cord isn't tied.\n"
+    expect send("ann", "slide b right") == "! You can only slide threads after the last bath.\n"
     expect send("ann", "dye red") == "! A bath is chosen once everyone has finished tying.\n"
     expect send("cy", "join cy").contains("! That table is in the middle of a game.")
     expect receive("bob") == ""
