@@ -3,7 +3,9 @@ import ./board { Board, max_players, min_players }
 import ./color { Dye }
 import ./motif { Find, Motif }
 import ./score { is_fair, score, total }
-import ./warp { Cloth, Cord, Thread, Tie, Warp, is_dipped, slack }
+import ./warp {
+  Cloth, Cord, Thread, Tie, Warp, is_dipped, is_fresh, is_slid, is_tied, is_untied, slack,
+}
 
 pub type Move = tie(Tie) | untie(Cord) | slide(thread: Thread, distance: Int) | ready | dye(Dye)
 
@@ -16,6 +18,7 @@ pub data Piece { weaver: Text, cloth: Cloth, finds: List<Find> }
 
 pub fn Game.new(names: [Text], motifs: [Motif]) -> Game {
   require min_players <= names.size <= max_players
+  claim every warp in result.warps { is_fresh(warp) }
 
   Game { board: Board(names, motifs), warps: List.filled(names.size, Warp()) }
 }
@@ -37,6 +40,15 @@ pub fn Game.play(edit self, seat: Size, move: Move) {
     }
   }
 
+  // A move does to the mover's warp what was asked, and no more.
+  claim if succeeds and move is :tie(tie) { is_tied(old @warps[seat], @warps[seat], tie) }
+  claim if succeeds and move is :untie(cord) { is_untied(old @warps[seat], @warps[seat], cord) }
+  claim if succeeds and move is :slide(thread, distance) {
+    is_slid(old @warps[seat], @warps[seat], thread, distance)
+  }
+
+  claim if move is :ready { @warps == old @warps }
+
   // Tying, untying and sliding leave no mark on the board.
   claim if move is not :dye(_) | :ready { @board == old @board }
 
@@ -47,6 +59,17 @@ pub fn Game.play(edit self, seat: Size, move: Move) {
 
   claim every each in 0..@warps.size {
     if move is :dye(_) and @board.phase is :tying { @warps[each].cords == old @warps[each].cords }
+  }
+
+  // A bath slides nothing and costs no slide. After the last one, the cords come off.
+  claim if succeeds and move is :dye(_) {
+    every each, warp in @warps {
+      warp.offsets == old @warps[each].offsets
+        and warp.slides_left == old @warps[each].slides_left
+        and if @board.phase is not :tying {
+          every cord in warp.cords { cord is none }
+        }
+    }
   }
 
   // Nobody is dipped before they're ready, or gets to change a tie once the dye could be known.

@@ -44,6 +44,7 @@ pub fn Warp.new() -> Warp {
 pub fn Warp.tie(edit self, tie: Tie) {
   claim fails == every cord in old @cords { cord is not none }
   claim if fails { self == old self }
+  claim if succeeds { is_tied(old self, self, tie) }
   claim @threads == old @threads
   claim if succeeds {
     every thread: Thread, cell: Cell {
@@ -58,6 +59,7 @@ pub fn Warp.tie(edit self, tie: Tie) {
 
 pub fn Warp.untie(edit self, cord: Cord) {
   claim fails == (old @cords[cord] is none)
+  claim is_untied(old self, self, cord)
   claim @threads == old @threads
   claim @cords[cord] is none
   claim every other: Cord {
@@ -106,6 +108,7 @@ pub fn Warp.cut_cords(edit self) {
 pub fn Warp.slide(edit self, thread: Thread, distance: Int) {
   claim fails == (old @slides_left == 0 or (old @offsets[thread] + distance).abs() > slack)
   claim if fails { self == old self }
+  claim if succeeds { is_slid(old self, self, thread, distance) }
   claim @threads == old @threads
   claim if succeeds {
     @offsets[thread] == old @offsets[thread] + distance and @slides_left == old @slides_left - 1
@@ -148,6 +151,42 @@ spec fn is_inside(tie: Tie, thread: Int, cell: Int) -> Bool {
 
 spec fn is_under_cord(warp: Warp, thread: Int, cell: Int) -> Bool {
   any cord in warp.cords { cord is some(tie) and is_inside(tie, thread, cell) }
+}
+
+// One spare cord now holds the tie, and nothing else has changed.
+pub spec fn is_tied(before: Warp, after: Warp, tie: Tie) -> Bool {
+  any cord: Cord {
+    before.cords[cord] is none
+      and after.cords[cord] == tie
+      and differs_only_in_cord(before, after, cord)
+  }
+}
+
+pub spec fn is_untied(before: Warp, after: Warp, cord: Cord) -> Bool {
+  after.cords[cord] is none and differs_only_in_cord(before, after, cord)
+}
+
+spec fn differs_only_in_cord(before: Warp, after: Warp, cord: Cord) -> Bool {
+  after == Warp { ..before, cords: after.cords } and every other: Cord {
+    if other != cord { after.cords[other] == before.cords[other] }
+  }
+}
+
+// One thread has moved by `distance`, at the cost of one slide, and nothing else has changed.
+pub spec fn is_slid(before: Warp, after: Warp, thread: Thread, distance: Int) -> Bool {
+  after == Warp { ..before, offsets: after.offsets, slides_left: after.slides_left }
+    and after.slides_left == before.slides_left - 1
+    and every each: Thread {
+      after.offsets[each] == before.offsets[each] + if each == thread { distance } else { 0 }
+    }
+}
+
+// White threads that lie level, with every cord spare and every slide still to use.
+pub spec fn is_fresh(warp: Warp) -> Bool {
+  warp.slides_left == slide_count
+    and (every cord in warp.cords { cord is none })
+    and (every thread: Thread { warp.offsets[thread] == 0 })
+    and every thread: Thread, cell: Cell { warp.threads[thread][cell] is :white }
 }
 
 // A bound stretch keeps its color, and every exposed stretch changes by the mixing table.
