@@ -39,15 +39,19 @@ pub table TurnRefusal | advice: Str {
 pub fn Board.new(names: [Text], motifs: [Motif]) -> Board {
   require min_players <= names.size <= max_players
   claim result.players.size == names.size and result.dyer == 0 and result.baths.is_empty()
+  claim result.motifs == motifs
+  claim every seat, player in result.players { player.name == names[seat] and not player.is_ready }
 
-  // Everyone gets to choose the same number of baths.
-  claim result.bath_count > 0 and result.bath_count % names.size == 0
+  // There are at least four baths, and just enough more for everyone to choose equally often.
+  claim 4 <= result.bath_count < 4 + names.size and result.bath_count % names.size == 0
 
   players = names.map(name => Player { name })
   Board { motifs, players, bath_count: min_baths.round_up(names.size) }
 }
 
 pub fn Board.seat_of(self, name: Str) -> Size {
+  claim result < @players.size and @players[result].name == name
+
   @players.find_where(player => player.name == name) else panic("only a player has a seat")
 }
 
@@ -77,6 +81,7 @@ pub fn Board.mark_ready(edit self, seat: Size) {
   }
 
   claim @baths == old @baths and @dyer == old @dyer
+  claim is_same_game(old self, self)
 
   if @players[seat].is_ready { fail TurnRefusal.already_ready }
   @players[seat].is_ready = true
@@ -90,7 +95,7 @@ pub fn Board.choose_bath(edit self, seat: Size, dye: Dye) {
     @baths == old @baths + [dye] and @dyer == (seat + 1) % @players.size
   }
 
-  claim @players.size == old @players.size
+  claim is_same_game(old self, self)
 
   if @phase is not :dyeing { fail TurnRefusal.not_dyeing }
   if seat != @dyer { fail TurnRefusal.not_the_dyer }
@@ -106,7 +111,7 @@ pub fn Board.choose_bath(edit self, seat: Size, dye: Dye) {
 pub fn Board.remove(edit self, seat: Size) {
   require seat < @players.size, @players.size > 1
   claim @players == (old @players)[..seat] + (old @players)[seat + 1..]
-  claim @baths == old @baths and @bath_count == old @bath_count
+  claim @baths == old @baths and @bath_count == old @bath_count and @motifs == old @motifs
 
   // The dyer keeps their turn, or passes it to the next player if they're the one who left.
   claim @players[@dyer]
@@ -123,4 +128,12 @@ fn phase_once_ready(phase: Phase, players: [Player]) -> Phase {
     :tying | :dyeing => :dyeing
     :sliding | :woven => :woven
   }
+}
+
+// The same players sit in the same seats, and the motifs and the number of baths are the same.
+pub spec fn is_same_game(before: Board, after: Board) -> Bool {
+  after.motifs == before.motifs
+    and after.bath_count == before.bath_count
+    and after.players.size == before.players.size
+    and every seat, player in after.players { player.name == before.players[seat].name }
 }

@@ -1,8 +1,8 @@
 // One game: the board that everyone sees, and the warp that each player keeps secret.
-import ./board { Board, max_players, min_players }
+import ./board { Board, is_same_game, max_players, min_players }
 import ./color { Dye }
 import ./motif { Find, Motif }
-import ./score { is_fair, score, total }
+import ./score { is_fair, score, total, worth }
 import ./warp {
   Cloth, Cord, Thread, Tie, Warp, is_dipped, is_fresh, is_slid, is_tied, is_untied, slack,
 }
@@ -31,6 +31,9 @@ pub fn Game.play(edit self, seat: Size, move: Move) {
   claim succeeds == is_rightful(old self, seat, move)
   claim if fails { self == old self }
 
+  // A warp belongs to a seat, so a move that swapped two names would swap their secrets.
+  claim is_same_game(old @board, @board)
+
   // Everyone enters every bath, and nothing else changes a color.
   claim every each in 0..@warps.size {
     if succeeds and move is :dye(dye) {
@@ -51,6 +54,22 @@ pub fn Game.play(edit self, seat: Size, move: Move) {
 
   // Tying, untying and sliding leave no mark on the board.
   claim if move is not :dye(_) | :ready { @board == old @board }
+
+  // A player says only for themselves that they're ready, and that doesn't pass the turn.
+  claim if succeeds and move is :ready {
+    @board.baths == old @board.baths
+      and @board.dyer == old @board.dyer
+      and every each, player in @board.players {
+        player.is_ready == (each == seat or old @board.players[each].is_ready)
+      }
+  }
+
+  // A bath passes the turn to the next seat, and everyone gets to tie or slide after it.
+  claim if succeeds and move is :dye(dye) {
+    @board.baths == old @board.baths + [dye]
+      and @board.dyer == (seat + 1) % @warps.size
+      and every player in @board.players { not player.is_ready }
+  }
 
   // Only a bath touches another player's warp, and then it leaves their ties for the next one.
   claim every other in 0..@warps.size {
@@ -140,6 +159,7 @@ fn after_bath(take warp: Warp, dye: Dye, is_last: Bool) -> Warp {
 pub fn Game.remove(edit self, seat: Size) {
   require seat < @warps.size, @warps.size > 1
   claim @warps == (old @warps)[..seat] + (old @warps)[seat + 1..]
+  claim @board.players == (old @board.players)[..seat] + (old @board.players)[seat + 1..]
 
   @board.remove(seat)
   @warps.remove(seat)
@@ -150,6 +170,10 @@ pub fn Game.pieces(self) -> List<Piece>? {
   claim (result is not none) == (@board.phase is :woven)
   claim if result is some(pieces) {
     every piece in pieces { piece.finds == score(piece.cloth, @board.motifs) }
+  }
+
+  claim if result is some(pieces) {
+    every seat, piece in pieces { piece.weaver == @board.players[seat].name }
   }
 
   claim if result is some(pieces) {
@@ -167,7 +191,23 @@ pub fn Game.pieces(self) -> List<Piece>? {
 
 // Players who tie for the highest score share the win.
 pub fn winners(pieces: [Piece]) -> List<Text> {
+  claim every name in result {
+    any piece in pieces { piece.weaver == name and is_unbeaten(piece, pieces) }
+  }
+
+  claim every piece in pieces {
+    if is_unbeaten(piece, pieces) { result.has(piece.weaver) }
+  }
+
+  // Somebody always wins.
+  claim result.is_empty() == pieces.is_empty()
+
+  prove if pieces.max_by(piece => worth(piece.finds)) is some(best) { is_unbeaten(best, pieces) }
   pieces
     .filter(piece => pieces.all(rival => total(rival.finds) <= total(piece.finds)))
     .map(piece => piece.weaver)
+}
+
+spec fn is_unbeaten(piece: Piece, pieces: [Piece]) -> Bool {
+  not any rival in pieces { worth(rival.finds) > worth(piece.finds) }
 }

@@ -1,4 +1,5 @@
 import ./board { TurnRefusal }
+import ./color { Color }
 import ./helpers { cloth_of }
 
 const chevron = Motif { shape: :chevron, prized: :red }
@@ -52,6 +53,24 @@ test "equal scores share the win" {
   for dye in [Dye.red, :blue, :red, :blue] { game.bathe(dye) }
   for seat in 0..2 { game.play(seat, :ready) }
   expect winners(game.pieces() else []) == ["ann", "bob"]
+}
+
+test "the highest scores win, wherever they sit" {
+  (points, expected) =
+    each(([6, 3, 0], "p0"), ([0, 3, 6], "p2"), ([3, 6, 3], "p1"), ([6, 3, 6], "p0 p2"))
+
+  pieces = List.filled_by(3, seat => {
+    color: Color = if points[seat] == 6 { :red } else { :blue }
+    finds: List<Find> = if points[seat] == 0 {
+      []
+    } else {
+      [Find { motif: chevron, top: 0, left: 0, color }]
+    }
+
+    Piece { weaver: "p{seat}", cloth: cloth_of([]), finds }
+  })
+
+  expect winners(pieces).join(" ") == expected
 }
 
 test "a player keeps their own warp when another leaves" {

@@ -82,7 +82,7 @@ pub spec fn is_fair(finds: [Find]) -> Bool {
   }
 }
 
-spec fn worth(finds: [Find]) -> Int { finds.sum(find => find.points()) }
+pub spec fn worth(finds: [Find]) -> Int { finds.sum(find => find.points()) }
 
 spec fn best_worth(finds: [Find]) -> Int {
   first = finds.first() else return 0
