@@ -2,7 +2,7 @@
 import ./board { Board, is_same_game, max_players, min_players }
 import ./color { Dye }
 import ./motif { Find, Motif }
-import ./score { is_fair, score, total, worth }
+import ./score { is_best, is_fair, score, total, worth }
 import ./warp {
   Cloth, Cord, Thread, Tie, Warp, is_dipped, is_fresh, is_slid, is_tied, is_untied, slack,
 }
@@ -170,6 +170,10 @@ pub fn Game.pieces(self) -> List<Piece>? {
   claim (result is not none) == (@board.phase is :woven)
   claim if result is some(pieces) {
     every piece in pieces { piece.finds == score(piece.cloth, @board.motifs) }
+  }
+
+  claim if result is some(pieces) {
+    every piece in pieces { is_best(piece.finds, piece.cloth, @board.motifs) }
   }
 
   claim if result is some(pieces) {

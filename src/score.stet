@@ -1,21 +1,13 @@
 // Chooses which of the motifs that show in a cloth count toward its score.
-import ./motif { Find, Motif, find_all }
+import ./motif { Find, Motif, find_all, shows }
 import ./warp { Cloth }
 
 pub fn score(cloth: Cloth, motifs: [Motif]) -> List<Find> {
-  claim is_fair(result)
-  claim every find in result { find_all(cloth, motifs).has(find) }
-  claim every rival: List<Find> {
-    if is_fair(rival) and every find in rival { find_all(cloth, motifs).has(find) } {
-      worth(rival) <= worth(result)
-    }
-  }
+  claim is_best(result, cloth, motifs)
 
   finds = find_all(cloth, motifs)
   prove every rival: List<Find> {
-    if is_fair(rival) and every find in rival { finds.has(find) } {
-      worth(rival) <= best_worth(finds)
-    }
+    if is_allowed(rival, cloth, motifs) { worth(rival) <= best_worth(finds) }
   } by {
     nothing_beats_the_best(finds, rival)
   }
@@ -79,6 +71,18 @@ spec fn are_separate(a: Find, b: Find) -> Bool {
 pub spec fn is_fair(finds: [Find]) -> Bool {
   every i in 0..finds.size, j in 0..finds.size {
     if i != j { are_separate(finds[i], finds[j]) }
+  }
+}
+
+// A weaver could point to each of these in their cloth, and count them all together.
+spec fn is_allowed(finds: [Find], cloth: Cloth, motifs: [Motif]) -> Bool {
+  is_fair(finds) and every find in finds { motifs.has(find.motif) and shows(cloth, find) }
+}
+
+// The best score that the cloth allows.
+pub spec fn is_best(finds: [Find], cloth: Cloth, motifs: [Motif]) -> Bool {
+  is_allowed(finds, cloth, motifs) and every rival: List<Find> {
+    if is_allowed(rival, cloth, motifs) { worth(rival) <= worth(finds) }
   }
 }
 
