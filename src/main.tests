@@ -125,6 +125,65 @@ test "what bob hears before the weaving doesn't depend on ann's secret moves" wi
   })
 }
 
+const full_table: [Str] = ["ann", "bob", "cy", "dee", "eve"]
+
+// Each of the busy players makes these moves, with their own thread in place of `_`. Then they
+// look, and are refused twice.
+fn secret_steps(busy: [Str], lines: [Str]) -> List<Text> {
+  busy.flat_map(name => {
+    thread = "abcde".char_list()[full_table.find(name) else panic("no such player")]
+    (lines + ["look", "untie 5", "knit"]).map(line => "{name} {line.replace("_", "{thread}")}")
+  })
+}
+
+// All that the viewer is sent during a game of five, up to the weaving. One other player quits
+// while tying, one runs out of time, and one vanishes while sliding. Fay sits at another table, and
+// Gus comes too late.
+fn heard_at_full_table(viewer: Str, busy: [Str]) -> Text {
+  others = full_table.filter(name => name != viewer)
+  (quitter, vanisher, sleeper) = (others[0], others[1], others[2])
+  staying = full_table.filter(name => name != quitter)
+  still_busy = busy.filter(name => name != quitter)
+  var heard = ""
+  act(edit heard, viewer, full_table.map(name => "{name} join {name}") + ["fay join fay loft"])
+  act(edit heard, viewer, ["ann start", "gus join gus"])
+  act(edit heard, viewer, secret_steps(busy, ["tie _ 3-9", "tie _ 12"]) + ["{quitter} quit"])
+
+  for bath, dye in ["red", "blue", "red", "blue", "yellow"] {
+    act(edit heard, viewer, secret_steps(still_busy, ["untie 1", "tie _ {4 + bath}"]))
+    on_time = staying.filter(name => bath > 0 or name != sleeper)
+    act(edit heard, viewer, on_time.map(name => "{name} ready"))
+    if bath == 0 { wait(35s) }
+    act(edit heard, viewer, ["{staying[bath % staying.size]} dye {dye}"])
+  }
+
+  act(edit heard, viewer, secret_steps(still_busy, ["slide _ left", "slide _ left 4"]))
+  close(vanisher)
+  act(edit heard, viewer, ["{sleeper} ready", "{viewer} look", "{viewer} help"])
+  for name in full_table.filter(name => name != vanisher) + ["fay", "gus"] { close(name) }
+  heard
+}
+
+fn act(edit heard: Text, viewer: Str, steps: [Text]) {
+  heard.add(play(steps.join(";")).get(viewer) else receive(viewer))
+}
+
+test "at a full table, nobody's secret moves change what anyone else is sent" with scenarios {
+  viewer = each("ann", "bob", "cy", "dee", "eve", "fay", "gus")
+  settings = ["--listen", "127.0.0.1:8090", "--seed", "1", "--turn-time", "30s"]
+  scenarios.run(main, settings: settings, () => {
+    heard = heard_at_full_table(viewer, full_table)
+    if full_table.has(viewer) {
+      expect heard.count("has left.") == 2 and heard.count("has run out of time.") == 1
+      expect heard.contains("Slides left: 2.") and not heard.contains("The cloths are woven.")
+    }
+
+    send_sigterm()
+    start([])
+    expect heard_at_full_table(viewer, full_table.filter(name => name == viewer)) == heard
+  })
+}
+
 test "a command at the wrong time is refused, and only its sender hears" with scenarios {
   with_server(() => {
     expect send("ann", "start").ends_with("! Sit down first. Type: join NAME\n")

@@ -1,3 +1,6 @@
+import ./draw { thread_letter }
+import ./warp { Tie }
+
 // With few names, random steps often meet the same player.
 type Name = ann | bob | cy
 type Event = join(Name) | leave(Name) | act(Name, Action) | all_ready | time_passes
@@ -32,4 +35,47 @@ test "whatever has happened, a game ends by the clock alone" (events: List<Event
   }
 
   expect room.game is none
+}
+
+// Gives each of these players a warp that's unlike the others', as far as the step allows.
+fn Room.work_in_secret(edit self, places: [Int], now: MonotonicTime, edit rng: Rng) {
+  for place in places {
+    tie = Tie { top: place, bottom: place, left: 3, right: 8 }
+    for action in [Action.play(:tie(tie)), :play(:slide(place, 1)), :look] {
+      @act("p{place}", action, now, edit rng)
+    }
+  }
+}
+
+// All that the viewer is told, if the leaver goes at one step of a game that runs on the clock.
+fn told_before_weaving(count: Int, busy: [Int], viewer: Int, leaver: Int, stage: Int) -> Text {
+  var room = Room("main", 1m), rng = random.new(1), now = Clock.monotonic(), told = ""
+  for place in 0..count { room.join("p{place}") }
+  room.act("p0", :start, now, edit rng)
+  for step in 0..=stage {
+    room.work_in_secret(busy, now, edit rng)
+    if step < stage {
+      now += 1m
+      room.hurry(now, edit rng)
+    }
+
+    told.add(room.take_output("p{viewer}").text)
+  }
+
+  room.leave("p{leaver}", now)
+  room.act("p{viewer}", :look, now, edit rng)
+  expect room.game is not none
+  told + room.take_output("p{viewer}").text
+}
+
+test "whoever leaves, and at whichever step, no seat is told of another's warp" {
+  (count, sliding) = each((2, 8), (3, 12), (4, 8), (5, 10))
+  viewer = each(0..count)
+  leaver = (viewer + each(1..count)) % count
+  stage = each(0, 3, sliding)  // tying, choosing the second bath, and sliding
+
+  told = told_before_weaving(count, [viewer], viewer, leaver, stage)
+  expect told.contains("Cords: (1) {thread_letter(viewer)} 4-9")
+  expect told_before_weaving(count, List.filled_by(count, place => place), viewer, leaver, stage)
+    == told
 }
