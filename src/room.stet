@@ -1,9 +1,11 @@
 // One table: who sits there, the game that they're playing, and what each of them is told.
+part secrecy
+
 import random { Rng }
 import ./board { Phase, TurnRefusal, max_players, min_players }
 import ./game { Game, Move }
 import ./motif
-import ./outbox { Outbox }
+import ./outbox { Outbox, is_added }
 import ./screen
 import ./warp { WarpRefusal }
 
@@ -112,10 +114,13 @@ pub fn Room.hurry(edit self, now: MonotonicTime, edit rng: Rng) {
   }
 
   for seat, player in board.players {
-    if not board.is_waiting_for(seat) { continue }
-    @tell_everyone("{player.name} has run out of time.")
-    @play(player.name, move, now) catch _ { panic("the game was waiting for this move") }
+    if board.is_waiting_for(seat) { @time_out(player.name, move, now) }
   }
+}
+
+fn Room.time_out(edit self, name: Str, move: Move, now: MonotonicTime) {
+  @tell_everyone("{name} has run out of time.")
+  @play(name, move, now) catch _ { panic("the game was waiting for this move") }
 }
 
 fn step_of(game: Game) -> Step {
@@ -128,15 +133,27 @@ fn step_of(game: Game) -> Step {
 
 // Tells the players where the game has got to, after a move or a departure that they all saw.
 fn Room.announce_progress(edit self, before: Step, now: MonotonicTime) {
+  claim if old @game is some(game) and game.board.phase is not :woven {
+    self == Room { ..old self, guests: @guests, deadline: @deadline }
+      and @deadline == (if step_of(game) == before { old @deadline } else { now + @turn_time })
+      and @guests.size == old @guests.size
+      and every at, guest in @guests {
+        is_told(old @guests[at], guest, news(game, before, guest.name))
+      }
+  }
+
   game = @game else panic("only a game makes progress")
   if game.pieces() is some(pieces) { return @finish(screen.results(pieces)) }
-  if step_of(game) == before { return @tell_everyone(screen.waiting(game.board)) }
+  if step_of(game) != before { @deadline = now + @turn_time }
+  @tell_each(@guests.map(guest => news(game, before, guest.name)))
+}
 
-  @deadline = now + @turn_time
-  if game.board.phase is not :dyeing { return @show_overviews() }
-  for edit guest in @guests {
-    guest.outbox.add(screen.prompt(game.board, game.board.seat_of(guest.name)))
-  }
+// What one player is told when the game has moved, but isn't over.
+fn news(game: Game, before: Step, name: Str) -> Text {
+  seat = game.board.seat_of(name)
+  if step_of(game) == before { return screen.waiting(game.board) }
+  if game.board.phase is :dyeing { return screen.prompt(game.board, seat) }
+  screen.overview(game.board, seat, game.warp_of(seat))
 }
 
 fn Room.finish(edit self, results: Str) {
@@ -146,7 +163,12 @@ fn Room.finish(edit self, results: Str) {
 }
 
 fn Room.show_overviews(edit self) {
-  for name in @guests.map(guest => guest.name) { @tell(name, @overview(name)) }
+  claim self == Room { ..old self, guests: @guests } and @guests.size == old @guests.size
+  claim every at, guest in @guests {
+    is_told(old @guests[at], guest, (old self).overview(guest.name))
+  }
+
+  @tell_each(@guests.map(guest => @overview(guest.name)))
 }
 
 fn Room.overview(self, name: Str) -> Text {
@@ -171,10 +193,37 @@ fn Room.guest(self, name: Str) -> edit Guest {
   @guests.first_where(guest => guest.name == name) else panic("only a seated player acts")
 }
 
-pub fn Room.tell(edit self, name: Str, message: Str) { @guest(name).outbox.add(message) }
+pub fn Room.tell(edit self, name: Str, message: Str) {
+  claim self == Room { ..old self, guests: @guests } and @guests.size == old @guests.size
+  claim every at, guest in @guests {
+    if (old @guests).find_where(each => each.name == name) == at {
+      is_told(old @guests[at], guest, message)
+    } else {
+      guest == old @guests[at]
+    }
+  }
+
+  @guest(name).outbox.add(message)
+}
 
 fn Room.tell_everyone(edit self, message: Str) {
+  claim self == Room { ..old self, guests: @guests } and @guests.size == old @guests.size
+  claim every at, guest in @guests { is_told(old @guests[at], guest, message) }
+
   for edit guest in @guests { guest.outbox.add(message) }
+}
+
+// There's one message for each guest, in the order that they sit.
+fn Room.tell_each(edit self, messages: [Text]) {
+  require messages.size == @guests.size
+  claim self == Room { ..old self, guests: @guests } and @guests.size == old @guests.size
+  claim every at, guest in @guests { is_told(old @guests[at], guest, messages[at]) }
+
+  for at, edit guest in @guests { guest.outbox.add(messages[at]) }
+}
+
+spec fn is_told(before: Guest, after: Guest, message: [u8]) -> Bool {
+  after.name == before.name and is_added(before.outbox, after.outbox, message)
 }
 
 pub fn Room.has_output(self, name: Str) -> Bool { not @guest(name).outbox.text.is_empty() }

@@ -153,13 +153,11 @@ spec fn is_under_cord(warp: Warp, thread: Int, cell: Int) -> Bool {
   any cord in warp.cords { cord is some(tie) and is_inside(tie, thread, cell) }
 }
 
-// One spare cord now holds the tie, and nothing else has changed.
+// The first spare cord now holds the tie, and nothing else has changed.
 pub spec fn is_tied(before: Warp, after: Warp, tie: Tie) -> Bool {
-  any cord: Cord {
-    before.cords[cord] is none
-      and after.cords[cord] == tie
-      and differs_only_in_cord(before, after, cord)
-  }
+  before.cords.find_where(cord => cord is none) is some(spare)
+    and after.cords[spare] == tie
+    and differs_only_in_cord(before, after, spare)
 }
 
 pub spec fn is_untied(before: Warp, after: Warp, cord: Cord) -> Bool {

@@ -1,0 +1,190 @@
+// Proves that until the weaving, what a table tells a player doesn't depend on anyone else's warp.
+// Nothing calls this code. If Room gets another way to change, give Twins a method for it.
+part of room
+
+import ./color { Dye }
+import ./warp { Cord, Thread, Tie }
+
+// One table in two worlds. Other players make what secret moves they like in each, and all else
+// happens in both. Every method has to keep the claims, so they hold after any sequence of them.
+pub type Twins { viewer: Text, a: Room, b: Room, rng_a: Rng, rng_b: Rng }
+  claim look_alike(@a, @b, @viewer)
+  // All tables share the generator, so a draw from it could be noticed too.
+  claim @rng_a == @rng_b
+
+pub fn Twins.new(viewer: Str, room: Room, rng: Rng) -> Twins {
+  Twins { viewer, a: room, b: room, rng_a: rng, rng_b: rng }
+}
+
+pub fn Twins.swap(edit self) {
+  self = Twins { viewer: @viewer, a: @b, b: @a, rng_a: @rng_b, rng_b: @rng_a }
+}
+
+// This happens in just one world, so the viewer can't tell whether it happened at all.
+pub fn Twins.act_in_secret(edit self, name: Str, action: Action, now: MonotonicTime) {
+  proved require name != @viewer, action is :look | :play(:tie(_) | :untie(_) | :slide(_, _))
+
+  @a.act(name, action, now, edit @rng_a)
+}
+
+// Nor can they tell what another player's connection is told, or when it sends that.
+pub fn Twins.tell_in_secret(edit self, name: Str, message: Str) {
+  proved require name != @viewer
+
+  @a.tell(name, message)
+}
+
+pub fn Twins.take_output_in_secret(edit self, name: Str) {
+  proved require name != @viewer
+
+  _ = @a.take_output(name)
+}
+
+// Each kind of action has a method of its own, since one proof of them all is too long to find.
+pub fn Twins.act(edit self, name: Str, action: Action, now: MonotonicTime) {
+  proved require not (action is :play(:ready) and is_last_to_finish(@a, name))
+
+  match action {
+    :start => @start(name, now)
+    :play(:ready) => @ready(name, now)
+    :play(:dye(dye)) => @dye(name, dye, now)
+    _ if name != @viewer => {
+      @act_in_secret(name, action, now)
+      @swap()
+      @act_in_secret(name, action, now)
+      @swap()
+    }
+    :look => @look(now)
+    :play(:tie(tie)) => @tie(tie, now)
+    :play(:untie(cord)) => @untie(cord, now)
+    :play(:slide(thread, distance)) => @slide(thread, distance, now)
+  }
+}
+
+fn Twins.start(edit self, name: Str, now: MonotonicTime) {
+  @a.act(name, :start, now, edit @rng_a)
+  @b.act(name, :start, now, edit @rng_b)
+}
+
+fn Twins.ready(edit self, name: Str, now: MonotonicTime) {
+  proved require not is_last_to_finish(@a, name)
+
+  @a.act(name, :play(:ready), now, edit @rng_a)
+  @b.act(name, :play(:ready), now, edit @rng_b)
+}
+
+fn Twins.dye(edit self, name: Str, dye: Dye, now: MonotonicTime) {
+  @a.act(name, :play(:dye(dye)), now, edit @rng_a)
+  @b.act(name, :play(:dye(dye)), now, edit @rng_b)
+  prove if @a.game is some(x) and @b.game is some(y) { x.board == y.board }
+  prove if @a.game is some(x) and @b.game is some(y) { games_look_alike(x, y, @viewer) }
+}
+
+fn Twins.look(edit self, now: MonotonicTime) {
+  @a.act(@viewer, :look, now, edit @rng_a)
+  @b.act(@viewer, :look, now, edit @rng_b)
+}
+
+fn Twins.tie(edit self, tie: Tie, now: MonotonicTime) {
+  @a.act(@viewer, :play(:tie(tie)), now, edit @rng_a)
+  @b.act(@viewer, :play(:tie(tie)), now, edit @rng_b)
+  prove if @a.game is some(x) and @b.game is some(y) { games_look_alike(x, y, @viewer) }
+}
+
+fn Twins.untie(edit self, cord: Cord, now: MonotonicTime) {
+  @a.act(@viewer, :play(:untie(cord)), now, edit @rng_a)
+  @b.act(@viewer, :play(:untie(cord)), now, edit @rng_b)
+  prove if @a.game is some(x) and @b.game is some(y) { games_look_alike(x, y, @viewer) }
+}
+
+fn Twins.slide(edit self, thread: Thread, distance: Int, now: MonotonicTime) {
+  @a.act(@viewer, :play(:slide(thread, distance)), now, edit @rng_a)
+  @b.act(@viewer, :play(:slide(thread, distance)), now, edit @rng_b)
+  prove if @a.game is some(x) and @b.game is some(y) { games_look_alike(x, y, @viewer) }
+}
+
+// A refusal to join doesn't go through an outbox, so it's compared here.
+pub fn Twins.join(edit self, name: Str) -> Bool fails nothing {
+  claim result
+
+  refusal_to_join(edit @a, name) == refusal_to_join(edit @b, name)
+}
+
+fn refusal_to_join(edit room: Room, name: Str) -> JoinRefusal? {
+  room.join(name) catch refusal { return refusal }
+  none
+}
+
+pub fn Twins.leave(edit self, name: Str, now: MonotonicTime) {
+  proved require not is_last_to_finish(@a, name)
+
+  @a.leave(name, now)
+  @b.leave(name, now)
+}
+
+// These two are the steps of `Room.hurry`, which chooses them from the board and the generator.
+pub fn Twins.time_out_worker(edit self, name: Str, now: MonotonicTime) {
+  proved require not is_last_to_finish(@a, name)
+
+  @a.time_out(name, :ready, now)
+  @b.time_out(name, :ready, now)
+}
+
+pub fn Twins.time_out_dyer(edit self, name: Str, dye: Dye, now: MonotonicTime) {
+  @a.time_out(name, :dye(dye), now)
+  @b.time_out(name, :dye(dye), now)
+  prove if @a.game is some(x) and @b.game is some(y) { x.board == y.board }
+  prove if @a.game is some(x) and @b.game is some(y) { games_look_alike(x, y, @viewer) }
+}
+
+pub fn Twins.tell(edit self, name: Str, message: Str) {
+  @a.tell(name, message)
+  @b.tell(name, message)
+}
+
+// The viewer's connection is given the same bytes to send in both worlds.
+pub fn Twins.take_output(edit self) -> Bool {
+  claim result
+
+  @a.has_output(@viewer) == @b.has_output(@viewer)
+    and @a.take_output(@viewer) == @b.take_output(@viewer)
+}
+
+// The baths are over and everyone else is ready, so the cloths are woven once this player is too.
+spec fn is_last_to_finish(room: Room, name: Str) -> Bool {
+  room.game is some(game)
+    and game.board.baths.size == game.board.bath_count
+    and every player in game.board.players { player.is_ready or player.name == name }
+}
+
+// The two tables differ at most in other players' warps, and in what those players have been told.
+spec fn look_alike(a: Room, b: Room, viewer: Str) -> Bool {
+  a.name == b.name
+    and a.turn_time == b.turn_time
+    and a.deadline == b.deadline
+    and guests_look_alike(a.guests, b.guests, viewer)
+    and match (a.game, b.game) {
+      (some(x), some(y)) => games_look_alike(x, y, viewer)
+      (none, none) => true
+      else => false
+    }
+}
+
+spec fn guests_look_alike(a: [Guest], b: [Guest], viewer: Str) -> Bool {
+  a.size == b.size and every at in 0..a.size {
+    a[at].name == b[at].name and if a[at].name == viewer { a[at].outbox == b[at].outbox }
+  }
+}
+
+spec fn games_look_alike(a: Game, b: Game, viewer: Str) -> Bool {
+  a.board == b.board and every seat, player in a.board.players {
+    if player.name == viewer { a.warp_of(seat) == b.warp_of(seat) }
+  }
+}
+
+proof fn news_is_alike(a: Game, b: Game, before: Step, viewer: Str) {
+  require games_look_alike(a, b, viewer)
+
+  about games_look_alike(a, b, viewer), news(a, before, viewer), news(b, before, viewer)
+  claim if news(a, before, viewer) returns x and news(b, before, viewer) returns y { x == y }
+}
