@@ -44,6 +44,8 @@ pub fn Room.join(edit self, name: Str) {
 }
 
 pub fn Room.leave(edit self, name: Str, now: MonotonicTime) {
+  claim before Game.remove(game, seat) { is_seat_of(game, seat, name) }
+
   position = @guests.find_where(guest => guest.name == name) else return
   @guests.remove(position)
   @tell_everyone("{name} has left. {@roll_call()}")
@@ -56,6 +58,13 @@ pub fn Room.leave(edit self, name: Str, now: MonotonicTime) {
 }
 
 pub fn Room.act(edit self, name: Str, action: Action, now: MonotonicTime, edit rng: Rng) {
+  // The move that's played is the one that was asked for, in the seat of the player who asked.
+  claim before Game.play(game, seat, move) {
+    action == :play(move) and is_seat_of(game, seat, name)
+  }
+
+  claim Game.play.calls.size == if action is :play(_) and old @game is not none { 1 } else { 0 }
+
   match action {
     :start => @start(name, now, edit rng)
     :look => @tell(name, @overview(name))
@@ -105,6 +114,10 @@ pub fn Room.is_overdue(self, now: MonotonicTime) -> Bool {
 // Ends a step that's out of time. Whoever is late keeps their warp as it stands, and a late dyer's
 // bath is drawn by lot.
 pub fn Room.hurry(edit self, now: MonotonicTime, edit rng: Rng) {
+  // Nobody is hurried early, and the clock never ties, unties or slides for anyone.
+  claim if not (old @deadline is some(deadline) and now >= deadline) { self == old self }
+  claim before Game.play(_, _, move) { move is :ready | :dye(_) }
+
   if not @is_overdue(now) { return }
   board = (@game else panic("only a game is overdue")).board
   move: Move = if board.phase is :dyeing {
@@ -121,6 +134,10 @@ pub fn Room.hurry(edit self, now: MonotonicTime, edit rng: Rng) {
 fn Room.time_out(edit self, name: Str, move: Move, now: MonotonicTime) {
   @tell_everyone("{name} has run out of time.")
   @play(name, move, now) catch _ { panic("the game was waiting for this move") }
+}
+
+spec fn is_seat_of(game: Game, seat: Int, name: Str) -> Bool {
+  game.board.players.get(seat) is some(player) and player.name == name
 }
 
 fn step_of(game: Game) -> Step {
