@@ -259,6 +259,31 @@ test "a late player keeps their ties, and a late dyer's bath is drawn" with scen
   })
 }
 
+test "nothing that's typed during a step, and nobody's leaving, puts off its end" with scenarios {
+  with_server(() => {
+    _ = play("ann join ann; bob join bob; cy join cy; ann start; bob ready")
+    wait(4m)
+    _ = play("ann start; ann look; ann dye red; ann knit; bob ready; dee join dee; cy quit")
+    wait(65s)
+    expect receive("bob").starts_with("ann has run out of time.")
+  })
+}
+
+test "every table is kept to time, in its second game too" with scenarios {
+  scenarios.run(main, settings: ["--listen", "127.0.0.1:8090", "--turn-time", "10s"], () => {
+    tables = ["attic", "loft", "shed"]
+    for name in tables { _ = play("{name}1 join ann {name}; {name}2 join bob {name}") }
+    for _ in 0..2 {
+      for name in tables { _ = send("{name}1", "start") }
+      wait(5s)
+      for name in tables { expect not receive("{name}2").contains("out of time") }
+      wait(100s)
+      for name in tables { expect receive("{name}2").contains("The cloths are woven.") }
+      wait(30s)
+    }
+  })
+}
+
 test "a game ends even if nobody moves, and then the clock stops" with scenarios {
   scenarios.run(main, settings: ["--listen", "127.0.0.1:8090", "--turn-time", "2s"], () => {
     _ = play(opening)

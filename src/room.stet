@@ -2,7 +2,7 @@
 part secrecy
 
 import random { Rng }
-import ./board { Phase, TurnRefusal, max_players, min_players }
+import ./board { Board, Phase, TurnRefusal, max_players, min_players }
 import ./game { Game, Move }
 import ./motif
 import ./outbox { Outbox, is_added }
@@ -36,6 +36,8 @@ pub fn Room.new(name: Str, turn_time: Duration) -> Room { Room { name, turn_time
 pub fn Room.is_empty(self) -> Bool { @guests.is_empty() }
 
 pub fn Room.join(edit self, name: Str) {
+  claim if old @game is not none { fails and self == old self }
+
   if @guests.any(guest => guest.name == name) { fail JoinRefusal.name_taken }
   if @game is not none { fail JoinRefusal.game_under_way }
   if @guests.size >= max_players { fail JoinRefusal.table_full }
@@ -45,6 +47,7 @@ pub fn Room.join(edit self, name: Str) {
 
 pub fn Room.leave(edit self, name: Str, now: MonotonicTime) {
   claim before Game.remove(game, seat) { is_seat_of(game, seat, name) }
+  claim keeps_time(old self, self, now)
 
   position = @guests.find_where(guest => guest.name == name) else return
   @guests.remove(position)
@@ -64,6 +67,7 @@ pub fn Room.act(edit self, name: Str, action: Action, now: MonotonicTime, edit r
   }
 
   claim Game.play.calls.size == if action is :play(_) and old @game is not none { 1 } else { 0 }
+  claim keeps_time(old self, self, now)
 
   match action {
     :start => @start(name, now, edit rng)
@@ -132,12 +136,31 @@ pub fn Room.hurry(edit self, now: MonotonicTime, edit rng: Rng) {
 }
 
 fn Room.time_out(edit self, name: Str, move: Move, now: MonotonicTime) {
+  claim keeps_time(old self, self, now)
+
   @tell_everyone("{name} has run out of time.")
   @play(name, move, now) catch _ { panic("the game was waiting for this move") }
 }
 
 spec fn is_seat_of(game: Game, seat: Int, name: Str) -> Bool {
   game.board.players.get(seat) is some(player) and player.name == name
+}
+
+// Each step gets the full time when it begins, and nothing that's done during it buys any more.
+spec fn keeps_time(before: Room, after: Room, now: MonotonicTime) -> Bool {
+  game = after.game else return true
+  after.turn_time == before.turn_time
+    and if before.game is some(earlier) and is_same_step(earlier.board, game.board) {
+      after.deadline == before.deadline
+    } else {
+      after.deadline == now + before.turn_time
+    }
+}
+
+spec fn is_same_step(a: Board, b: Board) -> Bool {
+  a.phase == b.phase
+    and a.baths == b.baths
+    and if a.phase is :dyeing { a.players[a.dyer].name == b.players[b.dyer].name }
 }
 
 fn step_of(game: Game) -> Step {

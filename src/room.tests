@@ -79,3 +79,18 @@ test "whoever leaves, and at whichever step, no seat is told of another's warp" 
   expect told_before_weaving(count, List.filled_by(count, place => place), viewer, leaver, stage)
     == told
 }
+
+test "a late dyer's bath may be any of the open vats" {
+  var room = Room("main", 1m), rng = random.new(1), now = Clock.monotonic(), drawn = Set<Dye>()
+  for name in ["ann", "bob"] { room.join(name) }
+  for _ in 0..20 {
+    room.act("ann", :start, now, edit rng)
+    for _ in 0..9 {
+      if room.game?.board.baths.first() is some(dye) { drawn.add(dye) }
+      now += 1m
+      room.hurry(now, edit rng)
+    }
+  }
+
+  expect drawn.size == 3
+}
