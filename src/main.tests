@@ -50,6 +50,23 @@ test "a stranger's bad line closes the connection, and a player's doesn't" with 
   })
 }
 
+test "a visitor who has typed a command, even badly, may then mistype" with scenarios {
+  with_server(() => {
+    expect not write_bytes("ann", "\n{each("help", "join", "start")}\n", 1s).is_closed()
+    expect send("ann", "knit") == "! That isn't a command. Type: help\n"
+    expect send("ann", "quit") == "Goodbye.\n"
+  })
+}
+
+test "a visitor's line may have 256 bytes, and no more" with scenarios {
+  with_server(() => {
+    expect send("ann", "join ann".pad_end(256)).contains("ann sits down.")
+    reply = write_bytes("bob", "{"join bob".pad_end(257)}\n", 1s)
+    expect reply.bytes().ends_with("! That line is too long. Goodbye.\n")
+    expect receive("ann") == ""
+  })
+}
+
 test "a silent visitor is sent away, and a seated player may wait" with scenarios {
   with_server(() => {
     _ = send("ann", "join ann")
@@ -315,5 +332,24 @@ test "a player who stops reading delays nobody, and loses their seat" with scena
 
     expect heard.count("The cloths are woven.") == 10
     expect heard.count("has left.") == 1 and heard.contains("bob has left.")
+  })
+}
+
+test "a player who falls too far behind is told so, and loses their seat" with scenarios {
+  with_server(() => {
+    table_name = "t".repeat(16)
+    _ = send("bob", "join bob {table_name}")
+
+    // Bob reads nothing while a crowd comes and goes, too fast for his connection to time out.
+    _ = tasks.map_index(4, lane => {
+      for visit in 0..250 {
+        name = "visitor{lane}x{visit}"
+        _ = write_bytes(name, "join {name} {table_name}\nquit\n", 1s)
+        close(name)
+      }
+    })
+
+    expect receive("bob").ends_with("! You fell too far behind. Goodbye.\n")
+    expect send("cy", "join cy {table_name}").contains("At table {table_name}: cy.")
   })
 }

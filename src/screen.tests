@@ -32,7 +32,8 @@ fn piece_of(weaver: Str, rows: [Str]) -> Piece {
 test "the results say where each motif is, and who won" {
   pieces = [piece_of("ann", []), piece_of("bob", ["", "", "", ".R", ".R", ".R"])]
   text = results(pieces)
-  expect text.contains("ann's cloth scores 0:")
+  expect text.contains("ann's cloth scores 0:\n{draw.woven(pieces[0].cloth)}\n")
+  expect text.contains("bob's cloth scores 4:\n{draw.woven(pieces[1].cloth)}\n")
   expect text.contains("\n   4 for the red reed at d-f 3-5, in the prized color\n")
   expect text.ends_with("Scores: ann 0, bob 4. bob wins!")
   expect results([piece_of("ann", []), piece_of("bob", [])]).ends_with("ann and bob share the win!")
