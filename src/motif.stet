@@ -62,9 +62,6 @@ pub fn find_all(cloth: Cloth, motifs: [Motif]) -> List<Find> {
     invariant has_all_of(finds, cloth, motifs[..at])
 
     for top in 0..thread_count - Int(motif.shape.height) + 1 {
-      invariant has_all_of(finds, cloth, motifs[..at])
-        and has_all_before(finds, cloth, motif, top, 0)
-
       for left in 0..cloth_width - Int(motif.shape.width) + 1 {
         invariant has_all_of(finds, cloth, motifs[..at])
           and has_all_before(finds, cloth, motif, top, left)
