@@ -19,7 +19,8 @@
 - A name or a table is 1 to 16 ASCII letters or digits, and case doesn't matter. The default table is `main`. There are no passwords, so anyone who knows a table's name may sit there between games.
 - Nobody can join a table during its game.
 - Baths are chosen in the order that players sat down. After each game the first chooser moves to the end.
-- `ready` and slides can't be taken back. A refused slide costs nothing. Ties may overlap, and stay on until they're untied.
+- `ready` and slides can't be taken back. A refused slide costs nothing. A tie takes the first spare cord. Ties may overlap, and stay on until they're untied.
+- Nothing that happens during a step extends its time. If the dyer leaves, the next dyer gets the full time.
 - When a step runs out of time, late players are marked ready as they stand, and a late dyer's bath is drawn by lot.
 - A player who quits or loses their connection forfeits, and can't return to that game. The rest play on with the same number of baths, even if only one is left.
 - Players who tie for the highest score share the win.
