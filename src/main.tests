@@ -232,6 +232,16 @@ test "when the dyer leaves the next player chooses, and the last one may finish"
   })
 }
 
+test "if the first chooser leaves mid-game, the next in line opens the next game" with scenarios {
+  with_server(() => {
+    _ = play("ann join ann; bob join bob; cy join cy; ann start; ann ready; bob ready; cy ready")
+    _ = play("ann dye red; ann quit")
+    wait(1h)
+    expect receive("bob").contains("The cloths are woven.")
+    expect send("bob", "start").contains("Baths: (bob) (cy) (bob) (cy)")
+  })
+}
+
 test "a table that everyone has left in mid-game is free again" with scenarios {
   with_server(() => {
     _ = play("{opening}; ann quit; bob quit")
