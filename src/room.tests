@@ -94,3 +94,37 @@ test "a late dyer's bath may be any of the open vats" {
 
   expect drawn.size == 3
 }
+
+// How many of a game's steps a player stays for. The longest game has 13.
+type Stay = Int where 0 <= it <= 20
+
+test "only choosing the first bath sends a player to the end of the line" (games: [[Stay; 5]; 3]) {
+  var room = Room("main", 1m), rng = random.new(1), now = Clock.monotonic(), line = List<Text>()
+  names: [Text] = ["ann", "bob", "cy", "dee", "eve"]
+  for stays in games {
+    newcomers = names.filter(name => not line.has(name))
+    for name in newcomers { room.join(name) }
+    line += newcomers
+    room.act(line[0], :start, now, edit rng)
+
+    var step = 0, first_chooser: Text? = none
+    while room.game is not none {
+      for at, name in names {
+        if stays[at] != step { continue }
+        room.leave(name, now)
+        line.retain(other => other != name)
+      }
+
+      step += 1
+      now += 1m
+      room.hurry(now, edit rng)
+      for name in line {
+        told = room.take_output(name).text
+        if first_chooser is none and told.contains("{name} chooses ") { first_chooser = name }
+      }
+    }
+
+    line = line.filter(name => name != first_chooser) + line.filter(name => name == first_chooser)
+    expect room.guests.map(guest => guest.name) == line
+  }
+}
