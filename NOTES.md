@@ -18,7 +18,7 @@
 ## Other rules that a player would notice
 - A name or a table is 1 to 16 ASCII letters or digits, and case doesn't matter. The default table is `main`. There are no passwords, so anyone who knows a table's name may sit there between games.
 - Nobody can join a table during its game.
-- Baths are chosen in the order that players sat down. After each game the first chooser moves to the end.
+- Baths are chosen in the order that players sat down. After each game, whoever chose its first bath moves to the end. If they've left, nobody moves.
 - `ready` and slides can't be taken back. A refused slide costs nothing. A tie takes the first spare cord. Ties may overlap, and stay on until they're untied.
 - Nothing that happens during a step extends its time. If the dyer leaves, the next dyer gets the full time.
 - When a step runs out of time, late players are marked ready as they stand, and a late dyer's bath is drawn by lot.

@@ -18,7 +18,8 @@ pub type Board {
   pub readonly players: List<Player>,
   pub readonly bath_count: Size,
   pub readonly baths: List<Dye> = [],
-  pub readonly dyer: Size = 0,  // the seat that chooses the next bath
+  pub readonly dyer: Size = 0,            // the seat that chooses the next bath
+  pub readonly first_dyer: Text? = none,  // who chose the first bath, even if they've since left
   pub readonly phase: Phase = :tying,
 }
   claim @dyer < @players.size
@@ -101,6 +102,7 @@ pub fn Board.choose_bath(edit self, seat: Size, dye: Dye) {
   if seat != @dyer { fail TurnRefusal.not_the_dyer }
   if not @open_vats().has(dye) { fail TurnRefusal.vat_is_resting }
 
+  if @baths.is_empty() { @first_dyer = @players[seat].name }
   @baths.push(dye)
   @dyer = (@dyer + 1) % @players.size
   @players = @players.map(player => Player { name: player.name })

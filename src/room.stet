@@ -183,7 +183,7 @@ fn Room.announce_progress(edit self, before: Step, now: MonotonicTime) {
   }
 
   game = @game else panic("only a game makes progress")
-  if game.pieces() is some(pieces) { return @finish(screen.results(pieces)) }
+  if game.pieces() is some(pieces) { return @finish(game.board, screen.results(pieces)) }
   if step_of(game) != before { @deadline = now + @turn_time }
   @tell_each(@guests.map(guest => news(game, before, guest.name)))
 }
@@ -196,9 +196,14 @@ fn news(game: Game, before: Step, name: Str) -> Text {
   screen.overview(game.board, seat, game.warp_of(seat))
 }
 
-fn Room.finish(edit self, results: Str) {
+fn Room.finish(edit self, board: Board, results: Str) {
   @game = none
-  @guests.push(@guests.remove(0))  // Someone else chooses the first bath next time.
+
+  // Someone else chooses the first bath next time.
+  if @guests.find_where(guest => guest.name == board.first_dyer) is some(position) {
+    @guests.push(@guests.remove(position))
+  }
+
   @tell_everyone("{results}\n{@invitation()}")
 }
 

@@ -128,6 +128,7 @@ pub fn Twins.time_out_worker(edit self, name: Str, now: MonotonicTime) {
 
   @a.time_out(name, :ready, now)
   @b.time_out(name, :ready, now)
+  prove if @a.game is some(x) and @b.game is some(y) { games_look_alike(x, y, @viewer) }
 }
 
 pub fn Twins.time_out_dyer(edit self, name: Str, dye: Dye, now: MonotonicTime) {
