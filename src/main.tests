@@ -321,6 +321,26 @@ test "a game ends even if nobody moves, and then the clock stops" with scenarios
   })
 }
 
+// Starts a game at a new table, and returns the motifs on offer with their prized colors.
+fn offer_at(table_name: Str) -> Text {
+  _ = play("{table_name}1 join ann {table_name}; {table_name}2 join bob {table_name}")
+  send("{table_name}1", "start").split_text("\n\n").get(1) else panic("the game didn't start")
+}
+
+test "a seed deals the same motifs after a dyer has run out of time" with scenarios {
+  with_server(() => {
+    _ = offer_at("attic")
+    offer = offer_at("loft")
+    expect offer.starts_with("Motifs on offer")
+
+    send_sigterm()
+    start([])
+    _ = offer_at("shed")
+    wait(11m)
+    expect offer_at("barn") == offer
+  })
+}
+
 test "help is there before and after sitting down" with scenarios {
   with_server(() => {
     expect send("ann", "help").contains("Bound cells keep their color")
