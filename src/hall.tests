@@ -1,0 +1,33 @@
+import ./game { Move }
+
+type Event = play(is_ann: Bool, move: Move) | time_passes | visitor_is_refused
+
+// What's shown to whoever starts the second game, after these events in the first.
+fn second_deal(seed: Int, events: [Event]) -> Text {
+  with Shared = new(1m, seed) {
+    ann = join("attic", "ann")
+    bob = join("attic", "bob")
+    ann.act(:start)
+    for event in events {
+      match event {
+        :play(is_ann, move) => if is_ann { ann.act(:play(move)) } else { bob.act(:play(move)) }
+        :time_passes => {
+          _ = tasks.sleep(1m)
+          hurry("attic")
+        }
+        :visitor_is_refused => expect join("attic", "ann") fails :name_taken
+      }
+    }
+
+    cy = join("loft", "cy")
+    dee = join("loft", "dee")
+    cy.act(:start)
+    dee.take_output().text
+  }
+}
+
+test "nothing that happens in one game changes the next deal" (seed: Int, events: List<Event>) {
+  deal = second_deal(seed, [])
+  expect deal.contains("Motifs on offer")
+  expect second_deal(seed, events) == deal
+}
