@@ -14,7 +14,7 @@ A pattern game based on ikat cloth, for two to five players. You bind your threa
     stet build
     tmp/main --listen 127.0.0.1:7000
 
-Each player connects with a line-by-line client, as in `nc 127.0.0.1 7000`. `--turn-time 2m` changes how long a game waits at each step, which is five minutes by default. `--seed 1` deals the same motifs on every run. Games are kept only in memory.
+Each player connects with a line-by-line client, as in `nc 127.0.0.1 7000`. `--turn-time 2m` changes how long a game waits at each step, which is five minutes by default. `--seed 1` deals the same motifs on every run, in the order that games start. Games are kept only in memory.
 
 ## Playing
 

@@ -11,13 +11,19 @@ const output_added = tasks.Notify.new()
 pub shared port Shared = SharedState<Hall>
 
 // A room lasts only while someone sits in it, so the listener's limit on connections bounds these.
-pub type Hall { rooms: Table<Text, Room> = Table(), turn_time: Duration, rng: Rng }
+pub type Hall {
+  rooms: Table<Text, Room> = Table(),
+  turn_time: Duration,
+  deals: Rng,  // Only a game's start draws from this, so a seed gives the same series of offers.
+  lots: Rng,   // for late dyers' baths
+}
 
 fn Hall.visit_tables(edit self, edit visitor: Visitor) { @rooms.visit(edit visitor) }
 
 // The seed decides which motifs each game offers, and the baths that are drawn by lot.
 pub fn new(turn_time: Duration, seed: Int) -> SharedState<Hall> {
-  shared_state.new(Hall { turn_time, rng: random.new(seed) }, Hall.visit_tables)
+  hall = Hall { turn_time, deals: random.stream(seed, 0), lots: random.stream(seed, 1) }
+  shared_state.new(hall, Hall.visit_tables)
 }
 
 // The right to act as one player. However a connection ends, its Seat is dropped and so given up.
@@ -58,7 +64,7 @@ pub fn keep_time() {
 fn hurry(table_name: Str) {
   shared_state.change(Shared, (hall, tx) => {
     edit room = hall.rooms.get_to_edit(table_name) else return  // Everyone may just have left.
-    room.hurry(Clock.monotonic(), edit hall.rng)
+    room.hurry(Clock.monotonic(), edit hall.lots)
     tx.wake_all(news_at(table_name))
   })
 }
@@ -70,7 +76,7 @@ pub fn Seat.news(self) -> tasks.Notify { news_at(@table_name) }
 
 pub fn Seat.act(self, action: Action) {
   shared_state.change(Shared, (hall, tx) => {
-    hall.rooms.at_to_edit(@table_name).act(@name, action, Clock.monotonic(), edit hall.rng)
+    hall.rooms.at_to_edit(@table_name).act(@name, action, Clock.monotonic(), edit hall.deals)
     tx.wake_all(@news())
   })
 }
