@@ -69,6 +69,9 @@ pub fn Room.act(edit self, name: Str, action: Action, now: MonotonicTime, edit r
   claim Game.play.calls.size == if action is :play(_) and old @game is not none { 1 } else { 0 }
   claim keeps_time(old self, self, now)
 
+  // Nobody can deal a game afresh, or change it at all, other than by a move.
+  claim if old @game is not none and action is not :play(_) { @game == old @game }
+
   match action {
     :start => @start(name, now, edit rng)
     :look => @tell(name, @overview(name))
@@ -121,6 +124,7 @@ pub fn Room.hurry(edit self, now: MonotonicTime, edit rng: Rng) {
   // Nobody is hurried early, and the clock never ties, unties or slides for anyone.
   claim if not (old @deadline is some(deadline) and now >= deadline) { self == old self }
   claim before Game.play(_, _, move) { move is :ready | :dye(_) }
+  claim gives_full_time(old self, self, now)
 
   if not @is_overdue(now) { return }
   board = (@game else panic("only a game is overdue")).board
@@ -131,6 +135,8 @@ pub fn Room.hurry(edit self, now: MonotonicTime, edit rng: Rng) {
   }
 
   for seat, player in board.players {
+    invariant gives_full_time(old self, self, now)
+
     if board.is_waiting_for(seat) { @time_out(player.name, move, now) }
   }
 }
@@ -155,6 +161,14 @@ spec fn keeps_time(before: Room, after: Room, now: MonotonicTime) -> Bool {
     } else {
       after.deadline == now + before.turn_time
     }
+}
+
+// If another step has begun, it has the full time from now.
+spec fn gives_full_time(before: Room, after: Room, now: MonotonicTime) -> Bool {
+  game = after.game else return true
+  after.turn_time == before.turn_time
+    and (after.deadline == now + before.turn_time
+      or (before.game is some(earlier) and is_same_step(earlier.board, game.board)))
 }
 
 spec fn is_same_step(a: Board, b: Board) -> Bool {
