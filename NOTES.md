@@ -27,4 +27,5 @@
 - A motif can't be turned or mirrored.
 - A refusal begins with `!`, and a request to act with `>`.
 - Until a visitor has typed a command, a line that isn't one closes the connection. So does a line of over 256 bytes, or ten minutes of silence, before they sit down.
+- A seated player may stay silent, but loses their seat if they leave a line unfinished for ten minutes.
 - A player who stops reading what they're sent loses their seat.

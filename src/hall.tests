@@ -31,3 +31,14 @@ test "nothing that happens in one game changes the next deal" (seed: Int, events
   expect deal.contains("Motifs on offer")
   expect second_deal(seed, events) == deal
 }
+
+fn table_count() -> Size { shared_state.read(Shared, hall => hall.rooms.size()) }
+
+test "a table is forgotten once everyone has left, even in mid-game" with Shared = new(1m, 1) {
+  var seats: List<Seat> = [join("attic", "ann"), join("attic", "bob")]
+  if each(false, true) { seats[0].act(:start) }
+  _ = seats.pop()
+  expect table_count() == 1
+  _ = seats.pop()
+  expect table_count() == 0
+}

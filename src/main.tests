@@ -77,6 +77,19 @@ test "a silent visitor is sent away, and a seated player may wait" with scenario
   })
 }
 
+test "a player has ten minutes to finish a line, and hears the news meanwhile" with scenarios {
+  with_server(() => {
+    _ = send("ann", "join ann")
+    _ = write_bytes("ann", "sta", 1s)
+    wait(9m)
+    _ = send("bob", "join bob")
+    expect receive("ann").starts_with("bob sits down.")
+    wait(2m)
+    expect receive("bob") == "ann has left. At table main: bob.\n"
+    expect receive("ann") == "! You've been silent for too long. Goodbye.\n"
+  })
+}
+
 test "a shutdown tells the players, and doesn't wait for them" with scenarios {
   with_server(() => {
     _ = send("ann", "join ann")
