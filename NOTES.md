@@ -5,6 +5,9 @@
 - **What happens at the ends of a thread that slides?** Wrapping around would put its last color before its first. So a thread is longer than the cloth is wide, and slides only as far as its slack allows.
 - **Which cells count toward a motif?** All of its rectangle, the ground as well as the figure, since both are needed for it to show.
 - **How long are ties secret?** A dyed thread gives its ties away, so nobody sees another player's threads until the cloths are woven.
+- **Should a player who has gone quiet lose their seat?** Today they keep it for as long as they're connected. They're dealt into every game, and add 35 minutes to a game of two at the default turn time. Five of them fill a table for good. The others can only move to another table. The alternative is to unseat whoever runs out of time twice in a row.
+- **Who may start a game?** Today anyone at the table may, so a stranger can sit down, start and quit before a friend arrives. The friend is shut out until that game ends or everyone leaves it. The alternative is to wait until everyone agrees.
+- **Should any names be refused?** Today none is, so a player named `you` makes the others read "you will choose red or blue" when it isn't their turn.
 
 ## Rules that must always hold
 1. What I've bound keeps its color through a bath.

@@ -32,8 +32,10 @@ For a first try, `tie a-c 5-6` before the first bath and `slide b right 1` after
 
 Each proof is about the calls that return. None rules out a panic, which would undo that one change to a table.
 
+Baths, moves, weaving, scores and turns are proved one move at a time. It's only tested that a table keeps each move's result, takes out a player who leaves, and announces the results that were worked out.
+
 - **Baths.** Every player's bound cells keep their color, and every exposed cell changes by the one mixing table, which adds that bath's dye and no other. No other move changes a color.
-- **Moves.** A move is accepted exactly when the rules allow it, and a refused one changes nothing in the game. Tying and untying come before a bath, sliding comes after the last one, and none of them after saying that you're ready. Each does to your threads just what you asked. A table plays it in the seat that has your name.
+- **Moves.** A move is accepted exactly when the rules allow it, and a refused one changes nothing in the game. Tying and untying come before a bath, sliding comes after the last one, and none of them after saying that you're ready. Each does to your threads just what you asked. A table plays it in the seat that has your name. `start` and `look` never change a game that's under way.
 - **Weaving.** Each row of a cloth is an unbroken run of its thread, in the order that it was dyed, and as far along as it was slid.
 - **Scores.** Every motif that counts is on offer and really shows in your cloth. No cell counts toward two motifs, no motif counts twice, and no other such choice in that cloth scores more. The winners are just those whom nobody outscores. The shapes' pictures and points are taken as src/motif.stet gives them.
 - **Turns.** Only the player whose turn it is can choose a bath, and only once everyone is ready. The turn then passes to the next seat, and everyone has to get ready again.
@@ -41,11 +43,11 @@ Each proof is about the calls that return. None rules out a panic, which would u
   - It ends at the table's queue for each player. Getting that to the right connection is only tested.
   - For the clock, it covers each late player's move. The loop that picks those players is tested, and the compiler checks that it asks for nobody's threads.
   - It says nothing of how long a reply takes, or of when a player who has stopped reading is dropped. Both can vary with what that player was shown.
-- **The clock.** Each step gets the full time when it begins, and no command or departure during it buys more. Nobody is hurried before then, and the clock never ties, unties or slides for anyone. That a step does end when its time is up is only tested.
+- **The clock.** Each step gets the full time when it begins, and no command or departure during it buys more. If the dyer leaves while choosing, the next dyer's turn is a new step. Nobody is hurried before then, and the clock never ties, unties or slides for anyone. That a step does end when its time is up is only tested.
 
 ## What's only tested
 
-Reading commands, all the text and pictures, dealing motifs, seating, keeping tables apart, ending a step that's out of time, and slow or vanished clients. On the wire, a test checks that each of five players, a player at another table and a visitor are sent the same bytes before the weaving, with and without the others' secret moves. A script plays 80 full tables at once on the built server.
+Reading commands, all the text and pictures, dealing motifs, seating and who chooses first in the next game, keeping tables apart, ending a step that's out of time, and slow or vanished clients. On the wire, a test checks that each of five players, a player at another table and a visitor are sent the same bytes before the weaving, with and without the others' secret moves. A script plays 80 full tables at once on the built server.
 
 ## What's checked as it runs
 
