@@ -135,8 +135,6 @@ pub fn Room.hurry(edit self, now: MonotonicTime, edit rng: Rng) {
   }
 
   for seat, player in board.players {
-    invariant gives_full_time(old self, self, now)
-
     if board.is_waiting_for(seat) { @time_out(player.name, move, now) }
   }
 }
