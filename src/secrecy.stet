@@ -94,6 +94,9 @@ fn Twins.tie(edit self, tie: Tie, now: MonotonicTime) {
 fn Twins.untie(edit self, cord: Cord, now: MonotonicTime) {
   @a.act(@viewer, :play(:untie(cord)), now, edit @rng_a)
   @b.act(@viewer, :play(:untie(cord)), now, edit @rng_b)
+
+  // Without this step, the proof takes a much longer search.
+  prove if @a.game is some(x) and @b.game is some(y) { x.board == y.board }
   prove if @a.game is some(x) and @b.game is some(y) { games_look_alike(x, y, @viewer) }
 }
 
