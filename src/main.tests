@@ -30,6 +30,15 @@ test "players at a table see each other come and go, and other tables don't" wit
   })
 }
 
+test "nobody may be called you, but a table may" with scenarios {
+  with_server(() => {
+    refusal = "! You can't be called \"you\", since the others would think it meant them.\n"
+    expect send("young", "join you").ends_with(refusal)
+    expect send("young", "join YOU loft") == refusal
+    expect send("young", "join young you").starts_with("young sits down. At table you: young.")
+  })
+}
+
 test "of six who join at once, five get seats" with scenarios {
   with_server(() => {
     replies = simulate(only: [], () => tasks.map_index(6, i => send("p{i}", "join p{i}")))

@@ -26,6 +26,7 @@ pub type Room {
 data Step { phase: Phase, chooser: Text? }
 
 pub table JoinRefusal | advice: Str {
+  name_is_you         | "You can't be called \"you\", since the others would think it meant them."
   name_taken          | "Someone at that table has that name."
   table_full          | "That table is full. Try another: join NAME TABLE"
   game_under_way      | "That table is in the middle of a game. Try another: join NAME TABLE"
@@ -38,6 +39,7 @@ pub fn Room.is_empty(self) -> Bool { @guests.is_empty() }
 pub fn Room.join(edit self, name: Str) {
   claim if old @game is not none { fails and self == old self }
 
+  if name == "you" { fail JoinRefusal.name_is_you }
   if @guests.any(guest => guest.name == name) { fail JoinRefusal.name_taken }
   if @game is not none { fail JoinRefusal.game_under_way }
   if @guests.size >= max_players { fail JoinRefusal.table_full }
