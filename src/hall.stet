@@ -4,7 +4,7 @@ import random { Rng }
 import shared_state { SharedState, Table, Visitor }
 import tasks
 import ./outbox { Outbox }
-import ./room { Action, Room }
+import ./room { Action, GuestId, Room }
 
 const output_added = tasks.Notify.new()
 
@@ -13,6 +13,7 @@ pub shared port Shared = SharedState<Hall>
 // A room lasts only while someone sits in it, so the listener's limit on connections bounds these.
 pub type Hall {
   rooms: Table<Text, Room> = Table(),
+  guest_count: Int = 0,  // how many have ever sat down
   turn_time: Duration,
   deals: Rng,  // Only a game's start draws from this, so a seed gives the same series of offers.
   lots: Rng,   // for late dyers' baths
@@ -27,20 +28,30 @@ pub fn new(turn_time: Duration, seed: Int) -> SharedState<Hall> {
 }
 
 // The right to act as one player. However a connection ends, its Seat is dropped and so given up.
-pub unique type Seat { table_name: Text, name: Text } cleanup leave(table_name, name)
+pub unique type Seat { table_name: Text, name: Text, id: GuestId }
+  cleanup leave(table_name, name, id)
 
-pub fn join(table_name: Str, name: Str) -> Seat {
-  shared_state.change(Shared, (hall, tx) => {
-    hall.rooms.get_or_insert(table_name, Room(table_name, hall.turn_time)).join(name)
-    tx.wake_all(news_at(table_name))
-  })
-
-  Seat { table_name, name }
+// Returns none if this guest no longer has their seat, whoever has their name now.
+fn Hall.room_of(edit self, table_name: Str, name: Str, id: GuestId) -> edit Room? {
+  edit room = try @rooms.get_to_edit(table_name)
+  if room.is_seated(name, id) { room } else { none }
 }
 
-fn leave(table_name: Str, name: Str) {
+pub fn join(table_name: Str, name: Str) -> Seat {
+  given_id = shared_state.change(Shared, (hall, tx) => {
+    id = GuestId(hall.guest_count)
+    hall.guest_count += 1
+    hall.rooms.get_or_insert(table_name, Room(table_name, hall.turn_time)).join(name, id)
+    tx.wake_all(news_at(table_name))
+    id
+  })
+
+  Seat { table_name, name, id: given_id }
+}
+
+fn leave(table_name: Str, name: Str, id: GuestId) {
   shared_state.change(Shared, (hall, tx) => {
-    edit room = hall.rooms.get_to_edit(table_name) else return  // A cleanup can run twice.
+    edit room = hall.room_of(table_name, name, id) else return  // A cleanup can run twice.
     room.leave(name, Clock.monotonic())
     if room.is_empty() { hall.rooms.remove(table_name) }
     tx.wake_all(news_at(table_name))
@@ -76,13 +87,17 @@ pub fn Seat.news(self) -> tasks.Notify { news_at(@table_name) }
 
 pub fn Seat.act(self, action: Action) {
   shared_state.change(Shared, (hall, tx) => {
-    hall.rooms.at_to_edit(@table_name).act(@name, action, Clock.monotonic(), edit hall.deals)
+    edit room = hall.room_of(@table_name, @name, @id) else return
+    room.act(@name, action, Clock.monotonic(), edit hall.deals)
     tx.wake_all(@news())
   })
 }
 
 pub fn Seat.tell(self, message: Str) {
-  shared_state.change(Shared, (hall, _) => hall.rooms.at_to_edit(@table_name).tell(@name, message))
+  shared_state.change(Shared, (hall, _) => {
+    edit room = hall.room_of(@table_name, @name, @id) else return
+    room.tell(@name, message)
+  })
 }
 
 pub fn Seat.has_output(self) -> Bool {

@@ -42,3 +42,20 @@ test "a table is forgotten once everyone has left, even in mid-game" with Shared
   _ = seats.pop()
   expect table_count() == 0
 }
+
+test "a seat that was given up has no hold on the next player of that name"
+    with Shared = new(1m, 1) {
+  old_ann = join("attic", "ann")
+  leave("attic", "ann", old_ann.id)
+  ann = join("attic", "ann")
+  bob = join("attic", "bob")
+  _ = ann.take_output()
+
+  old_ann.act(:start)
+  old_ann.tell("! That isn't a command.")
+  leave("attic", "ann", old_ann.id)
+  expect not ann.has_output()
+
+  bob.act(:start)
+  expect ann.take_output().text.starts_with("bob starts the game.")
+}

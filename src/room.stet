@@ -11,7 +11,10 @@ import ./warp { WarpRefusal }
 
 pub type Action = start | look | play(Move)
 
-type Guest { name: Text, outbox: Outbox = Outbox() }
+// A name can pass to someone else, but an id belongs to one connection and is never used again.
+pub type GuestId = distinct Int
+
+type Guest { id: GuestId, name: Text, outbox: Outbox = Outbox() }
 
 // While there's a game, its players are exactly the guests.
 pub type Room {
@@ -36,14 +39,18 @@ pub fn Room.new(name: Str, turn_time: Duration) -> Room { Room { name, turn_time
 
 pub fn Room.is_empty(self) -> Bool { @guests.is_empty() }
 
-pub fn Room.join(edit self, name: Str) {
+pub fn Room.is_seated(self, name: Str, id: GuestId) -> Bool {
+  @guests.first_where(guest => guest.name == name)?.id == id
+}
+
+pub fn Room.join(edit self, name: Str, id: GuestId) {
   claim if old @game is not none { fails and self == old self }
 
   if name == "you" { fail JoinRefusal.name_is_you }
   if @guests.any(guest => guest.name == name) { fail JoinRefusal.name_taken }
   if @game is not none { fail JoinRefusal.game_under_way }
   if @guests.size >= max_players { fail JoinRefusal.table_full }
-  @guests.push(Guest { name })
+  @guests.push(Guest { id, name })
   @tell_everyone("{name} sits down. {@roll_call()}\n{@invitation()}")
 }
 
@@ -282,7 +289,8 @@ fn Room.tell_each(edit self, messages: [Text]) {
 }
 
 spec fn is_told(before: Guest, after: Guest, message: [u8]) -> Bool {
-  after.name == before.name and is_added(before.outbox, after.outbox, message)
+  after == Guest { ..before, outbox: after.outbox }
+    and is_added(before.outbox, after.outbox, message)
 }
 
 pub fn Room.has_output(self, name: Str) -> Bool { not @guest(name).outbox.text.is_empty() }

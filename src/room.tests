@@ -1,19 +1,22 @@
 import ./draw { thread_letter }
 import ./warp { Tie }
 
+// These tests tell players apart by their names.
+fn Room.sit(edit self, name: Str) { @join(name, GuestId(0)) }
+
 // With few names, random steps often meet the same player.
 type Name = ann | bob | cy
 type Event = join(Name) | leave(Name) | act(Name, Action) | all_ready | time_passes
 
 test "whatever has happened, a game ends by the clock alone" (events: List<Event>, seed: Int) {
   var room = Room("main", 1m), rng = random.new(seed), now = Clock.monotonic()
-  for name in ["ann", "bob", "cy"] { room.join(name) }
+  for name in ["ann", "bob", "cy"] { room.sit(name) }
   room.act("ann", :start, now, edit rng)
 
   for event in events {
     seated = room.guests.map(guest => guest.name)
     match event {
-      :join(who) => room.join(who.name) catch _ {}
+      :join(who) => room.sit(who.name) catch _ {}
       :leave(who) => room.leave(who.name, now)
       :act(who, action) => if seated.has(who.name) { room.act(who.name, action, now, edit rng) }
       :all_ready => for name in seated { room.act(name, :play(:ready), now, edit rng) }
@@ -50,7 +53,7 @@ fn Room.work_in_secret(edit self, places: [Int], now: MonotonicTime, edit rng: R
 // All that the viewer is told, if the leaver goes at one step of a game that runs on the clock.
 fn told_before_weaving(count: Int, busy: [Int], viewer: Int, leaver: Int, stage: Int) -> Text {
   var room = Room("main", 1m), rng = random.new(1), now = Clock.monotonic(), told = ""
-  for place in 0..count { room.join("p{place}") }
+  for place in 0..count { room.sit("p{place}") }
   room.act("p0", :start, now, edit rng)
   for step in 0..=stage {
     room.work_in_secret(busy, now, edit rng)
@@ -82,7 +85,7 @@ test "whoever leaves, and at whichever step, no seat is told of another's warp" 
 
 test "a late dyer's bath may be any of the open vats" {
   var room = Room("main", 1m), rng = random.new(1), now = Clock.monotonic(), drawn = Set<Dye>()
-  for name in ["ann", "bob"] { room.join(name) }
+  for name in ["ann", "bob"] { room.sit(name) }
   for _ in 0..20 {
     room.act("ann", :start, now, edit rng)
     for _ in 0..9 {
@@ -103,7 +106,7 @@ test "only choosing the first bath sends a player to the end of the line" (games
   names: [Text] = ["ann", "bob", "cy", "dee", "eve"]
   for stays in games {
     newcomers = names.filter(name => not line.has(name))
-    for name in newcomers { room.join(name) }
+    for name in newcomers { room.sit(name) }
     line += newcomers
     room.act(line[0], :start, now, edit rng)
 

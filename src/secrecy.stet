@@ -107,14 +107,14 @@ fn Twins.slide(edit self, thread: Thread, distance: Int, now: MonotonicTime) {
 }
 
 // A refusal to join doesn't go through an outbox, so it's compared here.
-pub fn Twins.join(edit self, name: Str) -> Bool fails nothing {
+pub fn Twins.join(edit self, name: Str, id: GuestId) -> Bool fails nothing {
   claim result
 
-  refusal_to_join(edit @a, name) == refusal_to_join(edit @b, name)
+  refusal_to_join(edit @a, name, id) == refusal_to_join(edit @b, name, id)
 }
 
-fn refusal_to_join(edit room: Room, name: Str) -> JoinRefusal? {
-  room.join(name) catch refusal { return refusal }
+fn refusal_to_join(edit room: Room, name: Str, id: GuestId) -> JoinRefusal? {
+  room.join(name, id) catch refusal { return refusal }
   none
 }
 
@@ -176,7 +176,9 @@ spec fn look_alike(a: Room, b: Room, viewer: Str) -> Bool {
 
 spec fn guests_look_alike(a: [Guest], b: [Guest], viewer: Str) -> Bool {
   a.size == b.size and every at in 0..a.size {
-    a[at].name == b[at].name and if a[at].name == viewer { a[at].outbox == b[at].outbox }
+    a[at].id == b[at].id
+      and a[at].name == b[at].name
+      and if a[at].name == viewer { a[at].outbox == b[at].outbox }
   }
 }
 
