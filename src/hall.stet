@@ -4,22 +4,29 @@ import random { Rng }
 import shared_state { SharedState, Table, Visitor }
 import tasks
 import ./outbox { Outbox }
-import ./room { Action, GuestId, Room }
+import ./room { Action, Guest, GuestId, Room }
 
 const output_added = tasks.Notify.new()
 
 pub shared port Shared = SharedState<Hall>
 
-// A room lasts only while someone sits in it, so the listener's limit on connections bounds these.
+// A room lasts only while someone sits in it, and a last output only until its connection ends, so
+// the listener's limit on connections bounds these.
 pub type Hall {
   rooms: Table<Text, Room> = Table(),
-  guest_count: Int = 0,  // how many have ever sat down
+  last_outputs: Table<GuestId, Outbox> = Table(),  // for those who have lost their seats
+  guest_count: Int = 0,                            // how many have ever sat down
   turn_time: Duration,
   deals: Rng,  // Only a game's start draws from this, so a seed gives the same series of offers.
   lots: Rng,   // for late dyers' baths
 }
 
-fn Hall.visit_tables(edit self, edit visitor: Visitor) { @rooms.visit(edit visitor) }
+fn Hall.visit_tables(edit self, edit visitor: Visitor) {
+  @rooms.visit(edit visitor)
+  @last_outputs.visit(edit visitor)
+}
+
+fn Hall.see_off(edit self, take guest: Guest) { @last_outputs.put(guest.id, guest.outbox) }
 
 // The seed decides which motifs each game offers, and the baths that are drawn by lot.
 pub fn new(turn_time: Duration, seed: Int) -> SharedState<Hall> {
@@ -41,7 +48,8 @@ pub fn join(table_name: Str, name: Str) -> Seat {
   given_id = shared_state.change(Shared, (hall, tx) => {
     id = GuestId(hall.guest_count)
     hall.guest_count += 1
-    hall.rooms.get_or_insert(table_name, Room(table_name, hall.turn_time)).join(name, id)
+    edit room = hall.rooms.get_or_insert(table_name, Room(table_name, hall.turn_time))
+    if room.join(name, id, Clock.monotonic()) is some(unseated) { hall.see_off(unseated) }
     tx.wake_all(news_at(table_name))
     id
   })
@@ -51,7 +59,8 @@ pub fn join(table_name: Str, name: Str) -> Seat {
 
 fn leave(table_name: Str, name: Str, id: GuestId) {
   shared_state.change(Shared, (hall, tx) => {
-    edit room = hall.room_of(table_name, name, id) else return  // A cleanup can run twice.
+    hall.last_outputs.remove(id)
+    edit room = hall.room_of(table_name, name, id) else return
     room.leave(name, Clock.monotonic())
     if room.is_empty() { hall.rooms.remove(table_name) }
     tx.wake_all(news_at(table_name))
@@ -88,22 +97,32 @@ pub fn Seat.news(self) -> tasks.Notify { news_at(@table_name) }
 pub fn Seat.act(self, action: Action) {
   shared_state.change(Shared, (hall, tx) => {
     edit room = hall.room_of(@table_name, @name, @id) else return
-    room.act(@name, action, Clock.monotonic(), edit hall.deals)
+    now = Clock.monotonic()
+    room.hear(@name, now)
+    room.act(@name, action, now, edit hall.deals)
     tx.wake_all(@news())
   })
 }
 
-pub fn Seat.tell(self, message: Str) {
+// Answers a line that asked nothing of the table.
+pub fn Seat.reply(self, message: Str) {
   shared_state.change(Shared, (hall, _) => {
     edit room = hall.room_of(@table_name, @name, @id) else return
+    room.hear(@name, Clock.monotonic())
     room.tell(@name, message)
   })
 }
 
 pub fn Seat.has_output(self) -> Bool {
-  shared_state.read(Shared, hall => hall.rooms.at(@table_name).has_output(@name))
+  shared_state.read(Shared, hall => {
+    hall.last_outputs.has(@id) or hall.rooms.at(@table_name).has_output(@name)
+  })
 }
 
+// Once the seat is lost, this gives a closed outbox, which the caller should send and then stop.
 pub fn Seat.take_output(self) -> Outbox {
-  shared_state.change(Shared, (hall, _) => hall.rooms.at_to_edit(@table_name).take_output(@name))
+  shared_state.change(Shared, (hall, _) => {
+    edit room = hall.room_of(@table_name, @name, @id) else return hall.last_outputs.at(@id)
+    room.take_output(@name)
+  })
 }

@@ -52,10 +52,32 @@ test "a seat that was given up has no hold on the next player of that name"
   _ = ann.take_output()
 
   old_ann.act(:start)
-  old_ann.tell("! That isn't a command.")
+  old_ann.reply("! That isn't a command.")
   leave("attic", "ann", old_ann.id)
   expect not ann.has_output()
 
   bob.act(:start)
   expect ann.take_output().text.starts_with("bob starts the game.")
+}
+
+test "a visitor waits for exactly twice the turn time, and the old connection can do nothing"
+    with Shared = new(1m, 1) {
+  var seats = ["ann", "bob", "cy", "dee", "eve"].map(name => join("attic", name))
+  _ = tasks.sleep(2m - 1ms)
+  expect join("attic", "fay") fails :table_full
+  _ = tasks.sleep(1ms)
+  fay = join("attic", "fay")
+  ann = join("attic", "ann")
+  _ = ann.take_output()
+
+  seats[0].act(:start)
+  seats[0].reply("! That isn't a command.")
+  expect seats[0].take_output().text.ends_with("a visitor needed your seat.\n")
+  _ = seats.remove(0)
+  _ = seats.remove(0)
+  expect shared_state.read(Shared, hall => hall.last_outputs.is_empty())
+  expect not ann.has_output()
+
+  fay.act(:look)
+  expect fay.take_output().text.lines().reversed()[1] == "At table attic: cy, dee, eve, fay, ann."
 }

@@ -7,6 +7,11 @@ fn with_server(scenario: fn()) {
   scenarios.run(main, settings: ["--listen", "127.0.0.1:8090", "--seed", "1"], scenario)
 }
 
+fn with_turn_time(turn_time: Str, scenario: fn()) {
+  settings = ["--listen", "127.0.0.1:8090", "--seed", "1", "--turn-time", turn_time]
+  scenarios.run(main, settings: settings, scenario)
+}
+
 // Sends a line on the named connection, which stays open, and returns what arrives.
 fn send(connection: Str, line: Str) -> Text {
   write_bytes(connection, "{line}\n", 1s).bytes().utf8_lossy()
@@ -403,5 +408,96 @@ test "a player who falls too far behind is told so, and loses their seat" with s
 
     expect receive("bob").ends_with("! You fell too far behind. Goodbye.\n")
     expect send("cy", "join cy {table_name}").contains("At table {table_name}: cy.")
+  })
+}
+
+// Returns what's left to read on a connection that the server has closed.
+fn last_words(connection: Str) -> Text {
+  reply = write_bytes(connection, "", 1s)
+  expect reply.is_closed()
+  reply.bytes().utf8_lossy()
+}
+
+const five_sit_down = "ann join ann; bob join bob; cy join cy; dee join dee; eve join eve"
+const table_full = "! That table is full. Try another: join NAME TABLE\n"
+const gave_way = "! You've been silent for a long time, and a visitor needed your seat.\n"
+const invitation = "> When everyone is here, type: start\n"
+
+test "a full table makes room, by unseating whoever has been silent longest" with scenarios {
+  with_turn_time("1m", () => {
+    _ = play(five_sit_down)
+    wait(85s)
+    _ = play("ann look; bob look; eve look")
+    expect send("fay", "join fay").ends_with(table_full)
+
+    wait(1m)
+    expect send("fay", "join {each("eve", "cy")}") == "! Someone at that table has that name.\n"
+    expect send("fay", "join you").starts_with("! You can't")
+    expect receive("ann") == ""
+
+    fay_sits = "fay sits down. At table main: ann, bob, dee, eve, fay.\n{invitation}"
+    fay_arrives = "cy has left. At table main: ann, bob, dee, eve.\n{fay_sits}"
+    expect send("fay", "join fay") == fay_sits
+    expect receive("ann") == fay_arrives
+    expect last_words("cy") == gave_way
+
+    expect send("gus", "join gus").contains("At table main: ann, bob, eve, fay, gus.")
+    expect last_words("dee") == fay_arrives + gave_way
+    expect send("hal", "join hal").ends_with(table_full)
+  })
+}
+
+test "any line but a blank one breaks a silence" with scenarios {
+  too_long = "x".repeat(300)
+  line = each("look", "help", "ready", "tie", "knit", "join ann", too_long, "", " \r")
+  with_turn_time("1m", () => {
+    _ = play(five_sit_down)
+    wait(2m)
+    _ = send("ann", line)
+    stayer = if line.is_blank() { "bob" } else { "ann" }
+    expect send("fay", "join fay").contains("At table main: {stayer}, cy, dee, eve, fay.")
+  })
+}
+
+test "nobody is unseated while the table has room, or during a game" with scenarios {
+  with_turn_time("1m", () => {
+    _ = play("ann join ann; bob join bob; cy join cy; dee join dee")
+    wait(1h)
+    expect send("eve", "join eve").contains("At table main: ann, bob, cy, dee, eve.")
+    _ = send("eve", "start")
+    expect send("fay", "join fay").contains("! That table is in the middle of a game.")
+    expect not receive("ann").contains("has left")
+  })
+}
+
+test "silence starts again when a game ends, whatever was typed during it" with scenarios {
+  with_turn_time("1m", () => {
+    _ = play("{five_sit_down}; ann start")
+    all_ready = full_table.map(name => "{name} ready").join(";")
+    for seat, dye in ["red", "blue", "red", "blue", "red"] {
+      _ = play("{all_ready}; {full_table[seat]} dye {dye}")
+    }
+
+    _ = play("ann ready; cy ready; dee ready; eve ready; bob slide a left")
+    wait(1m)
+    expect receive("ann").contains("The cloths are woven.")
+    wait(105s)
+    expect send("fay", "join fay").ends_with(table_full)
+
+    // They're all level, and Ann went to the end of the line for choosing the first bath.
+    wait(15s)
+    expect send("fay", "join fay").contains("At table main: cy, dee, eve, ann, fay.")
+  })
+}
+
+test "of visitors who come at once, one sits down for each silent player" with scenarios {
+  with_turn_time("1m", () => {
+    _ = play(five_sit_down)
+    wait(2m)
+    _ = play("ann look; cy look; eve look")
+    replies = simulate(only: [], () => tasks.map_index(4, i => send("p{i}", "join p{i}")))
+    expect replies.count(reply => reply.contains("sits down")) == 2
+    expect replies.count(reply => reply.ends_with(table_full)) == 2
+    for name in ["bob", "dee"] { expect last_words(name).ends_with(gave_way) }
   })
 }

@@ -4,25 +4,32 @@
 pub const max_size = 64 << 10
 const overflow_notice = "! You fell too far behind. Goodbye."
 
-// Once `has_overflowed` is set, the connection ends after `text` is sent.
-pub type Outbox { pub readonly text: Text = "", pub readonly has_overflowed: Bool = false }
+// Once `is_closed` is set, the connection ends after `text` is sent.
+pub type Outbox { pub readonly text: Text = "", pub readonly is_closed: Bool = false }
 
 pub fn Outbox.new() -> Outbox { Outbox {} }
 
 pub fn Outbox.add(edit self, message: Str) {
   claim is_added(old self, self, message)
 
-  if @has_overflowed { return }
-  @has_overflowed = @text.size + message.size > max_size
-  @text.add(if @has_overflowed { overflow_notice } else { message })
+  if @is_closed { return }
+  @is_closed = @text.size + message.size > max_size
+  @text.add(if @is_closed { overflow_notice } else { message })
   @text.push('\n')
+}
+
+// The last line may go over the limit, so that the player always learns why their connection ends.
+pub fn Outbox.close(edit self, last_line: Str) {
+  if @is_closed { return }
+  @text.add("{last_line}\n")
+  @is_closed = true
 }
 
 pub spec fn is_added(before: Outbox, after: Outbox, message: [u8]) -> Bool {
   opaque
-  if before.has_overflowed { return after == before }
+  if before.is_closed { return after == before }
   fits = before.text.size + message.size <= max_size
-  after.has_overflowed == not fits
+  after.is_closed == not fits
     and after.text == before.text + (if fits { message } else { overflow_notice.bytes }) + "\n"
 }
 
@@ -36,10 +43,19 @@ pub proof fn adding_has_one_outcome(before: Outbox, a: Outbox, b: Outbox, messag
 test "an outbox that overflows says so, and takes nothing more" {
   var outbox = Outbox()
   outbox.add("x".repeat(max_size))
-  expect not outbox.has_overflowed
+  expect not outbox.is_closed
 
   outbox.add("one")
   outbox.add("two")
-  expect outbox.has_overflowed
+  expect outbox.is_closed
   expect outbox.text.ends_with("x\n! You fell too far behind. Goodbye.\n")
+}
+
+test "even a full outbox ends with the line that closed it" {
+  var outbox = Outbox()
+  outbox.add("x".repeat(max_size))
+  outbox.close("! Goodbye.")
+  outbox.add("one")
+  outbox.close("two")
+  expect outbox.is_closed and outbox.text.ends_with("x\n! Goodbye.\n")
 }

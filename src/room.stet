@@ -9,12 +9,19 @@ import ./outbox { Outbox, is_added }
 import ./screen
 import ./warp { WarpRefusal }
 
+const gave_way_notice = "! You've been silent for a long time, and a visitor needed your seat."
+
 pub type Action = start | look | play(Move)
 
 // A name can pass to someone else, but an id belongs to one connection and is never used again.
 pub type GuestId = distinct Int
 
-type Guest { id: GuestId, name: Text, outbox: Outbox = Outbox() }
+pub type Guest {
+  pub readonly id: GuestId,
+  name: Text,
+  silent_since: MonotonicTime,  // only matters between games
+  pub readonly outbox: Outbox = Outbox(),
+}
 
 // While there's a game, its players are exactly the guests.
 pub type Room {
@@ -43,15 +50,36 @@ pub fn Room.is_seated(self, name: Str, id: GuestId) -> Bool {
   @guests.first_where(guest => guest.name == name)?.id == id
 }
 
-pub fn Room.join(edit self, name: Str, id: GuestId) {
+// Returns the player who lost their seat to make room, if any.
+pub fn Room.join(edit self, name: Str, id: GuestId, now: MonotonicTime) -> Guest? {
   claim if old @game is not none { fails and self == old self }
 
   if name == "you" { fail JoinRefusal.name_is_you }
   if @guests.any(guest => guest.name == name) { fail JoinRefusal.name_taken }
   if @game is not none { fail JoinRefusal.game_under_way }
-  if @guests.size >= max_players { fail JoinRefusal.table_full }
-  @guests.push(Guest { id, name })
+  unseated: Guest? = if @guests.size >= max_players { @make_room(now) } else { none }
+  @guests.push(Guest { id, name, silent_since: now })
   @tell_everyone("{name} sits down. {@roll_call()}\n{@invitation()}")
+  unseated
+}
+
+fn Room.make_room(edit self, now: MonotonicTime) -> Guest {
+  position = @guests.find_min_by(guest => guest.silent_since) else panic("the table is full")
+  if now - @guests[position].silent_since < @turn_time * 2 { fail JoinRefusal.table_full }
+  @guests[position].outbox.close(gave_way_notice)
+  @remove_guest(position)
+}
+
+// The player has sent a line that wasn't blank. What's typed during a game is secret, and leaves
+// no mark here, since everyone's silence starts again when the game ends.
+pub fn Room.hear(edit self, name: Str, now: MonotonicTime) {
+  if @game is none { @guest(name).silent_since = now }
+}
+
+fn Room.remove_guest(edit self, position: Size) -> Guest {
+  guest = @guests.remove(position)
+  @tell_everyone("{guest.name} has left. {@roll_call()}")
+  guest
 }
 
 pub fn Room.leave(edit self, name: Str, now: MonotonicTime) {
@@ -59,8 +87,7 @@ pub fn Room.leave(edit self, name: Str, now: MonotonicTime) {
   claim keeps_time(old self, self, now)
 
   position = @guests.find_where(guest => guest.name == name) else return
-  @guests.remove(position)
-  @tell_everyone("{name} has left. {@roll_call()}")
+  _ = @remove_guest(position)
   if @guests.is_empty() { @game = none }
 
   edit game = @game else return
@@ -204,7 +231,7 @@ fn Room.announce_progress(edit self, before: Step, now: MonotonicTime) {
   }
 
   game = @game else panic("only a game makes progress")
-  if game.pieces() is some(pieces) { return @finish(game.board, screen.results(pieces)) }
+  if game.pieces() is some(pieces) { return @finish(game.board, screen.results(pieces), now) }
   if step_of(game) != before { @deadline = now + @turn_time }
   @tell_each(@guests.map(guest => news(game, before, guest.name)))
 }
@@ -217,8 +244,9 @@ fn news(game: Game, before: Step, name: Str) -> Text {
   screen.overview(game.board, seat, game.warp_of(seat))
 }
 
-fn Room.finish(edit self, board: Board, results: Str) {
+fn Room.finish(edit self, board: Board, results: Str, now: MonotonicTime) {
   @game = none
+  for edit guest in @guests { guest.silent_since = now }
 
   // Someone else chooses the first bath next time.
   if @guests.find_where(guest => guest.name == board.first_dyer) is some(position) {

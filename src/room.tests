@@ -2,7 +2,7 @@ import ./draw { thread_letter }
 import ./warp { Tie }
 
 // These tests tell players apart by their names.
-fn Room.sit(edit self, name: Str) { @join(name, GuestId(0)) }
+fn Room.sit(edit self, name: Str) { _ = @join(name, GuestId(0), Clock.monotonic()) }
 
 // With few names, random steps often meet the same player.
 type Name = ann | bob | cy

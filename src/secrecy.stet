@@ -34,6 +34,13 @@ pub fn Twins.tell_in_secret(edit self, name: Str, message: Str) {
   @a.tell(name, message)
 }
 
+// Between games a line isn't secret, since it keeps its sender's seat from a visitor.
+pub fn Twins.hear_in_secret(edit self, name: Str, now: MonotonicTime) {
+  proved require @a.game is not none
+
+  @a.hear(name, now)
+}
+
 pub fn Twins.take_output_in_secret(edit self, name: Str) {
   proved require name != @viewer
 
@@ -106,16 +113,36 @@ fn Twins.slide(edit self, thread: Thread, distance: Int, now: MonotonicTime) {
   prove if @a.game is some(x) and @b.game is some(y) { games_look_alike(x, y, @viewer) }
 }
 
-// A refusal to join doesn't go through an outbox, so it's compared here.
-pub fn Twins.join(edit self, name: Str, id: GuestId) -> Bool fails nothing {
+// A refusal to join doesn't go through an outbox, and an unseated player's outbox leaves the table,
+// so they're compared here.
+pub fn Twins.join(edit self, name: Str, id: GuestId, now: MonotonicTime) -> Bool fails nothing {
   claim result
 
-  refusal_to_join(edit @a, name, id) == refusal_to_join(edit @b, name, id)
+  try_to_join(edit @a, name, id, now, @viewer) == try_to_join(edit @b, name, id, now, @viewer)
 }
 
-fn refusal_to_join(edit room: Room, name: Str, id: GuestId) -> JoinRefusal? {
-  room.join(name, id) catch refusal { return refusal }
-  none
+type JoinOutcome = refused(JoinRefusal) | seated(Outbox?)
+
+fn try_to_join(
+  edit room: Room,
+  name: Str,
+  id: GuestId,
+  now: MonotonicTime,
+  viewer: Str,
+) -> JoinOutcome {
+  unseated = room.join(name, id, now) catch refusal { return :refused(refusal) }
+  :seated(last_output(unseated, viewer))
+}
+
+// What the viewer's connection is left to send, if they're the one who lost their seat.
+fn last_output(unseated: Guest?, viewer: Str) -> Outbox? {
+  guest = try unseated
+  if guest.name == viewer { guest.outbox } else { none }
+}
+
+pub fn Twins.hear(edit self, name: Str, now: MonotonicTime) {
+  @a.hear(name, now)
+  @b.hear(name, now)
 }
 
 pub fn Twins.leave(edit self, name: Str, now: MonotonicTime) {
@@ -176,8 +203,7 @@ spec fn look_alike(a: Room, b: Room, viewer: Str) -> Bool {
 
 spec fn guests_look_alike(a: [Guest], b: [Guest], viewer: Str) -> Bool {
   a.size == b.size and every at in 0..a.size {
-    a[at].id == b[at].id
-      and a[at].name == b[at].name
+    a[at] == Guest { ..b[at], outbox: a[at].outbox }
       and if a[at].name == viewer { a[at].outbox == b[at].outbox }
   }
 }

@@ -71,7 +71,7 @@ fn serve_seat(edit connection: Connection, seat: Seat) {
   loop {
     output = seat.take_output()
     connection.send(output.text)
-    if output.has_overflowed { return }
+    if output.is_closed { return }
 
     connection.mark_idle()
     arrived = connection.read_line_or(
@@ -80,21 +80,21 @@ fn serve_seat(edit connection: Connection, seat: Seat) {
       () => seat.has_output(),
     ) catch :too_long {
       connection.skip_line()
-      seat.tell("! That line is too long.")
+      seat.reply("! That line is too long.")
       continue
     }
 
     line = arrived else continue
     if line.trim().is_empty() { continue }
     request = command.parse(line) catch bad {
-      seat.tell("! {bad.advice()}")
+      seat.reply("! {bad.advice()}")
       continue
     }
 
     match request {
-      :join(_, _) => seat.tell("! You already have a seat.")
+      :join(_, _) => seat.reply("! You already have a seat.")
       :act(action) => seat.act(action)
-      :help => seat.tell(help.text())
+      :help => seat.reply(help.text())
       :quit => return connection.send("{seat.take_output().text}{farewell}\n")
     }
   }
