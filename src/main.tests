@@ -501,3 +501,29 @@ test "of visitors who come at once, one sits down for each silent player" with s
     for name in ["bob", "dee"] { expect last_words(name).ends_with(gave_way) }
   })
 }
+
+test "a player who loses their seat partway through a line is told at once" with scenarios {
+  with_turn_time("1m", () => {
+    _ = play(five_sit_down)
+    _ = write_bytes("ann", "x".repeat(each(3, 256, 257, 5000)), 1s)
+    wait(2m)
+    _ = send("fay", "join fay")
+    expect last_words("ann") == gave_way
+  })
+}
+
+test "no part of a line that's too long is a command, and it has to end" with scenarios {
+  with_server(() => {
+    _ = send("ann", "join ann")
+    padding = " ".repeat(each(257, 258, 5000))
+    _ = write_bytes("ann", padding, 1s)
+    expect send("ann", "quit\nknit")
+      == "! That line is too long.\n! That isn't a command. Type: help\n"
+
+    _ = write_bytes("ann", padding, 1s)
+    wait(9m)
+    expect receive("ann") == ""
+    wait(2m)
+    expect last_words("ann") == "! You've been silent for too long. Goodbye.\n"
+  })
+}

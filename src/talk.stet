@@ -68,6 +68,7 @@ fn find_seat(edit connection: Connection) -> Seat? {
 
 // Every reply goes through the player's outbox, to keep its place among the table's news.
 fn serve_seat(edit connection: Connection, seat: Seat) {
+  var is_line_too_long = false
   loop {
     output = seat.take_output()
     connection.send(output.text)
@@ -79,12 +80,20 @@ fn serve_seat(edit connection: Connection, seat: Seat) {
       seat.news(),
       () => seat.has_output(),
     ) catch :too_long {
-      connection.skip_line()
-      seat.reply("! That line is too long.")
+      // Waiting here for the line's end would hold up the player's news, even of a lost seat. One
+      // byte stays, so that the rest of the line still has to come within `read_timeout`.
+      connection.skip(connection.buffered().find_or_end('\n') - 1)
+      is_line_too_long = true
       continue
     }
 
     line = arrived else continue
+    if is_line_too_long {
+      is_line_too_long = false
+      seat.reply("! That line is too long.")
+      continue
+    }
+
     if line.trim().is_empty() { continue }
     request = command.parse(line) catch bad {
       seat.reply("! {bad.advice()}")
