@@ -84,7 +84,9 @@ pub fn keep_time() {
 fn hurry(table_name: Str) {
   shared_state.change(Shared, (hall, tx) => {
     edit room = hall.rooms.get_to_edit(table_name) else return  // Everyone may just have left.
-    room.hurry(Clock.monotonic(), edit hall.lots)
+    unseated = room.hurry(Clock.monotonic(), edit hall.lots)
+    if room.is_empty() { hall.rooms.remove(table_name) }
+    for guest in take unseated { hall.see_off(guest) }
     tx.wake_all(news_at(table_name))
   })
 }

@@ -15,7 +15,7 @@ fn second_deal(seed: Int, events: [Event]) -> Text {
           _ = tasks.sleep(1m)
           hurry("attic")
         }
-        :visitor_is_refused => expect join("attic", "ann") fails :name_taken
+        :visitor_is_refused => expect join("attic", "you") fails :name_is_you
       }
     }
 
@@ -80,4 +80,17 @@ test "a visitor waits for exactly twice the turn time, and the old connection ca
 
   fay.act(:look)
   expect fay.take_output().text.lines().reversed()[1] == "At table attic: cy, dee, eve, fay, ann."
+}
+
+test "a table is forgotten once the clock has taken every seat" with Shared = new(1m, 1) {
+  seats: List<Seat> = [join("attic", "ann"), join("attic", "bob")]
+  seats[0].act(:start)
+  for _ in 0..3 {
+    expect table_count() == 1
+    _ = tasks.sleep(1m)
+    hurry("attic")
+  }
+
+  expect table_count() == 0
+  for seat in seats { expect seat.has_output() and seat.take_output().is_closed }
 }

@@ -131,6 +131,13 @@ fn heard_by(name: Str, script: Str) -> Text { play(script).get(name) else panic(
 
 const opening = "ann join ann; bob join bob; ann start"
 
+fn all_say(names: [Str], line: Str) -> Text { names.map(name => "{name} {line}").join(";") }
+
+// Everyone gets ready for each bath and asks for its dye, and all but the dyer are refused.
+fn on_time(names: [Str], dyes: [Str]) -> Text {
+  dyes.map(dye => "{all_say(names, "ready")};{all_say(names, "dye {dye}")}").join(";")
+}
+
 // Ann saves an eye for the yellow bath and a chevron from all but the red. Bob ties one hook.
 const busy_game = """
   ann tie d-f 5; ann tie e 7; bob tie b 8-9; bob tie c 9; ann ready; bob ready; ann dye red
@@ -195,8 +202,8 @@ fn heard_at_full_table(viewer: Str, busy: [Str]) -> Text {
 
   for bath, dye in ["red", "blue", "red", "blue", "yellow"] {
     act(edit heard, viewer, secret_steps(still_busy, ["untie 1", "tie _ {4 + bath}"]))
-    on_time = staying.filter(name => bath > 0 or name != sleeper)
-    act(edit heard, viewer, on_time.map(name => "{name} ready"))
+    awake = staying.filter(name => bath > 0 or name != sleeper)
+    act(edit heard, viewer, awake.map(name => "{name} ready"))
     if bath == 0 { wait(35s) }
     act(edit heard, viewer, ["{staying[bath % staying.size]} dye {dye}"])
   }
@@ -263,6 +270,7 @@ test "if the first chooser leaves mid-game, the next in line opens the next game
   with_server(() => {
     _ = play("ann join ann; bob join bob; cy join cy; ann start; ann ready; bob ready; cy ready")
     _ = play("ann dye red; ann quit")
+    _ = play(on_time(["bob", "cy"], ["blue", "red", "blue", "red", "blue"]))
     wait(1h)
     expect receive("bob").contains("The cloths are woven.")
     expect send("bob", "start").contains("Baths: (bob) (cy) (bob) (cy)")
@@ -294,22 +302,28 @@ test "players who all start, get ready and choose at once cause one bath" with s
   })
 }
 
+const warning = "If you run out of time twice in a row, you'll lose your seat.\n"
+const too_late = "! You've lost your seat, because you ran out of time twice in a row.\n"
+
 test "a late player keeps their ties, and a late dyer's bath is drawn" with scenarios {
   with_server(() => {
-    _ = play("{opening}; ann tie a 1")
+    _ = play("{opening}; bob tie a 1")
     wait(4m)
-    _ = play("bob ready; ann tie a 2")  // Moves within a step don't buy more time.
+    _ = play("ann ready; bob tie a 2")  // Moves within a step don't buy more time.
     wait(50s)
-    expect receive("bob") == ""
+    expect receive("ann") == ""
     wait(15s)
-    expect receive("bob")
-      == "ann has run out of time.\nann is ready.\nWaiting for ann to choose the bath.\n"
+    late = "bob has run out of time.\nbob is ready.\n"
+    expect receive("ann") == "{late}> Your turn to choose the bath: dye red, yellow or blue\n"
+    expect receive("bob") == "{late}Waiting for ann to choose the bath.\n{warning}"
 
     wait(4m)
     expect receive("bob") == ""
     wait(1m)
-    expect receive("bob").starts_with("ann has run out of time.\nann chooses ")
-    expect receive("ann").contains("  a      [.][.]|")
+    heard = receive("bob")
+    expect heard.starts_with("ann has run out of time.\nann chooses ")
+    expect heard.contains("  a      [.][.]|") and not heard.contains(warning)
+    expect receive("ann").ends_with(warning)
   })
 }
 
@@ -324,27 +338,39 @@ test "nothing that's typed during a step, and nobody's leaving, puts off its end
 }
 
 test "every table is kept to time, in its second game too" with scenarios {
-  scenarios.run(main, settings: ["--listen", "127.0.0.1:8090", "--turn-time", "10s"], () => {
+  with_turn_time("1m", () => {
     tables = ["attic", "loft", "shed"]
+    players: [Str] = ["attic1", "attic2", "loft1", "loft2", "shed1", "shed2"]
     for name in tables { _ = play("{name}1 join ann {name}; {name}2 join bob {name}") }
     for _ in 0..2 {
       for name in tables { _ = send("{name}1", "start") }
-      wait(5s)
+      wait(55s)
       for name in tables { expect not receive("{name}2").contains("out of time") }
-      wait(100s)
+      wait(10s)
+      for name in tables { expect receive("{name}2").count("has run out of time.") == 2 }
+      _ = play(on_time(players, ["red", "blue", "red", "blue"]))
+      wait(1m)
       for name in tables { expect receive("{name}2").contains("The cloths are woven.") }
-      wait(30s)
+      wait(3m)
     }
   })
 }
 
-test "a game ends even if nobody moves, and then the clock stops" with scenarios {
-  scenarios.run(main, settings: ["--listen", "127.0.0.1:8090", "--turn-time", "2s"], () => {
+test "a game ends even if nobody moves, and then the table is free" with scenarios {
+  with_server(() => {
     _ = play(opening)
-    wait(30s)
-    expect receive("ann").contains("Scores: ann 0, bob 0.")
-    wait(30s)
-    expect receive("ann") == ""
+    wait(5m + 5s)
+    for name in ["ann", "bob"] { expect receive(name).ends_with(warning) }
+
+    wait(5m)
+    expect last_words("ann") == too_late
+    expect receive("bob").ends_with("> Your turn to choose the bath: dye red, yellow or blue\n")
+    wait(5m)
+    expect last_words("bob") == too_late
+
+    expect send("cy", "join cy").contains("At table main: cy.")
+    wait(1h)
+    expect receive("cy") == ""
   })
 }
 
@@ -363,7 +389,9 @@ test "a seed deals the same motifs after a dyer has run out of time" with scenar
     send_sigterm()
     start([])
     _ = offer_at("shed")
+    _ = send("shed1", "ready")
     wait(11m)
+    expect receive("shed2").contains("ann has run out of time.\nann chooses ")
     expect offer_at("barn") == offer
   })
 }
@@ -376,19 +404,24 @@ test "help is there before and after sitting down" with scenarios {
   })
 }
 
-test "a player who stops reading delays nobody, and loses their seat" with scenarios {
-  scenarios.run(main, settings: ["--listen", "127.0.0.1:8090", "--turn-time", "1s"], () => {
-    _ = play("ann join ann; bob join bob; cy join cy")
-    var heard = ""
-    for _ in 0..10 {
-      heard.add(send("ann", "start"))
-      wait(30s)
-      heard.add(receive("ann"))
-      _ = receive("cy")
-    }
+// Visitors come and go until Bob, who reads nothing, has more news than his socket holds.
+fn block_bob() {
+  _ = play("ann join ann; bob join bob")
+  for visit in 0..500 {
+    _ = send("visitor{visit}", "join visitor{visit}\nquit")
+    close("visitor{visit}")
+    if visit % 100 == 99 { _ = receive("ann") }
+  }
+}
 
-    expect heard.count("The cloths are woven.") == 10
-    expect heard.count("has left.") == 1 and heard.contains("bob has left.")
+test "a player who stops reading delays nobody, and loses their seat" with scenarios {
+  with_server(() => {
+    block_bob()
+    expect heard_by("ann", "ann start; ann ready").ends_with("Waiting for bob.\n")
+    wait(1m)
+    expect receive("ann").starts_with("bob has left.")
+    heard = heard_by("ann", "{on_time(["ann"], ["red", "blue", "red", "blue"])}; ann ready")
+    expect heard.contains("Scores: ann 0.")
   })
 }
 
@@ -473,11 +506,7 @@ test "nobody is unseated while the table has room, or during a game" with scenar
 test "silence starts again when a game ends, whatever was typed during it" with scenarios {
   with_turn_time("1m", () => {
     _ = play("{five_sit_down}; ann start")
-    all_ready = full_table.map(name => "{name} ready").join(";")
-    for seat, dye in ["red", "blue", "red", "blue", "red"] {
-      _ = play("{all_ready}; {full_table[seat]} dye {dye}")
-    }
-
+    _ = play(on_time(full_table, ["red", "blue", "red", "blue", "red"]))
     _ = play("ann ready; cy ready; dee ready; eve ready; bob slide a left")
     wait(1m)
     expect receive("ann").contains("The cloths are woven.")

@@ -9,6 +9,8 @@ import ./outbox { Outbox, is_added }
 import ./screen
 import ./warp { WarpRefusal }
 
+const warning = "If you run out of time twice in a row, you'll lose your seat."
+const late_notice = "! You've lost your seat, because you ran out of time twice in a row."
 const gave_way_notice = "! You've been silent for a long time, and a visitor needed your seat."
 
 pub type Action = start | look | play(Move)
@@ -30,6 +32,7 @@ pub type Room {
   guests: List<Guest> = [],
   game: Game? = none,
   deadline: MonotonicTime? = none,  // when the game's current step runs out of time
+  warned: List<Text> = [],  // who was late for the last step of this game that waited for them
 }
 
 // What a game is waiting for. The players are prompted whenever this changes.
@@ -128,6 +131,7 @@ fn Room.start(edit self, name: Str, now: MonotonicTime, edit rng: Rng) {
 
   @game = Game(@guests.map(guest => guest.name), motif.deal(edit rng))
   @deadline = now + @turn_time
+  @warned = []
   @tell_everyone("{name} starts the game. You have {@turn_time} for each step.")
   @show_overviews()
 }
@@ -147,6 +151,7 @@ fn Room.play(edit self, name: Str, move: Move, now: MonotonicTime) {
     :dye(dye) => @tell_everyone("{name} chooses {dye.name}, and all the threads go into the vat.")
   }
 
+  @warned.retain(other => other != name)
   @announce_progress(before, now)
 }
 
@@ -154,25 +159,48 @@ pub fn Room.is_overdue(self, now: MonotonicTime) -> Bool {
   @game is not none and @deadline is some(deadline) and now >= deadline
 }
 
-// Ends a step that's out of time. Whoever is late keeps their warp as it stands, and a late dyer's
-// bath is drawn by lot.
-pub fn Room.hurry(edit self, now: MonotonicTime, edit rng: Rng) {
+// Ends a step that's out of time, and returns the players who lose their seats.
+pub fn Room.hurry(edit self, now: MonotonicTime, edit rng: Rng) -> List<Guest> {
   // Nobody is hurried early, and the clock never ties, unties or slides for anyone.
   claim if not (old @deadline is some(deadline) and now >= deadline) { self == old self }
   claim before Game.play(_, _, move) { move is :ready | :dye(_) }
   claim gives_full_time(old self, self, now)
 
-  if not @is_overdue(now) { return }
+  if not @is_overdue(now) { return [] }
   board = (@game else panic("only a game is overdue")).board
-  move: Move = if board.phase is :dyeing {
-    :dye(rng.choice(board.open_vats()) else panic("only one vat rests"))
-  } else {
-    :ready
+  late = board.awaited()
+  going = late.filter(name => @warned.has(name))
+  staying = late.filter(name => not @warned.has(name))
+
+  // These go first, so that the game can't end with their cloths still in it.
+  var unseated = List<Guest>()
+  for name in going { unseated.push(@unseat(name, now)) }
+
+  for name in staying { @time_out(name, late_move(board, edit rng), now) }
+  if @game is not none {
+    for name in staying { @warn(name) }
   }
 
-  for seat, player in board.players {
-    if board.is_waiting_for(seat) { @time_out(player.name, move, now) }
-  }
+  unseated
+}
+
+// Whoever is late keeps their warp as it stands, and a late dyer's bath is drawn by lot.
+fn late_move(board: Board, edit rng: Rng) -> Move {
+  if board.phase is not :dyeing { return :ready }
+  :dye(rng.choice(board.open_vats()) else panic("only one vat rests"))
+}
+
+fn Room.warn(edit self, name: Str) {
+  @warned.push(name)
+  @tell(name, warning)
+}
+
+fn Room.unseat(edit self, name: Str, now: MonotonicTime) -> Guest {
+  @guest(name).outbox.close(late_notice)
+  guest = @guest(name)
+  @tell_everyone("{name} has run out of time.")
+  @leave(name, now)
+  guest
 }
 
 fn Room.time_out(edit self, name: Str, move: Move, now: MonotonicTime) {

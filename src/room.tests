@@ -22,7 +22,7 @@ test "whatever has happened, a game ends by the clock alone" (events: List<Event
       :all_ready => for name in seated { room.act(name, :play(:ready), now, edit rng) }
       :time_passes => {
         now += 40s
-        room.hurry(now, edit rng)
+        _ = room.hurry(now, edit rng)
       }
     }
 
@@ -34,10 +34,20 @@ test "whatever has happened, a game ends by the clock alone" (events: List<Event
   // The longest game has six baths of two steps each, and then the slides.
   for _ in 0..13 {
     now += 1m
-    room.hurry(now, edit rng)
+    _ = room.hurry(now, edit rng)
   }
 
   expect room.game is none
+}
+
+// Ends a step by the clock, except that whoever has been warned acts just in time.
+fn Room.end_step(edit self, now: MonotonicTime, edit rng: Rng) {
+  board = (@game else return).board
+  for name in board.awaited().filter(name => @warned.has(name)) {
+    @act(name, :play(late_move(board, edit rng)), now, edit rng)
+  }
+
+  expect @hurry(now, edit rng).is_empty()
 }
 
 // Gives each of these players a warp that's unlike the others', as far as the step allows.
@@ -59,7 +69,7 @@ fn told_before_weaving(count: Int, busy: [Int], viewer: Int, leaver: Int, stage:
     room.work_in_secret(busy, now, edit rng)
     if step < stage {
       now += 1m
-      room.hurry(now, edit rng)
+      room.end_step(now, edit rng)
     }
 
     told.add(room.take_output("p{viewer}").text)
@@ -88,10 +98,11 @@ test "a late dyer's bath may be any of the open vats" {
   for name in ["ann", "bob"] { room.sit(name) }
   for _ in 0..20 {
     room.act("ann", :start, now, edit rng)
-    for _ in 0..9 {
+    for name in ["ann", "bob"] { room.act(name, :play(:ready), now, edit rng) }
+    for _ in 0..8 {
       if room.game?.board.baths.first() is some(dye) { drawn.add(dye) }
       now += 1m
-      room.hurry(now, edit rng)
+      room.end_step(now, edit rng)
     }
   }
 
@@ -120,7 +131,7 @@ test "only choosing the first bath sends a player to the end of the line" (games
 
       step += 1
       now += 1m
-      room.hurry(now, edit rng)
+      room.end_step(now, edit rng)
       for name in line {
         told = room.take_output(name).text
         if first_chooser is none and told.contains("{name} chooses ") { first_chooser = name }

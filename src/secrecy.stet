@@ -152,7 +152,20 @@ pub fn Twins.leave(edit self, name: Str, now: MonotonicTime) {
   @b.leave(name, now)
 }
 
-// These two are the steps of `Room.hurry`, which chooses them from the board and the generator.
+// These four are the steps of `Room.hurry`, which chooses them from the board, the warnings and
+// the generator.
+pub fn Twins.unseat(edit self, name: Str, now: MonotonicTime) -> Bool {
+  proved require not is_last_to_finish(@a, name)
+  claim result
+
+  last_output(@a.unseat(name, now), @viewer) == last_output(@b.unseat(name, now), @viewer)
+}
+
+pub fn Twins.warn(edit self, name: Str) {
+  @a.warn(name)
+  @b.warn(name)
+}
+
 pub fn Twins.time_out_worker(edit self, name: Str, now: MonotonicTime) {
   proved require not is_last_to_finish(@a, name)
 
@@ -193,6 +206,7 @@ spec fn look_alike(a: Room, b: Room, viewer: Str) -> Bool {
   a.name == b.name
     and a.turn_time == b.turn_time
     and a.deadline == b.deadline
+    and a.warned == b.warned
     and guests_look_alike(a.guests, b.guests, viewer)
     and match (a.game, b.game) {
       (some(x), some(y)) => games_look_alike(x, y, viewer)
