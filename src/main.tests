@@ -556,3 +556,132 @@ test "no part of a line that's too long is a command, and it has to end" with sc
     expect last_words("ann") == "! You've been silent for too long. Goodbye.\n"
   })
 }
+
+// Bob is late twice, and types these lines during the second tying. Returns what Ann is sent from
+// then on, up to the next bath.
+fn heard_as_bob_goes(lines: [Str]) -> Text {
+  _ = play("{opening}; ann ready")
+  wait(5m)
+  expect receive("bob").ends_with(warning)
+  expect not heard_by("ann", "ann dye red; ann ready").contains(warning)
+
+  // The second tying began a little over a second ago.
+  _ = write_bytes("bob", lines.map(line => "{line}\n").join(""), 1s)
+  wait(5m - 5s)
+  expect receive("ann") == ""
+  wait(5s)
+  expect last_words("bob") == too_late
+  receive("ann")
+}
+
+test "a player who is late twice in a row loses their seat, and the game goes on" with scenarios {
+  with_server(() => {
+    heard = heard_as_bob_goes([])
+    expect heard.starts_with("bob has run out of time.\nbob has left. At table main: ann.\n")
+    expect heard.ends_with("> Your turn to choose the bath: dye yellow or blue\n")
+    expect send("ann", "look").contains("Baths: red (ann) (ann) (ann)\n")
+
+    ending = heard_by("ann", "ann dye blue; {on_time(["ann"], ["red", "blue"])}; ann ready")
+    expect ending.count("'s cloth") == 1 and ending.contains("Scores: ann 0. ann wins!")
+  })
+}
+
+test "secret moves, other commands and refusals don't save a seat" with scenarios {
+  with_server(() => {
+    heard = heard_as_bob_goes([])
+    for name in ["ann", "bob"] { close(name) }
+    expect heard_as_bob_goes(["tie a-c 5-6", "untie 1", "look", "dye blue", "start"]) == heard
+  })
+}
+
+test "a player who is never late twice in a row in one game keeps their seat" with scenarios {
+  with_server(() => {
+    _ = play("{opening}; ann ready")
+    wait(5m)
+    expect receive("bob").ends_with(warning)
+
+    _ = play("ann dye red; ann ready; bob ready")
+    wait(5m)
+    heard = receive("bob")
+    expect heard.starts_with("bob has run out of time.\nbob chooses ") and heard.ends_with(warning)
+
+    // Whichever dye was drawn, red is open.
+    _ = play("ann ready; bob ready; ann dye red; ann ready")
+    wait(5m)
+    expect receive("bob").ends_with(warning)
+
+    _ = play("bob dye blue; ann ready")
+    wait(5m)
+    ending = receive("bob")
+    expect ending.contains("Scores: ann 0, bob 0.") and not ending.contains(warning)
+
+    _ = play("ann start; ann ready")
+    wait(5m)
+    expect receive("bob").ends_with(warning)
+    expect not receive("ann").contains("has left")
+  })
+}
+
+const three_start = "ann join ann; bob join bob; cy join cy; ann start"
+
+test "a dyer who loses their seat has no bath drawn, and the next has the full time"
+    with scenarios {
+  with_server(() => {
+    _ = play("{three_start}; bob ready; cy ready")
+    wait(10m)
+    expect last_words("ann").ends_with(warning + too_late)
+    expect receive("bob").ends_with("> Your turn to choose the bath: dye red, yellow or blue\n")
+    expect send("bob", "look").contains("Baths: (bob) (cy) (bob) (cy) (bob) (cy)\n")
+
+    wait(4m + 50s)
+    expect receive("bob") == ""
+    wait(10s)
+    expect receive("bob").starts_with("bob has run out of time.\nbob chooses ")
+  })
+}
+
+test "a player who loses their seat at the last step isn't woven, wherever they sit"
+    with scenarios {
+  // Ann chooses the first bath, so if she stays she goes to the end of the line.
+  (goer, stayer, line) = each(("ann", "bob", "bob, cy, ann"), ("bob", "ann", "cy, ann, bob"))
+  with_server(() => {
+    _ = play(
+      "{three_start}; {on_time(["ann", "bob", "cy"], ["red", "blue", "red", "blue", "red"])}"
+    )
+    _ = play("{stayer} ready; cy ready")
+    wait(5m)
+    _ = play("cy dye blue; cy ready")
+    wait(5m)
+    expect last_words(goer).ends_with("Waiting for ann, bob.\n{too_late}")
+    ending = receive(stayer)
+    expect ending.count("'s cloth") == 2 and ending.contains("Scores: {stayer} 0, cy 0.")
+    expect not ending.contains(warning)
+
+    expect send("newcomer", "join {goer}").contains("At table main: {line}.")
+    close(goer)
+    expect receive("newcomer") == ""
+    expect send("newcomer", "start").starts_with("{goer} starts the game.")
+  })
+}
+
+test "a name is free at once, even if its old connection is stuck and ends later" with scenarios {
+  with_turn_time("5s", () => {
+    block_bob()
+    _ = send("ann", "start\nready")
+    wait(6s)
+    _ = send("ann", "dye red\nready")
+    wait(6s)
+    expect receive("ann").starts_with("bob has run out of time.\nbob has left.")
+    _ = play("ann dye blue; {on_time(["ann"], ["red", "blue"])}; ann ready")
+    expect send("newcomer", "join bob").contains("At table main: ann, bob.")
+
+    if each(false, true) {
+      expect send("bob", "start\nquit").ends_with(too_late)
+      close("bob")
+    }
+
+    wait(2m)
+    expect receive("newcomer") == ""
+    expect send("newcomer", "look").starts_with("At table main: ann, bob.")
+  })
+}
