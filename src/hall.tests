@@ -1,3 +1,4 @@
+import ./color { Dye }
 import ./game { Move }
 
 type Event = play(is_ann: Bool, move: Move) | time_passes | visitor_is_refused
@@ -93,4 +94,196 @@ test "a table is forgotten once the clock has taken every seat" with Shared = ne
 
   expect table_count() == 0
   for seat in seats { expect seat.has_output() and seat.take_output().is_closed }
+}
+
+// A plain model of who keeps a seat at one table, written from the rules in NOTES.md. Times are in
+// seconds, and the turn time is a minute.
+data Sitter {
+  connection: Int,
+  name: Text,
+  heard_at: Int,
+  is_ready: Bool = false,
+  was_late: Bool = false,
+}
+
+type Model {
+  now: Int = 0,
+  line: List<Sitter> = [],
+  is_playing: Bool = false,
+  baths_left: Int = 0,
+  dyer: Int = 0,
+  first_dyer: Text? = none,
+  deadline: Int = 0,
+  just_warned: List<Text> = [],
+  just_woven: List<Text> = [],
+}
+
+fn Model.is_dyeing(self) -> Bool { @is_playing and @line.all(sitter => sitter.is_ready) }
+
+fn Model.waits_for(self, at: Int) -> Bool {
+  @is_playing and if @is_dyeing() { at == @dyer } else { not @line[at].is_ready }
+}
+
+fn Model.place_of(self, connection: Int) -> Int? {
+  @line.find_where(sitter => sitter.connection == connection)
+}
+
+fn Model.join(edit self, connection: Int, name: Str) -> Bool {
+  if @is_playing or @line.any(sitter => sitter.name == name) { return false }
+  if @line.size == 5 {
+    var quietest = 0
+    for at, sitter in @line {
+      if sitter.heard_at < @line[quietest].heard_at { quietest = at }
+    }
+
+    if @now < @line[quietest].heard_at + 120 { return false }
+    @remove(quietest)
+  }
+
+  @line.push(Sitter { connection, name, heard_at: @now })
+  true
+}
+
+fn Model.remove(edit self, at: Int) {
+  was_awaited = @waits_for(at)
+  @line.remove(at)
+  if @line.is_empty() { @is_playing = false }
+  if not @is_playing { return }
+  @dyer = (if at < @dyer { @dyer - 1 } else { @dyer }) % @line.size
+  if was_awaited and @is_dyeing() { @begin_step() }
+}
+
+fn Model.begin_step(edit self) {
+  @deadline = @now + 60
+  if @baths_left > 0 or not @is_dyeing() { return }
+  @is_playing = false
+  @just_woven = @line.map(sitter => sitter.name)
+  @line = @line.map(sitter => Sitter { ..sitter, heard_at: @now })
+  @line = @line.sorted_by(sitter => sitter.name == @first_dyer)
+}
+
+fn Model.start(edit self) {
+  if @is_playing or @line.size < 2 { return }
+  @line = @line.map(sitter => Sitter { ..sitter, is_ready: false, was_late: false })
+  @is_playing = true
+  @baths_left = [4, 6, 4, 5][@line.size - 2]
+  @dyer = 0
+  @first_dyer = none
+  @begin_step()
+}
+
+// The player gets ready or chooses the bath, by themselves or by the clock.
+fn Model.move(edit self, at: Int, is_late: Bool) {
+  @line[at].was_late = is_late
+  if @is_dyeing() {
+    if @first_dyer is none { @first_dyer = @line[at].name }
+    @baths_left -= 1
+    @dyer = (at + 1) % @line.size
+    for edit sitter in @line { sitter.is_ready = false }
+    return @begin_step()
+  }
+
+  @line[at].is_ready = true
+  if @is_dyeing() { @begin_step() }
+}
+
+fn Model.pass(edit self, seconds: Int) {
+  @now += seconds
+  if @now < @deadline { return }
+  var late = List<Sitter>()
+  for at, sitter in @line {
+    if @waits_for(at) { late.push(sitter) }
+  }
+
+  for sitter in late.sorted_by(sitter => not sitter.was_late) {
+    at = @place_of(sitter.connection) else panic("a late player has a seat")
+    if sitter.was_late { @remove(at) } else { @move(at, is_late: true) }
+  }
+
+  if @is_playing {
+    @just_warned = late.filter(each => not each.was_late).map(each => each.name)
+  }
+}
+
+type Line = nonsense | untie | start | dye | ready
+
+// One connection types a line, which only counts while it has its seat.
+fn type_line(edit model: Model, seat: Seat, connection: Int, line: Line) {
+  place = model.place_of(connection)
+  if place is some(at) { model.line[at].heard_at = model.now }
+  match line {
+    :nonsense => seat.reply("! That isn't a command.")
+    :untie => seat.act(:play(:untie(0)))
+    :start => {
+      seat.act(:start)
+      if place is not none { model.start() }
+    }
+    :dye => {
+      for dye in [Dye.red, :blue] { seat.act(:play(:dye(dye))) }  // One of these vats is open.
+      if place is some(at) and model.is_dyeing() and model.waits_for(at) { model.move(at, false) }
+    }
+    :ready => {
+      seat.act(:play(:ready))
+      if place is some(at) and model.is_playing and not model.line[at].is_ready {
+        model.move(at, false)
+      }
+    }
+  }
+}
+
+test "seats are kept and lost, and warnings given, as in a plain model" (seed: Int)
+    with Shared = new(1m, 1) {
+  var rng = random.new(seed), model = Model {}, seats = List<Seat>()
+  typing = 2 + rng.below(30)  // Some tables are much quieter than others.
+  for _ in 0..600 {
+    kind = rng.below(7 + typing)
+    if kind < 4 or seats.is_empty() {
+      name = "p{rng.below(8)}"
+      is_welcome = model.join(seats.size, name)
+      seat: Seat? = join("attic", name) catch _ { none }
+      expect (seat is not none) == is_welcome
+      if take seat is some(given) { seats.push(given) }
+    } else if kind < 6 {
+      // Most players are on time, or few games would get as far as the weaving.
+      for sitter in copy model.line {
+        if rng.below(4) == 0 or not model.is_playing { continue }
+        line: Line = if model.is_dyeing() { :dye } else { :ready }
+        type_line(edit model, seats[sitter.connection], sitter.connection, line)
+      }
+
+      seconds = 30 * (1 + rng.below(2))
+      _ = tasks.sleep(seconds * 1s)
+      hurry("attic")
+      model.pass(seconds)
+    } else {
+      // This may be a connection that has lost its seat.
+      connection = rng.choice(model.line.map(sitter => sitter.connection) + [rng.below(seats.size)])
+        else panic("there's a choice")
+      if kind > 6 {
+        type_line(edit model, seats[connection], connection, Line.all[rng.below(5)])
+      } else if rng.below(4) == 0 {
+        leave("attic", seats[connection].name, seats[connection].id)
+        if model.place_of(connection) is some(at) { model.remove(at) }
+      }
+    }
+
+    expect_same_table(model, seats)
+    model.just_warned = []
+    model.just_woven = []
+  }
+}
+
+fn expect_same_table(model: Model, seats: [Seat]) {
+  for connection, seat in seats {
+    has_seat = shared_state.read(Shared, hall => {
+      hall.rooms.get("attic") is some(room) and room.is_seated(seat.name, seat.id)
+    })
+
+    expect has_seat == (model.place_of(connection) is not none)
+    if not has_seat { continue }
+    told = seat.take_output().text
+    expect told.count("twice in a row") == model.just_warned.count(name => name == seat.name)
+    expect told.count("'s cloth") == model.just_woven.size
+    for name in model.just_woven { expect told.contains("{name}'s cloth") }
+  }
 }
