@@ -29,7 +29,7 @@
 - Nothing that happens during a step extends its time. If the dyer leaves, the next dyer gets the full time.
 - The first time that a player is late, they're marked ready as they stand, or their bath is drawn by lot. Unless the game is then over, they alone are warned.
 - A player who is also late for the next step that waits for them loses their seat. Only their own accepted `ready` or `dye` breaks the row, and every game begins with a clean slate.
-- Losing a seat is like quitting, even at the last step, and no bath is drawn for a dyer who goes that way. Where several are late, those who lose their seats go first, so none of them is woven or scored.
+- Losing a seat is like quitting, even at the last step, and no bath is drawn for a dyer who goes that way. Where several are late, each is judged by their own record, in the order that they sit. Nobody who loses their seat at that step is woven or scored.
 - A player who loses their seat to the clock or to a visitor is sent what was still due, and then a line that begins with `!` and says why. Their connection is closed, and their name is free at once.
 - A player who quits or loses their connection forfeits, and can't return to that game. The rest play on with the same number of baths, even if only one is left.
 - Players who tie for the highest score share the win.

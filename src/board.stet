@@ -61,12 +61,6 @@ pub fn Board.is_waiting_for(self, seat: Size) -> Bool {
   if @phase is :dyeing { seat == @dyer } else { not @players[seat].is_ready }
 }
 
-// The names of the players whom the game is waiting for, in the order of their seats.
-pub fn Board.awaited(self) -> List<Text> {
-  if @phase is :dyeing { return [@players[@dyer].name] }
-  @players.filter(player => not player.is_ready).map(player => player.name)
-}
-
 // A vat rests for one bath after it's used, which leaves the others two dyes to guess between.
 pub fn Board.open_vats(self) -> List<Dye> { Dye.all.filter(dye => @baths.last() != dye) }
 

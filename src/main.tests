@@ -652,7 +652,13 @@ test "a player who loses their seat at the last step isn't woven, wherever they 
     wait(5m)
     _ = play("cy dye blue; cy ready")
     wait(5m)
-    expect last_words(goer).ends_with("Waiting for ann, bob.\n{too_late}")
+    meanwhile = if goer == "bob" {
+      "ann has run out of time.\nann is ready.\nWaiting for bob.\n"
+    } else {
+      ""
+    }
+
+    expect last_words(goer).ends_with("Waiting for ann, bob.\n{meanwhile}{too_late}")
     ending = receive(stayer)
     expect ending.count("'s cloth") == 2 and ending.contains("Scores: {stayer} 0, cy 0.")
     expect not ending.contains(warning)

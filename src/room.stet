@@ -168,17 +168,20 @@ pub fn Room.hurry(edit self, now: MonotonicTime, edit rng: Rng) -> List<Guest> {
 
   if not @is_overdue(now) { return [] }
   board = (@game else panic("only a game is overdue")).board
-  late = board.awaited()
-  going = late.filter(name => @warned.has(name))
-  staying = late.filter(name => not @warned.has(name))
+  var unseated = List<Guest>(), excused = List<Text>()
+  for seat, player in board.players {
+    if not board.is_waiting_for(seat) { continue }
+    if @warned.has(player.name) {
+      unseated.push(@unseat(player.name, now))
+    } else {
+      @time_out(player.name, late_move(board, edit rng), now)
+      excused.push(player.name)
+    }
+  }
 
-  // These go first, so that the game can't end with their cloths still in it.
-  var unseated = List<Guest>()
-  for name in going { unseated.push(@unseat(name, now)) }
-
-  for name in staying { @time_out(name, late_move(board, edit rng), now) }
+  // Only now is it known whether the game goes on.
   if @game is not none {
-    for name in staying { @warn(name) }
+    for name in excused { @warn(name) }
   }
 
   unseated

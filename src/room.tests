@@ -43,8 +43,10 @@ test "whatever has happened, a game ends by the clock alone" (events: List<Event
 // Ends a step by the clock, except that whoever has been warned acts just in time.
 fn Room.end_step(edit self, now: MonotonicTime, edit rng: Rng) {
   board = (@game else return).board
-  for name in board.awaited().filter(name => @warned.has(name)) {
-    @act(name, :play(late_move(board, edit rng)), now, edit rng)
+  for seat, player in board.players {
+    if board.is_waiting_for(seat) and @warned.has(player.name) {
+      @act(player.name, :play(late_move(board, edit rng)), now, edit rng)
+    }
   }
 
   expect @hurry(now, edit rng).is_empty()
