@@ -18,7 +18,7 @@ Each player connects with a line-by-line client, as in `nc 127.0.0.1 7000`. `--t
 
 ## Playing
 
-Type `join ann`, or `join ann loft` for a table of your own. Once everyone is seated, anyone types `start`, and five motifs go on offer. `look` shows your game, `help` has the rules and the mixing table, and `quit` leaves.
+Type `join ann`, or `join ann loft` for a table of your own. The name `you` is refused. Once everyone is seated, anyone types `start`, and five motifs go on offer. `look` shows your game, `help` has the rules and the mixing table, and `quit` leaves.
 
 1. **Tie.** You have six white threads, a to f, of 16 cells each. `tie a-c 5-6` binds a stretch of neighboring threads with one of your five cords, and `untie 1` frees a cord. Then type `ready`.
 2. **Dye.** One player types `dye red`, `dye yellow` or `dye blue`, but not the dye that was just used. Bound cells keep their color. The rest mix like paint, and all three dyes make black. Steps 1 and 2 repeat for at least four baths, until everyone has chosen equally often.
@@ -27,6 +27,13 @@ Type `join ann`, or `join ann loft` for a table of your own. Once everyone is se
 A motif shows if its figure is in one color that its ground lacks. It counts once, and double in its prized color. Where motifs overlap, the server picks the best set that shares no cell. The highest score wins.
 
 For a first try, `tie a-c 5-6` before the first bath and `slide b right 1` after the last one make a white chevron.
+
+## Losing your seat
+
+- **To the clock.** The first time that you run out of time, you're marked ready as you stand, or your bath is drawn by lot, and you're warned. If you also run out of time at the next step that waits for you, you lose your seat and your cloth, just as if you'd quit. Only your own accepted `ready` or `dye` breaks the row, and every game begins with a clean slate.
+- **To a visitor.** Between games, someone who joins a full table takes the seat of whoever has been silent longest, if that's at least twice the turn time. Any line that isn't blank, such as `look`, starts your silence again, and so does the end of a game.
+
+Either way you're told why, your connection is closed, and your name is free at once.
 
 ## What's proved
 

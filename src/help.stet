@@ -17,6 +17,10 @@ pub fn text() -> Text {
     SCORE  A motif shows if its figure is in one color that its ground (-) lacks.
            It counts once, and double in its prized color. It can't be turned or
            mirrored, and no cell of its rectangle can count toward another motif.
+    SEATS  If you run out of time twice in a row, you lose your seat and your cloth.
+           Only your own ready or dye breaks the row. Between games, a visitor to
+           a full table takes the seat of whoever has been silent longest, once
+           that's at least twice the time allowed for a step.
 
       join NAME [TABLE]   sit down            start     begin, with 2 to 5 players
       tie a-c 5-6         bind a stretch      untie 1   free a cord
@@ -42,3 +46,4 @@ fn table_row(label: Str, entry: fn(Color) -> Text) -> Text {
 
 expect text().lines().all(line => line.size <= 80)
 expect text().contains("+ blue    blue    purple  green   blue    black   green   purple  black\n")
+expect text().contains("twice in a row") and text().contains("silent longest")
