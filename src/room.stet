@@ -276,6 +276,8 @@ fn news(game: Game, before: Step, name: Str) -> Text {
 }
 
 fn Room.finish(edit self, board: Board, results: Str, now: MonotonicTime) {
+  claim self == Room { ..old self, guests: @guests, game: none }
+
   @game = none
   for edit guest in @guests { guest.silent_since = now }
 
