@@ -58,6 +58,8 @@ pub fn join(table_name: Str, name: Str) -> Seat {
 }
 
 fn leave(table_name: Str, name: Str, id: GuestId) {
+  claim before Room.leave(room, leaver, _) { room.is_seated(leaver, id) }
+
   shared_state.change(Shared, (hall, tx) => {
     hall.last_outputs.remove(id)
     edit room = hall.room_of(table_name, name, id) else return
@@ -97,6 +99,9 @@ fn news_at(table_name: Str) -> tasks.Notify { output_added.derive_from_text(tabl
 pub fn Seat.news(self) -> tasks.Notify { news_at(@table_name) }
 
 pub fn Seat.act(self, action: Action) {
+  claim before Room.hear(room, name, _) { room.is_seated(name, @id) }
+  claim before Room.act(room, name, _, _, _) { room.is_seated(name, @id) }
+
   shared_state.change(Shared, (hall, tx) => {
     edit room = hall.room_of(@table_name, @name, @id) else return
     now = Clock.monotonic()
@@ -108,6 +113,9 @@ pub fn Seat.act(self, action: Action) {
 
 // Answers a line that asked nothing of the table.
 pub fn Seat.reply(self, message: Str) {
+  claim before Room.hear(room, name, _) { room.is_seated(name, @id) }
+  claim before Room.tell(room, name, _) { room.is_seated(name, @id) }
+
   shared_state.change(Shared, (hall, _) => {
     edit room = hall.room_of(@table_name, @name, @id) else return
     room.hear(@name, Clock.monotonic())
@@ -123,6 +131,8 @@ pub fn Seat.has_output(self) -> Bool {
 
 // Once the seat is lost, this gives a closed outbox, which the caller should send and then stop.
 pub fn Seat.take_output(self) -> Outbox {
+  claim before Room.take_output(room, name) { room.is_seated(name, @id) }
+
   shared_state.change(Shared, (hall, _) => {
     edit room = hall.room_of(@table_name, @name, @id) else return hall.last_outputs.at(@id)
     room.take_output(@name)

@@ -50,12 +50,34 @@ pub fn Room.new(name: Str, turn_time: Duration) -> Room { Room { name, turn_time
 pub fn Room.is_empty(self) -> Bool { @guests.is_empty() }
 
 pub fn Room.is_seated(self, name: Str, id: GuestId) -> Bool {
+  claim if result {
+    any guest in @guests { guest.name == name and guest.id == id }
+  }
+
   @guests.first_where(guest => guest.name == name)?.id == id
 }
 
 // Returns the player who lost their seat to make room, if any.
 pub fn Room.join(edit self, name: Str, id: GuestId, now: MonotonicTime) -> Guest? {
   claim if old @game is not none { fails and self == old self }
+  claim if fails { self == old self }
+  claim succeeds
+    == (name != "you"
+      and not has_guest(old @guests, name)
+      and old @game is none
+      and (old @guests.size < 5
+        or any guest in old @guests { has_walked_away(old self, guest, now) }))
+
+  // Nobody loses their seat while there's room, or before they've been silent for long enough.
+  claim every guest in old @guests {
+    if old @guests.size < 5 or not has_walked_away(old self, guest, now) {
+      has_guest(@guests, guest.name)
+    }
+  }
+
+  claim if succeeds {
+    @guests.last() is some(last) and last.name == name and last.silent_since == now
+  }
 
   if name == "you" { fail JoinRefusal.name_is_you }
   if @guests.any(guest => guest.name == name) { fail JoinRefusal.name_taken }
@@ -66,7 +88,23 @@ pub fn Room.join(edit self, name: Str, id: GuestId, now: MonotonicTime) -> Guest
   unseated
 }
 
+spec fn has_guest(guests: [Guest], name: Str) -> Bool {
+  any guest in guests { guest.name == name }
+}
+
+spec fn has_walked_away(room: Room, guest: Guest, now: MonotonicTime) -> Bool {
+  now - guest.silent_since >= room.turn_time + room.turn_time
+}
+
 fn Room.make_room(edit self, now: MonotonicTime) -> Guest {
+  // It's whoever has been silent longest, and of those the one nearest the front.
+  claim before Room.remove_guest(_, chosen) {
+    every at, guest in old @guests {
+      since = old @guests[chosen].silent_since
+      if at < chosen { guest.silent_since > since } else { guest.silent_since >= since }
+    }
+  }
+
   position = @guests.find_min_by(guest => guest.silent_since) else panic("the table is full")
   if now - @guests[position].silent_since < @turn_time * 2 { fail JoinRefusal.table_full }
   @guests[position].outbox.close(gave_way_notice)
@@ -76,6 +114,8 @@ fn Room.make_room(edit self, now: MonotonicTime) -> Guest {
 // The player has sent a line that wasn't blank. What's typed during a game is secret, and leaves
 // no mark here, since everyone's silence starts again when the game ends.
 pub fn Room.hear(edit self, name: Str, now: MonotonicTime) {
+  claim if @game is none { @guest(name).silent_since == now }
+
   if @game is none { @guest(name).silent_since = now }
 }
 
@@ -277,6 +317,7 @@ fn news(game: Game, before: Step, name: Str) -> Text {
 
 fn Room.finish(edit self, board: Board, results: Str, now: MonotonicTime) {
   claim self == Room { ..old self, guests: @guests, game: none }
+  claim every guest in @guests { guest.silent_since == now }
 
   @game = none
   for edit guest in @guests { guest.silent_since = now }
