@@ -128,6 +128,7 @@ fn Room.remove_guest(edit self, position: Size) -> Guest {
 pub fn Room.leave(edit self, name: Str, now: MonotonicTime) {
   claim before Game.remove(game, seat) { is_seat_of(game, seat, name) }
   claim keeps_time(old self, self, now)
+  claim @warned == old @warned
 
   position = @guests.find_where(guest => guest.name == name) else return
   _ = @remove_guest(position)
@@ -150,6 +151,16 @@ pub fn Room.act(edit self, name: Str, action: Action, now: MonotonicTime, edit r
 
   // Nobody can deal a game afresh, or change it at all, other than by a move.
   claim if old @game is not none and action is not :play(_) { @game == old @game }
+
+  // A game begins with a clean slate. After that, only a player's own accepted `ready` or `dye`
+  // takes back their warning.
+  claim if old @game is none and @game is not none { @warned.is_empty() }
+  claim if old @game is not none {
+    is_forgiven = action is :play(:ready | :dye(_)) and Game.play returned _
+    every other: Text {
+      @warned.has(other) == ((old @warned).has(other) and not (is_forgiven and other == name))
+    }
+  }
 
   match action {
     :start => @start(name, now, edit rng)
@@ -206,10 +217,24 @@ pub fn Room.hurry(edit self, now: MonotonicTime, edit rng: Rng) -> List<Guest> {
   claim before Game.play(_, _, move) { move is :ready | :dye(_) }
   claim gives_full_time(old self, self, now)
 
+  // It takes a seat only from someone who was warned, and is now late again.
+  claim before Room.leave(_, name, _) { (old @warned).has(name) and is_awaited(old self, name) }
+  claim never uses Room.remove_guest except [Room.leave]
+
+  // It warns, and moves for, only those who were late.
+  claim every name in @warned {
+    (old @warned).has(name) or (is_awaited(old self, name) and Room.warn(name: name) returned _)
+  }
+
+  claim before Room.time_out(_, name, _, _) { is_awaited(old self, name) }
+
   if not @is_overdue(now) { return [] }
   board = (@game else panic("only a game is overdue")).board
   var unseated = List<Guest>(), excused = List<Text>()
   for seat, player in board.players {
+    invariant every name in @warned { (old @warned).has(name) }
+    invariant every name in excused { is_awaited(old self, name) }
+
     if not board.is_waiting_for(seat) { continue }
     if @warned.has(player.name) {
       unseated.push(@unseat(player.name, now))
@@ -221,7 +246,13 @@ pub fn Room.hurry(edit self, now: MonotonicTime, edit rng: Rng) -> List<Guest> {
 
   // Only now is it known whether the game goes on.
   if @game is not none {
-    for name in excused { @warn(name) }
+    for name in excused {
+      invariant every other in @warned {
+        (old @warned).has(other) or (excused.has(other) and Room.warn(name: other) returned _)
+      }
+
+      @warn(name)
+    }
   }
 
   unseated
@@ -234,6 +265,9 @@ fn late_move(board: Board, edit rng: Rng) -> Move {
 }
 
 fn Room.warn(edit self, name: Str) {
+  claim @warned == old @warned + [name]
+  claim Room.tell(name: name, message: warning) returned _
+
   @warned.push(name)
   @tell(name, warning)
 }
@@ -248,9 +282,19 @@ fn Room.unseat(edit self, name: Str, now: MonotonicTime) -> Guest {
 
 fn Room.time_out(edit self, name: Str, move: Move, now: MonotonicTime) {
   claim keeps_time(old self, self, now)
+  claim every other in @warned { (old @warned).has(other) }
 
   @tell_everyone("{name} has run out of time.")
   @play(name, move, now) catch _ { panic("the game was waiting for this move") }
+}
+
+spec fn is_awaited(room: Room, name: Str) -> Bool {
+  game = room.game else return false
+  board = game.board
+  any seat, player in board.players {
+    player.name == name
+      and if board.phase is :dyeing { seat == board.dyer } else { not player.is_ready }
+  }
 }
 
 spec fn is_seat_of(game: Game, seat: Int, name: Str) -> Bool {
