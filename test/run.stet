@@ -1,4 +1,5 @@
 // Plays a full game at each of many full tables, all at once, on the built server and real sockets.
+// Then it has everyone walk away from as many tables, until they've all lost their seats.
 // Tests of behavior, races and failures go in src/main.tests.
 //
 // This runs in an empty folder, with the program's path in PROGRAM and a free port in PORT.
@@ -11,26 +12,42 @@ const table_count = 80
 const baths: [Str] = ["red", "blue", "red", "blue", "yellow"]
 
 fn main() {
-  program = Env.get("PROGRAM") else panic("PROGRAM isn't set")
   port = settings.port("PORT") else panic("PORT isn't set")
-  command = exec.any_program(program, ["--listen", "127.0.0.1:{port}"])
+  with_server(port, "5m", () => {
+    _ = tasks.map_index(table_count, number => play_at("table{number}", port))
+  })
+
+  with_server(port, "1s", () => {
+    _ = tasks.map_index(table_count, number => walk_away_from("table{number}", port))
+  })
+}
+
+fn with_server<E>(port: net.Port, turn_time: Str, run: fn() fails E) {
+  program = Env.get("PROGRAM") else panic("PROGRAM isn't set")
+  command = exec.any_program(program, ["--listen", "127.0.0.1:{port}", "--turn-time", turn_time])
   :started(server) = exec.start(command, exec.Start { output: :pipe, error: :inherit })
     else panic("the server didn't start")
   if Exec.stream(server, :output)?.next() is none { panic("the server didn't start") }
 
-  _ = tasks.map_index(table_count, number => play_at("table{number}", port))
+  run()
   if exec.stop(server, :term, 10s) is not :exited(0) { panic("the server didn't stop cleanly") }
 }
 
-fn play_at(table_name: Str, port: net.Port) {
-  var players = List<net.Conn>()
-  for seat in 0..5 {
-    player = net.connect("127.0.0.1", port)
-    send(player, "join p{seat} {table_name}")
-    _ = read_until(player, "p{seat} sits down")
-    players.push(player)
-  }
+fn sit_down(name: Str, table_name: Str, port: net.Port) -> net.Conn {
+  player = net.connect("127.0.0.1", port)
+  send(player, "join {name} {table_name}")
+  _ = read_until(player, "{name} sits down")
+  player
+}
 
+fn fill_table(table_name: Str, port: net.Port) -> List<net.Conn> {
+  var players = List<net.Conn>()
+  for seat in 0..5 { players.push(sit_down("p{seat}", table_name, port)) }
+  players
+}
+
+fn play_at(table_name: Str, port: net.Port) {
+  players = fill_table(table_name, port)
   send(players[0], "start")
   for dyer, dye in baths {
     for seat, player in players {
@@ -57,6 +74,26 @@ fn play_at(table_name: Str, port: net.Port) {
       if results.count(strand) != 1 { panic("a cloth is missing at {table_name}") }
     }
   }
+}
+
+fn walk_away_from(table_name: Str, port: net.Port) {
+  var players = fill_table(table_name, port)
+  _ = tasks.sleep(2.1s)
+  visitor = sit_down("visitor", table_name, port)
+  expect_last_line(players.remove(0), "a visitor needed your seat.\n")
+
+  send(visitor, "start")
+  players.push(visitor)
+  for player in players {
+    expect_last_line(player, "you ran out of time twice in a row.\n")
+  }
+
+  _ = sit_down("p1", table_name, port)
+}
+
+fn expect_last_line(player: net.Conn, ending: Str) {
+  _ = read_until(player, ending)
+  if player.next() is not none { panic("the server sent more after {ending}") }
 }
 
 fn send(player: net.Conn, line: Str) { player.add("{line}\n".bytes) }
