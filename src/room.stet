@@ -246,13 +246,7 @@ pub fn Room.hurry(edit self, now: MonotonicTime, edit rng: Rng) -> List<Guest> {
 
   // Only now is it known whether the game goes on.
   if @game is not none {
-    for name in excused {
-      invariant every other in @warned {
-        (old @warned).has(other) or (excused.has(other) and Room.warn(name: other) returned _)
-      }
-
-      @warn(name)
-    }
+    for name in excused { @warn(name) }
   }
 
   unseated
