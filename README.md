@@ -52,7 +52,7 @@ Baths, moves, weaving, scores and turns are proved one move at a time. It's only
   - Between games, any line keeps a seat from a visitor, so the others may learn that you typed something.
   - It says nothing of how long a reply takes, or of when a player who has stopped reading is dropped. Both can vary with what that player was shown.
 - **The clock.** Each step gets the full time when it begins, and no command or departure during it buys more. If the dyer leaves while choosing, the next dyer's turn is a new step. Nobody is hurried before then, and the clock never ties, unties or slides for anyone. That a step does end when its time is up is only tested.
-- **Losing a seat to the clock.** The clock unseats only a player whom the step was waiting for, and who has a warning from this game. It gives a warning only to someone who was late, and queues its text for them. Your own accepted `ready` or `dye` takes back your warning, and no other move or departure does. That every late player is in fact warned or unseated, and that an unseated player isn't woven, are only tested.
+- **Losing a seat to the clock.** The clock unseats only a player whom the step was waiting for, and who has a warning from this game. It gives a warning only to someone who was late, and queues its text for them. Your own accepted `ready` or `dye` takes back your warning, and no other command or departure does. That every late player is in fact warned or unseated, and that an unseated player isn't woven, are only tested.
 - **Losing a seat to a visitor.** A visitor is seated exactly when their name is allowed and free, no game is under way, and there's room or someone has been silent for twice the turn time. Nobody is unseated during a game, while there's room, or before they've been silent that long, and a refused visitor changes nothing at the table. The one who goes has been silent longest, or is nearest the front of those who are level. Sitting down, being heard between games and the end of a game each start a silence again. That the table hears every line but a blank one is only tested.
 - **After losing a seat.** A connection's commands, replies and departure reach a table only while its own id holds the seat there. That ids are never used twice, and that the connection is told why and closed, are only tested.
 
