@@ -14,16 +14,19 @@
 5. Nobody sees or changes my ties, threads or slides before the cloths are woven.
 6. We choose baths in turn, and only once everyone has finished tying.
 7. A player who leaves or goes quiet can't hold up the rest of us for good.
-8. I lose my seat to the clock only if I was late twice in a row in this game, and was warned after the first time.
-9. A visitor never takes my seat during a game, while the table has room, or before I've been silent for twice the turn time.
+8. I lose my seat to the clock only if I was late twice in a row in this game, and was warned after the first time, or if I've been away for a whole turn time.
+9. A visitor without my key never takes my seat during a game, while the table has room, or before I've been silent for twice the turn time.
 10. Once someone has lost their seat, nothing that their old connection does affects the table, even if someone new sits down with that name.
+11. Only my key opens my seat, and nobody else is ever sent it.
+12. If I'm back in time, I have the very threads, ties, slides and place in line that I'd have had if I had stayed and typed nothing.
+13. A seat answers to one connection at most. Once I've come back, nothing that my old connection does affects the table, not even its closing.
 
 ## Other rules that a player would notice
 - A name or a table is 1 to 16 ASCII letters or digits, and case doesn't matter. The default table is `main`. There are no passwords, so anyone who knows a table's name may sit there between games.
 - The name `you` is refused, and the visitor can try again. A table may be called `you`.
-- Nobody can join a table during its game.
+- Nobody can join a table during its game, except by coming back to their own seat.
 - A visitor to a full table takes the seat of whoever has been silent longest, or of the one nearer the front if two are level, and sits at the end of the line. A visitor who is refused unseats nobody.
-- Silence counts from the latest of sitting down, the player's last line that wasn't blank, and the end of the table's last game. A line that's refused counts, and so does one that's too long, whatever is in it.
+- Silence counts from the latest of sitting down, coming back, the player's last line that wasn't blank, and the end of the table's last game. A line that's refused counts, and so does one that's too long, whatever is in it.
 - Baths are chosen in the order that players sat down. After each game, whoever chose its first bath moves to the end. If they've left, nobody moves.
 - `ready` and slides can't be taken back. A refused slide costs nothing. A tie takes the first spare cord. Ties may overlap, and stay on until they're untied.
 - Nothing that happens during a step extends its time. If the dyer leaves, the next dyer gets the full time.
@@ -31,11 +34,19 @@
 - A player who is also late for the next step that waits for them loses their seat. Only their own accepted `ready` or `dye` breaks the row, and every game begins with a clean slate.
 - Losing a seat is like quitting, even at the last step, and no bath is drawn for a dyer who goes that way. Where several are late, each is judged by their own record, in the order that they sit. Nobody who loses their seat at that step is woven or scored.
 - A player who loses their seat to the clock or to a visitor is sent what was still due, and then a line that begins with `!` and says why. Their connection is closed, and their name is free at once.
-- A player who quits or loses their connection forfeits, and can't return to that game. The rest play on with the same number of baths, even if only one is left.
+- A player who quits, or isn't back in time, forfeits and can't return to that game. The rest play on with the same number of baths, even if only one is left.
+- A key is 32 letters and digits, drawn by the system and not from `--seed`. It's sent on sitting down and when each game starts, and lasts exactly as long as the seat.
+- A player whose connection ends during a game is away, and their seat is kept for one turn time from each drop. A drop between games gives up the seat at once, and so does one while the server is keeping 1,000 seats.
+- A game treats an away player like one who types nothing, even if everyone is away. If it ends first, they're scored, and keep their seat and name for the rest of their time.
+- Seats run out in the order that their players were cut off, and before any step that's also out of time. The clock looks once a second, so a seat and its key may last up to a second longer.
+- `start` needs two players who aren't away, and the table is only invited to start when it has them. If it's accepted, those who are away leave first.
+- A player who comes back is sent a welcome, and then what `look` would show. During a game, a warning that still stands comes last. Between games, the last game's results come after the welcome, if that seat's cloth was in them.
+- Coming back doesn't break a row of lateness, or add time to a step. The others hear of it only if the player was away, and between games they're then told whether they can start.
+- If a key is used while its seat is connected, the old connection is sent what was still due, and then a line that begins with `!` and says why. It's then closed.
+- Whatever follows `rejoin` counts as a key, even nothing. Every key that opens no seat gets the same refusal, and a seated player is always told that they already have a seat.
 - Players who tie for the highest score share the win.
 - A motif can't be turned or mirrored.
 - A refusal begins with `!`, and a request to act with `>`.
 - Until a visitor has typed a command, a line that isn't one closes the connection. So does a line of over 256 bytes, or ten minutes of silence, before they sit down.
 - Between games, a player may stay silent until a visitor needs their seat.
-- A player loses their seat if they leave a line unfinished for ten minutes.
-- A player who stops reading what they're sent loses their seat.
+- A player is disconnected if they leave a line unfinished for ten minutes, or stop reading what they're sent. That counts as a dropped connection.
