@@ -5,6 +5,7 @@ import shared_state { SharedState, Table, Visitor }
 import tasks
 import ./outbox { Outbox }
 import ./room { Action, Guest, GuestId, Room }
+import ./seat_key { SeatKey }
 
 const output_added = tasks.Notify.new()
 
@@ -45,11 +46,12 @@ fn Hall.room_of(edit self, table_name: Str, name: Str, id: GuestId) -> edit Room
 }
 
 pub fn join(table_name: Str, name: Str) -> Seat {
+  key = SeatKey.draw()
   given_id = shared_state.change(Shared, (hall, tx) => {
     id = GuestId(hall.guest_count)
     hall.guest_count += 1
     edit room = hall.rooms.get_or_insert(table_name, Room(table_name, hall.turn_time))
-    if room.join(name, id, Clock.monotonic()) is some(unseated) { hall.see_off(unseated) }
+    if room.join(name, id, key, Clock.monotonic()) is some(unseated) { hall.see_off(unseated) }
     tx.wake_all(news_at(table_name))
     id
   })

@@ -1,5 +1,6 @@
 import ./color { Dye }
 import ./game { Move }
+import ./helpers { without_own_key }
 
 type Event = play(is_ann: Bool, move: Move) | time_passes | visitor_is_refused
 
@@ -23,7 +24,7 @@ fn second_deal(seed: Int, events: [Event]) -> Text {
     cy = join("loft", "cy")
     dee = join("loft", "dee")
     cy.act(:start)
-    dee.take_output().text
+    without_own_key(dee.take_output().text)
   }
 }
 

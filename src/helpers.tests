@@ -13,3 +13,12 @@ pub fn cloth_of(rows: [Str]) -> Cloth {
 
   cloth
 }
+
+// The first key that a player was sent.
+pub fn key_in(heard: Str) -> Text {
+  line = heard.lines().first_where(line => line.contains("type: rejoin ")) else panic("no key")
+  line.cut_last(' ').1 else panic("a key is the last word")
+}
+
+// A player's own key differs from run to run. Anyone else's would still show.
+pub fn without_own_key(heard: Str) -> Text { heard.replace(key_in(heard), "KEY") }

@@ -2,6 +2,7 @@
 // race can be repeated.
 import tasks
 import server/scenarios { checkpoint, close, send_sigterm, start, wait, write_bytes }
+import ./helpers { key_in, without_own_key }
 
 fn with_server(scenario: fn()) {
   scenarios.run(main, settings: ["--listen", "127.0.0.1:8090", "--seed", "1"], scenario)
@@ -172,7 +173,8 @@ test "what bob hears before the weaving doesn't depend on ann's secret moves" wi
     steps = busy_game.replace("\n", ";").split(';').map(step => "{step.trim()}")
     secret = ["ann tie", "ann untie", "ann slide", "ann look"]
     idle_game = steps.filter(step => not secret.any(prefix => step.starts_with(prefix))).join(";")
-    expect heard_by("bob", "{opening}\n{idle_game}; bob look; ann quit; bob quit") == heard
+    heard_again = heard_by("bob", "{opening}\n{idle_game}; bob look; ann quit; bob quit")
+    expect without_own_key(heard_again) == without_own_key(heard)
   })
 }
 
@@ -212,7 +214,7 @@ fn heard_at_full_table(viewer: Str, busy: [Str]) -> Text {
   close(vanisher)
   act(edit heard, viewer, ["{sleeper} ready", "{viewer} look", "{viewer} help"])
   for name in full_table.filter(name => name != vanisher) + ["fay", "gus"] { close(name) }
-  heard
+  if viewer == "gus" { heard } else { without_own_key(heard) }
 }
 
 fn act(edit heard: Text, viewer: Str, steps: [Text]) {
@@ -456,6 +458,8 @@ const table_full = "! That table is full. Try another: join NAME TABLE\n"
 const gave_way = "! You've been silent for a long time, and a visitor needed your seat.\n"
 const invitation = "> When everyone is here, type: start\n"
 
+fn reminder(key: Str) -> Text { "If you're cut off, connect again and type: rejoin {key}\n" }
+
 test "a full table makes room, by unseating whoever has been silent longest" with scenarios {
   with_turn_time("1m", () => {
     _ = play(five_sit_down)
@@ -468,9 +472,9 @@ test "a full table makes room, by unseating whoever has been silent longest" wit
     expect send("fay", "join you").starts_with("! You can't")
     expect receive("ann") == ""
 
-    fay_sits = "fay sits down. At table main: ann, bob, dee, eve, fay.\n{invitation}"
-    fay_arrives = "cy has left. At table main: ann, bob, dee, eve.\n{fay_sits}"
-    expect send("fay", "join fay") == fay_sits
+    fay_sits = "fay sits down. At table main: ann, bob, dee, eve, fay.\n"
+    fay_arrives = "cy has left. At table main: ann, bob, dee, eve.\n{fay_sits}{invitation}"
+    expect without_own_key(send("fay", "join fay")) == fay_sits + reminder("KEY") + invitation
     expect receive("ann") == fay_arrives
     expect last_words("cy") == gave_way
 
@@ -689,5 +693,38 @@ test "a name is free at once, even if its old connection is stuck and ends later
     wait(2m)
     expect receive("newcomer") == ""
     expect send("newcomer", "look").starts_with("At table main: ann, bob.")
+  })
+}
+
+const four_baths: [Str] = ["red", "blue", "red", "blue"]
+
+test "a player alone is sent their key, on sitting down and as each game starts" with scenarios {
+  with_server(() => {
+    game = "ann start; {on_time(["ann", "bob"], four_baths)}; ann ready; bob ready"
+    heard = play("ann join ann; bob join bob; {game}; {game}")
+    for name, text in heard {
+      key = key_in(text)
+      expect key.size >= 16 and key.bytes.all(byte => byte.is_letter() or byte.is_digit())
+      expect text.count("The cloths are woven.") == 2
+      expect text.count(reminder(key)) == 3 and text.count("type: rejoin ") == 3
+      expect heard.all((other, other_text) => other == name or not other_text.contains(key))
+    }
+  })
+}
+
+test "a seed deals the motifs that it always has, but never the same key" with scenarios {
+  with_server(() => {
+    first = heard_by("ann", opening)
+    send_sigterm()
+    close("ann")
+    close("bob")
+    start([])
+    second = heard_by("ann", opening)
+    expect key_in(first) != key_in(second)
+    expect without_own_key(first) == without_own_key(second)
+    expect first.contains("""
+      chevron 3     eye 5         hourglass 5   hook 5        arrow 6
+        red 6         yellow 10     orange 10     purple 10     blue 12
+      """)
   })
 }

@@ -7,6 +7,7 @@ import ./game { Game, Move }
 import ./motif
 import ./outbox { Outbox, is_added }
 import ./screen
+import ./seat_key { SeatKey }
 import ./warp { WarpRefusal }
 
 const warning = "If you run out of time twice in a row, you'll lose your seat."
@@ -20,6 +21,7 @@ pub type GuestId = distinct Int
 
 pub type Guest {
   pub readonly id: GuestId,
+  pub readonly key: SeatKey,
   name: Text,
   silent_since: MonotonicTime,  // only matters between games
   pub readonly outbox: Outbox = Outbox(),
@@ -58,7 +60,7 @@ pub fn Room.is_seated(self, name: Str, id: GuestId) -> Bool {
 }
 
 // Returns the player who lost their seat to make room, if any.
-pub fn Room.join(edit self, name: Str, id: GuestId, now: MonotonicTime) -> Guest? {
+pub fn Room.join(edit self, name: Str, id: GuestId, key: SeatKey, now: MonotonicTime) -> Guest? {
   claim if old @game is not none { fails and self == old self }
   claim if fails { self == old self }
   claim succeeds
@@ -83,8 +85,10 @@ pub fn Room.join(edit self, name: Str, id: GuestId, now: MonotonicTime) -> Guest
   if @guests.any(guest => guest.name == name) { fail JoinRefusal.name_taken }
   if @game is not none { fail JoinRefusal.game_under_way }
   unseated: Guest? = if @guests.size >= max_players { @make_room(now) } else { none }
-  @guests.push(Guest { id, name, silent_since: now })
-  @tell_everyone("{name} sits down. {@roll_call()}\n{@invitation()}")
+  @guests.push(Guest { id, key, name, silent_since: now })
+  @tell_everyone("{name} sits down. {@roll_call()}")
+  @tell(name, key.reminder())
+  @tell_everyone(@invitation())
   unseated
 }
 
@@ -184,6 +188,7 @@ fn Room.start(edit self, name: Str, now: MonotonicTime, edit rng: Rng) {
   @deadline = now + @turn_time
   @warned = []
   @tell_everyone("{name} starts the game. You have {@turn_time} for each step.")
+  @tell_each(@guests.map(guest => guest.key.reminder()))
   @show_overviews()
 }
 
@@ -383,7 +388,7 @@ fn Room.overview(self, name: Str) -> Text {
   screen.overview(game.board, seat, game.warp_of(seat))
 }
 
-fn Room.invitation(self) -> Str {
+fn Room.invitation(self) -> Text {
   if @guests.size < min_players {
     "Waiting for another player."
   } else {

@@ -1,8 +1,11 @@
 import ./draw { thread_letter }
+import ./helpers { without_own_key }
 import ./warp { Tie }
 
 // These tests tell players apart by their names.
-fn Room.sit(edit self, name: Str) { _ = @join(name, GuestId(0), Clock.monotonic()) }
+fn Room.sit(edit self, name: Str) {
+  _ = @join(name, GuestId(0), SeatKey.draw(), Clock.monotonic())
+}
 
 // With few names, random steps often meet the same player.
 type Name = ann | bob | cy
@@ -80,7 +83,7 @@ fn told_before_weaving(count: Int, busy: [Int], viewer: Int, leaver: Int, stage:
   room.leave("p{leaver}", now)
   room.act("p{viewer}", :look, now, edit rng)
   expect room.game is not none
-  told + room.take_output("p{viewer}").text
+  without_own_key(told + room.take_output("p{viewer}").text)
 }
 
 test "whoever leaves, and at whichever step, no seat is told of another's warp" {

@@ -115,10 +115,12 @@ fn Twins.slide(edit self, thread: Thread, distance: Int, now: MonotonicTime) {
 
 // A refusal to join doesn't go through an outbox, and an unseated player's outbox leaves the table,
 // so they're compared here.
-pub fn Twins.join(edit self, name: Str, id: GuestId, now: MonotonicTime) -> Bool fails nothing {
+pub fn Twins.join(edit self, name: Str, id: GuestId, key: SeatKey, now: MonotonicTime) -> Bool
+    fails nothing {
   claim result
 
-  try_to_join(edit @a, name, id, now, @viewer) == try_to_join(edit @b, name, id, now, @viewer)
+  try_to_join(edit @a, name, id, key, now, @viewer)
+    == try_to_join(edit @b, name, id, key, now, @viewer)
 }
 
 type JoinOutcome = refused(JoinRefusal) | seated(Outbox?)
@@ -127,10 +129,11 @@ fn try_to_join(
   edit room: Room,
   name: Str,
   id: GuestId,
+  key: SeatKey,
   now: MonotonicTime,
   viewer: Str,
 ) -> JoinOutcome {
-  unseated = room.join(name, id, now) catch refusal { return :refused(refusal) }
+  unseated = room.join(name, id, key, now) catch refusal { return :refused(refusal) }
   :seated(last_output(unseated, viewer))
 }
 
