@@ -2,13 +2,15 @@
 import ./color { Dye }
 import ./game { Move }
 import ./room { Action }
+import ./seat_key { SeatKey }
 import ./warp { Thread, Tie, cord_count, slack, thread_length }
 
 const max_name_size = 16
 const max_slide = 2 * slack
 const default_table = "main"
 
-pub type Command = join(name: Text, table_name: Text) | act(Action) | help | quit
+// A `rejoin` without a well-formed key is still a command, and is refused like any wrong key.
+pub type Command = join(name: Text, table_name: Text) | rejoin(SeatKey?) | act(Action) | help | quit
 
 // A misused command is a known word with the wrong things after it.
 pub type BadLine = unknown | misused(usage: Text)
@@ -22,6 +24,7 @@ pub fn BadLine.advice(self) -> Text {
 
 table Verb | usage: Str {
   join     | "Type: join NAME, or join NAME TABLE. Each is 1 to 16 letters or digits."
+  rejoin   | ""  // can't be misused
   start    | "Type just: start"
   look     | "Type just: look"
   tie      | "Name threads from a to f and cells from 1 to 16, as in: tie a-c 5-6"
@@ -44,6 +47,7 @@ fn parse_arguments(verb: Verb, arguments: [Str]) -> Command? {
   match (verb, arguments) {
     (:join, [name]) => parse_join(name, default_table)
     (:join, [name, table_name]) => parse_join(name, table_name)
+    (:rejoin, words) => :rejoin(SeatKey.parse(words.join(" ")))
     (:start, []) => :act(:start)
     (:look, []) => :act(:look)
     (:tie, [bundle, stretch]) => play(:tie(try parse_tie(bundle, stretch)))

@@ -6,6 +6,10 @@ expect parse("join a\u{1b}[2j") fails :misused(_)
 expect parse("join ann löft") fails :misused(_)
 expect parse("weave") fails :unknown
 
+expect parse("REJOIN {"A1".repeat(16)}") is :rejoin(some(_))
+expect parse("rejoin {"a1".repeat(8)} {"a1".repeat(8)}") == :rejoin(none)
+expect parse("rejoin") == :rejoin(none)
+
 expect parse("tie A-C 5-6") == :act(:play(:tie(Tie { top: 0, bottom: 2, left: 4, right: 5 })))
 expect parse("tie f 16") == :act(:play(:tie(Tie { top: 5, bottom: 5, left: 15, right: 15 })))
 expect parse("tie c-a 6-5") == parse("tie a-c 5-6")
@@ -42,6 +46,6 @@ test "a move that's off the loom or badly written gets advice" {
 }
 
 test "no line panics the parser" (start: u8, rest: List<u8>) {
-  words = ["", "join ", "tie ", "tie a ", "untie ", "dye ", "slide ", "slide a left "]
-  _ = parse(concat([words[start % 8], rest])) catch _ { return }
+  words = ["", "join ", "tie ", "tie a ", "untie ", "dye ", "slide ", "slide a left ", "rejoin "]
+  _ = parse(concat([words[start % 9], rest])) catch _ { return }
 }

@@ -1,7 +1,7 @@
 // The tables, which all connections share. A change runs on a draft, so if it fails or panics, the
 // hall stays as it was and the other connections carry on.
 import random { Rng }
-import shared_state { SharedState, Table, Visitor }
+import shared_state { SharedState, Table, Tx, Visitor }
 import tasks
 import ./outbox { Outbox }
 import ./room { Action, Guest, GuestId, Room }
@@ -15,8 +15,9 @@ pub shared port Shared = SharedState<Hall>
 // the listener's limit on connections bounds these.
 pub type Hall {
   rooms: Table<Text, Room> = Table(),
-  last_outputs: Table<GuestId, Outbox> = Table(),  // for those who have lost their seats
-  guest_count: Int = 0,                            // how many have ever sat down
+  tables_by_key: Table<SeatKey, Text> = Table(),   // has a row for each seat
+  last_outputs: Table<GuestId, Outbox> = Table(),  // for connections that have lost their seats
+  guest_count: Int = 0,                            // how many connections have ever had a seat
   turn_time: Duration,
   deals: Rng,  // Only a game's start draws from this, so a seed gives the same series of offers.
   lots: Rng,   // for late dyers' baths
@@ -24,10 +25,22 @@ pub type Hall {
 
 fn Hall.visit_tables(edit self, edit visitor: Visitor) {
   @rooms.visit(edit visitor)
+  @tables_by_key.visit(edit visitor)
   @last_outputs.visit(edit visitor)
 }
 
-fn Hall.see_off(edit self, take guest: Guest) { @last_outputs.put(guest.id, guest.outbox) }
+fn Hall.new_id(edit self) -> GuestId {
+  @guest_count += 1
+  GuestId(@guest_count - 1)
+}
+
+// Call this for every guest who leaves a room.
+fn Hall.see_off(edit self, take guest: Guest) {
+  @tables_by_key.remove(guest.key)
+  @release(guest)
+}
+
+fn Hall.release(edit self, take guest: Guest) { @last_outputs.put(guest.id, guest.outbox) }
 
 // The seed decides which motifs each game offers, and the baths that are drawn by lot.
 pub fn new(turn_time: Duration, seed: Int) -> SharedState<Hall> {
@@ -48,15 +61,31 @@ fn Hall.room_of(edit self, table_name: Str, name: Str, id: GuestId) -> edit Room
 pub fn join(table_name: Str, name: Str) -> Seat {
   key = SeatKey.draw()
   given_id = shared_state.change(Shared, (hall, tx) => {
-    id = GuestId(hall.guest_count)
-    hall.guest_count += 1
+    id = hall.new_id()
     edit room = hall.rooms.get_or_insert(table_name, Room(table_name, hall.turn_time))
     if room.join(name, id, key, Clock.monotonic()) is some(unseated) { hall.see_off(unseated) }
+    hall.tables_by_key.put(key, table_name)
     tx.wake_all(news_at(table_name))
     id
   })
 
   Seat { table_name, name, id: given_id }
+}
+
+// Returns none if the key opens no seat.
+pub fn rejoin(key: SeatKey) -> Seat? {
+  (table_name, name, id) = try shared_state.change(Shared, (hall, tx) => hall.rejoin(edit tx, key))
+  Seat { table_name, name, id }
+}
+
+fn Hall.rejoin(edit self, edit tx: Tx, key: SeatKey) -> (Text, Text, GuestId)? {
+  table_name = copy try @tables_by_key.get(key)
+  id = @new_id()
+  edit room = @rooms.at_to_edit(table_name)
+  name = room.holder_of(key) else panic("a key lasts only as long as its seat")
+  @release(room.rejoin(name, id, Clock.monotonic()))
+  tx.wake_all(news_at(table_name))
+  (table_name, name, id)
 }
 
 fn leave(table_name: Str, name: Str, id: GuestId) {
@@ -65,8 +94,9 @@ fn leave(table_name: Str, name: Str, id: GuestId) {
   shared_state.change(Shared, (hall, tx) => {
     hall.last_outputs.remove(id)
     edit room = hall.room_of(table_name, name, id) else return
-    room.leave(name, Clock.monotonic())
+    leaver = room.leave(name, Clock.monotonic()) else panic("they have a seat")
     if room.is_empty() { hall.rooms.remove(table_name) }
+    hall.tables_by_key.remove(leaver.key)
     tx.wake_all(news_at(table_name))
   })
 }

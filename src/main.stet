@@ -12,7 +12,7 @@ import ./room { Room }
 import ./talk
 
 // A warp is only read, or played on, inside the calls that secrecy.stet proves to keep it secret.
-claim never uses Game.warp_of except [Room.act, Room.leave, Room.time_out]
+claim never uses Game.warp_of except [Room.act, Room.leave, Room.rejoin, Room.time_out]
 claim never uses Game.play except [Room.act, Room.time_out]
 
 type TurnTime = Duration where it >= 1s, "has to be at least 1s"

@@ -728,3 +728,96 @@ test "a seed deals the motifs that it always has, but never the same key" with s
       """)
   })
 }
+
+const no_such_key = "! That key opens no seat. Type rejoin and your key, or: join NAME\n"
+const replaced = "! Another connection has taken over your seat, with your key.\n"
+
+// Seats these players in order, has the first start a game, and returns this player's key.
+fn start_game(names: [Str], key_of: Str) -> Text {
+  key_in(heard_by(key_of, "{names.map(name => "{name} join {name}").join(";")}; {names[0]} start"))
+}
+
+// Opens a connection, and returns what it's sent after the server's greeting.
+fn rejoin(connection: Str, key: Str) -> Text {
+  _ = receive(connection)
+  send(connection, "rejoin {key}")
+}
+
+test "a key takes over a seat that's still connected, and the others hear nothing" with scenarios {
+  with_turn_time("1m", () => {
+    key = start_game(["ann", "bob"], key_of: "bob")
+    _ = play(on_time(["ann", "bob"], four_baths))
+    _ = send("bob", "slide b right 1")
+    view = send("bob", "look")
+    expect view.contains("Slides left: 2.")
+
+    for (former, next) in [("bob", "bob2"), ("bob2", "bob3")] {
+      expect rejoin(next, key) == "Welcome back, bob.\n{view}"
+      reply = write_bytes(former, each("", "slide b left 1\nready\n", "quit\n"), 1s)
+      expect reply.is_closed() and reply.bytes() == replaced.bytes
+      close(former)
+      expect send(next, "look") == view
+      expect receive("ann") == ""
+    }
+
+    expect heard_by("ann", "bob3 ready; ann ready").contains("Scores: ann 0, bob 0.")
+  })
+}
+
+test "of connections that use one key at once, one is left with the seat" with scenarios {
+  with_server(() => {
+    key = start_game(["ann", "bob"], key_of: "bob")
+    heard = simulate(only: [], () => tasks.map_index(4, i => send("p{i}", "rejoin {key}")))
+
+    // Reading from a connection that's known to be closed would open a new one.
+    endings = List.filled_by(4, i => {
+      if heard[i].ends_with(replaced) { heard[i] } else { heard[i] + receive("p{i}") }
+    })
+
+    expect endings.all(text => text.contains("Welcome back, bob."))
+    expect endings.count(text => text.ends_with(replaced)) == 3
+    expect last_words("bob") == replaced
+    expect receive("ann") == ""
+  })
+}
+
+test "a key opens its own seat at a full table, and coming back breaks a silence" with scenarios {
+  with_turn_time("1m", () => {
+    _ = send("namesake", "join ann loft")
+    key = key_in(heard_by("ann", five_sit_down))
+    wait(2m)
+    expect rejoin("ann2", key.upper_ascii())
+      == "Welcome back, ann.\nAt table main: ann, bob, cy, dee, eve.\n{invitation}"
+    expect send("fay", "join fay").contains("At table main: ann, cy, dee, eve, fay.")
+    expect receive("namesake") == ""
+  })
+}
+
+test "every key that opens no seat is refused alike, and the visitor may try again" with scenarios {
+  with_server(() => {
+    key = start_game(["ann", "bob"], key_of: "ann")
+    near_miss = "{key[..key.size - 1]}{if key.ends_with("0") { "1" } else { "0" }}"
+    for wrong in ["", "ann", near_miss, "{key[..16]}", "{key}00", "{key} main", "löft!"] {
+      expect rejoin("visitor", wrong) == no_such_key
+    }
+
+    for line in ["rejoin {key}", "rejoin {near_miss}", "rejoin"] {
+      expect send("bob", line) == "! You already have a seat.\n"
+    }
+
+    expect receive("ann") == ""
+    expect rejoin("visitor", key).starts_with("Welcome back, ann.")
+  })
+}
+
+test "a key ends with its seat, and the next seat of that name has a new one" with scenarios {
+  with_server(() => {
+    key = start_game(["ann", "bob"], key_of: "ann")
+    _ = send("ann", "quit")
+    expect rejoin("ann2", key) == no_such_key
+
+    _ = play("{on_time(["bob"], four_baths)}; bob ready")
+    expect key_in(send("ann2", "join ann")) != key
+    expect rejoin("ann3", key) == no_such_key
+  })
+}

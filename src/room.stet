@@ -13,6 +13,7 @@ import ./warp { WarpRefusal }
 const warning = "If you run out of time twice in a row, you'll lose your seat."
 const late_notice = "! You've lost your seat, because you ran out of time twice in a row."
 const gave_way_notice = "! You've been silent for a long time, and a visitor needed your seat."
+const replaced_notice = "! Another connection has taken over your seat, with your key."
 
 pub type Action = start | look | play(Move)
 
@@ -20,7 +21,7 @@ pub type Action = start | look | play(Move)
 pub type GuestId = distinct Int
 
 pub type Guest {
-  pub readonly id: GuestId,
+  pub readonly id: GuestId,  // the one connection that this seat answers to
   pub readonly key: SeatKey,
   name: Text,
   silent_since: MonotonicTime,  // only matters between games
@@ -57,6 +58,10 @@ pub fn Room.is_seated(self, name: Str, id: GuestId) -> Bool {
   }
 
   @guests.first_where(guest => guest.name == name)?.id == id
+}
+
+pub fn Room.holder_of(self, key: SeatKey) -> Text? {
+  @guests.first_where(guest => guest.key == key)?.name
 }
 
 // Returns the player who lost their seat to make room, if any.
@@ -115,6 +120,21 @@ fn Room.make_room(edit self, now: MonotonicTime) -> Guest {
   @remove_guest(position)
 }
 
+// Gives a player's seat to a new connection. Returns the guest as their old connection leaves them.
+pub fn Room.rejoin(edit self, name: Str, id: GuestId, now: MonotonicTime) -> Guest {
+  var former = @guest(name)
+  former.outbox.close(replaced_notice)
+  @guest(name) = Guest { ..former, id, outbox: Outbox() }
+  @hear(name, now)
+  @tell(name, @welcome_back(name))
+  former
+}
+
+fn Room.welcome_back(self, name: Str) -> Text {
+  text = "Welcome back, {name}.\n{@overview(name)}"
+  if @game is not none and @warned.has(name) { "{text}\n{warning}" } else { text }
+}
+
 // The player has sent a line that wasn't blank. What's typed during a game is secret, and leaves
 // no mark here, since everyone's silence starts again when the game ends.
 pub fn Room.hear(edit self, name: Str, now: MonotonicTime) {
@@ -129,19 +149,21 @@ fn Room.remove_guest(edit self, position: Size) -> Guest {
   guest
 }
 
-pub fn Room.leave(edit self, name: Str, now: MonotonicTime) {
+// Returns the player who left, if they were here.
+pub fn Room.leave(edit self, name: Str, now: MonotonicTime) -> ignorable Guest? {
   claim before Game.remove(game, seat) { is_seat_of(game, seat, name) }
   claim keeps_time(old self, self, now)
   claim @warned == old @warned
 
-  position = @guests.find_where(guest => guest.name == name) else return
-  _ = @remove_guest(position)
+  position = @guests.find_where(guest => guest.name == name) else return none
+  leaver = @remove_guest(position)
   if @guests.is_empty() { @game = none }
 
-  edit game = @game else return
+  edit game = @game else return leaver
   before = step_of(game)
   game.remove(game.board.seat_of(name))
   @announce_progress(before, now)
+  leaver
 }
 
 pub fn Room.act(edit self, name: Str, action: Action, now: MonotonicTime, edit rng: Rng) {

@@ -143,6 +143,12 @@ fn last_output(unseated: Guest?, viewer: Str) -> Outbox? {
   if guest.name == viewer { guest.outbox } else { none }
 }
 
+pub fn Twins.rejoin(edit self, name: Str, id: GuestId, now: MonotonicTime) -> Bool {
+  claim result
+
+  last_output(@a.rejoin(name, id, now), @viewer) == last_output(@b.rejoin(name, id, now), @viewer)
+}
+
 pub fn Twins.hear(edit self, name: Str, now: MonotonicTime) {
   @a.hear(name, now)
   @b.hear(name, now)

@@ -56,6 +56,10 @@ fn find_seat(edit connection: Connection) -> Seat? {
           continue
         }
       }
+      :rejoin(typed) => {
+        if typed is some(key) and take hall.rejoin(key) is some(seat) { return seat }
+        connection.send("! That key opens no seat. Type rejoin and your key, or: join NAME\n")
+      }
       :act(_) => connection.send("! Sit down first. Type: join NAME\n")
       :help => connection.send("{help.text()}\n")
       :quit => {
@@ -101,10 +105,15 @@ fn serve_seat(edit connection: Connection, seat: Seat) {
     }
 
     match request {
-      :join(_, _) => seat.reply("! You already have a seat.")
+      :join(_, _) | :rejoin(_) => seat.reply("! You already have a seat.")
       :act(action) => seat.act(action)
       :help => seat.reply(help.text())
-      :quit => return connection.send("{seat.take_output().text}{farewell}\n")
+      :quit => {
+        // If the seat was already lost, the line that says why stays the last.
+        var last_output = seat.take_output()
+        last_output.close(farewell)
+        return connection.send(last_output.text)
+      }
     }
   }
 }
