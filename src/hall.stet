@@ -40,7 +40,9 @@ fn Hall.see_off(edit self, take guest: Guest) {
   @release(guest)
 }
 
-fn Hall.release(edit self, take guest: Guest) { @last_outputs.put(guest.id, guest.outbox) }
+fn Hall.release(edit self, take guest: Guest) {
+  if guest.link is :connected(id) { @last_outputs.put(id, guest.outbox) }
+}
 
 // The seed decides which motifs each game offers, and the baths that are drawn by lot.
 pub fn new(turn_time: Duration, seed: Int) -> SharedState<Hall> {
@@ -48,9 +50,9 @@ pub fn new(turn_time: Duration, seed: Int) -> SharedState<Hall> {
   shared_state.new(hall, Hall.visit_tables)
 }
 
-// The right to act as one player. However a connection ends, its Seat is dropped and so given up.
+// The right to act as one player. However a connection ends, its Seat is dropped.
 pub unique type Seat { table_name: Text, name: Text, id: GuestId }
-  cleanup leave(table_name, name, id)
+  cleanup disconnect(table_name, name, id)
 
 // Returns none if this guest no longer has their seat, whoever has their name now.
 fn Hall.room_of(edit self, table_name: Str, name: Str, id: GuestId) -> edit Room? {
@@ -88,6 +90,23 @@ fn Hall.rejoin(edit self, edit tx: Tx, key: SeatKey) -> (Text, Text, GuestId)? {
   (table_name, name, id)
 }
 
+fn disconnect(table_name: Str, name: Str, id: GuestId) {
+  if not keep_seat(table_name, name, id) { leave(table_name, name, id) }
+}
+
+// Returns whether the seat is kept for its player to come back to.
+fn keep_seat(table_name: Str, name: Str, id: GuestId) -> Bool {
+  claim before Room.cut_off(room, dropped, _) { room.is_seated(dropped, id) }
+
+  shared_state.change(Shared, (hall, tx) => {
+    edit room = hall.room_of(table_name, name, id) else return false
+    if not room.is_playing() { return false }
+    room.cut_off(name, Clock.monotonic())
+    tx.wake_all(news_at(table_name))
+    true
+  })
+}
+
 fn leave(table_name: Str, name: Str, id: GuestId) {
   claim before Room.leave(room, leaver, _) { room.is_seated(leaver, id) }
 
@@ -101,12 +120,14 @@ fn leave(table_name: Str, name: Str, id: GuestId) {
   })
 }
 
-// Runs until the server stops, and moves on each game that has waited too long for a player.
+// Runs until the server stops, and moves on each table that has waited too long for a player.
 pub fn keep_time() {
   while tasks.sleep(1s) is :woke {
     now = Clock.monotonic()
-    overdue =
-      shared_state.read(Shared, hall => hall.rooms.keys_where((_, room) => room.is_overdue(now)))
+    overdue = shared_state.read(Shared, hall => {
+      hall.rooms.keys_where((_, room) => room.overstayer(now) is not none or room.is_overdue(now))
+    })
+
     for table_name in overdue {
       tasks.isolated(() => hurry(table_name)) catch why {
         Log.line("a table couldn't be hurried: {why}")
@@ -118,7 +139,11 @@ pub fn keep_time() {
 fn hurry(table_name: Str) {
   shared_state.change(Shared, (hall, tx) => {
     edit room = hall.rooms.get_to_edit(table_name) else return  // Everyone may just have left.
-    unseated = room.hurry(Clock.monotonic(), edit hall.lots)
+    now = Clock.monotonic()
+
+    // Seats run out first, since a departure may begin a new step with the full time.
+    var unseated = room.expire_seats(now)
+    unseated += room.hurry(now, edit hall.lots)
     if room.is_empty() { hall.rooms.remove(table_name) }
     for guest in take unseated { hall.see_off(guest) }
     tx.wake_all(news_at(table_name))
@@ -153,6 +178,14 @@ pub fn Seat.reply(self, message: Str) {
     room.hear(@name, Clock.monotonic())
     room.tell(@name, message)
   })
+}
+
+// Gives up the seat at once, and returns what its connection had yet to be sent.
+pub fn Seat.quit(take self) -> Outbox {
+  output = @take_output()
+  leave(@table_name, @name, @id)
+  @cancel_cleanup()
+  output
 }
 
 pub fn Seat.has_output(self) -> Bool {

@@ -37,12 +37,53 @@ test "nothing that happens in one game changes the next deal" (seed: Int, events
 fn table_count() -> Size { shared_state.read(Shared, hall => hall.rooms.size()) }
 
 test "a table is forgotten once everyone has left, even in mid-game" with Shared = new(1m, 1) {
-  var seats: List<Seat> = [join("attic", "ann"), join("attic", "bob")]
+  seats: List<Seat> = [join("attic", "ann"), join("attic", "bob")]
   if each(false, true) { seats[0].act(:start) }
-  _ = seats.pop()
-  expect table_count() == 1
-  _ = seats.pop()
+  for seat in take seats {
+    expect table_count() == 1
+    _ = seat.quit()
+  }
+
   expect table_count() == 0
+}
+
+test "a table that everyone has dropped from is kept for a turn time, if it has a game"
+    with Shared = new(1m, 1) {
+  var seats: List<Seat> = [join("attic", "ann"), join("attic", "bob")]
+  is_playing = each(false, true)
+  if is_playing { seats[0].act(:start) }
+  seats.clear()
+  _ = tasks.sleep(1m - 1ms)
+  hurry("attic")
+  expect table_count() == if is_playing { 1 } else { 0 }
+  _ = tasks.sleep(1ms)
+  hurry("attic")
+  expect table_count() == 0
+  expect shared_state.read(Shared, hall => {
+    hall.tables_by_key.is_empty() and hall.last_outputs.is_empty()
+  })
+}
+
+test "seats run out in the order of the drops, and before a step that's also out of time"
+    with Shared = new(1m, 1) {
+  var seats = ["ann", "bob", "cy", "dee"].map(name => join("attic", name))
+  seats[0].act(:start)
+  for seat in seats { seat.act(:play(:ready)) }
+
+  // These all come at the very time that Ann's turn to choose began.
+  for position in [2, 0, 0] { _ = seats.remove(position) }
+  _ = seats[0].take_output()
+  _ = tasks.sleep(1m)
+  hurry("attic")
+  expect seats[0].take_output().text == """
+    cy has left. At table attic: ann, bob, dee.
+    Waiting for ann to choose the bath.
+    ann has left. At table attic: bob, dee.
+    Waiting for bob to choose the bath.
+    bob has left. At table attic: dee.
+    > Your turn to choose the bath: dye red, yellow or blue
+
+    """
 }
 
 test "a seat that was given up has no hold on the next player of that name"

@@ -227,7 +227,8 @@ test "at a full table, nobody's secret moves change what anyone else is sent" wi
   scenarios.run(main, settings: settings, () => {
     heard = heard_at_full_table(viewer, full_table)
     if full_table.has(viewer) {
-      expect heard.count("has left.") == 2 and heard.count("has run out of time.") == 1
+      expect heard.count("has left.") == 1 and heard.count("is cut off.") == 1
+      expect heard.count("has run out of time.") == 1
       expect heard.contains("Slides left: 2.") and not heard.contains("The cloths are woven.")
     }
 
@@ -258,11 +259,11 @@ test "a command at the wrong time is refused, and only its sender hears" with sc
 test "when the dyer leaves the next player chooses, and the last one may finish" with scenarios {
   with_server(() => {
     _ = play("ann join ann; bob join bob; cy join cy; ann start; ann ready; bob ready; cy ready")
-    close("ann")
+    _ = send("ann", "quit")
     expect receive("bob").ends_with("> Your turn to choose the bath: dye red, yellow or blue\n")
     expect receive("cy").ends_with("Waiting for bob to choose the bath.\n")
 
-    close("cy")
+    _ = send("cy", "quit")
     rounds = "bob dye red; bob ready; bob dye blue; bob ready;".repeat(3)
     expect heard_by("bob", "{rounds} bob look").contains("Scores: bob 0. bob wins!")
   })
@@ -407,13 +408,16 @@ test "help is there before and after sitting down" with scenarios {
 }
 
 // Visitors come and go until Bob, who reads nothing, has more news than his socket holds.
-fn block_bob() {
-  _ = play("ann join ann; bob join bob")
+// Returns his key.
+fn block_bob() -> ignorable Text {
+  key = key_in(heard_by("bob", "ann join ann; bob join bob"))
   for visit in 0..500 {
     _ = send("visitor{visit}", "join visitor{visit}\nquit")
     close("visitor{visit}")
     if visit % 100 == 99 { _ = receive("ann") }
   }
+
+  key
 }
 
 test "a player who stops reading delays nobody, and loses their seat" with scenarios {
@@ -421,7 +425,10 @@ test "a player who stops reading delays nobody, and loses their seat" with scena
     block_bob()
     expect heard_by("ann", "ann start; ann ready").ends_with("Waiting for bob.\n")
     wait(1m)
-    expect receive("ann").starts_with("bob has left.")
+    expect receive("ann") == "bob is cut off. Their seat is kept for 300s.\n"
+    wait(5m)
+    expect receive("ann")
+      .ends_with("bob has left. At table main: ann.\nWaiting for ann to choose the bath.\n")
     heard = heard_by("ann", "{on_time(["ann"], ["red", "blue", "red", "blue"])}; ann ready")
     expect heard.contains("Scores: ann 0.")
   })
@@ -593,7 +600,7 @@ test "a player who is late twice in a row loses their seat, and the game goes on
 test "secret moves, other commands and refusals don't save a seat" with scenarios {
   with_server(() => {
     heard = heard_as_bob_goes([])
-    for name in ["ann", "bob"] { close(name) }
+    _ = send("ann", "quit")
     expect heard_as_bob_goes(["tie a-c 5-6", "untie 1", "look", "dye blue", "start"]) == heard
   })
 }
@@ -819,5 +826,147 @@ test "a key ends with its seat, and the next seat of that name has a new one" wi
     _ = play("{on_time(["bob"], four_baths)}; bob ready")
     expect key_in(send("ann2", "join ann")) != key
     expect rejoin("ann3", key) == no_such_key
+  })
+}
+
+// Starts a game with a turn time of a minute. The scenario is given one player's key, and the time
+// of `start`.
+fn with_game(names: [Str], key_of: Str, scenario: fn(Str, MonotonicTime)) {
+  with_turn_time("1m", () => {
+    key = key_in(heard_by(key_of, names.map(name => "{name} join {name}").join(";")))
+    started = Clock.monotonic()
+    _ = play(all_say(names[..1], "start"))
+    for name in names[1..] { _ = receive(name) }
+    scenario(key, started)
+  })
+}
+
+fn wait_until(time: MonotonicTime) {
+  expect Clock.monotonic() <= time
+  wait(time - Clock.monotonic())
+}
+
+fn cut_off(name: Str) -> Text { "{name} is cut off. Their seat is kept for 60s.\n" }
+
+test "a player who is cut off comes back to their ties, and has been in the bath" with scenarios {
+  with_game(["ann", "bob"], key_of: "bob", (key, _) => {
+    _ = play("bob tie a-c 5-6; bob ready; ann look")
+    close("bob")
+    expect receive("ann") == cut_off("bob")
+    expect not heard_by("ann", "ann ready; ann dye red").contains(key)
+
+    view = rejoin("bob", key.upper_ascii())
+    expect view == "Welcome back, bob.\n{send("bob", "look")}"
+    expect view.contains("Cords: (1) a-c 5-6") and view.contains("for bath 2 of 4.\n> Bind")
+    expect view.count("R  R | R  R [.][.] R  R  R  R  R  R  R  R | R  R") == 3
+    expect view.count("R  R | R  R  R  R  R  R  R  R  R  R  R  R | R  R") == 3
+    expect receive("ann") == "bob is back.\n"
+  })
+}
+
+test "an away player can be late, and leaves if they aren't back in time" with scenarios {
+  with_game(["ann", "bob", "cy"], key_of: "bob", (key, started) => {
+    _ = play("ann ready; cy ready")
+    wait_until(started + 40s)
+    close("bob")
+    wait_until(started + 62s)
+    expect receive("ann").starts_with("{cut_off("bob")}bob has run out of time.\nbob is ready.\n")
+
+    wait_until(started + 70s)
+    _ = play("ann dye red; ann ready; cy ready")
+    wait_until(started + 98s)
+    expect receive("cy") == ""
+    wait_until(started + 102s)
+    left = "bob has left. At table main: ann, cy.\n"
+    expect receive("ann") == "{left}Waiting for cy to choose the bath.\n"
+    expect receive("cy") == "{left}> Your turn to choose the bath: dye yellow or blue\n"
+    expect rejoin("bob", key) == no_such_key
+
+    wait_until(started + 158s)
+    expect receive("cy") == ""
+    wait_until(started + 162s)
+    expect receive("cy").starts_with("cy has run out of time.")
+  })
+}
+
+test "coming back repeats a warning, but doesn't break the row or add time" with scenarios {
+  with_game(full_table, key_of: "eve", (key, started) => {
+    wait_until(started + 50s)
+    close("eve")
+    wait_until(started + 62s)
+    for name in full_table[..4] { expect receive(name).ends_with(warning) }
+
+    wait_until(started + 70s)
+    _ = play("ann dye red; {all_say(full_table[..4], "ready")}")
+    wait_until(started + 90s)
+    expect rejoin("eve", key) == "Welcome back, eve.\n{send("eve", "look")}{warning}"
+    wait_until(started + 128s)
+    expect receive("eve") == ""
+    wait_until(started + 132s)
+    expect last_words("eve") == too_late
+    expect rejoin("eve", key) == no_such_key
+  })
+}
+
+test "a game goes on while everyone is away, and the table is free if nobody returns"
+    with scenarios {
+  with_game(["ann", "bob"], key_of: "bob", (key, started) => {
+    wait_until(started + 10s)
+    close("ann")
+    wait_until(started + 20s)
+    close("bob")
+    wait_until(started + 30s)
+    expect send("cy", "join cy").contains("! That table is in the middle of a game.")
+
+    if each(true, false) {
+      wait_until(started + 40s)
+      expect rejoin("bob", key).starts_with("Welcome back, bob.")
+      _ = send("bob", "ready")
+      wait_until(started + 68s)
+      expect receive("bob")
+        == "ann has run out of time.\nann is ready.\nWaiting for ann to choose the bath.\n"
+      wait_until(started + 72s)
+      expect receive("bob").ends_with("> Your turn to choose the bath: dye red, yellow or blue\n")
+    } else {
+      wait_until(started + 85s)
+      expect send("cy", "join cy").starts_with("cy sits down. At table main: cy.")
+    }
+  })
+}
+
+test "each drop gets a full turn time" with scenarios {
+  with_game(["ann", "bob"], key_of: "bob", (key, started) => {
+    close("bob")
+    wait_until(started + 40s)
+    _ = rejoin("bob", key)
+    _ = send("bob", "ready")
+    close("bob")
+    wait_until(started + 98s)
+    heard = receive("ann")
+    expect heard.count(cut_off("bob")) == 2 and not heard.contains("has left")
+    wait_until(started + 103s)
+    expect receive("ann").starts_with("bob has left.")
+  })
+}
+
+test "a player who is disconnected for an unfinished line may come back" with scenarios {
+  with_turn_time("1h", () => {
+    key = start_game(["ann", "bob"], key_of: "bob")
+    _ = write_bytes("bob", "rea", 1s)
+    wait(11m)
+    expect receive("ann") == "bob is cut off. Their seat is kept for 3600s.\n"
+    expect rejoin("bob2", key).starts_with("Welcome back, bob.")
+  })
+}
+
+test "a connection that's stuck when its seat is taken over can end without harm" with scenarios {
+  with_server(() => {
+    key = block_bob()
+    _ = send("ann", "start")
+    expect rejoin("bob2", key).starts_with("Welcome back, bob.")
+    if each(false, true) { expect send("bob", "ready\nquit").ends_with(replaced) }
+    wait(2m)
+    expect receive("ann") == ""
+    expect send("bob2", "ready").starts_with("bob is ready.")
   })
 }

@@ -9,6 +9,9 @@ pub type Outbox { pub readonly text: Text = "", pub readonly is_closed: Bool = f
 
 pub fn Outbox.new() -> Outbox { Outbox {} }
 
+// For a player who has no connection. It takes nothing.
+pub fn Outbox.closed() -> Outbox { Outbox { is_closed: true } }
+
 pub fn Outbox.add(edit self, message: Str) {
   claim is_added(old self, self, message)
 

@@ -20,8 +20,12 @@ pub type Action = start | look | play(Move)
 // A name can pass to someone else, but an id belongs to one connection and is never used again.
 pub type GuestId = distinct Int
 
+// A seat answers to one connection, or to none while its player is away. `drop` counts the drops at
+// this table, since two can come at the same time.
+pub type Link = connected(GuestId) | away(kept_until: MonotonicTime, drop: Int)
+
 pub type Guest {
-  pub readonly id: GuestId,  // the one connection that this seat answers to
+  pub readonly link: Link,
   pub readonly key: SeatKey,
   name: Text,
   silent_since: MonotonicTime,  // only matters between games
@@ -36,6 +40,7 @@ pub type Room {
   game: Game? = none,
   deadline: MonotonicTime? = none,  // when the game's current step runs out of time
   warned: List<Text> = [],  // who was late for the last step of this game that waited for them
+  drop_count: Int = 0,
 }
 
 // What a game is waiting for. The players are prompted whenever this changes.
@@ -52,12 +57,14 @@ pub fn Room.new(name: Str, turn_time: Duration) -> Room { Room { name, turn_time
 
 pub fn Room.is_empty(self) -> Bool { @guests.is_empty() }
 
+pub fn Room.is_playing(self) -> Bool { @game is not none }
+
 pub fn Room.is_seated(self, name: Str, id: GuestId) -> Bool {
   claim if result {
-    any guest in @guests { guest.name == name and guest.id == id }
+    any guest in @guests { guest.name == name and guest.link == :connected(id) }
   }
 
-  @guests.first_where(guest => guest.name == name)?.id == id
+  @guests.first_where(guest => guest.name == name)?.link == Link.connected(id)
 }
 
 pub fn Room.holder_of(self, key: SeatKey) -> Text? {
@@ -90,7 +97,7 @@ pub fn Room.join(edit self, name: Str, id: GuestId, key: SeatKey, now: Monotonic
   if @guests.any(guest => guest.name == name) { fail JoinRefusal.name_taken }
   if @game is not none { fail JoinRefusal.game_under_way }
   unseated: Guest? = if @guests.size >= max_players { @make_room(now) } else { none }
-  @guests.push(Guest { id, key, name, silent_since: now })
+  @guests.push(Guest { link: :connected(id), key, name, silent_since: now })
   @tell_everyone("{name} sits down. {@roll_call()}")
   @tell(name, key.reminder())
   @tell_everyone(@invitation())
@@ -120,11 +127,21 @@ fn Room.make_room(edit self, now: MonotonicTime) -> Guest {
   @remove_guest(position)
 }
 
+// Keeps the seat of a player whose connection has ended.
+pub fn Room.cut_off(edit self, name: Str, now: MonotonicTime) {
+  edit guest = @guest(name)
+  guest.link = :away(now + @turn_time, @drop_count)
+  guest.outbox = Outbox.closed()
+  @drop_count += 1
+  @tell_everyone("{name} is cut off. Their seat is kept for {@turn_time}.")
+}
+
 // Gives a player's seat to a new connection. Returns the guest as their old connection leaves them.
 pub fn Room.rejoin(edit self, name: Str, id: GuestId, now: MonotonicTime) -> Guest {
   var former = @guest(name)
   former.outbox.close(replaced_notice)
-  @guest(name) = Guest { ..former, id, outbox: Outbox() }
+  if former.link is :away(_, _) { @tell_everyone("{name} is back.") }
+  @guest(name) = Guest { ..former, link: :connected(id), outbox: Outbox() }
   @hear(name, now)
   @tell(name, @welcome_back(name))
   former
@@ -231,6 +248,26 @@ fn Room.play(edit self, name: Str, move: Move, now: MonotonicTime) {
 
   @warned.retain(other => other != name)
   @announce_progress(before, now)
+}
+
+// Returns the away player whose seat is the next to have run out, if any has.
+pub fn Room.overstayer(self, now: MonotonicTime) -> Text? {
+  overstayers = @guests.filter_map(guest => {
+    :away(kept_until, drop) = guest.link else return none
+    if now >= kept_until { (drop, guest.name) } else { none }
+  })
+
+  overstayers.min()?.1
+}
+
+// Returns the players who weren't back in time, and so have left.
+pub fn Room.expire_seats(edit self, now: MonotonicTime) -> List<Guest> {
+  var leavers = List<Guest>()
+  while @overstayer(now) is some(name) {
+    leavers.push(@leave(name, now) else panic("an away player has a seat"))
+  }
+
+  leavers
 }
 
 pub fn Room.is_overdue(self, now: MonotonicTime) -> Bool {

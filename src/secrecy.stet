@@ -143,6 +143,11 @@ fn last_output(unseated: Guest?, viewer: Str) -> Outbox? {
   if guest.name == viewer { guest.outbox } else { none }
 }
 
+pub fn Twins.cut_off(edit self, name: Str, now: MonotonicTime) {
+  @a.cut_off(name, now)
+  @b.cut_off(name, now)
+}
+
 pub fn Twins.rejoin(edit self, name: Str, id: GuestId, now: MonotonicTime) -> Bool {
   claim result
 
@@ -154,6 +159,7 @@ pub fn Twins.hear(edit self, name: Str, now: MonotonicTime) {
   @b.hear(name, now)
 }
 
+// This is also the step of `Room.expire_seats`, which chooses it from who is away.
 pub fn Twins.leave(edit self, name: Str, now: MonotonicTime) {
   proved require not is_last_to_finish(@a, name)
 
@@ -216,6 +222,7 @@ spec fn look_alike(a: Room, b: Room, viewer: Str) -> Bool {
     and a.turn_time == b.turn_time
     and a.deadline == b.deadline
     and a.warned == b.warned
+    and a.drop_count == b.drop_count
     and guests_look_alike(a.guests, b.guests, viewer)
     and match (a.game, b.game) {
       (some(x), some(y)) => games_look_alike(x, y, viewer)

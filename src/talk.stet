@@ -71,7 +71,7 @@ fn find_seat(edit connection: Connection) -> Seat? {
 }
 
 // Every reply goes through the player's outbox, to keep its place among the table's news.
-fn serve_seat(edit connection: Connection, seat: Seat) {
+fn serve_seat(edit connection: Connection, take seat: Seat) {
   var is_line_too_long = false
   loop {
     output = seat.take_output()
@@ -110,7 +110,7 @@ fn serve_seat(edit connection: Connection, seat: Seat) {
       :help => seat.reply(help.text())
       :quit => {
         // If the seat was already lost, the line that says why stays the last.
-        var last_output = seat.take_output()
+        var last_output = seat.quit()
         last_output.close(farewell)
         return connection.send(last_output.text)
       }
