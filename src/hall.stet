@@ -163,7 +163,8 @@ pub fn Seat.act(self, action: Action) {
     edit room = hall.room_of(@table_name, @name, @id) else return
     now = Clock.monotonic()
     room.hear(@name, now)
-    room.act(@name, action, now, edit hall.deals)
+    leavers = room.act(@name, action, now, edit hall.deals)
+    for guest in take leavers { hall.see_off(guest) }
     tx.wake_all(@news())
   })
 }

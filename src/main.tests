@@ -970,3 +970,61 @@ test "a connection that's stuck when its seat is taken over can end without harm
     expect send("bob2", "ready").starts_with("bob is ready.")
   })
 }
+
+// Bob is ready at the shifting and drops, and ten seconds later the game ends. The scenario is
+// given his key, and the results that Ann was sent.
+fn with_bob_away_at_the_end(scenario: fn(Str, Str)) {
+  names: [Str] = ["ann", "bob", "cy"]
+  with_game(names, key_of: "bob", (key, _) => {
+    _ = play("{on_time(names, ["red", "blue", "red", "blue", "red", "blue"])}; bob ready")
+    close("bob")
+    wait(10s)
+    ending = heard_by("ann", "ann ready; cy ready").cut_text("cy is ready.\n").1 else ""
+    expect ending.count("'s cloth") == 3
+    scenario(key, ending.strip_suffix(invitation) else panic("two players are here"))
+  })
+}
+
+test "an away player keeps their seat and name after the game, for the rest of their time"
+    with scenarios {
+  with_bob_away_at_the_end((key, _) => {
+    expect send("newcomer", "join bob").contains("! Someone at that table has that name.")
+    wait(45s)
+    expect receive("ann") == ""
+    wait(5s)
+    expect receive("ann") == "bob has left. At table main: cy, ann.\n"
+    expect send("newcomer", "rejoin {key}") == no_such_key
+    expect send("newcomer", "join bob").starts_with("bob sits down.")
+  })
+}
+
+test "those who are away leave when a game starts" with scenarios {
+  with_bob_away_at_the_end((key, _) => {
+    heard = send("cy", "start")
+    expect heard.starts_with("bob has left. At table main: cy, ann.\ncy starts the game.")
+    expect heard.contains("Baths: (cy) (ann) (cy) (ann)\n")
+    expect rejoin("bob", key) == no_such_key
+  })
+}
+
+test "a game needs two players who aren't away" with scenarios {
+  with_bob_away_at_the_end((key, _) => {
+    _ = play("ann quit; cy help")
+    expect send("cy", "start") == "! A game needs at least two players who aren't away.\n"
+    expect send("cy", "look") == "At table main: bob, cy.\nWaiting for another player.\n"
+
+    expect rejoin("bob", key).ends_with("At table main: bob, cy.\n{invitation}")
+    expect receive("cy") == "bob is back.\n{invitation}"
+    expect send("cy", "start").starts_with("cy starts the game.")
+  })
+}
+
+test "a player who comes back just as a game starts is either in it or refused" with scenarios {
+  with_bob_away_at_the_end((key, _) => {
+    lines: [Text] = ["start", "rejoin {key}"]
+    heard = simulate(only: [], () => tasks.map_index(2, i => send(["cy", "bob"][i], lines[i])))
+    is_back = heard[1].contains("Welcome back, bob.")
+    expect heard[1].ends_with(no_such_key) != is_back
+    expect send("ann", "look").contains("(bob)") == is_back
+  })
+}

@@ -32,6 +32,8 @@ pub type Guest {
   pub readonly outbox: Outbox = Outbox(),
 }
 
+fn Guest.is_away(self) -> Bool { @link is :away(_, _) }
+
 // While there's a game, its players are exactly the guests.
 pub type Room {
   name: Text,
@@ -140,11 +142,17 @@ pub fn Room.cut_off(edit self, name: Str, now: MonotonicTime) {
 pub fn Room.rejoin(edit self, name: Str, id: GuestId, now: MonotonicTime) -> Guest {
   var former = @guest(name)
   former.outbox.close(replaced_notice)
-  if former.link is :away(_, _) { @tell_everyone("{name} is back.") }
-  @guest(name) = Guest { ..former, link: :connected(id), outbox: Outbox() }
+  @guest(name).link = :connected(id)
+  if former.is_away() { @tell_everyone(@return_news(name)) }
+  @guest(name).outbox = Outbox()
   @hear(name, now)
   @tell(name, @welcome_back(name))
   former
+}
+
+// Between games, a return may be what lets the others start.
+fn Room.return_news(self, name: Str) -> Text {
+  if @game is none { "{name} is back.\n{@invitation()}" } else { "{name} is back." }
 }
 
 fn Room.welcome_back(self, name: Str) -> Text {
@@ -183,7 +191,14 @@ pub fn Room.leave(edit self, name: Str, now: MonotonicTime) -> ignorable Guest? 
   leaver
 }
 
-pub fn Room.act(edit self, name: Str, action: Action, now: MonotonicTime, edit rng: Rng) {
+// Returns the away players who left because a game started.
+pub fn Room.act(
+  edit self,
+  name: Str,
+  action: Action,
+  now: MonotonicTime,
+  edit rng: Rng,
+) -> ignorable List<Guest> {
   // The move that's played is the one that was asked for, in the seat of the player who asked.
   claim before Game.play(game, seat, move) {
     action == :play(move) and is_seat_of(game, seat, name)
@@ -206,7 +221,7 @@ pub fn Room.act(edit self, name: Str, action: Action, now: MonotonicTime, edit r
   }
 
   match action {
-    :start => @start(name, now, edit rng)
+    :start => return @start(name, now, edit rng)
     :look => @tell(name, @overview(name))
     :play(move) => @play(name, move, now) catch refusal {
       advice = match refusal {
@@ -217,18 +232,47 @@ pub fn Room.act(edit self, name: Str, action: Action, now: MonotonicTime, edit r
       @tell(name, "! {advice}")
     }
   }
+
+  []
 }
 
-fn Room.start(edit self, name: Str, now: MonotonicTime, edit rng: Rng) {
-  if @game is not none { return @tell(name, "! The game has already started.") }
-  if @guests.size < min_players { return @tell(name, "! A game needs at least two players.") }
+fn Room.start(edit self, name: Str, now: MonotonicTime, edit rng: Rng) -> List<Guest> {
+  if @refusal_to_start() is some(refusal) {
+    @tell(name, refusal)
+    return []
+  }
 
+  leavers = @remove_away_guests()
   @game = Game(@guests.map(guest => guest.name), motif.deal(edit rng))
   @deadline = now + @turn_time
   @warned = []
   @tell_everyone("{name} starts the game. You have {@turn_time} for each step.")
   @tell_each(@guests.map(guest => guest.key.reminder()))
   @show_overviews()
+  leavers
+}
+
+fn Room.refusal_to_start(self) -> Text? {
+  if @game is not none { return "! The game has already started." }
+  if @guests.size < min_players { return "! A game needs at least two players." }
+  if not @has_enough_players() {
+    return "! A game needs at least two players who aren't away."
+  }
+
+  none
+}
+
+fn Room.has_enough_players(self) -> Bool {
+  @guests.count(guest => not guest.is_away()) >= min_players
+}
+
+fn Room.remove_away_guests(edit self) -> List<Guest> {
+  var leavers = List<Guest>()
+  while @guests.find_where(guest => guest.is_away()) is some(position) {
+    leavers.push(@remove_guest(position))
+  }
+
+  leavers
 }
 
 fn Room.play(edit self, name: Str, move: Move, now: MonotonicTime) {
@@ -448,10 +492,10 @@ fn Room.overview(self, name: Str) -> Text {
 }
 
 fn Room.invitation(self) -> Text {
-  if @guests.size < min_players {
-    "Waiting for another player."
-  } else {
+  if @has_enough_players() {
     "> When everyone is here, type: start"
+  } else {
+    "Waiting for another player."
   }
 }
 
