@@ -985,6 +985,50 @@ fn with_bob_away_at_the_end(scenario: fn(Str, Str)) {
   })
 }
 
+test "a player who missed the end is sent the results, and a drop then gives up the seat"
+    with scenarios {
+  with_bob_away_at_the_end((key, results) => {
+    wait(20s)
+    expect rejoin("bob", key)
+      == "Welcome back, bob.\n{results}At table main: bob, cy, ann.\n{invitation}"
+
+    close("bob")
+    expect receive("ann") == "bob is back.\n{invitation}bob has left. At table main: cy, ann.\n"
+    expect rejoin("bob", key) == no_such_key
+  })
+}
+
+test "results are repeated only between games, and only to a seat that was woven" with scenarios {
+  with_server(() => {
+    key = start_game(["ann", "bob"], key_of: "ann")
+    _ = play("{on_time(["ann", "bob"], four_baths)}; ann ready; bob ready")
+    _ = send("bob", "quit")
+    namesake_key = key_in(send("namesake", "join bob"))
+    view = "At table main: ann, bob.\n{invitation}"
+    expect rejoin("bob2", namesake_key) == "Welcome back, bob.\n{view}"
+    for name in ["ann2", "ann3"] {
+      expect rejoin(name, key).ends_with("Scores: ann 0, bob 0. ann and bob share the win!\n{view}")
+    }
+
+    _ = send("bob2", "start")
+    expect rejoin("ann4", key) == "Welcome back, ann.\n{send("ann4", "look")}"
+    _ = play("bob2 quit; {on_time(["ann4"], four_baths)}; ann4 ready")
+    heard = rejoin("ann5", key)
+    expect heard.count("Scores: ") == 1 and heard.contains("Scores: ann 0. ann wins!")
+  })
+}
+
+test "a warning isn't repeated once it's been taken back" with scenarios {
+  with_server(() => {
+    key = start_game(["ann", "bob"], key_of: "bob")
+    _ = play("ann ready")
+    wait(5m)
+    expect rejoin("bob2", key).ends_with(warning)
+    _ = play("ann dye red; bob2 ready")
+    expect not rejoin("bob3", key).contains(warning)
+  })
+}
+
 test "an away player keeps their seat and name after the game, for the rest of their time"
     with scenarios {
   with_bob_away_at_the_end((key, _) => {

@@ -28,7 +28,8 @@ pub type Guest {
   pub readonly link: Link,
   pub readonly key: SeatKey,
   name: Text,
-  silent_since: MonotonicTime,  // only matters between games
+  silent_since: MonotonicTime,         // only matters between games
+  last_results: Frozen<Text>? = none,  // of the last game that wove this seat's cloth
   pub readonly outbox: Outbox = Outbox(),
 }
 
@@ -156,8 +157,11 @@ fn Room.return_news(self, name: Str) -> Text {
 }
 
 fn Room.welcome_back(self, name: Str) -> Text {
-  text = "Welcome back, {name}.\n{@overview(name)}"
-  if @game is not none and @warned.has(name) { "{text}\n{warning}" } else { text }
+  var text = "Welcome back, {name}.\n"
+  if @game is none and @guest(name).last_results is some(results) { text.add("{results}\n") }
+  text.add(@overview(name))
+  if @game is not none and @warned.has(name) { text.add("\n{warning}") }
+  text
 }
 
 // The player has sent a line that wasn't blank. What's typed during a game is secret, and leaves
@@ -466,7 +470,11 @@ fn Room.finish(edit self, board: Board, results: Str, now: MonotonicTime) {
   claim every guest in @guests { guest.silent_since == now }
 
   @game = none
-  for edit guest in @guests { guest.silent_since = now }
+  last_results = Frozen.of(copy results)
+  for edit guest in @guests {
+    guest.silent_since = now
+    guest.last_results = last_results
+  }
 
   // Someone else chooses the first bath next time.
   if @guests.find_where(guest => guest.name == board.first_dyer) is some(position) {
