@@ -7,17 +7,19 @@ import ./outbox { Outbox }
 import ./room { Action, Guest, GuestId, Room }
 import ./seat_key { SeatKey }
 
+const max_away_count = 1000
 const output_added = tasks.Notify.new()
 
 pub shared port Shared = SharedState<Hall>
 
-// A room lasts only while someone sits in it, and a last output only until its connection ends, so
-// the listener's limit on connections bounds these.
+// A room lasts only while someone has a seat in it, and a last output only until its connection
+// ends, so the listener's limit on connections and `max_away_count` bound these.
 pub type Hall {
   rooms: Table<Text, Room> = Table(),
   tables_by_key: Table<SeatKey, Text> = Table(),   // has a row for each seat
   last_outputs: Table<GuestId, Outbox> = Table(),  // for connections that have lost their seats
   guest_count: Int = 0,                            // how many connections have ever had a seat
+  away_count: Int = 0,                             // how many seats are kept for away players
   turn_time: Duration,
   deals: Rng,  // Only a game's start draws from this, so a seed gives the same series of offers.
   lots: Rng,   // for late dyers' baths
@@ -40,8 +42,12 @@ fn Hall.see_off(edit self, take guest: Guest) {
   @release(guest)
 }
 
+// Ends a seat's link with its connection, or its wait for one.
 fn Hall.release(edit self, take guest: Guest) {
-  if guest.link is :connected(id) { @last_outputs.put(id, guest.outbox) }
+  match guest.link {
+    :connected(id) => @last_outputs.put(id, guest.outbox)
+    :away(_, _) => @away_count -= 1
+  }
 }
 
 // The seed decides which motifs each game offers, and the baths that are drawn by lot.
@@ -99,9 +105,11 @@ fn keep_seat(table_name: Str, name: Str, id: GuestId) -> Bool {
   claim before Room.cut_off(room, dropped, _) { room.is_seated(dropped, id) }
 
   shared_state.change(Shared, (hall, tx) => {
+    if hall.away_count >= max_away_count { return false }
     edit room = hall.room_of(table_name, name, id) else return false
     if not room.is_playing() { return false }
     room.cut_off(name, Clock.monotonic())
+    hall.away_count += 1
     tx.wake_all(news_at(table_name))
     true
   })

@@ -1,6 +1,6 @@
 import ./color { Dye }
 import ./game { Move }
-import ./helpers { without_own_key }
+import ./helpers { key_in, without_own_key }
 
 type Event = play(is_ann: Bool, move: Move) | time_passes | visitor_is_refused
 
@@ -136,6 +136,42 @@ test "a table is forgotten once the clock has taken every seat" with Shared = ne
 
   expect table_count() == 0
   for seat in seats { expect seat.has_output() and seat.take_output().is_closed }
+}
+
+// Starts a game of two at a new table, and Bob drops. Returns Ann's seat and Bob's key.
+fn drop_at(table_name: Str) -> (Seat, SeatKey) {
+  ann = join(table_name, "ann")
+  bob = join(table_name, "bob")
+  ann.act(:start)
+  (ann, key_sent_to(bob))
+}
+
+fn key_sent_to(seat: Seat) -> SeatKey {
+  SeatKey.parse(key_in(seat.take_output().text)) else panic("that's a key")
+}
+
+test "1,000 seats are kept, and another only once one of those is given back"
+    with Shared = new(1m, 1) {
+  games = List.filled_by(1000, number => drop_at("table{number}"))
+  expect games.all(game => game.0.take_output().text.contains("bob is cut off."))
+
+  one_more = drop_at("attic")
+  expect one_more.0.take_output().text.contains("bob has left.")
+  expect rejoin(one_more.1) is none
+
+  var seats = List<Seat>()  // These stay connected.
+  if each(false, true) {
+    seats.push(rejoin(games[0].1) else panic("the seat was kept"))
+  } else {
+    _ = tasks.sleep(1m)
+    hurry("table0")
+  }
+
+  for (table_name, news) in [("loft", "bob is cut off."), ("shed", "bob has left.")] {
+    (ann, _) = drop_at(table_name)
+    expect ann.take_output().text.contains(news)
+    seats.push(ann)
+  }
 }
 
 // A plain model of who keeps a seat at one table, written from the rules in NOTES.md. Times are in
