@@ -177,11 +177,13 @@ test "1,000 seats are kept, and another only once one of those is given back"
 // A plain model of who keeps a seat at one table, written from the rules in NOTES.md. Times are in
 // seconds, and the turn time is a minute.
 data Sitter {
-  connection: Int,
+  connection: Int?,
+  key_number: Int,  // the connection that first sat here
   name: Text,
   heard_at: Int,
   is_ready: Bool = false,
   was_late: Bool = false,
+  was_woven: Bool = false,
 }
 
 type Model {
@@ -192,6 +194,8 @@ type Model {
   dyer: Int = 0,
   first_dyer: Text? = none,
   deadline: Int = 0,
+  away: List<(Text, Int)> = [],  // who is away and until when, in the order of their drops
+  last_woven: List<Text> = [],
   just_warned: List<Text> = [],
   just_woven: List<Text> = [],
 }
@@ -206,6 +210,10 @@ fn Model.place_of(self, connection: Int) -> Int? {
   @line.find_where(sitter => sitter.connection == connection)
 }
 
+fn Model.place_by_name(self, name: Str) -> Int {
+  @line.find_where(sitter => sitter.name == name) else panic("that player has a seat")
+}
+
 fn Model.join(edit self, connection: Int, name: Str) -> Bool {
   if @is_playing or @line.any(sitter => sitter.name == name) { return false }
   if @line.size == 5 {
@@ -218,13 +226,26 @@ fn Model.join(edit self, connection: Int, name: Str) -> Bool {
     @remove(quietest)
   }
 
-  @line.push(Sitter { connection, name, heard_at: @now })
+  @line.push(Sitter { connection, key_number: connection, name, heard_at: @now })
   true
+}
+
+fn Model.drop(edit self, at: Int) {
+  if not @is_playing { return @remove(at) }
+  @line[at].connection = none
+  @away.push((@line[at].name, @now + 60))
+}
+
+fn Model.rejoin(edit self, at: Int, connection: Int) {
+  @line[at].connection = connection
+  @line[at].heard_at = @now
+  @away = @away.filter(((name, _)) => name != @line[at].name)
 }
 
 fn Model.remove(edit self, at: Int) {
   was_awaited = @waits_for(at)
-  @line.remove(at)
+  leaver = @line.remove(at)
+  @away.retain(((name, _)) => name != leaver.name)
   if @line.is_empty() { @is_playing = false }
   if not @is_playing { return }
   @dyer = (if at < @dyer { @dyer - 1 } else { @dyer }) % @line.size
@@ -236,12 +257,15 @@ fn Model.begin_step(edit self) {
   if @baths_left > 0 or not @is_dyeing() { return }
   @is_playing = false
   @just_woven = @line.map(sitter => sitter.name)
-  @line = @line.map(sitter => Sitter { ..sitter, heard_at: @now })
+  @last_woven = @just_woven
+  @line = @line.map(sitter => Sitter { ..sitter, heard_at: @now, was_woven: true })
   @line = @line.sorted_by(sitter => sitter.name == @first_dyer)
 }
 
 fn Model.start(edit self) {
-  if @is_playing or @line.size < 2 { return }
+  if @is_playing or @line.size - @away.size < 2 { return }
+  @line.retain(sitter => sitter.connection is not none)
+  @away = []
   @line = @line.map(sitter => Sitter { ..sitter, is_ready: false, was_late: false })
   @is_playing = true
   @baths_left = [4, 6, 4, 5][@line.size - 2]
@@ -267,6 +291,10 @@ fn Model.move(edit self, at: Int, is_late: Bool) {
 
 fn Model.pass(edit self, seconds: Int) {
   @now += seconds
+  for (name, until) in copy @away {
+    if until <= @now { @remove(@place_by_name(name)) }
+  }
+
   if @now < @deadline { return }
   var late = List<Sitter>()
   for at, sitter in @line {
@@ -274,7 +302,7 @@ fn Model.pass(edit self, seconds: Int) {
   }
 
   for sitter in late.sorted_by(sitter => not sitter.was_late) {
-    at = @place_of(sitter.connection) else panic("a late player has a seat")
+    at = @place_by_name(sitter.name)
     if sitter.was_late { @remove(at) } else { @move(at, is_late: true) }
   }
 
@@ -309,24 +337,59 @@ fn type_line(edit model: Model, seat: Seat, connection: Int, line: Line) {
   }
 }
 
+// A new connection tries a key, which opens its seat for as long as that lasts.
+fn try_key(edit model: Model, edit seats: List<Seat>, key_number: Int, key: SeatKey) {
+  at = model.line.find_where(sitter => sitter.key_number == key_number) else {
+    expect rejoin(key) is none
+    return
+  }
+
+  seat = rejoin(key) else panic("the key didn't open its seat")
+  model.rejoin(at, seats.size)
+  sitter = model.line[at]
+  told = seat.take_output().text
+  expect told.starts_with("Welcome back, {sitter.name}.\n")
+  expect told.contains("twice in a row") == (model.is_playing and sitter.was_late)
+  has_results = sitter.was_woven and not model.is_playing
+  expect told.count("'s cloth") == if has_results { model.last_woven.size } else { 0 }
+  seats.push(seat)
+}
+
 test "seats are kept and lost, and warnings given, as in a plain model" (seed: Int)
     with Shared = new(1m, 1) {
   var rng = random.new(seed), model = Model {}, seats = List<Seat>()
+  var keys = Map<Int, SeatKey>()
   typing = 2 + rng.below(30)  // Some tables are much quieter than others.
+  dropping = rng.below(4)     // At some, nobody is ever cut off.
   for _ in 0..600 {
-    kind = rng.below(7 + typing)
-    if kind < 4 or seats.is_empty() {
+    kind = rng.below(7 + typing + dropping) - dropping
+    if 0 <= kind < 4 or seats.is_empty() {
       name = "p{rng.below(8)}"
       is_welcome = model.join(seats.size, name)
       seat: Seat? = join("attic", name) catch _ { none }
       expect (seat is not none) == is_welcome
-      if take seat is some(given) { seats.push(given) }
+      if take seat is some(given) {
+        keys[seats.size] = key_sent_to(given)
+        seats.push(given)
+      }
+    } else if kind < 0 and rng.below(3) == 0 {
+      connection = pick_connection(model, seats, edit rng)
+      disconnect("attic", seats[connection].name, seats[connection].id)
+      if model.place_of(connection) is some(at) { model.drop(at) }
+    } else if kind < 0 {
+      // Most keys that are tried belong to a seat, and most of those to an away player.
+      away = model.line.filter(sitter => sitter.connection is none)
+      numbers = (model.line + away + away + away).map(sitter => sitter.key_number)
+      any_number = keys.keys()[rng.below(keys.size)]
+      number = rng.choice(numbers + [any_number]) else panic("there's a choice")
+      try_key(edit model, edit seats, number, keys.get(number) else panic("it was sent"))
     } else if kind < 6 {
       // Most players are on time, or few games would get as far as the weaving.
       for sitter in copy model.line {
         if rng.below(4) == 0 or not model.is_playing { continue }
+        connection = sitter.connection else continue
         line: Line = if model.is_dyeing() { :dye } else { :ready }
-        type_line(edit model, seats[sitter.connection], sitter.connection, line)
+        type_line(edit model, seats[connection], connection, line)
       }
 
       seconds = 30 * (1 + rng.below(2))
@@ -334,9 +397,7 @@ test "seats are kept and lost, and warnings given, as in a plain model" (seed: I
       hurry("attic")
       model.pass(seconds)
     } else {
-      // This may be a connection that has lost its seat.
-      connection = rng.choice(model.line.map(sitter => sitter.connection) + [rng.below(seats.size)])
-        else panic("there's a choice")
+      connection = pick_connection(model, seats, edit rng)
       if kind > 6 {
         type_line(edit model, seats[connection], connection, Line.all[rng.below(5)])
       } else if rng.below(4) == 0 {
@@ -345,21 +406,32 @@ test "seats are kept and lost, and warnings given, as in a plain model" (seed: I
       }
     }
 
-    expect_same_table(model, seats)
+    expect_same_table(model, seats, keys)
     model.just_warned = []
     model.just_woven = []
   }
 }
 
-fn expect_same_table(model: Model, seats: [Seat]) {
+// This may be a connection that has lost its seat.
+fn pick_connection(model: Model, seats: [Seat], edit rng: Rng) -> Int {
+  rng.choice(model.line.filter_map(sitter => sitter.connection) + [rng.below(seats.size)])
+    else panic("there's a choice")
+}
+
+fn expect_same_table(model: Model, seats: [Seat], keys: Map<Int, SeatKey>) {
+  counts = shared_state.read(Shared, hall => (hall.tables_by_key.size(), hall.away_count))
+  expect counts == (model.line.size, model.away.size)
+
   for connection, seat in seats {
     has_seat = shared_state.read(Shared, hall => {
       hall.rooms.get("attic") is some(room) and room.is_seated(seat.name, seat.id)
     })
 
     expect has_seat == (model.place_of(connection) is not none)
-    if not has_seat { continue }
+    at = model.place_of(connection) else continue
     told = seat.take_output().text
+    key = keys.get(model.line[at].key_number) else panic("it was sent")
+    expect told.count("rejoin") == told.count(key.reminder())
     expect told.count("twice in a row") == model.just_warned.count(name => name == seat.name)
     expect told.count("'s cloth") == model.just_woven.size
     for name in model.just_woven { expect told.contains("{name}'s cloth") }

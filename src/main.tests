@@ -1018,6 +1018,16 @@ test "results are repeated only between games, and only to a seat that was woven
   })
 }
 
+test "a warning from the last game isn't repeated to a namesake" with scenarios {
+  with_server(() => {
+    _ = play("{opening}; ann ready")
+    wait(5m)
+    expect send("bob", "quit").contains(warning)
+    _ = play("{on_time(["ann"], four_baths)}; ann ready")
+    expect rejoin("bob3", key_in(send("bob2", "join bob"))).ends_with(invitation)
+  })
+}
+
 test "a warning isn't repeated once it's been taken back" with scenarios {
   with_server(() => {
     key = start_game(["ann", "bob"], key_of: "bob")

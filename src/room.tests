@@ -147,3 +147,41 @@ test "only choosing the first bath sends a player to the end of the line" (games
     expect room.guests.map(guest => guest.name) == line
   }
 }
+
+// A table plays on for this many seconds, while everyone but `idler` makes random moves.
+fn Room.play_on(edit self, seconds: Int, idler: Str, edit now: MonotonicTime, edit rng: Rng) {
+  for _ in 0..seconds {
+    now += 1s
+    _ = @expire_seats(now)
+    _ = @hurry(now, edit rng)
+    name = rng.choice(@guests.map(guest => guest.name)) else return
+    thread = rng.below(6)
+    tie = Tie { top: thread, bottom: thread, left: rng.below(8), right: 8 }
+    moves = [Move.tie(tie), :slide(thread, 1), :dye(Dye.all[rng.below(3)]), :ready]
+    move = moves[rng.below(4)]
+    if name != idler and rng.below(3) == 0 { @act(name, :play(move), now, edit rng) }
+  }
+}
+
+test "a player who is back in time has what they'd have had by staying" (seed: Int) {
+  var room = Room("main", 1m), rng = random.new(seed), now = Clock.monotonic()
+  for name in ["ann", "bob", "cy"] { room.sit(name) }
+  room.act("ann", :start, now, edit rng)
+  loop {
+    room.play_on(rng.below(30), "nobody", edit now, edit rng)
+    if room.game is none or room.guests.all(guest => guest.name != "bob") { return }
+
+    seconds = rng.below(60)
+    var dropped = copy room, dropped_now = now, dropped_rng = copy rng
+    var stayed = copy room, stayed_now = now
+    dropped.cut_off("bob", now)
+    dropped.play_on(seconds, "bob", edit dropped_now, edit dropped_rng)
+    stayed.play_on(seconds, "bob", edit stayed_now, edit rng)
+    if stayed.guests.any(guest => guest.name == "bob") {
+      _ = dropped.rejoin("bob", GuestId(1), dropped_now)
+    }
+
+    expect dropped.game == stayed.game and dropped.roll_call() == stayed.roll_call()
+    expect dropped.warned == stayed.warned and dropped.deadline == stayed.deadline
+  }
+}
