@@ -28,12 +28,22 @@ A motif shows if its figure is in one color that its ground lacks. It counts onc
 
 For a first try, `tie a-c 5-6` before the first bath and `slide b right 1` after the last one make a white chevron.
 
+## Coming back
+
+When you sit down, and as each game starts, you alone are sent a line that ends with `rejoin` and your seat's key. Keep it secret. It lasts as long as your seat, and its case doesn't matter.
+
+If you're cut off during a game, your seat is kept for one turn time. Connect again, and type `rejoin KEY`. You're shown your game as it stands, with any warning that still applies, or the results if it has ended. The key also works if the server hasn't noticed that you're gone, and your old connection is then closed.
+
+The game goes on while you're away. Your threads enter each bath, and you can be late. If it ends, your cloth is scored, and your seat is kept until your time is up or another game starts. `start` needs two players who aren't away.
+
 ## Losing your seat
 
 - **To the clock.** The first time that you run out of time, you're marked ready as you stand, or your bath is drawn by lot, and you're warned. If you also run out of time at the next step that waits for you, you lose your seat and your cloth, just as if you'd quit. Only your own accepted `ready` or `dye` breaks the row, and every game begins with a clean slate.
 - **To a visitor.** Between games, someone who joins a full table takes the seat of whoever has been silent longest, if that's at least twice the turn time. Any line that isn't blank, such as `look`, starts your silence again, and so does the end of a game.
 
 Either way you're told why, your connection is closed, and your name is free at once.
+
+You also give up your seat if you `quit`, if you aren't back in time, if you're cut off between games, or if you're cut off while the server is already keeping 1,000 seats for away players.
 
 ## What's proved
 

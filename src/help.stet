@@ -21,11 +21,15 @@ pub fn text() -> Text {
            Only your own ready or dye breaks the row. Between games, a visitor to
            a full table takes the seat of whoever has been silent longest, once
            that's at least twice the time allowed for a step.
+    AWAY   If you're cut off during a game, your seat is kept for the time allowed
+           for a step, and the game goes on. Connect again, and rejoin with the
+           key that you were sent. Keep it secret, since it opens your seat.
 
       join NAME [TABLE]   sit down            start     begin, with 2 to 5 players
       tie a-c 5-6         bind a stretch      untie 1   free a cord
       dye red             choose the bath     ready     finish tying or sliding
       slide b left 2      slide a thread      look      see the game     quit
+      rejoin KEY          come back to your seat
     """
 }
 
@@ -47,3 +51,4 @@ fn table_row(label: Str, entry: fn(Color) -> Text) -> Text {
 expect text().lines().all(line => line.size <= 80)
 expect text().contains("+ blue    blue    purple  green   blue    black   green   purple  black\n")
 expect text().contains("twice in a row") and text().contains("silent longest")
+expect text().contains("cut off") and text().contains("rejoin KEY")

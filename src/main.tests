@@ -475,7 +475,8 @@ test "a full table makes room, by unseating whoever has been silent longest" wit
     expect send("fay", "join fay").ends_with(table_full)
 
     wait(1m)
-    expect send("fay", "join {each("eve", "cy")}") == "! Someone at that table has that name.\n"
+    expect send("fay", "join {each("eve", "cy")}")
+      == "! Someone at that table has that name. If it's you, rejoin with your key.\n"
     expect send("fay", "join you").starts_with("! You can't")
     expect receive("ann") == ""
 
@@ -1080,5 +1081,17 @@ test "a player who comes back just as a game starts is either in it or refused" 
     is_back = heard[1].contains("Welcome back, bob.")
     expect heard[1].ends_with(no_such_key) != is_back
     expect send("ann", "look").contains("(bob)") == is_back
+  })
+}
+
+test "a player who connects again is told how to come back" with scenarios {
+  with_server(() => {
+    _ = play(opening)
+    close("bob")
+    expect receive("bob").contains("rejoin KEY")
+    for name in ["bob", "robert"] {
+      refusal = send("bob", "join {name}")
+      expect refusal.starts_with("! ") and refusal.contains("rejoin with your key")
+    }
   })
 }

@@ -51,9 +51,9 @@ data Step { phase: Phase, chooser: Text? }
 
 pub table JoinRefusal | advice: Str {
   name_is_you         | "You can't be called \"you\", since the others would think it meant them."
-  name_taken          | "Someone at that table has that name."
+  name_taken          | "Someone at that table has that name. If it's you, rejoin with your key."
   table_full          | "That table is full. Try another: join NAME TABLE"
-  game_under_way      | "That table is in the middle of a game. Try another: join NAME TABLE"
+  game_under_way      | "That table is in the middle of a game. If you're in it, rejoin with your key, or else try another: join NAME TABLE"
 }
 
 pub fn Room.new(name: Str, turn_time: Duration) -> Room { Room { name, turn_time } }

@@ -8,7 +8,11 @@ import ./help
 import ./outbox
 
 const max_line_size = 256
-const welcome = "Welcome to Tie, Dye and Shift.\n> Type: join NAME, join NAME TABLE, or help"
+const welcome = """
+  Welcome to Tie, Dye and Shift.
+  > Type: join NAME, join NAME TABLE, rejoin KEY (if you were cut off), or help
+  """
+
 const farewell = "Goodbye."
 
 pub const options: listener.Options = listener.Options {
