@@ -1,5 +1,6 @@
 // Plays a full game at each of many full tables, all at once, on the built server and real sockets.
-// Then it has everyone walk away from as many tables, until they've all lost their seats.
+// Then it has everyone walk away from as many tables, until they've all lost their seats. Last, it
+// cuts off more players than the server keeps seats for, and has them all try to come back.
 // Tests of behavior, races and failures go in src/main.tests.
 //
 // This runs in an empty folder, with the program's path in PROGRAM and a free port in PORT.
@@ -19,6 +20,14 @@ fn main() {
 
   with_server(port, "1s", () => {
     _ = tasks.map_index(table_count, number => walk_away_from("table{number}", port))
+  })
+
+  with_server(port, "5m", () => {
+    keys = tasks.map_index(201, max_tasks: 20, number => drop_from("table{number}", port)).join([])
+    returns = tasks.map(keys, max_tasks: 20, key => is_welcomed_back(key, port))
+    if returns.count(is_back => is_back) != 1000 {
+      panic("1,000 of the 1,005 seats should be kept")
+    }
   })
 }
 
@@ -89,6 +98,31 @@ fn walk_away_from(table_name: Str, port: net.Port) {
   }
 
   _ = sit_down("p1", table_name, port)
+}
+
+// Starts a game of five, and drops every connection. Returns their keys.
+fn drop_from(table_name: Str, port: net.Port) -> List<Text> {
+  players = fill_table(table_name, port)
+  send(players[0], "start")
+  keys = players.map(player => {
+    (_, game) = read_until(player, "> Bind in secret").cut_text("starts the game")
+    key_and_rest = game?.cut_text("type: rejoin ").1 else panic("no key was sent")
+    "{key_and_rest.cut('\n').0}"
+  })
+
+  // The server closes its own side once it has dealt with the drop.
+  for player in players {
+    _ = Net.shutdown(player)
+    while player.next() is not none {}
+  }
+
+  keys
+}
+
+fn is_welcomed_back(key: Str, port: net.Port) -> Bool {
+  player = net.connect("127.0.0.1", port)
+  send(player, "rejoin {key}\nquit")
+  read_until(player, "Goodbye.").contains("Welcome back")
 }
 
 fn expect_last_line(player: net.Conn, ending: Str) {
