@@ -87,6 +87,8 @@ pub fn rejoin(key: SeatKey) -> Seat? {
 }
 
 fn Hall.rejoin(edit self, edit tx: Tx, key: SeatKey) -> (Text, Text, GuestId)? {
+  claim before Room.rejoin(room, name, _, _) { room.holder_of(key) == name }
+
   table_name = copy try @tables_by_key.get(key)
   id = @new_id()
   edit room = @rooms.at_to_edit(table_name)
@@ -145,11 +147,12 @@ pub fn keep_time() {
 }
 
 fn hurry(table_name: Str) {
+  // Seats run out first, since a departure may begin a new step with the full time.
+  claim before Room.hurry(room, now, _) { room.overstayer(now) is none }
+
   shared_state.change(Shared, (hall, tx) => {
     edit room = hall.rooms.get_to_edit(table_name) else return  // Everyone may just have left.
     now = Clock.monotonic()
-
-    // Seats run out first, since a departure may begin a new step with the full time.
     var unseated = room.expire_seats(now)
     unseated += room.hurry(now, edit hall.lots)
     if room.is_empty() { hall.rooms.remove(table_name) }

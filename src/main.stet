@@ -9,11 +9,15 @@ import server/listener
 import ./game { Game }
 import ./hall { Shared }
 import ./room { Room }
+import ./seat_key { SeatKey }
 import ./talk
 
 // A warp is only read, or played on, inside the calls that secrecy.stet proves to keep it secret.
 claim never uses Game.warp_of except [Room.act, Room.leave, Room.rejoin, Room.time_out]
 claim never uses Game.play except [Room.act, Room.time_out]
+
+// Likewise, a key is only put into words inside those calls.
+claim never uses SeatKey.reminder except [Room.act, Room.join]
 
 type TurnTime = Duration where it >= 1s, "has to be at least 1s"
 

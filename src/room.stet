@@ -71,6 +71,11 @@ pub fn Room.is_seated(self, name: Str, id: GuestId) -> Bool {
 }
 
 pub fn Room.holder_of(self, key: SeatKey) -> Text? {
+  claim (result is not none) == any guest in @guests { guest.key == key }
+  claim if result is some(name) {
+    any guest in @guests { guest.name == name and guest.key == key }
+  }
+
   @guests.first_where(guest => guest.key == key)?.name
 }
 
@@ -101,15 +106,29 @@ pub fn Room.join(edit self, name: Str, id: GuestId, key: SeatKey, now: Monotonic
   if @game is not none { fail JoinRefusal.game_under_way }
   unseated: Guest? = if @guests.size >= max_players { @make_room(now) } else { none }
   @guests.push(Guest { link: :connected(id), key, name, silent_since: now })
-  @tell_everyone("{name} sits down. {@roll_call()}")
-  @tell(name, key.reminder())
-  @tell_everyone(@invitation())
+  @announce_arrival(name)
   unseated
+}
+
+fn Room.announce_arrival(edit self, name: Str) {
+  claim self == Room { ..old self, guests: @guests } and @guests.size == old @guests.size
+  claim every at, guest in @guests {
+    is_told(old @guests[at], guest, (old self).arrival_news(name, old @guests[at]))
+  }
+
+  @tell_each(@guests.map(guest => @arrival_news(name, guest)))
+}
+
+fn Room.arrival_news(self, name: Str, reader: Guest) -> Text {
+  reminder = if reader.name == name { "{reader.key.reminder()}\n" } else { "" }
+  "{name} sits down. {@roll_call()}\n{reminder}{@invitation()}"
 }
 
 spec fn has_guest(guests: [Guest], name: Str) -> Bool {
   any guest in guests { guest.name == name }
 }
+
+spec fn names_of(guests: [Guest]) -> [Text] { guests.map(guest => guest.name) }
 
 spec fn has_walked_away(room: Room, guest: Guest, now: MonotonicTime) -> Bool {
   now - guest.silent_since >= room.turn_time + room.turn_time
@@ -132,6 +151,12 @@ fn Room.make_room(edit self, now: MonotonicTime) -> Guest {
 
 // Keeps the seat of a player whose connection has ended.
 pub fn Room.cut_off(edit self, name: Str, now: MonotonicTime) {
+  claim self == Room { ..old self, guests: @guests, drop_count: old @drop_count + 1 }
+  claim keeps_line(old @guests, @guests, name)
+  claim @guest(name).link is :away(kept_until, drop)
+    and kept_until == now + @turn_time
+    and drop == old @drop_count
+
   edit guest = @guest(name)
   guest.link = :away(now + @turn_time, @drop_count)
   guest.outbox = Outbox.closed()
@@ -141,18 +166,47 @@ pub fn Room.cut_off(edit self, name: Str, now: MonotonicTime) {
 
 // Gives a player's seat to a new connection. Returns the guest as their old connection leaves them.
 pub fn Room.rejoin(edit self, name: Str, id: GuestId, now: MonotonicTime) -> Guest {
+  claim self == Room { ..old self, guests: @guests }
+  claim keeps_line(old @guests, @guests, name)
+
+  // The seat now answers to the new connection and no other.
+  claim every each: GuestId { @is_seated(name, each) == (each == id) }
+  claim result.link == (old self).guest(name).link and result.outbox.is_closed
+
+  // The others hear nothing, unless the player was away.
+  claim if result.link is :connected(_) {
+    every at, guest in @guests { guest.name == name or guest == old @guests[at] }
+  }
+
   var former = @guest(name)
   former.outbox.close(replaced_notice)
-  @guest(name).link = :connected(id)
-  if former.is_away() { @tell_everyone(@return_news(name)) }
-  @guest(name).outbox = Outbox()
-  @hear(name, now)
-  @tell(name, @welcome_back(name))
+  @guest(name) = Guest { ..former, link: :connected(id), silent_since: now, outbox: Outbox() }
+  if former.is_away() { @announce_return(name) } else { @tell(name, @welcome_back(name)) }
   former
 }
 
-// Between games, a return may be what lets the others start.
-fn Room.return_news(self, name: Str) -> Text {
+fn Room.announce_return(edit self, name: Str) {
+  claim self == Room { ..old self, guests: @guests } and @guests.size == old @guests.size
+  claim every at, guest in @guests {
+    is_told(old @guests[at], guest, (old self).return_news(name, guest.name))
+  }
+
+  @tell_each(@guests.map(guest => @return_news(name, guest.name)))
+}
+
+// The same players sit in the same order with the same keys, and only this one's link may differ.
+spec fn keeps_line(before: [Guest], after: [Guest], name: Str) -> Bool {
+  after.size == before.size and every at, guest in after {
+    guest.name == before[at].name
+      and guest.key == before[at].key
+      and (guest.name == name or guest.link == before[at].link)
+  }
+}
+
+fn Room.return_news(self, name: Str, reader: Str) -> Text {
+  if reader == name { return @welcome_back(name) }
+
+  // Between games, a return may be what lets the others start.
   if @game is none { "{name} is back.\n{@invitation()}" } else { "{name} is back." }
 }
 
@@ -174,7 +228,7 @@ pub fn Room.hear(edit self, name: Str, now: MonotonicTime) {
 
 fn Room.remove_guest(edit self, position: Size) -> Guest {
   guest = @guests.remove(position)
-  @tell_everyone("{guest.name} has left. {@roll_call()}")
+  @tell_everyone(departure_news([guest.name], @roll_call()))
   guest
 }
 
@@ -214,6 +268,15 @@ pub fn Room.act(
   // Nobody can deal a game afresh, or change it at all, other than by a move.
   claim if old @game is not none and action is not :play(_) { @game == old @game }
 
+  // An accepted `start` takes the seats of just those who are away, and a refused one takes none.
+  claim if old @game is none and @game is not none {
+    result == (old @guests).filter(guest => guest.is_away())
+      and names_of(@guests) == names_of((old @guests).filter(guest => not guest.is_away()))
+      and @guests.size >= 2
+  } else {
+    result.is_empty() and if action is :start { names_of(@guests) == names_of(old @guests) }
+  }
+
   // A game begins with a clean slate. After that, only a player's own accepted `ready` or `dye`
   // takes back their warning.
   claim if old @game is none and @game is not none { @warned.is_empty() }
@@ -250,9 +313,7 @@ fn Room.start(edit self, name: Str, now: MonotonicTime, edit rng: Rng) -> List<G
   @game = Game(@guests.map(guest => guest.name), motif.deal(edit rng))
   @deadline = now + @turn_time
   @warned = []
-  @tell_everyone("{name} starts the game. You have {@turn_time} for each step.")
-  @tell_each(@guests.map(guest => guest.key.reminder()))
-  @show_overviews()
+  @announce_start(name)
   leavers
 }
 
@@ -271,12 +332,31 @@ fn Room.has_enough_players(self) -> Bool {
 }
 
 fn Room.remove_away_guests(edit self) -> List<Guest> {
-  var leavers = List<Guest>()
-  while @guests.find_where(guest => guest.is_away()) is some(position) {
-    leavers.push(@remove_guest(position))
+  claim self == Room { ..old self, guests: @guests }
+  claim result == (old @guests).filter(guest => guest.is_away())
+  spec stayers = Room { ..old self, guests: (old @guests).filter(guest => not guest.is_away()) }
+  claim names_of(@guests) == names_of(stayers.guests)
+  claim @guests.size == stayers.guests.size and every at, guest in @guests {
+    if result.is_empty() {
+      guest == stayers.guests[at]
+    } else {
+      is_told(
+        stayers.guests[at],
+        guest,
+        departure_news(result.map(leaver => leaver.name), stayers.roll_call()),
+      )
+    }
   }
 
+  leavers = @guests.filter(guest => guest.is_away())
+  if leavers.is_empty() { return [] }
+  @guests.retain(guest => not guest.is_away())
+  @tell_everyone(departure_news(leavers.map(guest => guest.name), @roll_call()))
   leavers
+}
+
+fn departure_news(names: [Text], roll_call: Str) -> Text {
+  names.map(name => "{name} has left. {roll_call}").join("\n")
 }
 
 fn Room.play(edit self, name: Str, move: Move, now: MonotonicTime) {
@@ -300,6 +380,15 @@ fn Room.play(edit self, name: Str, move: Move, now: MonotonicTime) {
 
 // Returns the away player whose seat is the next to have run out, if any has.
 pub fn Room.overstayer(self, now: MonotonicTime) -> Text? {
+  claim (result is not none) == any guest in @guests { has_overstayed(guest, now) }
+  claim if result is some(name) {
+    any guest in @guests {
+      guest.name == name and has_overstayed(guest, now) and every other in @guests {
+        if has_overstayed(other, now) { not dropped_before(other, guest) }
+      }
+    }
+  }
+
   overstayers = @guests.filter_map(guest => {
     :away(kept_until, drop) = guest.link else return none
     if now >= kept_until { (drop, guest.name) } else { none }
@@ -308,8 +397,20 @@ pub fn Room.overstayer(self, now: MonotonicTime) -> Text? {
   overstayers.min()?.1
 }
 
+spec fn has_overstayed(guest: Guest, now: MonotonicTime) -> Bool {
+  guest.link is :away(kept_until, _) and now >= kept_until
+}
+
+spec fn dropped_before(a: Guest, b: Guest) -> Bool {
+  a.link is :away(_, first) and b.link is :away(_, second) and first < second
+}
+
 // Returns the players who weren't back in time, and so have left.
 pub fn Room.expire_seats(edit self, now: MonotonicTime) -> List<Guest> {
+  claim before Room.leave(room, name, _) { room.overstayer(now) == name }
+  claim never uses Room.remove_guest except [Room.leave]
+  claim every guest in @guests { not has_overstayed(guest, now) }
+
   var leavers = List<Guest>()
   while @overstayer(now) is some(name) {
     leavers.push(@leave(name, now) else panic("an away player has a seat"))
@@ -484,13 +585,21 @@ fn Room.finish(edit self, board: Board, results: Str, now: MonotonicTime) {
   @tell_everyone("{results}\n{@invitation()}")
 }
 
-fn Room.show_overviews(edit self) {
+fn Room.announce_start(edit self, name: Str) {
   claim self == Room { ..old self, guests: @guests } and @guests.size == old @guests.size
   claim every at, guest in @guests {
-    is_told(old @guests[at], guest, (old self).overview(guest.name))
+    is_told(old @guests[at], guest, (old self).start_news(name, guest.name, guest.key))
   }
 
-  @tell_each(@guests.map(guest => @overview(guest.name)))
+  @tell_each(@guests.map(guest => @start_news(name, guest.name, guest.key)))
+}
+
+fn Room.start_news(self, name: Str, reader: Str, key: SeatKey) -> Text {
+  """
+    {name} starts the game. You have {@turn_time} for each step.
+    {key.reminder()}
+    {@overview(reader)}
+    """
 }
 
 fn Room.overview(self, name: Str) -> Text {

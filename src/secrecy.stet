@@ -1,5 +1,5 @@
-// Proves that until the weaving, what a table tells a player doesn't depend on anyone else's warp.
-// Nothing calls this code. If Room gets another way to change, give Twins a method for it.
+// Proves that until the weaving, what a table tells a player doesn't depend on anyone else's warp
+// or key. Nothing calls this code. If Room gets another way to change, give Twins a method for it.
 part of room
 
 import ./color { Dye }
@@ -69,8 +69,33 @@ pub fn Twins.act(edit self, name: Str, action: Action, now: MonotonicTime) {
 }
 
 fn Twins.start(edit self, name: Str, now: MonotonicTime) {
-  @a.act(name, :start, now, edit @rng_a)
-  @b.act(name, :start, now, edit @rng_b)
+  proof filters_are_alike(@a.guests, @b.guests, @viewer)
+  proof public_text_is_alike(@a, @b, @viewer)
+  prove names_of(@a.guests.filter(guest => not guest.is_away()))
+    == names_of(@b.guests.filter(guest => not guest.is_away()))
+  prove names_of(@a.guests.filter(guest => guest.is_away()))
+    == names_of(@b.guests.filter(guest => guest.is_away()))
+  prove names_of(@a.guests) == names_of(@b.guests)
+  a = @a.act(name, :start, now, edit @rng_a)
+  b = @b.act(name, :start, now, edit @rng_b)
+  prove names_of(a) == names_of(b)
+  prove (@a.game is none) == (@b.game is none)
+  prove @a.guests.size == @b.guests.size
+  prove every at, guest in @a.guests {
+    guest == Guest { ..@b.guests[at], key: guest.key, outbox: guest.outbox }
+  }
+
+  prove every at, guest in @a.guests {
+    if guest.name == @viewer { guest.key == @b.guests[at].key }
+  }
+
+  prove names_of(@a.guests) == names_of(@b.guests)
+  prove @rng_a == @rng_b
+  prove if @a.game is some(x) and @b.game is some(y) { x.board == y.board }
+  prove if @a.game is some(x) and @b.game is some(y) { games_look_alike(x, y, @viewer) }
+  prove every at, guest in @a.guests {
+    if guest.name == @viewer { guest.outbox == @b.guests[at].outbox }
+  }
 }
 
 fn Twins.ready(edit self, name: Str, now: MonotonicTime) {
@@ -115,12 +140,42 @@ fn Twins.slide(edit self, thread: Thread, distance: Int, now: MonotonicTime) {
 
 // A refusal to join doesn't go through an outbox, and an unseated player's outbox leaves the table,
 // so they're compared here.
-pub fn Twins.join(edit self, name: Str, id: GuestId, key: SeatKey, now: MonotonicTime) -> Bool
-    fails nothing {
+pub fn Twins.join(
+  edit self,
+  name: Str,
+  id: GuestId,
+  key_a: SeatKey,
+  key_b: SeatKey,
+  now: MonotonicTime,
+) -> Bool fails nothing {
+  proved require if name == @viewer { key_a == key_b }
   claim result
 
-  try_to_join(edit @a, name, id, key, now, @viewer)
-    == try_to_join(edit @b, name, id, key, now, @viewer)
+  prove @a.guests.find_min_by(guest => guest.silent_since)
+    == @b.guests.find_min_by(guest => guest.silent_since)
+  a = try_to_join(edit @a, name, id, key_a, now, @viewer)
+  b = try_to_join(edit @b, name, id, key_b, now, @viewer)
+  prove (a is :refused(_)) == (b is :refused(_))
+  prove @a.guests.size == @b.guests.size
+  prove every at, guest in @a.guests {
+    guest.name == @b.guests[at].name and guest.link == @b.guests[at].link
+  }
+
+  prove every at, guest in @a.guests {
+    guest == Guest { ..@b.guests[at], key: guest.key, outbox: guest.outbox }
+  }
+
+  prove every at, guest in @a.guests {
+    if guest.name == @viewer { guest.key == @b.guests[at].key }
+  }
+
+  prove @a.has_enough_players() == @b.has_enough_players()
+  prove names_of(@a.guests) == names_of(@b.guests)
+  prove every at, guest in @a.guests {
+    if guest.name == @viewer { guest.outbox == @b.guests[at].outbox }
+  }
+
+  a == b
 }
 
 type JoinOutcome = refused(JoinRefusal) | seated(Outbox?)
@@ -151,7 +206,30 @@ pub fn Twins.cut_off(edit self, name: Str, now: MonotonicTime) {
 pub fn Twins.rejoin(edit self, name: Str, id: GuestId, now: MonotonicTime) -> Bool {
   claim result
 
-  last_output(@a.rejoin(name, id, now), @viewer) == last_output(@b.rejoin(name, id, now), @viewer)
+  prove @a.guests.find_where(guest => guest.name == name)
+    == @b.guests.find_where(guest => guest.name == name)
+  a = @a.rejoin(name, id, now)
+  b = @b.rejoin(name, id, now)
+  prove a.link == b.link and a.last_results == b.last_results
+  prove every at, guest in @a.guests {
+    guest.name == @b.guests[at].name and guest.link == @b.guests[at].link
+  }
+
+  prove every at, guest in @a.guests {
+    guest == Guest { ..@b.guests[at], key: guest.key, outbox: guest.outbox }
+  }
+
+  prove @a.has_enough_players() == @b.has_enough_players()
+  prove names_of(@a.guests) == names_of(@b.guests)
+  prove every at, guest in @a.guests {
+    if guest.name == @viewer and name != @viewer { guest.outbox == @b.guests[at].outbox }
+  }
+
+  prove every at, guest in @a.guests {
+    if guest.name == @viewer { guest.outbox == @b.guests[at].outbox }
+  }
+
+  last_output(a, @viewer) == last_output(b, @viewer)
 }
 
 pub fn Twins.hear(edit self, name: Str, now: MonotonicTime) {
@@ -216,7 +294,7 @@ spec fn is_last_to_finish(room: Room, name: Str) -> Bool {
     and every player in game.board.players { player.is_ready or player.name == name }
 }
 
-// The two tables differ at most in other players' warps, and in what those players have been told.
+// The two tables differ at most in other players' warps and keys, and in what they've been told.
 spec fn look_alike(a: Room, b: Room, viewer: Str) -> Bool {
   a.name == b.name
     and a.turn_time == b.turn_time
@@ -233,8 +311,8 @@ spec fn look_alike(a: Room, b: Room, viewer: Str) -> Bool {
 
 spec fn guests_look_alike(a: [Guest], b: [Guest], viewer: Str) -> Bool {
   a.size == b.size and every at in 0..a.size {
-    a[at] == Guest { ..b[at], outbox: a[at].outbox }
-      and if a[at].name == viewer { a[at].outbox == b[at].outbox }
+    a[at] == Guest { ..b[at], key: a[at].key, outbox: a[at].outbox }
+      and if a[at].name == viewer { a[at].key == b[at].key and a[at].outbox == b[at].outbox }
   }
 }
 
@@ -249,4 +327,29 @@ proof fn news_is_alike(a: Game, b: Game, before: Step, viewer: Str) {
 
   about games_look_alike(a, b, viewer), news(a, before, viewer), news(b, before, viewer)
   claim if news(a, before, viewer) returns x and news(b, before, viewer) returns y { x == y }
+}
+
+proof fn public_text_is_alike(a: Room, b: Room, viewer: Str) {
+  require look_alike(a, b, viewer)
+
+  claim a.has_enough_players() == b.has_enough_players()
+  claim if a.roll_call() returns x and b.roll_call() returns y { x == y }
+}
+
+proof fn filters_are_alike(a: [Guest], b: [Guest], viewer: Str) {
+  require guests_look_alike(a, b, viewer)
+
+  claim guests_look_alike(
+    a.filter(guest => guest.is_away()),
+    b.filter(guest => guest.is_away()),
+    viewer,
+  )
+
+  claim guests_look_alike(
+    a.filter(guest => not guest.is_away()),
+    b.filter(guest => not guest.is_away()),
+    viewer,
+  )
+
+  if a.size > 0 { filters_are_alike(a[..a.size - 1], b[..b.size - 1], viewer) }
 }
