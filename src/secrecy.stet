@@ -70,27 +70,17 @@ pub fn Twins.act(edit self, name: Str, action: Action, now: MonotonicTime) {
 
 fn Twins.start(edit self, name: Str, now: MonotonicTime) {
   proof filters_are_alike(@a.guests, @b.guests, @viewer)
-  proof public_text_is_alike(@a, @b, @viewer)
+  proof table_reads_alike(@a, @b, @viewer)
   prove names_of(@a.guests.filter(guest => not guest.is_away()))
     == names_of(@b.guests.filter(guest => not guest.is_away()))
-  prove names_of(@a.guests.filter(guest => guest.is_away()))
-    == names_of(@b.guests.filter(guest => guest.is_away()))
-  prove names_of(@a.guests) == names_of(@b.guests)
   a = @a.act(name, :start, now, edit @rng_a)
   b = @b.act(name, :start, now, edit @rng_b)
   prove names_of(a) == names_of(b)
   prove (@a.game is none) == (@b.game is none)
-  prove @a.guests.size == @b.guests.size
-  prove every at, guest in @a.guests {
-    guest == Guest { ..@b.guests[at], key: guest.key, outbox: guest.outbox }
-  }
-
-  prove every at, guest in @a.guests {
-    if guest.name == @viewer { guest.key == @b.guests[at].key }
-  }
-
-  prove names_of(@a.guests) == names_of(@b.guests)
   prove @rng_a == @rng_b
+  prove if @a.game is some(x) and @b.game is some(y) { x.board.motifs == y.board.motifs }
+  prove sit_alike(@a.guests, @b.guests, @viewer)
+  proof table_reads_alike(@a, @b, @viewer)
   prove if @a.game is some(x) and @b.game is some(y) { x.board == y.board }
   prove if @a.game is some(x) and @b.game is some(y) { games_look_alike(x, y, @viewer) }
   prove every at, guest in @a.guests {
@@ -151,30 +141,11 @@ pub fn Twins.join(
   proved require if name == @viewer { key_a == key_b }
   claim result
 
-  prove @a.guests.find_min_by(guest => guest.silent_since)
-    == @b.guests.find_min_by(guest => guest.silent_since)
   a = try_to_join(edit @a, name, id, key_a, now, @viewer)
   b = try_to_join(edit @b, name, id, key_b, now, @viewer)
   prove (a is :refused(_)) == (b is :refused(_))
-  prove @a.guests.size == @b.guests.size
-  prove every at, guest in @a.guests {
-    guest.name == @b.guests[at].name and guest.link == @b.guests[at].link
-  }
-
-  prove every at, guest in @a.guests {
-    guest == Guest { ..@b.guests[at], key: guest.key, outbox: guest.outbox }
-  }
-
-  prove every at, guest in @a.guests {
-    if guest.name == @viewer { guest.key == @b.guests[at].key }
-  }
-
-  prove @a.has_enough_players() == @b.has_enough_players()
-  prove names_of(@a.guests) == names_of(@b.guests)
-  prove every at, guest in @a.guests {
-    if guest.name == @viewer { guest.outbox == @b.guests[at].outbox }
-  }
-
+  prove sit_alike(@a.guests, @b.guests, @viewer)
+  proof table_reads_alike(@a, @b, @viewer)
   a == b
 }
 
@@ -211,16 +182,8 @@ pub fn Twins.rejoin(edit self, name: Str, id: GuestId, now: MonotonicTime) -> Bo
   a = @a.rejoin(name, id, now)
   b = @b.rejoin(name, id, now)
   prove a.link == b.link and a.last_results == b.last_results
-  prove every at, guest in @a.guests {
-    guest.name == @b.guests[at].name and guest.link == @b.guests[at].link
-  }
-
-  prove every at, guest in @a.guests {
-    guest == Guest { ..@b.guests[at], key: guest.key, outbox: guest.outbox }
-  }
-
-  prove @a.has_enough_players() == @b.has_enough_players()
-  prove names_of(@a.guests) == names_of(@b.guests)
+  prove sit_alike(@a.guests, @b.guests, @viewer)
+  proof table_reads_alike(@a, @b, @viewer)
   prove every at, guest in @a.guests {
     if guest.name == @viewer and name != @viewer { guest.outbox == @b.guests[at].outbox }
   }
@@ -329,27 +292,31 @@ proof fn news_is_alike(a: Game, b: Game, before: Step, viewer: Str) {
   claim if news(a, before, viewer) returns x and news(b, before, viewer) returns y { x == y }
 }
 
-proof fn public_text_is_alike(a: Room, b: Room, viewer: Str) {
-  require look_alike(a, b, viewer)
+// The guests look alike, leaving aside what they've been told.
+spec fn sit_alike(a: [Guest], b: [Guest], viewer: Str) -> Bool {
+  a.size == b.size and every at in 0..a.size {
+    a[at] == Guest { ..b[at], key: a[at].key, outbox: a[at].outbox }
+      and if a[at].name == viewer { a[at].key == b[at].key }
+  }
+}
 
+// These are all that the roll call and the invitation depend on.
+proof fn table_reads_alike(a: Room, b: Room, viewer: Str) {
+  require sit_alike(a.guests, b.guests, viewer)
+
+  claim names_of(a.guests) == names_of(b.guests)
   claim a.has_enough_players() == b.has_enough_players()
-  claim if a.roll_call() returns x and b.roll_call() returns y { x == y }
 }
 
 proof fn filters_are_alike(a: [Guest], b: [Guest], viewer: Str) {
   require guests_look_alike(a, b, viewer)
 
-  claim guests_look_alike(
-    a.filter(guest => guest.is_away()),
-    b.filter(guest => guest.is_away()),
-    viewer,
-  )
-
-  claim guests_look_alike(
-    a.filter(guest => not guest.is_away()),
-    b.filter(guest => not guest.is_away()),
-    viewer,
-  )
+  spec a_away = a.filter(guest => guest.is_away())
+  spec b_away = b.filter(guest => guest.is_away())
+  spec a_here = a.filter(guest => not guest.is_away())
+  spec b_here = b.filter(guest => not guest.is_away())
+  claim guests_look_alike(a_away, b_away, viewer) and names_of(a_away) == names_of(b_away)
+  claim guests_look_alike(a_here, b_here, viewer) and names_of(a_here) == names_of(b_here)
 
   if a.size > 0 { filters_are_alike(a[..a.size - 1], b[..b.size - 1], viewer) }
 }
