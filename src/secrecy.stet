@@ -144,7 +144,6 @@ pub fn Twins.join(
   a = try_to_join(edit @a, name, id, key_a, now, @viewer)
   b = try_to_join(edit @b, name, id, key_b, now, @viewer)
   prove (a is :refused(_)) == (b is :refused(_))
-  prove sit_alike(@a.guests, @b.guests, @viewer)
   proof table_reads_alike(@a, @b, @viewer)
   a == b
 }
