@@ -39,7 +39,7 @@
 - A player whose connection ends during a game is away, and their seat is kept for one turn time from each drop. A drop between games gives up the seat at once, and so does one while the server is keeping 1,000 seats.
 - A game treats an away player like one who types nothing, even if everyone is away. If it ends first, they're scored, and keep their seat and name for the rest of their time.
 - Seats run out in the order that their players were cut off, and before any step that's also out of time. The clock looks once a second, so a seat and its key may last up to a second longer.
-- `start` needs two players who aren't away, and the table is only invited to start when it has them. If it's accepted, those who are away leave first.
+- `start` needs two players who aren't away, and the table is only invited to start when it has them. If it's accepted, those who are away leave first, all together.
 - A player who comes back is sent a welcome, and then what `look` would show. During a game, a warning that still stands comes last. Between games, the last game's results come after the welcome, if that seat's cloth was in them.
 - Coming back doesn't break a row of lateness, or add time to a step. The others hear of it only if the player was away, and between games they're then told whether they can start.
 - If a key is used while its seat is connected, the old connection is sent what was still due, and then a line that begins with `!` and says why. It's then closed.

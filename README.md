@@ -56,20 +56,23 @@ Baths, moves, weaving, scores and turns are proved one move at a time. It's only
 - **Weaving.** Each row of a cloth is an unbroken run of its thread, in the order that it was dyed, and as far along as it was slid.
 - **Scores.** Every motif that counts is on offer and really shows in your cloth. No cell counts toward two motifs, no motif counts twice, and no other such choice in that cloth scores more. The winners are just those whom nobody outscores. The shapes' pictures and points are taken as src/motif.stet gives them.
 - **Turns.** Only the player whose turn it is can choose a bath, and only once everyone is ready. The turn then passes to the next seat, and everyone has to get ready again.
-- **Secrecy.** Until the cloths are woven, other players' ties, unties and slides make no difference to your threads, or to any text that your table queues for you, refusals included. That holds for every seat, through any run of commands, arrivals, departures, late players' moves, warnings and lost seats (src/secrecy.stet). It stops in four places:
+- **Secrecy.** Until the cloths are woven, other players' keys, ties, unties and slides make no difference to your threads, or to any text that your table queues for you, refusals included. That holds for every seat, through any run of commands, arrivals, departures, drops, returns, late players' moves, warnings and lost seats (src/secrecy.stet). It stops in five places:
+  - For keys, it leaves out the move that ends a game. The compiler checks that a key is put into words only by `join` and by a player's command.
   - It ends at the table's queue for each player. Getting that to the right connection is only tested.
-  - For the clock, it covers each late player's move, warning or unseating. The loop that picks those players is tested, and the compiler checks that it asks for nobody's threads.
+  - For the clock, it covers each late player's move, warning or unseating, and each seat that runs out. The loops that pick those players aren't part of it, but the compiler checks that they ask for nobody's threads or key text.
   - Between games, any line keeps a seat from a visitor, so the others may learn that you typed something.
   - It says nothing of how long a reply takes, or of when a player who has stopped reading is dropped. Both can vary with what that player was shown.
-- **The clock.** Each step gets the full time when it begins, and no command or departure during it buys more. If the dyer leaves while choosing, the next dyer's turn is a new step. Nobody is hurried before then, and the clock never ties, unties or slides for anyone. That a step does end when its time is up is only tested.
-- **Losing a seat to the clock.** The clock unseats only a player whom the step was waiting for, and who has a warning from this game. It gives a warning only to someone who was late, and queues its text for them. Your own accepted `ready` or `dye` takes back your warning, and no other command or departure does. That every late player is in fact warned or unseated, and that an unseated player isn't woven, are only tested.
-- **Losing a seat to a visitor.** A visitor is seated exactly when their name is allowed and free, no game is under way, and there's room or someone has been silent for twice the turn time. Nobody is unseated during a game, while there's room, or before they've been silent that long, and a refused visitor changes nothing at the table. The one who goes has been silent longest, or is nearest the front of those who are level. Sitting down, being heard between games and the end of a game each start a silence again. That the table hears every line but a blank one is only tested.
-- **After losing a seat.** A connection's commands, replies and departure reach a table only while its own id holds the seat there. That ids are never used twice, and that the connection is told why and closed, are only tested.
+- **The clock.** Each step gets the full time when it begins, and no command, departure, drop or return during it buys more. If the dyer leaves while choosing, the next dyer's turn is a new step. Nobody is hurried before then, and the clock never ties, unties or slides for anyone. That a step does end when its time is up is only tested.
+- **Losing a seat to the clock.** A step that's out of time unseats only a player whom it was waiting for, and who has a warning from this game. It gives a warning only to someone who was late, and queues its text for them. Your own accepted `ready` or `dye` takes back your warning, and no other command, departure, drop or return does. That every late player is in fact warned or unseated, and that an unseated player isn't woven, are only tested.
+- **Losing a seat to a visitor.** A visitor's `join` is accepted exactly when their name is allowed and free, no game is under way, and there's room or someone has been silent for twice the turn time. Nobody is unseated during a game, while there's room, or before they've been silent that long, and a refused visitor changes nothing at the table. The one who goes has been silent longest, or is nearest the front of those who are level. Sitting down, being heard between games, coming back and the end of a game each start a silence again. That the table hears every line but a blank one is only tested.
+- **Being away.** A drop or a return changes nothing in the game, the line, the keys or anyone else's connection. A drop keeps the seat for one turn time. A seat runs out only once that's up, the earliest drop goes first, and none that has run out is left when a step is timed out. An accepted `start` removes just those who are away, and leaves at least two. Which drops keep a seat, the limit of 1,000, and that the game treats an away player like one who types nothing, are only tested.
+- **Coming back.** `rejoin` only opens the seat of a player who has that key. That seat then answers to the new connection and no other, and if it was connected, nothing is queued for the other players. That every live key is accepted, that keys differ and end with their seats, and what you're shown, are only tested.
+- **After losing a seat, or being replaced in it.** A connection's commands, replies, drop and departure reach a table only while its own id holds the seat there. That ids are never used twice, and that the connection is told why and closed, are only tested.
 
 ## What's only tested
 
-Reading commands, all the text and pictures, dealing motifs, seating and who chooses first in the next game, keeping tables apart, ending a step that's out of time, and slow or vanished clients. On the wire, a test checks that each of five players, a player at another table and a visitor are sent the same bytes before the weaving, with and without the others' secret moves. Random runs compare who keeps a seat, who is warned and who is woven with a plain model. A script plays 80 full tables at once on the built server, and then has everyone walk away from 80 more.
+Reading commands, all the text and pictures, dealing motifs, seating and who chooses first in the next game, keeping tables apart, ending a step that's out of time, and slow or vanished clients. On the wire, a test checks that each of five players, a player at another table and a visitor are sent the same bytes before the weaving, with and without the others' secret moves. Random runs compare who keeps a seat, which keys work, who is warned and who is woven with a plain model, and compare dropping and coming back with staying. A script plays 80 full tables at once on the built server, and then has everyone walk away from 80 more. It also cuts off 1,005 players, and checks that 1,000 can come back.
 
 ## What's checked as it runs
 
-Numbers that name a thread, a cell or a cord are in range, a game starts with two to five players, and whoever acts at a table has a seat there. A command that broke one of these would end just its own connection.
+Numbers that name a thread, a cell or a cord are in range, a game starts with two to five players, whoever acts at a table has a seat there, and so does each key that the server knows. A command that broke one of these would end just its own connection.

@@ -36,7 +36,7 @@ fn Hall.new_id(edit self) -> GuestId {
   GuestId(@guest_count - 1)
 }
 
-// Call this for every guest who leaves a room.
+// For a guest who has lost their seat, other than by their own connection leaving it.
 fn Hall.see_off(edit self, take guest: Guest) {
   @tables_by_key.remove(guest.key)
   @release(guest)

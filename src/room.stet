@@ -171,6 +171,7 @@ pub fn Room.rejoin(edit self, name: Str, id: GuestId, now: MonotonicTime) -> Gue
 
   // The seat now answers to the new connection and no other.
   claim every each: GuestId { @is_seated(name, each) == (each == id) }
+  claim @guest(name).silent_since == now
   claim result.link == (old self).guest(name).link and result.outbox.is_closed
 
   // The others hear nothing, unless the player was away.
