@@ -1,6 +1,7 @@
 # Notes
 
 ## Open questions about the spec
+- **May `look NAME` show another player's threads during a game?** Its ticket says "anyone at their table" and "as they stand", but the spec has players bind in secret, and the ticket doesn't lift rule 5. So during a game it shows only your own, and anyone else's name is refused until the cloths are woven.
 - **Is there one round of tying, or one before each bath?** With one, every cloth would have just two colors. So players may tie and untie before each bath, as ikat dyers do.
 - **What happens at the ends of a thread that slides?** Wrapping around would put its last color before its first. So a thread is longer than the cloth is wide, and slides only as far as its slack allows.
 - **Which cells count toward a motif?** All of its rectangle, the ground as well as the figure, since both are needed for it to show.
@@ -20,6 +21,8 @@
 11. Only my key opens my seat, and nobody else is ever sent it.
 12. If I'm back in time, I have the very threads, ties, slides and place in line that I'd have had if I had stayed and typed nothing.
 13. A seat answers to one connection at most. Once I've come back, nothing that my old connection does affects the table, not even its closing.
+14. The chart of a finished cloth has, between its bars, the very colors that were woven, and its score and motifs are those that the results gave.
+15. Looking changes nothing in a game, and nobody else is sent anything because of it.
 
 ## Other rules that a player would notice
 - A name or a table is 1 to 16 ASCII letters or digits, and case doesn't matter. The default table is `main`. There are no passwords, so anyone who knows a table's name may sit there between games.
@@ -44,6 +47,9 @@
 - Coming back doesn't break a row of lateness, or add time to a step. The others hear of it only if the player was away, and between games they're then told whether they can start.
 - If a key is used while its seat is connected, the old connection is sent what was still due, and then a line that begins with `!` and says why. It's then closed.
 - Whatever follows `rejoin` counts as a key, even nothing. Every key that opens no seat gets the same refusal, and a seated player is always told that they already have a seat.
+- Between games, `look NAME` shows anyone at the table that player's threads as they were woven, scored against that game's motifs. The chart belongs to the seat: it lasts until the next game starts or the seat is given up or lost, whether or not its player is away, and never passes to someone new with that name.
+- `look NAME` has a different refusal for a name that isn't at this table, for a player with no chart yet, and for threads that are still secret. None of them depends on other tables.
+- More than one word after `look`, or a word that couldn't be a name, gets a refusal that gives both forms, whether or not its sender is seated. `look you` is refused as a name that isn't at the table.
 - Players who tie for the highest score share the win.
 - A motif can't be turned or mirrored.
 - A refusal begins with `!`, and a request to act with `>`.
