@@ -26,7 +26,7 @@ table Verb | usage: Str {
   join     | "Type: join NAME, or join NAME TABLE. Each is 1 to 16 letters or digits."
   rejoin   | ""  // can't be misused
   start    | "Type just: start"
-  look     | "Type just: look"
+  look     | "Type: look, or look NAME. A name is 1 to 16 letters or digits."
   tie      | "Name threads from a to f and cells from 1 to 16, as in: tie a-c 5-6"
   untie    | "Name a cord from 1 to 5, as in: untie 1"
   ready    | "Type just: ready"
@@ -50,6 +50,7 @@ fn parse_arguments(verb: Verb, arguments: [Str]) -> Command? {
     (:rejoin, words) => :rejoin(SeatKey.parse(words.join(" ")))
     (:start, []) => :act(:start)
     (:look, []) => :act(:look)
+    (:look, [name]) if is_name(name) => :act(:look_at(name))
     (:tie, [bundle, stretch]) => play(:tie(try parse_tie(bundle, stretch)))
     (:untie, [cord]) => play(:untie((try parse_number(cord, cord_count)) - 1))
     (:ready, []) => play(:ready)

@@ -10,6 +10,11 @@ expect parse("REJOIN {"A1".repeat(16)}") is :rejoin(some(_))
 expect parse("rejoin {"a1".repeat(8)} {"a1".repeat(8)}") == :rejoin(none)
 expect parse("rejoin") == :rejoin(none)
 
+expect parse("look") == :act(:look)
+expect parse("look BOB") == :act(:look_at("bob"))
+expect parse("look {"a".repeat(16)}") is :act(:look_at(_))
+expect parse("look {"a".repeat(17)}") fails :misused(_)
+
 expect parse("tie A-C 5-6") == :act(:play(:tie(Tie { top: 0, bottom: 2, left: 4, right: 5 })))
 expect parse("tie f 16") == :act(:play(:tie(Tie { top: 5, bottom: 5, left: 15, right: 15 })))
 expect parse("tie c-a 6-5") == parse("tie a-c 5-6")
@@ -46,6 +51,8 @@ test "a move that's off the loom or badly written gets advice" {
 }
 
 test "no line panics the parser" (start: u8, rest: List<u8>) {
-  words = ["", "join ", "tie ", "tie a ", "untie ", "dye ", "slide ", "slide a left ", "rejoin "]
-  _ = parse(concat([words[start % 9], rest])) catch _ { return }
+  words = [
+    "", "join ", "tie ", "tie a ", "untie ", "dye ", "slide ", "slide a left ", "rejoin ", "look ",
+  ]
+  _ = parse(concat([words[start % words.size], rest])) catch _ { return }
 }

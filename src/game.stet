@@ -9,12 +9,12 @@ import ./warp {
 
 pub type Move = tie(Tie) | untie(Cord) | slide(thread: Thread, distance: Int) | ready | dye(Dye)
 
-// Keep `warps` private. A warp leaves this module only by `warp_of`, or as a finished piece.
+// Keep `warps` private. A warp leaves this module only by way of `warp_of`, even in a piece.
 pub type Game { pub readonly board: Board, warps: List<Warp> }
   claim @warps.size == @board.players.size
 
-// A player's finished cloth, and the motifs that count in it.
-pub data Piece { weaver: Text, cloth: Cloth, finds: List<Find> }
+// A player's threads, the cloth that they make, and the motifs that count in it.
+pub data Piece { weaver: Text, warp: Warp, cloth: Cloth, finds: List<Find> }
 
 pub fn Game.new(names: [Text], motifs: [Motif]) -> Game {
   require min_players <= names.size <= max_players
@@ -187,10 +187,14 @@ pub fn Game.pieces(self) -> List<Piece>? {
   }
 
   if @board.phase is not :woven { return none }
-  List.filled_by(@warps.size, seat => {
-    cloth = @warps[seat].weave()
-    Piece { weaver: @board.players[seat].name, cloth, finds: score(cloth, @board.motifs) }
-  })
+  List.filled_by(@warps.size, seat => @piece_of(seat))
+}
+
+// What a player's threads would make as they stand. Until the weaving, it's as secret as they are.
+pub fn Game.piece_of(self, seat: Size) -> Piece {
+  warp = @warp_of(seat)
+  cloth = warp.weave()
+  Piece { weaver: @board.players[seat].name, warp, cloth, finds: score(cloth, @board.motifs) }
 }
 
 // Players who tie for the highest score share the win.

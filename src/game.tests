@@ -67,7 +67,7 @@ test "the highest scores win, wherever they sit" {
       [Find { motif: chevron, top: 0, left: 0, color }]
     }
 
-    Piece { weaver: "p{seat}", cloth: cloth_of([]), finds }
+    Piece { weaver: "p{seat}", warp: Warp(), cloth: cloth_of([]), finds }
   })
 
   expect winners(pieces).join(" ") == expected

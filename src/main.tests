@@ -213,6 +213,7 @@ fn heard_at_full_table(viewer: Str, busy: [Str]) -> Text {
   act(edit heard, viewer, secret_steps(still_busy, ["slide _ left", "slide _ left 4"]))
   close(vanisher)
   act(edit heard, viewer, ["{sleeper} ready", "{viewer} look", "{viewer} help"])
+  act(edit heard, viewer, full_table.map(name => "{viewer} look {name}"))
   for name in full_table.filter(name => name != vanisher) + ["fay", "gus"] { close(name) }
   if viewer == "gus" { heard } else { without_own_key(heard) }
 }
@@ -494,7 +495,7 @@ test "a full table makes room, by unseating whoever has been silent longest" wit
 
 test "any line but a blank one breaks a silence" with scenarios {
   too_long = "x".repeat(300)
-  line = each("look", "help", "ready", "tie", "knit", "join ann", too_long, "", " \r")
+  line = each("look", "look bob", "help", "ready", "tie", "knit", "join ann", too_long, "", " \r")
   with_turn_time("1m", () => {
     _ = play(five_sit_down)
     wait(2m)
@@ -1093,5 +1094,79 @@ test "a player who connects again is told how to come back" with scenarios {
       refusal = send("bob", "join {name}")
       expect refusal.starts_with("! ") and refusal.contains("rejoin with your key")
     }
+  })
+}
+
+const not_at_table = "! Nobody at this table has that name.\n"
+const no_chart = "! That player has no chart to show. They haven't played since they sat down.\n"
+const still_secret = "! Other players' threads are secret until the cloths are woven.\n"
+
+// Ann makes a white chevron, and Bob a red one. All that's left is for Ann to be ready.
+const chevron_game = """
+  ann tie a-c 5-6; ann ready; bob ready; ann dye red
+  bob tie d-f 9-10; ann ready; bob ready; bob dye yellow
+  ann ready; bob ready; ann dye red
+  ann ready; bob ready; bob dye yellow
+  ann slide b right 1; bob slide e right 1; bob ready
+  """
+
+test "during a game, a player's own chart shows their threads as they stand" with scenarios {
+  with_server(() => {
+    _ = play("{opening}; ann tie a-c 5-6")
+    expect send("ann", "look ann") == """
+      ann's threads score 0:
+                1  2 | 3  4  5  6  7  8  9 10 11 12 13 14 |15 16
+        a       .  . | .  . [.][.] .  .  .  .  .  .  .  . | .  .
+        b       .  . | .  . [.][.] .  .  .  .  .  .  .  . | .  .
+        c       .  . | .  . [.][.] .  .  .  .  .  .  .  . | .  .
+        d       .  . | .  .  .  .  .  .  .  .  .  .  .  . | .  .
+        e       .  . | .  .  .  .  .  .  .  .  .  .  .  . | .  .
+        f       .  . | .  .  .  .  .  .  .  .  .  .  .  . | .  .
+
+      """
+    expect receive("bob") == ""
+
+    _ = play("{on_time(["ann", "bob"], four_baths)}; ann slide b right 1")
+    chart = send("ann", "look ann")
+    expect chart.starts_with("ann's threads score 3:\n")
+    expect chart.ends_with("\n   3 for the white chevron at a-c 5-7\n")
+  })
+}
+
+test "another player's chart is refused at every step of a game" with scenarios {
+  with_server(() => {
+    _ = play(opening)
+    for step in chevron_game.replace("\n", ";").split(';') {
+      _ = play("{step}; ann look; bob look")
+      for (reader, weaver) in [("ann", "bob"), ("bob", "ann")] {
+        expect send(reader, "look {weaver}") == still_secret
+        expect receive(weaver) == ""
+      }
+    }
+
+    expect send("ann", "look cy") == not_at_table
+  })
+}
+
+test "nobody has a chart before their first game" with scenarios {
+  with_server(() => {
+    _ = play("ann join ann; bob join bob")
+    for name in ["ann", "bob"] { expect send("ann", "look {name}") == no_chart }
+  })
+}
+
+test "a chart is only for a seated player, and a name at their own table" with scenarios {
+  with_server(() => {
+    _ = play("{opening}; {chevron_game}; ann ready")
+    expect send("dee", "look bob").ends_with("\n! Sit down first. Type: join NAME\n")
+    expect send("dee", "join dee loft").starts_with("dee sits down.")
+    for name in ["bob", "nobody"] { expect send("dee", "look {name}") == not_at_table }
+    for name in ["dee", "you"] { expect send("ann", "look {name}") == not_at_table }
+    for line in ["look ann bob", "look b!"] {
+      expect send("ann", line)
+        == "! Type: look, or look NAME. A name is 1 to 16 letters or digits.\n"
+    }
+
+    expect receive("bob") == ""
   })
 }

@@ -3,7 +3,7 @@ part secrecy
 
 import random { Rng }
 import ./board { Board, Phase, TurnRefusal, max_players, min_players }
-import ./game { Game, Move }
+import ./game { Game, Move, Piece }
 import ./motif
 import ./outbox { Outbox, is_added }
 import ./screen
@@ -15,7 +15,7 @@ const late_notice = "! You've lost your seat, because you ran out of time twice 
 const gave_way_notice = "! You've been silent for a long time, and a visitor needed your seat."
 const replaced_notice = "! Another connection has taken over your seat, with your key."
 
-pub type Action = start | look | play(Move)
+pub type Action = start | look | look_at(name: Text) | play(Move)
 
 // A name can pass to someone else, but an id belongs to one connection and is never used again.
 pub type GuestId = distinct Int
@@ -54,6 +54,12 @@ pub table JoinRefusal | advice: Str {
   name_taken          | "Someone at that table has that name. If it's you, rejoin with your key."
   table_full          | "That table is full. Try another: join NAME TABLE"
   game_under_way      | "That table is in the middle of a game. If you're in it, rejoin with your key, or else try another: join NAME TABLE"
+}
+
+table LookRefusal | advice: Str {
+  not_at_table    | "Nobody at this table has that name."
+  no_chart        | "That player has no chart to show. They haven't played since they sat down."
+  still_secret    | "Other players' threads are secret until the cloths are woven."
 }
 
 pub fn Room.new(name: Str, turn_time: Duration) -> Room { Room { name, turn_time } }
@@ -291,6 +297,7 @@ pub fn Room.act(
   match action {
     :start => return @start(name, now, edit rng)
     :look => @tell(name, @overview(name))
+    :look_at(weaver) => @tell(name, @chart_reply(weaver, name))
     :play(move) => @play(name, move, now) catch refusal {
       advice = match refusal {
         TurnRefusal(turn) => turn.advice
@@ -607,6 +614,17 @@ fn Room.overview(self, name: Str) -> Text {
   game = @game else return "{@roll_call()}\n{@invitation()}"
   seat = game.board.seat_of(name)
   screen.overview(game.board, seat, game.warp_of(seat))
+}
+
+fn Room.chart_reply(self, weaver: Str, reader: Str) -> Text {
+  screen.scored_chart(@piece_to_show(weaver, reader)) catch refusal { "! {refusal.advice}" }
+}
+
+fn Room.piece_to_show(self, weaver: Str, reader: Str) -> Piece {
+  if not @guests.any(guest => guest.name == weaver) { fail LookRefusal.not_at_table }
+  game = @game else fail LookRefusal.no_chart
+  if weaver != reader { fail LookRefusal.still_secret }
+  game.piece_of(game.board.seat_of(weaver))
 }
 
 fn Room.invitation(self) -> Text {

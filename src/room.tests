@@ -82,6 +82,7 @@ fn told_before_weaving(count: Int, busy: [Int], viewer: Int, leaver: Int, stage:
 
   room.leave("p{leaver}", now)
   room.act("p{viewer}", :look, now, edit rng)
+  for place in 0..count { room.act("p{viewer}", :look_at("p{place}"), now, edit rng) }
   expect room.game is not none
   without_own_key(told + room.take_output("p{viewer}").text)
 }

@@ -105,6 +105,12 @@ pub fn results(pieces: [Piece]) -> Text {
   "{text}\nScores: {scores.join(", ")}. {names.join(" and ")} {verdict}!"
 }
 
+pub fn scored_chart(piece: Piece) -> Text {
+  var text = "{piece.weaver}'s threads score {total(piece.finds)}:\n{draw.chart(piece.warp)}"
+  for find in piece.finds { text.add("\n  {describe_find(find)}") }
+  text
+}
+
 // Its place is given by the numbers along the top of the chart.
 fn describe_find(find: Find) -> Text {
   shape = find.motif.shape

@@ -25,8 +25,9 @@ test "an overview lists the cords, the score so far and the dyers to come" {
   expect prompt(board, 0) == "Waiting for bob."
 }
 
+// The results don't show the warp, so any will do.
 fn piece_of(weaver: Str, rows: [Str]) -> Piece {
-  Piece { weaver, cloth: cloth_of(rows), finds: score(cloth_of(rows), [reed]) }
+  Piece { weaver, warp: Warp(), cloth: cloth_of(rows), finds: score(cloth_of(rows), [reed]) }
 }
 
 test "the results say where each motif is, and who won" {

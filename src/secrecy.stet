@@ -22,7 +22,8 @@ pub fn Twins.swap(edit self) {
 
 // This happens in just one world, so the viewer can't tell whether it happened at all.
 pub fn Twins.act_in_secret(edit self, name: Str, action: Action, now: MonotonicTime) {
-  proved require name != @viewer, action is :look | :play(:tie(_) | :untie(_) | :slide(_, _))
+  proved require name != @viewer
+  proved require action is :look | :look_at(_) | :play(:tie(_) | :untie(_) | :slide(_, _))
 
   @a.act(name, action, now, edit @rng_a)
 }
@@ -62,6 +63,7 @@ pub fn Twins.act(edit self, name: Str, action: Action, now: MonotonicTime) {
       @swap()
     }
     :look => @look(now)
+    :look_at(weaver) => @look_at(weaver, now)
     :play(:tie(tie)) => @tie(tie, now)
     :play(:untie(cord)) => @untie(cord, now)
     :play(:slide(thread, distance)) => @slide(thread, distance, now)
@@ -105,6 +107,11 @@ fn Twins.dye(edit self, name: Str, dye: Dye, now: MonotonicTime) {
 fn Twins.look(edit self, now: MonotonicTime) {
   @a.act(@viewer, :look, now, edit @rng_a)
   @b.act(@viewer, :look, now, edit @rng_b)
+}
+
+fn Twins.look_at(edit self, weaver: Str, now: MonotonicTime) {
+  @a.act(@viewer, :look_at(weaver), now, edit @rng_a)
+  @b.act(@viewer, :look_at(weaver), now, edit @rng_b)
 }
 
 fn Twins.tie(edit self, tie: Tie, now: MonotonicTime) {
