@@ -30,6 +30,7 @@ pub type Guest {
   name: Text,
   silent_since: MonotonicTime,         // only matters between games
   last_results: Frozen<Text>? = none,  // of the last game that wove this seat's cloth
+  last_piece: Frozen<Piece>? = none,   // this seat's part in those results
   pub readonly outbox: Outbox = Outbox(),
 }
 
@@ -561,7 +562,7 @@ fn Room.announce_progress(edit self, before: Step, now: MonotonicTime) {
   }
 
   game = @game else panic("only a game makes progress")
-  if game.pieces() is some(pieces) { return @finish(game.board, screen.results(pieces), now) }
+  if game.pieces() is some(pieces) { return @finish(game.board, pieces, now) }
   if step_of(game) != before { @deadline = now + @turn_time }
   @tell_each(@guests.map(guest => news(game, before, guest.name)))
 }
@@ -574,15 +575,16 @@ fn news(game: Game, before: Step, name: Str) -> Text {
   screen.overview(game.board, seat, game.warp_of(seat))
 }
 
-fn Room.finish(edit self, board: Board, results: Str, now: MonotonicTime) {
+fn Room.finish(edit self, board: Board, pieces: [Piece], now: MonotonicTime) {
   claim self == Room { ..old self, guests: @guests, game: none }
   claim every guest in @guests { guest.silent_since == now }
 
   @game = none
-  last_results = Frozen.of(copy results)
+  results = Frozen.of(screen.results(pieces))
   for edit guest in @guests {
     guest.silent_since = now
-    guest.last_results = last_results
+    guest.last_results = results
+    guest.last_piece = Frozen.of(pieces[board.seat_of(guest.name)])
   }
 
   // Someone else chooses the first bath next time.
@@ -621,8 +623,12 @@ fn Room.chart_reply(self, weaver: Str, reader: Str) -> Text {
 }
 
 fn Room.piece_to_show(self, weaver: Str, reader: Str) -> Piece {
-  if not @guests.any(guest => guest.name == weaver) { fail LookRefusal.not_at_table }
-  game = @game else fail LookRefusal.no_chart
+  guest = @guests.first_where(each => each.name == weaver) else fail LookRefusal.not_at_table
+  game = @game else {
+    last_piece = guest.last_piece else fail LookRefusal.no_chart
+    return last_piece.value
+  }
+
   if weaver != reader { fail LookRefusal.still_secret }
   game.piece_of(game.board.seat_of(weaver))
 }
