@@ -311,7 +311,14 @@ fn Model.pass(edit self, seconds: Int) {
   }
 }
 
-type Line = nonsense | untie | start | dye | ready
+// How the answer to `look NAME` begins.
+fn Model.answer_to_look(self, at: Int, name: Str) -> Text {
+  sitter = @line.first_where(each => each.name == name) else return "! Nobody at this table"
+  if @is_playing and name != @line[at].name { return "! Other players' threads are secret" }
+  if @is_playing or sitter.was_woven { "{name}'s threads score" } else { "! That player has no" }
+}
+
+type Line = nonsense | look_at_everyone | untie | start | dye | ready
 
 // One connection types a line, which only counts while it has its seat.
 fn type_line(edit model: Model, seat: Seat, connection: Int, line: Line) {
@@ -319,6 +326,12 @@ fn type_line(edit model: Model, seat: Seat, connection: Int, line: Line) {
   if place is some(at) { model.line[at].heard_at = model.now }
   match line {
     :nonsense => seat.reply("! That isn't a command.")
+    :look_at_everyone => for number in 0..8 {
+      seat.act(:look_at("p{number}"))
+      if place is some(at) {
+        expect seat.take_output().text.starts_with(model.answer_to_look(at, "p{number}"))
+      }
+    }
     :untie => seat.act(:play(:untie(0)))
     :start => {
       seat.act(:start)
@@ -399,7 +412,7 @@ test "seats are kept and lost, and warnings given, as in a plain model" (seed: I
     } else {
       connection = pick_connection(model, seats, edit rng)
       if kind > 6 {
-        type_line(edit model, seats[connection], connection, Line.all[rng.below(5)])
+        type_line(edit model, seats[connection], connection, Line.all[rng.below(Line.all.size)])
       } else if rng.below(4) == 0 {
         leave("attic", seats[connection].name, seats[connection].id)
         if model.place_of(connection) is some(at) { model.remove(at) }

@@ -1,5 +1,5 @@
 import ./draw { thread_letter }
-import ./helpers { without_own_key }
+import ./helpers { cloth_of, without_own_key }
 import ./warp { Tie }
 
 // These tests tell players apart by their names.
@@ -184,5 +184,52 @@ test "a player who is back in time has what they'd have had by staying" (seed: I
 
     expect dropped.game == stayed.game and dropped.roll_call() == stayed.roll_call()
     expect dropped.warned == stayed.warned and dropped.deadline == stayed.deadline
+  }
+}
+
+// Everyone makes random ties or slides, and then does what the game is waiting for.
+fn Room.play_step(edit self, now: MonotonicTime, edit rng: Rng) {
+  board = (@game else panic("a game is under way")).board
+  for seat, player in board.players {
+    if not board.is_waiting_for(seat) { continue }
+    for _ in 0..2 {
+      (top, left) = (rng.below(4), rng.below(15))
+      tie = Tie { top, bottom: top + 2, left, right: left + rng.below(2) }
+      for move in [Move.untie(rng.below(5)), :tie(tie), :slide(rng.below(6), rng.below(5) - 2)] {
+        @act(player.name, :play(move), now, edit rng)
+      }
+    }
+
+    _ = @take_output(player.name)
+    @act(player.name, :play(late_move(board, edit rng)), now, edit rng)
+  }
+}
+
+// What the results should say of a cloth, going only by the text of its chart.
+fn results_from_chart(chart: Str) -> Text {
+  lines = chart.lines()
+  rows = lines[2..8].map(line => line.split('|').list()[1].replace(" ", ""))
+  expect rows.all(row => row.size == 12)
+  cloth = draw.woven(cloth_of(rows.map(row => row[..])))
+  motifs = lines[8..].map(line => "{line}\n").join("")
+  "\n{lines[0].replace("threads score", "cloth scores")}\n{cloth}\n{motifs}\n"
+}
+
+test "a finished chart has the colors, score and motifs that the results gave" (seed: Int) {
+  var room = Room("main", 1m), rng = random.new(seed)
+  now = Clock.monotonic()
+  for place in 0..3 + rng.below(3) { room.sit("p{place}") }
+  for is_first_game in [true, false] {
+    room.act("p0", :start, now, edit rng)
+    room.play_step(now, edit rng)
+    if is_first_game { room.leave("p1", now) }  // Those behind move up a seat.
+    while room.is_playing() { room.play_step(now, edit rng) }
+
+    results = room.take_output("p0").text
+    for name in room.guests.map(guest => guest.name) {
+      room.act("p0", :look_at(name), now, edit rng)
+      chart = room.take_output("p0").text
+      expect chart.starts_with("{name}'s threads") and results.contains(results_from_chart(chart))
+    }
   }
 }

@@ -81,6 +81,12 @@ fn play_at(table_name: Str, port: net.Port) {
     for width in 1..=5 {
       strand = "  a --|{".".repeat(4 * width)}{"#".repeat(4 * (12 - width))}|--"
       if results.count(strand) != 1 { panic("a cloth is missing at {table_name}") }
+
+      send(player, "look p{width - 1}")
+      row = "  a       #  # |{" . ".repeat(width)}{" # ".repeat(12 - width)}| #  #"
+      if not read_until(player, "\n  f ").contains(row) {
+        panic("a chart is wrong at {table_name}")
+      }
     }
   }
 }
