@@ -28,6 +28,12 @@ A motif shows if its figure is in one color that its ground lacks. It counts onc
 
 For a first try, `tie a-c 5-6` before the first bath and `slide b right 1` after the last one make a white chevron.
 
+## Looking at a chart
+
+`look bob` shows Bob's threads in the numbered chart, with his score and a line for each motif that counts. Use it to find a motif that the results name, and to see which threads were slid. Nobody else hears that you looked.
+
+During a game, you can only look at your own threads. Once it has ended, anyone at the table can look at anyone who was in it, until the next game starts or that player gives up or loses their seat. Being away makes no difference.
+
 ## Coming back
 
 When you sit down, and as each game starts, you alone are sent a line that ends with `rejoin` and your seat's key. Keep it secret. It lasts as long as your seat, and its case doesn't matter.

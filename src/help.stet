@@ -29,6 +29,7 @@ pub fn text() -> Text {
       tie a-c 5-6         bind a stretch      untie 1   free a cord
       dye red             choose the bath     ready     finish tying or sliding
       slide b left 2      slide a thread      look      see the game     quit
+      look NAME           see a player's chart (only your own during a game)
       rejoin KEY          come back to your seat
     """
 }
@@ -52,3 +53,4 @@ expect text().lines().all(line => line.size <= 80)
 expect text().contains("+ blue    blue    purple  green   blue    black   green   purple  black\n")
 expect text().contains("twice in a row") and text().contains("silent longest")
 expect text().contains("cut off") and text().contains("rejoin KEY")
+expect text().contains("look NAME")
