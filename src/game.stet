@@ -177,7 +177,9 @@ pub fn Game.pieces(self) -> List<Piece>? {
   }
 
   claim if result is some(pieces) {
-    every seat, piece in pieces { piece.weaver == @board.players[seat].name }
+    every seat, piece in pieces {
+      piece.weaver == @board.players[seat].name and piece.warp == @warps[seat]
+    }
   }
 
   claim if result is some(pieces) {

@@ -186,11 +186,30 @@ pub fn Room.rejoin(edit self, name: Str, id: GuestId, now: MonotonicTime) -> Gue
     every at, guest in @guests { guest.name == name or guest == old @guests[at] }
   }
 
+  spec untold = reseated(old self, name, id, now)
+  claim every at, guest in @guests {
+    if result.is_away() {
+      is_told(untold.guests[at], guest, untold.return_news(name, guest.name))
+    } else if (old @guests).find_where(each => each.name == name) == at {
+      is_told(untold.guests[at], guest, untold.welcome_back(name))
+    } else {
+      guest == untold.guests[at]
+    }
+  }
+
   var former = @guest(name)
   former.outbox.close(replaced_notice)
   @guest(name) = Guest { ..former, link: :connected(id), silent_since: now, outbox: Outbox() }
+  prove identical(self, untold)
   if former.is_away() { @announce_return(name) } else { @tell(name, @welcome_back(name)) }
   former
+}
+
+// The table once a player has their seat back, and before anyone is told.
+spec fn reseated(room: Room, name: Str, id: GuestId, now: MonotonicTime) -> Room {
+  at = room.guests.find_where(guest => guest.name == name) else return room
+  returner = Guest { ..room.guests[at], link: :connected(id), silent_since: now, outbox: Outbox() }
+  Room { ..room, guests: room.guests.with_item_at(at, returner) }
 }
 
 fn Room.announce_return(edit self, name: Str) {
@@ -202,11 +221,13 @@ fn Room.announce_return(edit self, name: Str) {
   @tell_each(@guests.map(guest => @return_news(name, guest.name)))
 }
 
-// The same players sit in the same order with the same keys, and only this one's link may differ.
+// The same players sit in the same order with the same keys and pieces, and only this one's link
+// may differ.
 spec fn keeps_line(before: [Guest], after: [Guest], name: Str) -> Bool {
   after.size == before.size and every at, guest in after {
     guest.name == before[at].name
       and guest.key == before[at].key
+      and guest.last_piece == before[at].last_piece
       and (guest.name == name or guest.link == before[at].link)
   }
 }
@@ -275,6 +296,17 @@ pub fn Room.act(
 
   // Nobody can deal a game afresh, or change it at all, other than by a move.
   claim if old @game is not none and action is not :play(_) { @game == old @game }
+
+  // Looking changes nothing at the table, except what's queued for the one who looks.
+  claim if action is :look | :look_at(_) {
+    self == Room { ..old self, guests: @guests }
+      and rng == old rng
+      and @guests.size == old @guests.size
+      and every at, guest in @guests {
+        guest == Guest { ..old @guests[at], outbox: guest.outbox }
+          and (guest.name == name or guest.outbox == old @guests[at].outbox)
+      }
+  }
 
   // An accepted `start` takes the seats of just those who are away, and a refused one takes none.
   claim if old @game is none and @game is not none {
@@ -579,6 +611,11 @@ fn Room.finish(edit self, board: Board, pieces: [Piece], now: MonotonicTime) {
   claim self == Room { ..old self, guests: @guests, game: none }
   claim every guest in @guests { guest.silent_since == now }
 
+  // Each seat keeps its own piece, out of those that the results are written from.
+  claim every guest in @guests {
+    guest.last_piece is some(piece) and piece.value == pieces[board.seat_of(guest.name)]
+  }
+
   @game = none
   results = Frozen.of(screen.results(pieces))
   for edit guest in @guests {
@@ -623,6 +660,18 @@ fn Room.chart_reply(self, weaver: Str, reader: Str) -> Text {
 }
 
 fn Room.piece_to_show(self, weaver: Str, reader: Str) -> Piece {
+  // During a game, a player is shown their own threads and nobody else's.
+  claim if @game is some(game) {
+    succeeds == (weaver == reader and has_guest(@guests, weaver))
+      and if succeeds { result.warp == game.warp_of(game.board.seat_of(reader)) }
+  }
+
+  // Between games, anyone is shown the piece that's kept with the seat.
+  spec kept = @guests.first_where(each => each.name == weaver)?.last_piece
+  claim if @game is none {
+    if kept is some(piece) { succeeds and result == piece.value } else { fails }
+  }
+
   guest = @guests.first_where(each => each.name == weaver) else fail LookRefusal.not_at_table
   game = @game else {
     last_piece = guest.last_piece else fail LookRefusal.no_chart

@@ -127,6 +127,7 @@ fn Twins.untie(edit self, cord: Cord, now: MonotonicTime) {
   // Without this step, the proof takes a much longer search.
   prove if @a.game is some(x) and @b.game is some(y) { x.board == y.board }
   prove if @a.game is some(x) and @b.game is some(y) { games_look_alike(x, y, @viewer) }
+  prove sit_alike(@a.guests, @b.guests, @viewer)
 }
 
 fn Twins.slide(edit self, thread: Thread, distance: Int, now: MonotonicTime) {
@@ -185,13 +186,22 @@ pub fn Twins.rejoin(edit self, name: Str, id: GuestId, now: MonotonicTime) -> Bo
 
   prove @a.guests.find_where(guest => guest.name == name)
     == @b.guests.find_where(guest => guest.name == name)
+  spec reseated_a = reseated(@a, name, id, now)
+  spec reseated_b = reseated(@b, name, id, now)
+  proof welcome_is_alike(reseated_a, reseated_b, @viewer)
+  proof table_reads_alike(reseated_a, reseated_b, @viewer)
   a = @a.rejoin(name, id, now)
   b = @b.rejoin(name, id, now)
-  prove a.link == b.link and a.last_results == b.last_results
+  prove a.link == b.link and a.name == name and b.name == name
+  prove if name == @viewer { a.outbox == b.outbox }
   prove sit_alike(@a.guests, @b.guests, @viewer)
   proof table_reads_alike(@a, @b, @viewer)
   prove every at, guest in @a.guests {
     if guest.name == @viewer and name != @viewer { guest.outbox == @b.guests[at].outbox }
+  }
+
+  prove every at, guest in @a.guests {
+    if guest.name == @viewer and not a.is_away() { guest.outbox == @b.guests[at].outbox }
   }
 
   prove every at, guest in @a.guests {
@@ -296,6 +306,16 @@ proof fn news_is_alike(a: Game, b: Game, before: Step, viewer: Str) {
 
   about games_look_alike(a, b, viewer), news(a, before, viewer), news(b, before, viewer)
   claim if news(a, before, viewer) returns x and news(b, before, viewer) returns y { x == y }
+}
+
+proof fn welcome_is_alike(a: Room, b: Room, viewer: Str) {
+  require look_alike(a, b, viewer)
+
+  claim if a.welcome_back(viewer) returns x and b.welcome_back(viewer) returns y { x == y }
+
+  table_reads_alike(a, b, viewer)
+  prove a.guests.find_where(guest => guest.name == viewer)
+    == b.guests.find_where(guest => guest.name == viewer)
 }
 
 // The guests look alike, leaving aside what they've been told.
