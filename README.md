@@ -62,6 +62,7 @@ Baths, moves, weaving, scores and turns are proved one move at a time. It's only
 - **Weaving.** Each row of a cloth is an unbroken run of its thread, in the order that it was dyed, and as far along as it was slid.
 - **Scores.** Every motif that counts is on offer and really shows in your cloth. No cell counts toward two motifs, no motif counts twice, and no other such choice in that cloth scores more. The winners are just those whom nobody outscores. The shapes' pictures and points are taken as src/motif.stet gives them.
 - **Turns.** Only the player whose turn it is can choose a bath, and only once everyone is ready. The turn then passes to the next seat, and everyone has to get ready again.
+- **Looking.** `look` and `look NAME` break your silence, as any line does. Beyond that, they change nothing at your table and queue nothing for anyone else. During a game, `look NAME` picks your own threads and refuses anyone else's. Between games, it picks the piece that's kept with that seat, and refuses only if there's none. A finished piece has the threads that its cloth was woven from, and the end of a game stores one with each seat, which a drop or a return leaves alone. That nothing else changes it, that the chart is drawn with its colors, and that the chart's score and motifs read as the results did, are only tested.
 - **Secrecy.** Until the cloths are woven, other players' keys, ties, unties and slides make no difference to your threads, or to any text that your table queues for you, refusals included. That holds for every seat, through any run of commands, arrivals, departures, drops, returns, late players' moves, warnings and lost seats (src/secrecy.stet). It stops in five places:
   - For keys, it leaves out the move that ends a game. The compiler checks that a key is put into words only by `join` and by a player's command.
   - It ends at the table's queue for each player. Getting that to the right connection is only tested.
@@ -77,7 +78,7 @@ Baths, moves, weaving, scores and turns are proved one move at a time. It's only
 
 ## What's only tested
 
-Reading commands, all the text and pictures, dealing motifs, seating and who chooses first in the next game, keeping tables apart, ending a step that's out of time, and slow or vanished clients. On the wire, a test checks that each of five players, a player at another table and a visitor are sent the same bytes before the weaving, with and without the others' secret moves. Random runs compare who keeps a seat, which keys work, who is warned and who is woven with a plain model, and compare dropping and coming back with staying. A script plays 80 full tables at once on the built server, and then has everyone walk away from 80 more. It also cuts off 1,005 players, and checks that 1,000 can come back.
+Reading commands, all the text and pictures, dealing motifs, seating and who chooses first in the next game, keeping tables apart, ending a step that's out of time, and slow or vanished clients. On the wire, a test checks that each of five players, a player at another table and a visitor are sent the same bytes before the weaving, with and without the others' secret moves. Random runs compare who keeps a seat, which keys work, who is warned, who is woven and whose chart is shown with a plain model. They also compare dropping and coming back with staying, and each finished chart with the results. A script plays 80 full tables at once on the built server, and then has everyone walk away from 80 more. It also cuts off 1,005 players, and checks that 1,000 can come back.
 
 ## What's checked as it runs
 
