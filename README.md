@@ -53,32 +53,36 @@ You also give up your seat if you `quit`, if you aren't back in time, if you're 
 
 ## What's proved
 
-Each proof is about the calls that return. None rules out a panic, which would undo that one change to a table.
+These gaps apply to all of the rules below:
 
-Baths, moves, weaving, scores and turns are proved one move at a time. It's only tested that a table keeps each move's result, takes out a player who leaves, and announces the results that were worked out.
+- The proofs don't rule out a panic, which would undo that one change to a table.
+- Baths, moves, weaving, scores and turns are proved one move at a time. It's only tested that a table keeps each move's result, takes out a player who leaves, and announces the results that were worked out.
+- The clock is proved never to act early. It's only tested that it does act, by ending a step or taking back an away player's seat once the time is up.
+
+The rules:
 
 - **Baths.** Every player's bound cells keep their color, and every exposed cell changes by the one mixing table, which adds that bath's dye and no other. No other move changes a color.
 - **Moves.** A move is accepted exactly when the rules allow it, and a refused one changes nothing in the game. Tying and untying come before a bath, sliding comes after the last one, and none of them after saying that you're ready. Each does to your threads just what you asked. A table plays it in the seat that has your name. `start` and `look` never change a game that's under way.
 - **Weaving.** Each row of a cloth is an unbroken run of its thread, in the order that it was dyed, and as far along as it was slid.
 - **Scores.** Every motif that counts is on offer and really shows in your cloth. No cell counts toward two motifs, no motif counts twice, and no other such choice in that cloth scores more. The winners are just those whom nobody outscores. The shapes' pictures and points are taken as src/motif.stet gives them.
 - **Turns.** Only the player whose turn it is can choose a bath, and only once everyone is ready. The turn then passes to the next seat, and everyone has to get ready again.
-- **Looking.** `look` and `look NAME` break your silence, as any line does. Beyond that, they change nothing at your table and queue nothing for anyone else. During a game, `look NAME` picks your own threads and refuses anyone else's. Between games, it picks the piece that's kept with that seat, and refuses only if there's none. A finished piece has the threads that its cloth was woven from, and the end of a game stores one with each seat, which a drop or a return leaves alone. That nothing else changes it, that the chart is drawn with its colors, and that the chart's score and motifs read as the results did, are only tested.
+- **Looking.** `look` and `look NAME` change nothing in a game, and the table queues nothing for anyone else. During a game, they can't show you another player's threads (see Secrecy). When a game ends, each seat keeps the threads that its cloth was woven from, and a drop or a return leaves them alone. It's only tested that nothing else changes them, and that `look NAME` shows the player you named, with the colors, score and motifs that the results gave.
 - **Secrecy.** Until the cloths are woven, other players' keys, ties, unties and slides make no difference to your threads, or to any text that your table queues for you, refusals included. That holds for every seat, through any run of commands, arrivals, departures, drops, returns, late players' moves, warnings and lost seats (src/secrecy.stet). It stops in five places:
   - For keys, it leaves out the move that ends a game. The compiler checks that a key is put into words only by `join` and by a player's command.
   - It ends at the table's queue for each player. Getting that to the right connection is only tested.
   - For the clock, it covers each late player's move, warning or unseating, and each seat that runs out. The loops that pick those players aren't part of it, but the compiler checks that they ask for nobody's threads or key text.
   - Between games, any line keeps a seat from a visitor, so the others may learn that you typed something.
   - It says nothing of how long a reply takes, or of when a player who has stopped reading is dropped. Both can vary with what that player was shown.
-- **The clock.** Each step gets the full time when it begins, and no command, departure, drop or return during it buys more. If the dyer leaves while choosing, the next dyer's turn is a new step. Nobody is hurried before then, and the clock never ties, unties or slides for anyone. That a step does end when its time is up is only tested.
+- **The clock.** Each step gets the full time when it begins, and no command, departure, drop or return during it buys more. If the dyer leaves while choosing, the next dyer's turn is a new step. Nobody is hurried before the step's time is up, and the clock never ties, unties or slides for anyone.
 - **Losing a seat to the clock.** A step that's out of time unseats only a player whom it was waiting for, and who has a warning from this game. It gives a warning only to someone who was late, and queues its text for them. Your own accepted `ready` or `dye` takes back your warning, and no other command, departure, drop or return does. That every late player is in fact warned or unseated, and that an unseated player isn't woven, are only tested.
-- **Losing a seat to a visitor.** A visitor's `join` is accepted exactly when their name is allowed and free, no game is under way, and there's room or someone has been silent for twice the turn time. Nobody is unseated during a game, while there's room, or before they've been silent that long, and a refused visitor changes nothing at the table. The one who goes has been silent longest, or is nearest the front of those who are level. Sitting down, being heard between games, coming back and the end of a game each start a silence again. That the table hears every line but a blank one is only tested.
-- **Being away.** A drop or a return changes nothing in the game, the line, the keys or anyone else's connection. A drop keeps the seat for one turn time. A seat runs out only once that's up, the earliest drop goes first, and none that has run out is left when a step is timed out. An accepted `start` removes just those who are away, and leaves at least two. Which drops keep a seat, the limit of 1,000, and that the game treats an away player like one who types nothing, are only tested.
+- **Losing a seat to a visitor.** A visitor's `join` is accepted exactly when their name is allowed and free, no game is under way, and there's room or someone has been silent for twice the turn time. Nobody is unseated during a game, while there's room, or before they've been silent that long, and a refused visitor changes nothing at the table. The one who goes has been silent longest, or is nearest the front of those who are level. Sitting down, coming back and the end of a game each start your silence again. It's only tested that every line but a blank one does so too, `look` included.
+- **Being away.** When your seat is kept after a drop, it's kept for one turn time. Neither that drop nor your return changes the game, the order of the seats, the keys or anyone else's connection. Seats run out in the order of the drops, and before any step that's also out of time. An accepted `start` removes just those who are away, and leaves at least two. Which drops keep a seat, the limit of 1,000, and that the game treats an away player like one who types nothing, are only tested.
 - **Coming back.** `rejoin` only opens the seat of a player who has that key. That seat then answers to the new connection and no other, and if it was connected, nothing is queued for the other players. That every live key is accepted, that keys differ and end with their seats, and what you're shown, are only tested.
-- **After losing a seat, or being replaced in it.** A connection's commands, replies, drop and departure reach a table only while its own id holds the seat there. That ids are never used twice, and that the connection is told why and closed, are only tested.
+- **After losing a seat, or being replaced in it.** Nothing that a connection does reaches a table, not even its closing, unless it still holds the seat there. The server tells connections apart by number. That no number is used twice, and that the old connection is told why and closed, are only tested.
 
 ## What's only tested
 
-Reading commands, all the text and pictures, dealing motifs, seating and who chooses first in the next game, keeping tables apart, ending a step that's out of time, and slow or vanished clients. On the wire, a test checks that each of five players, a player at another table and a visitor are sent the same bytes before the weaving, with and without the others' secret moves. Random runs compare who keeps a seat, which keys work, who is warned, who is woven and whose chart is shown with a plain model. They also compare dropping and coming back with staying, and each finished chart with the results. A script plays 80 full tables at once on the built server, and then has everyone walk away from 80 more. It also cuts off 1,005 players, and checks that 1,000 can come back.
+Reading commands, all the text and pictures, dealing motifs, seating and who chooses first in the next game, keeping tables apart, and slow or vanished clients. On the wire, a test checks that each of five players, a player at another table and a visitor are sent the same bytes before the weaving, with and without the others' secret moves. Random runs compare who keeps a seat, which keys work, who is warned, who is woven and whose chart is shown with a plain model. They also compare dropping and coming back with staying, and each finished chart with the results. A script plays 80 full tables at once on the built server, and then has everyone walk away from 80 more. It also cuts off 1,005 players, and checks that 1,000 can come back.
 
 ## What's checked as it runs
 
