@@ -1,5 +1,6 @@
 // These tests run the real main on a simulated network and clock, so a wait takes no time and a
 // race can be repeated.
+import net
 import tasks
 import server/scenarios { checkpoint, close, send_sigterm, start, wait, write_bytes }
 import ./helpers { key_in, without_own_key }
@@ -1257,5 +1258,82 @@ test "a player who looks just as the next game starts never sees its ties" with 
     told = heard[0] + receive("ann")
     expect told.starts_with(bobs_chart) != told.ends_with(still_secret)
     expect not told.contains("[.]")
+  })
+}
+
+// A connection for a test that sets its own pace, since `send` waits for the server to fall silent.
+fn dial(lines: Str) -> net.Conn {
+  connection = net.connect("127.0.0.1", scenarios.port)
+  connection.add("{lines}\n".bytes)
+  connection
+}
+
+// Reads at most `pace` bytes every 10 ms, until the marker has come.
+fn read_until(connection: net.Conn, marker: Str, pace: Int = 1 << 20) -> Text {
+  var heard = List<u8>()
+  loop {
+    start = max(0, heard.size - marker.size)
+    if Net.read(connection, edit heard, pace) is not :ok(_) { panic("cut off before: {marker}") }
+    if heard[start..].contains(marker) { return heard.utf8_lossy() }
+    _ = tasks.sleep(10ms)
+  }
+}
+
+// Sends the lines on one new connection after another, as fast as each gets its answer.
+fn come_and_go(lines: Str, answer: Str, time: Duration) {
+  until = Clock.monotonic() + time
+  while Clock.monotonic() < until {
+    connection = dial(lines)
+    var heard = List<u8>()
+    while not heard.contains(answer) { expect Net.read(connection, edit heard, 4096) is :ok(_) }
+  }
+}
+
+// How many bytes Ann reads every 10 ms, and for how long someone comes and goes.
+const floods = [(1250, 3s), (100, 10s)]
+
+test "a stranger who keeps coming and going can't put a player out of her seat" with scenarios {
+  (pace, time) = each(floods)
+  with_turn_time("1m", () => {
+    ann = dial("join ann")
+    key = key_in(read_until(ann, "Waiting for another player."))
+    _ = tasks.all(
+      () => read_until(ann, "\nAt table main: ann.\n", pace),
+      () => {
+        come_and_go("join eve\nquit", "Goodbye.", time)
+        ann.add("look\n".bytes)
+      },
+    )
+
+    expect send("visitor", "join ann").contains("! Someone at that table has that name.")
+    expect rejoin("visitor", key).starts_with("Welcome back, ann.")
+  })
+}
+
+test "an opponent who keeps dropping and coming back cuts off nobody" with scenarios {
+  (pace, time) = each(floods)
+  with_turn_time("1m", () => {
+    ann = dial("join ann")
+    _ = read_until(ann, "ann sits down.")
+    bobs_key = key_in(send("bob", "join bob"))
+    mals_key = key_in(send("mal", "join mal\nstart"))
+    ann.add("tie a-c 5-6\n".bytes)
+    _ = read_until(ann, "Cords: (1) a-c 5-6")
+    for name in ["bob", "mal"] { close(name) }
+
+    _ = tasks.all(
+      () => read_until(ann, "Cords: (1) a-c 5-6", pace),
+      () => {
+        come_and_go("rejoin {mals_key}", "Welcome back, mal.", time)
+        ann.add("look\n".bytes)
+      },
+      () => {
+        _ = tasks.sleep(1.5s)
+        _ = read_until(dial("rejoin {bobs_key}"), "Welcome back, bob.")
+      },
+    )
+
+    wait(5s)
+    expect rejoin("mal", mals_key).starts_with("Welcome back, mal.")
   })
 }
