@@ -1,5 +1,6 @@
 // These tests run the real main on a simulated network and clock, so a wait takes no time and a
 // race can be repeated.
+import fake_net
 import net
 import tasks
 import server/scenarios { checkpoint, close, send_sigterm, start, wait, write_bytes }
@@ -1335,5 +1336,69 @@ test "an opponent who keeps dropping and coming back cuts off nobody" with scena
 
     wait(5s)
     expect rejoin("mal", mals_key).starts_with("Welcome back, mal.")
+  })
+}
+
+// Someone who keeps leaving and coming back: by their key while it works, or else by joining.
+data Rover { quits: Bool, waits_for_answer: Bool, has_own_address: Bool, pause_ms: Pause }
+type Pause = Int where 0 <= it <= 300
+type Crowd = List<Rover> where 1 <= it.size <= 6
+
+// The longest names make the most news.
+fn long_name(name: Str) -> Text { name.pad_end(16).replace(" ", "x") }
+
+fn Rover.join_line(number: Int) -> Text { "join {long_name("p{number}")} {long_name("t")}" }
+
+fn Rover.roam(self, number: Int, first_key: Text?, time: Duration) {
+  if @has_own_address { fake_net.at(fake_net.nth_address(number)) }
+  var key = copy first_key
+  until = Clock.monotonic() + time
+  while Clock.monotonic() < until {
+    line = if key is some(known) { "rejoin {known}" } else { Rover.join_line(number) }
+    connection = dial(if @quits { "{line}\nquit" } else { line })
+    _ = Net.shutdown(connection)
+    if @waits_for_answer {
+      var heard = ""
+      while connection.next() is some(bytes) { heard.add(bytes.utf8_lossy()) }
+      if heard.contains(no_such_key) { key = none }
+      if heard.contains("type: rejoin ") { key = key_in(heard) }
+    }
+
+    _ = Net.close(connection)
+    _ = tasks.sleep((5 + @pause_ms) * 1ms)
+  }
+}
+
+test "whoever comes and goes, a player who reads 10 kB/s keeps up, and others can come back" (
+  crowd: Crowd,
+  is_playing: Bool,
+) with scenarios {
+  with_server(() => {
+    ann = dial("join {long_name("ann")} {long_name("t")}")
+    _ = read_until(ann, "sits down.")
+    bobs_key = key_in(send("bob", "join {long_name("bob")} {long_name("t")}"))
+    var keys = List<Text>()
+    if is_playing {
+      keys = List.filled_by(3, number => key_in(send("p{number}", Rover.join_line(number))))
+      _ = send("bob", "start")
+    }
+
+    (answered_at, asked_at, _) = tasks.all(
+      () => {
+        _ = read_until(ann, not_at_table, pace: 100)
+        Clock.monotonic()
+      },
+      () => {
+        _ = tasks.map_index(crowd.size, at => crowd[at].roam(at, keys.get(at), 10s))
+        ann.add("look nobody\n".bytes)
+        Clock.monotonic()
+      },
+      () => {
+        _ = tasks.sleep(5s)
+        read_until(dial("rejoin {bobs_key}"), "Welcome back")
+      },
+    )
+
+    expect answered_at - asked_at < 1s
   })
 }
