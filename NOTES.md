@@ -23,6 +23,7 @@
 13. A seat answers to one connection at most. Once I've come back, nothing that my old connection does affects the table, not even its closing.
 14. The chart of a finished cloth has, between its bars, the very colors that were woven, and its score and motifs are those that the results gave.
 15. Looking changes nothing in a game, and nobody else is sent anything because of it.
+16. If I read at 10 kB/s, nobody else's coming and going can cut me off.
 
 ## Other rules that a player would notice
 - A name or a table is 1 to 16 ASCII letters or digits, and case doesn't matter. The default table is `main`. There are no passwords, so anyone who knows a table's name may sit there between games.

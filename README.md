@@ -51,6 +51,10 @@ Either way you're told why, your connection is closed, and your name is free at 
 
 You also give up your seat if you `quit`, if you aren't back in time, if you're cut off between games, or if you're cut off while the server is already keeping 1,000 seats for away players.
 
+## Limits
+
+- **Coming and going.** A table answers 20 arrivals in any five seconds at once, counting both `join` and `rejoin`. Each further one gets their seat, but waits a quarter of a second for the answer, and can't leave until then. Nobody is refused for it, and no news is skipped. That keeps such news under 7 kB/s, so it can't cut off a player who reads at 10 kB/s. A player who stops reading is still disconnected.
+
 ## What's proved
 
 These gaps apply to all of the rules below:
@@ -82,7 +86,7 @@ The rules:
 
 ## What's only tested
 
-Reading commands, all the text and pictures, dealing motifs, seating and who chooses first in the next game, keeping tables apart, and slow or vanished clients. On the wire, a test checks that each of five players, a player at another table and a visitor are sent the same bytes before the weaving, with and without the others' secret moves. Random runs compare who keeps a seat, which keys work, who is warned, who is woven and whose chart is shown with a plain model. They also compare dropping and coming back with staying, and each finished chart with the results. A script plays 80 full tables at once on the built server, and then has everyone walk away from 80 more. It also cuts off 1,005 players, and checks that 1,000 can come back.
+Reading commands, all the text and pictures, dealing motifs, seating and who chooses first in the next game, keeping tables apart, and slow or vanished clients. Random crowds come and go while a player reads at 10 kB/s, who has to keep up. On the wire, a test checks that each of five players, a player at another table and a visitor are sent the same bytes before the weaving, with and without the others' secret moves. Random runs compare who keeps a seat, which keys work, who is warned, who is woven and whose chart is shown with a plain model. They also compare dropping and coming back with staying, and each finished chart with the results. A script plays 80 full tables at once on the built server, and then has everyone walk away from 80 more. It also cuts off 1,005 players, and checks that 1,000 can come back.
 
 ## What's checked as it runs
 

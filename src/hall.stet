@@ -8,6 +8,7 @@ import ./room { Action, Guest, GuestId, Room }
 import ./seat_key { SeatKey }
 
 const max_away_count = 1000
+const settling_time = 250ms
 const output_added = tasks.Notify.new()
 
 pub shared port Shared = SharedState<Hall>
@@ -165,6 +166,25 @@ fn news_at(table_name: Str) -> tasks.Notify { output_added.derive_from_text(tabl
 
 // This is woken whenever the player may have been sent something.
 pub fn Seat.news(self) -> tasks.Notify { news_at(@table_name) }
+
+// Call this before serving a new connection. In a rush, it stays in its seat for a moment before it
+// can leave again. A visit makes at most 308 bytes of news, so with four other seats and 4 calm
+// arrivals a second, a player is sent under 7 kB/s of it, however many connections take part.
+pub fn Seat.settle_in(self) {
+  claim before Room.count_arrival(room, _) { room.is_seated(@name, @id) }
+
+  is_calm = shared_state.change(Shared, (hall, _) => {
+    edit room = hall.room_of(@table_name, @name, @id) else return true
+    room.count_arrival(Clock.monotonic())
+  })
+
+  if is_calm { return }
+
+  // One that's replaced needn't wait, or a rush of those would fill the server.
+  _ = @news().wait_until(settling_time, () => {
+    shared_state.read(Shared, hall => hall.last_outputs.has(@id))
+  })
+}
 
 pub fn Seat.act(self, action: Action) {
   claim before Room.hear(room, name, _) { room.is_seated(name, @id) }

@@ -444,11 +444,7 @@ test "a player who falls too far behind is told so, and loses their seat" with s
 
     // Bob reads nothing while a crowd comes and goes, too fast for his connection to time out.
     _ = tasks.map_index(4, lane => {
-      for visit in 0..250 {
-        name = "visitor{lane}x{visit}"
-        _ = write_bytes(name, "join {name} {table_name}\nquit\n", 1s)
-        close(name)
-      }
+      come_and_go("join visitor{lane} {table_name}\nquit", "Goodbye.", 45s)
     })
 
     expect receive("bob").ends_with("! You fell too far behind. Goodbye.\n")
@@ -1274,7 +1270,7 @@ fn read_until(connection: net.Conn, marker: Str, pace: Int = 1 << 20) -> Text {
   var heard = List<u8>()
   loop {
     start = max(0, heard.size - marker.size)
-    if Net.read(connection, edit heard, pace) is not :ok(_) { panic("cut off before: {marker}") }
+    expect Net.read(connection, edit heard, pace) is :ok(_)
     if heard[start..].contains(marker) { return heard.utf8_lossy() }
     _ = tasks.sleep(10ms)
   }
@@ -1350,7 +1346,7 @@ fn long_name(name: Str) -> Text { name.pad_end(16).replace(" ", "x") }
 fn Rover.join_line(number: Int) -> Text { "join {long_name("p{number}")} {long_name("t")}" }
 
 fn Rover.roam(self, number: Int, first_key: Text?, time: Duration) {
-  if @has_own_address { fake_net.at(fake_net.nth_address(number)) }
+  if @has_own_address { fake_net.at("10.0.1.{number}") }
   var key = copy first_key
   until = Clock.monotonic() + time
   while Clock.monotonic() < until {
@@ -1400,5 +1396,23 @@ test "whoever comes and goes, a player who reads 10 kB/s keeps up, and others ca
     )
 
     expect answered_at - asked_at < 1s
+  })
+}
+
+fn time_to_visit(table_name: Str) -> Duration {
+  began = Clock.monotonic()
+  _ = read_until(dial("join eve {table_name}\nquit"), "Goodbye.")
+  Clock.monotonic() - began
+}
+
+test "only an arrival after a table's twentieth in five seconds has to wait" with scenarios {
+  with_server(() => {
+    ann = dial("join ann")
+    _ = read_until(ann, "sits down.")
+    for _ in 0..19 { expect time_to_visit("main") < 50ms }
+    expect 250ms <= time_to_visit("main") < 300ms
+    expect time_to_visit("loft") < 50ms
+    wait(5s)
+    expect time_to_visit("main") < 50ms
   })
 }

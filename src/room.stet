@@ -2,6 +2,7 @@
 part secrecy
 
 import random { Rng }
+import rate_limit { Window, WindowLimit }
 import ./board { Board, Phase, TurnRefusal, max_players, min_players }
 import ./game { Game, Move, Piece }
 import ./motif
@@ -14,6 +15,7 @@ const warning = "If you run out of time twice in a row, you'll lose your seat."
 const late_notice = "! You've lost your seat, because you ran out of time twice in a row."
 const gave_way_notice = "! You've been silent for a long time, and a visitor needed your seat."
 const replaced_notice = "! Another connection has taken over your seat, with your key."
+const calm_arrivals = WindowLimit { n: 20, per: 5s }
 
 pub type Action = start | look | look_at(name: Text) | play(Move)
 
@@ -45,6 +47,7 @@ pub type Room {
   deadline: MonotonicTime? = none,  // when the game's current step runs out of time
   warned: List<Text> = [],  // who was late for the last step of this game that waited for them
   drop_count: Int = 0,
+  arrivals: Window = Window.new(),  // of those who lately sat down or came back
 }
 
 // What a game is waiting for. The players are prompted whenever this changes.
@@ -154,6 +157,11 @@ fn Room.make_room(edit self, now: MonotonicTime) -> Guest {
   if now - @guests[position].silent_since < @turn_time * 2 { fail JoinRefusal.table_full }
   @guests[position].outbox.close(gave_way_notice)
   @remove_guest(position)
+}
+
+// Counts someone who has sat down or come back. Returns false if the table has had too many lately.
+pub fn Room.count_arrival(edit self, now: MonotonicTime) -> Bool {
+  @arrivals.try_take(calm_arrivals, now) is :allowed
 }
 
 // Keeps the seat of a player whose connection has ended.

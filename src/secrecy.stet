@@ -176,6 +176,11 @@ fn last_output(unseated: Guest?, viewer: Str) -> Outbox? {
   if guest.name == viewer { guest.outbox } else { none }
 }
 
+pub fn Twins.count_arrival(edit self, now: MonotonicTime) {
+  _ = @a.count_arrival(now)
+  _ = @b.count_arrival(now)
+}
+
 pub fn Twins.cut_off(edit self, name: Str, now: MonotonicTime) {
   @a.cut_off(name, now)
   @b.cut_off(name, now)

@@ -26,6 +26,7 @@ pub const options: listener.Options = listener.Options {
 pub fn handle_connection(edit connection: Connection) {
   connection.send("{welcome}\n")
   seat = find_seat(edit connection) else return
+  seat.settle_in()
 
   // A player may wait a long time for the others. TCP keepalive drops one who is gone.
   connection.read_timeout = connection.idle_timeout
