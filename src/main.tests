@@ -1416,3 +1416,69 @@ test "only an arrival after a table's twentieth in five seconds has to wait" wit
     expect time_to_visit("main") < 50ms
   })
 }
+
+// The server closes its own side once it has dealt with the drop.
+fn hang_up(connection: net.Conn) {
+  _ = Net.shutdown(connection)
+  while connection.next() is not none {}
+}
+
+// Starts a game of two from this address, and drops both connections. Returns their keys.
+fn abandon_game(table_name: Str, address: Str) -> List<Text> {
+  fake_net.at(address)
+  var players = List<net.Conn>(), keys = List<Text>()
+  for name in ["ann", "bob"] {
+    player = dial("join {name} {table_name}")
+    keys.push(key_in(read_until(player, "type: rejoin ")))
+    players.push(player)
+  }
+
+  players[0].add("start\n".bytes)
+  for player in players { hang_up(player) }
+  fake_net.at("127.0.0.1")
+  keys
+}
+
+// If the key opens a seat, this gives it up.
+fn opens_seat(key: Str) -> Bool {
+  read_until(dial("rejoin {key}\nquit"), "Goodbye.").contains("Welcome back")
+}
+
+test "one address has 100 seats kept at most, and other players can still come back"
+    with scenarios {
+  with_game(["ann", "bob"], key_of: "bob", (key, _) => {
+    games = List.filled_by(500, number => abandon_game("table{number}", "10.0.1.1"))
+    close("bob")
+    expect receive("ann") == cut_off("bob")
+    expect rejoin("bob", key).starts_with("Welcome back, bob.")
+    for number, keys in games {
+      for each_key in keys { expect opens_seat(each_key) == (number < 50) }
+    }
+  })
+}
+
+test "a seat counts against its address until it's no longer kept" with scenarios {
+  names: [Str] = ["ann", "bob", "cy"]
+  with_game(names, key_of: "cy", (key, _) => {
+    _ = play("{on_time(names, ["red", "blue", "red", "blue", "red", "blue"])}; cy ready")
+    close("cy")
+    expect heard_by("ann", "ann ready; bob ready").contains("The cloths are woven.")
+
+    // With Cy's, that makes 100.
+    games = List.filled_by(50, number => abandon_game("table{number}", "127.0.0.1"))
+    expect not opens_seat(games[49][1])
+
+    expect send("ann", "start").starts_with("cy has left.")
+    expect abandon_game("attic", "127.0.0.1").map(each_key => opens_seat(each_key)) == [true, false]
+    expect opens_seat(games[49][0]) and not opens_seat(key)
+  })
+}
+
+test "once ten addresses have 100 seats kept each, an eleventh has none" with scenarios {
+  with_turn_time("1m", () => {
+    games = List.filled_by(501, number => abandon_game("table{number}", "10.0.1.{number / 50}"))
+    for number, keys in games {
+      for key in keys { expect opens_seat(key) == (number < 500) }
+    }
+  })
+}
