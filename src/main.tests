@@ -1482,3 +1482,60 @@ test "once ten addresses have 100 seats kept each, an eleventh has none" with sc
     }
   })
 }
+
+// With few addresses, steps often meet the same one.
+type Office = north | south | east
+type Count = Int where 0 <= it <= 70
+
+type Outage =
+  | games_are_abandoned(Office, Count)
+  | players_return_and_drop_again(Office, Count)
+  | players_return_and_quit(Count)
+  | seats_run_out
+
+type Outages = List<Outage> where it.size <= 8
+
+fn Office.address(self) -> Text { "10.0.1.{Int(self)}" }
+
+test "a seat is kept just when the address that dropped it has fewer than 100" (outages: Outages)
+    with scenarios {
+  with_turn_time("1m", () => {
+    var kept = List<(Text, Office)>(), lost = List<Text>()
+    for step, outage in outages {
+      match outage {
+        :games_are_abandoned(office, count) => for number in 0..count {
+          for key in abandon_game("t{step}x{number}", office.address()) {
+            note_drop(key, office, edit kept, edit lost)
+          }
+        }
+        :players_return_and_drop_again(office, count) => for _ in 0..min(count, kept.size) {
+          (key, _) = kept.remove(0)
+          fake_net.at(office.address())
+          player = dial("rejoin {key}")
+          _ = read_until(player, "Welcome back")
+          hang_up(player)
+          note_drop(key, office, edit kept, edit lost)
+        }
+        :players_return_and_quit(count) => for _ in 0..min(count, kept.size) {
+          expect opens_seat(kept.remove(0).0)
+        }
+        :seats_run_out => {
+          wait(62s)
+          lost += kept.map(((key, _)) => key)
+          kept = []
+        }
+      }
+    }
+
+    for key in lost { expect not opens_seat(key) }
+    for (key, _) in kept { expect opens_seat(key) }
+  })
+}
+
+fn note_drop(key: Str, office: Office, edit kept: List<(Text, Office)>, edit lost: List<Text>) {
+  if kept.count(((_, each)) => each == office) < 100 {
+    kept.push((key, office))
+  } else {
+    lost.push(key)
+  }
+}
