@@ -2,6 +2,7 @@
 
 ## Open questions about the spec
 - **May `look NAME` show another player's threads during a game?** Its ticket says "anyone at their table" and "as they stand", but the spec has players bind in secret, and the ticket doesn't lift rule 5. So during a game it shows only your own, and anyone else's name is refused until the cloths are woven.
+- **What is one network address, on IPv6?** One client often has a great many, so all those in one /48 count as one toward the 100 kept seats.
 - **Is there one round of tying, or one before each bath?** With one, every cloth would have just two colors. So players may tie and untie before each bath, as ikat dyers do.
 - **What happens at the ends of a thread that slides?** Wrapping around would put its last color before its first. So a thread is longer than the cloth is wide, and slides only as far as its slack allows.
 - **Which cells count toward a motif?** All of its rectangle, the ground as well as the figure, since both are needed for it to show.
@@ -24,6 +25,7 @@
 14. The chart of a finished cloth has, between its bars, the very colors that were woven, and its score and motifs are those that the results gave.
 15. Looking changes nothing in a game, and nobody else is sent anything because of it.
 16. If I read at 10 kB/s, nobody else's coming and going can cut me off.
+17. No one address can use up the seats that are kept for others.
 
 ## Other rules that a player would notice
 - A name or a table is 1 to 16 ASCII letters or digits, and case doesn't matter. The default table is `main`. There are no passwords, so anyone who knows a table's name may sit there between games.
@@ -40,7 +42,7 @@
 - A player who loses their seat to the clock or to a visitor is sent what was still due, and then a line that begins with `!` and says why. Their connection is closed, and their name is free at once.
 - A player who quits, or isn't back in time, forfeits and can't return to that game. The rest play on with the same number of baths, even if only one is left.
 - A key is 32 letters and digits, drawn by the system and not from `--seed`. It's sent on sitting down and when each game starts, and lasts exactly as long as the seat.
-- A player whose connection ends during a game is away, and their seat is kept for one turn time from each drop. A drop between games gives up the seat at once, and so does one while the server is keeping 1,000 seats.
+- A player whose connection ends during a game is away, and their seat is kept for one turn time from each drop. A drop between games gives up the seat at once, and so does one while the server is keeping 1,000 seats, or 100 for that connection's address.
 - A game treats an away player like one who types nothing, even if everyone is away. If it ends first, they're scored, and keep their seat and name for the rest of their time.
 - Seats run out in the order that their players were cut off, and before any step that's also out of time. The clock looks once a second, so a seat and its key may last up to a second longer.
 - `start` needs two players who aren't away, and the table is only invited to start when it has them. If it's accepted, those who are away leave first, all together.

@@ -49,11 +49,12 @@ The game goes on while you're away. Your threads enter each bath, and you can be
 
 Either way you're told why, your connection is closed, and your name is free at once.
 
-You also give up your seat if you `quit`, if you aren't back in time, if you're cut off between games, or if you're cut off while the server is already keeping 1,000 seats for away players.
+You also give up your seat if you `quit`, if you aren't back in time, if you're cut off between games, or if you're cut off while the server can't keep another seat (see Limits).
 
 ## Limits
 
 - **Coming and going.** A table answers 20 arrivals in any five seconds at once, counting both `join` and `rejoin`. Each further one gets their seat, but waits a quarter of a second for the answer, and can't leave until then. Nobody is refused for it, and no news is skipped. That keeps such news under 7 kB/s, so it can't cut off a player who reads at 10 kB/s. A player who stops reading is still disconnected.
+- **Kept seats.** The server keeps at most 1,000 seats for away players, and at most 100 for any one network address (for IPv6, one /48). A seat counts against the address of the connection that dropped, for as long as it's kept. A drop beyond either limit gives up the seat at once.
 
 ## What's proved
 
@@ -80,13 +81,13 @@ The rules:
 - **The clock.** Each step gets the full time when it begins, and no command, departure, drop or return during it buys more. If the dyer leaves while choosing, the next dyer's turn is a new step. Nobody is hurried before the step's time is up, and the clock never ties, unties or slides for anyone.
 - **Losing a seat to the clock.** A step that's out of time unseats only a player whom it was waiting for, and who has a warning from this game. It gives a warning only to someone who was late, and queues its text for them. Your own accepted `ready` or `dye` takes back your warning, and no other command, departure, drop or return does. That every late player is in fact warned or unseated, and that an unseated player isn't woven, are only tested.
 - **Losing a seat to a visitor.** A visitor's `join` is accepted exactly when their name is allowed and free, no game is under way, and there's room or someone has been silent for twice the turn time. Nobody is unseated during a game, while there's room, or before they've been silent that long, and a refused visitor changes nothing at the table. The one who goes has been silent longest, or is nearest the front of those who are level. Sitting down, coming back and the end of a game each start your silence again. It's only tested that every line but a blank one does so too, `look` included.
-- **Being away.** When your seat is kept after a drop, it's kept for one turn time. Neither that drop nor your return changes the game, the order of the seats, the keys or anyone else's connection. Seats run out in the order of the drops, and before any step that's also out of time. An accepted `start` removes just those who are away, and leaves at least two. Which drops keep a seat, the limit of 1,000, and that the game treats an away player like one who types nothing, are only tested.
+- **Being away.** When your seat is kept after a drop, it's kept for one turn time. Neither that drop nor your return changes the game, the order of the seats, the keys or anyone else's connection. Seats run out in the order of the drops, and before any step that's also out of time. An accepted `start` removes just those who are away, and leaves at least two. Which drops keep a seat, the limits of 100 and 1,000, and that the game treats an away player like one who types nothing, are only tested.
 - **Coming back.** `rejoin` only opens the seat of a player who has that key. That seat then answers to the new connection and no other, and if it was connected, nothing is queued for the other players. That every live key is accepted, that keys differ and end with their seats, and what you're shown, are only tested.
 - **After losing a seat, or being replaced in it.** Nothing that a connection does reaches a table, not even its closing, unless it still holds the seat there. The server tells connections apart by number. That no number is used twice, and that the old connection is told why and closed, are only tested.
 
 ## What's only tested
 
-Reading commands, all the text and pictures, dealing motifs, seating and who chooses first in the next game, keeping tables apart, and slow or vanished clients. Random crowds come and go while a player reads at 10 kB/s, who has to keep up. On the wire, a test checks that each of five players, a player at another table and a visitor are sent the same bytes before the weaving, with and without the others' secret moves. Random runs compare who keeps a seat, which keys work, who is warned, who is woven and whose chart is shown with a plain model. They also compare dropping and coming back with staying, and each finished chart with the results. A script plays 80 full tables at once on the built server, and then has everyone walk away from 80 more. It also cuts off 1,005 players, and checks that 1,000 can come back.
+Reading commands, all the text and pictures, dealing motifs, seating and who chooses first in the next game, keeping tables apart, and slow or vanished clients. Random crowds come and go while a player reads at 10 kB/s, who has to keep up. On the wire, a test checks that each of five players, a player at another table and a visitor are sent the same bytes before the weaving, with and without the others' secret moves. Random runs compare who keeps a seat, which keys work, who is warned, who is woven and whose chart is shown with a plain model. They also compare dropping and coming back with staying, and each finished chart with the results. A script plays 80 full tables at once on the built server, and then has everyone walk away from 80 more. It also cuts off more players than either limit allows, and counts those who can come back.
 
 ## What's checked as it runs
 

@@ -7,20 +7,24 @@ import ./outbox { Outbox }
 import ./room { Action, Guest, GuestId, Room }
 import ./seat_key { SeatKey }
 
-const max_away_count = 1000
+const max_kept_seats = 1000
+const max_kept_per_source = 100
 const settling_time = 250ms
 const output_added = tasks.Notify.new()
 
 pub shared port Shared = SharedState<Hall>
 
+// The network address that a connection comes from, or for IPv6 its /48.
+pub type Source = distinct u64
+
 // A room lasts only while someone has a seat in it, and a last output only until its connection
-// ends, so the listener's limit on connections and `max_away_count` bound these.
+// ends, so the listener's limit on connections and `max_kept_seats` bound these.
 pub type Hall {
   rooms: Table<Text, Room> = Table(),
   tables_by_key: Table<SeatKey, Text> = Table(),   // has a row for each seat
   last_outputs: Table<GuestId, Outbox> = Table(),  // for connections that have lost their seats
+  kept_seats: Table<SeatKey, Source> = Table(),    // where each away player dropped from
   guest_count: Int = 0,                            // how many connections have ever had a seat
-  away_count: Int = 0,                             // how many seats are kept for away players
   turn_time: Duration,
   deals: Rng,  // Only a game's start draws from this, so a seed gives the same series of offers.
   lots: Rng,   // for late dyers' baths
@@ -30,6 +34,7 @@ fn Hall.visit_tables(edit self, edit visitor: Visitor) {
   @rooms.visit(edit visitor)
   @tables_by_key.visit(edit visitor)
   @last_outputs.visit(edit visitor)
+  @kept_seats.visit(edit visitor)
 }
 
 fn Hall.new_id(edit self) -> GuestId {
@@ -47,7 +52,7 @@ fn Hall.see_off(edit self, take guest: Guest) {
 fn Hall.release(edit self, take guest: Guest) {
   match guest.link {
     :connected(id) => @last_outputs.put(id, guest.outbox)
-    :away(_, _) => @away_count -= 1
+    :away(_, _) => @kept_seats.remove(guest.key)
   }
 }
 
@@ -58,8 +63,8 @@ pub fn new(turn_time: Duration, seed: Int) -> SharedState<Hall> {
 }
 
 // The right to act as one player. However a connection ends, its Seat is dropped.
-pub unique type Seat { table_name: Text, name: Text, id: GuestId }
-  cleanup disconnect(table_name, name, id)
+pub unique type Seat { table_name: Text, name: Text, id: GuestId, key: SeatKey, source: Source }
+  cleanup disconnect(table_name, name, id, key, source)
 
 // Returns none if this guest no longer has their seat, whoever has their name now.
 fn Hall.room_of(edit self, table_name: Str, name: Str, id: GuestId) -> edit Room? {
@@ -67,7 +72,7 @@ fn Hall.room_of(edit self, table_name: Str, name: Str, id: GuestId) -> edit Room
   if room.is_seated(name, id) { room } else { none }
 }
 
-pub fn join(table_name: Str, name: Str) -> Seat {
+pub fn join(table_name: Str, name: Str, source: Source) -> Seat {
   key = SeatKey.draw()
   given_id = shared_state.change(Shared, (hall, tx) => {
     id = hall.new_id()
@@ -78,13 +83,13 @@ pub fn join(table_name: Str, name: Str) -> Seat {
     id
   })
 
-  Seat { table_name, name, id: given_id }
+  Seat { table_name, name, id: given_id, key, source }
 }
 
 // Returns none if the key opens no seat.
-pub fn rejoin(key: SeatKey) -> Seat? {
+pub fn rejoin(key: SeatKey, source: Source) -> Seat? {
   (table_name, name, id) = try shared_state.change(Shared, (hall, tx) => hall.rejoin(edit tx, key))
-  Seat { table_name, name, id }
+  Seat { table_name, name, id, key, source }
 }
 
 fn Hall.rejoin(edit self, edit tx: Tx, key: SeatKey) -> (Text, Text, GuestId)? {
@@ -99,20 +104,20 @@ fn Hall.rejoin(edit self, edit tx: Tx, key: SeatKey) -> (Text, Text, GuestId)? {
   (table_name, name, id)
 }
 
-fn disconnect(table_name: Str, name: Str, id: GuestId) {
-  if not keep_seat(table_name, name, id) { leave(table_name, name, id) }
+fn disconnect(table_name: Str, name: Str, id: GuestId, key: SeatKey, source: Source) {
+  if not keep_seat(table_name, name, id, key, source) { leave(table_name, name, id) }
 }
 
 // Returns whether the seat is kept for its player to come back to.
-fn keep_seat(table_name: Str, name: Str, id: GuestId) -> Bool {
+fn keep_seat(table_name: Str, name: Str, id: GuestId, key: SeatKey, source: Source) -> Bool {
   claim before Room.cut_off(room, dropped, _) { room.is_seated(dropped, id) }
 
   shared_state.change(Shared, (hall, tx) => {
-    if hall.away_count >= max_away_count { return false }
     edit room = hall.room_of(table_name, name, id) else return false
-    if not room.is_playing() { return false }
+    if not room.is_playing() or hall.kept_seats.size() >= max_kept_seats { return false }
+    if hall.kept_seats.count((_, each) => each == source) >= max_kept_per_source { return false }
     room.cut_off(name, Clock.monotonic())
-    hall.away_count += 1
+    hall.kept_seats.put(key, source)
     tx.wake_all(news_at(table_name))
     true
   })

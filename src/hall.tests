@@ -2,13 +2,15 @@ import ./color { Dye }
 import ./game { Move }
 import ./helpers { key_in, without_own_key }
 
+const home = Source(0)
+
 type Event = play(is_ann: Bool, move: Move) | time_passes | visitor_is_refused
 
 // What's shown to whoever starts the second game, after these events in the first.
 fn second_deal(seed: Int, events: [Event]) -> Text {
   with Shared = new(1m, seed) {
-    ann = join("attic", "ann")
-    bob = join("attic", "bob")
+    ann = join("attic", "ann", home)
+    bob = join("attic", "bob", home)
     ann.act(:start)
     for event in events {
       match event {
@@ -17,12 +19,12 @@ fn second_deal(seed: Int, events: [Event]) -> Text {
           _ = tasks.sleep(1m)
           hurry("attic")
         }
-        :visitor_is_refused => expect join("attic", "you") fails :name_is_you
+        :visitor_is_refused => expect join("attic", "you", home) fails :name_is_you
       }
     }
 
-    cy = join("loft", "cy")
-    dee = join("loft", "dee")
+    cy = join("loft", "cy", home)
+    dee = join("loft", "dee", home)
     cy.act(:start)
     without_own_key(dee.take_output().text)
   }
@@ -37,7 +39,7 @@ test "nothing that happens in one game changes the next deal" (seed: Int, events
 fn table_count() -> Size { shared_state.read(Shared, hall => hall.rooms.size()) }
 
 test "a table is forgotten once everyone has left, even in mid-game" with Shared = new(1m, 1) {
-  seats: List<Seat> = [join("attic", "ann"), join("attic", "bob")]
+  seats: List<Seat> = [join("attic", "ann", home), join("attic", "bob", home)]
   if each(false, true) { seats[0].act(:start) }
   for seat in take seats {
     expect table_count() == 1
@@ -49,7 +51,7 @@ test "a table is forgotten once everyone has left, even in mid-game" with Shared
 
 test "a table that everyone has dropped from is kept for a turn time, if it has a game"
     with Shared = new(1m, 1) {
-  var seats: List<Seat> = [join("attic", "ann"), join("attic", "bob")]
+  var seats: List<Seat> = [join("attic", "ann", home), join("attic", "bob", home)]
   is_playing = each(false, true)
   if is_playing { seats[0].act(:start) }
   seats.clear()
@@ -60,13 +62,13 @@ test "a table that everyone has dropped from is kept for a turn time, if it has 
   hurry("attic")
   expect table_count() == 0
   expect shared_state.read(Shared, hall => {
-    hall.tables_by_key.is_empty() and hall.last_outputs.is_empty()
+    hall.tables_by_key.is_empty() and hall.last_outputs.is_empty() and hall.kept_seats.is_empty()
   })
 }
 
 test "seats run out in the order of the drops, and before a step that's also out of time"
     with Shared = new(1m, 1) {
-  var seats = ["ann", "bob", "cy", "dee"].map(name => join("attic", name))
+  var seats = ["ann", "bob", "cy", "dee"].map(name => join("attic", name, home))
   seats[0].act(:start)
   for seat in seats { seat.act(:play(:ready)) }
 
@@ -88,10 +90,10 @@ test "seats run out in the order of the drops, and before a step that's also out
 
 test "a seat that was given up has no hold on the next player of that name"
     with Shared = new(1m, 1) {
-  old_ann = join("attic", "ann")
+  old_ann = join("attic", "ann", home)
   leave("attic", "ann", old_ann.id)
-  ann = join("attic", "ann")
-  bob = join("attic", "bob")
+  ann = join("attic", "ann", home)
+  bob = join("attic", "bob", home)
   _ = ann.take_output()
 
   old_ann.act(:start)
@@ -105,12 +107,12 @@ test "a seat that was given up has no hold on the next player of that name"
 
 test "a visitor waits for exactly twice the turn time, and the old connection can do nothing"
     with Shared = new(1m, 1) {
-  var seats = ["ann", "bob", "cy", "dee", "eve"].map(name => join("attic", name))
+  var seats = ["ann", "bob", "cy", "dee", "eve"].map(name => join("attic", name, home))
   _ = tasks.sleep(2m - 1ms)
-  expect join("attic", "fay") fails :table_full
+  expect join("attic", "fay", home) fails :table_full
   _ = tasks.sleep(1ms)
-  fay = join("attic", "fay")
-  ann = join("attic", "ann")
+  fay = join("attic", "fay", home)
+  ann = join("attic", "ann", home)
   _ = ann.take_output()
 
   seats[0].act(:start)
@@ -126,7 +128,7 @@ test "a visitor waits for exactly twice the turn time, and the old connection ca
 }
 
 test "a table is forgotten once the clock has taken every seat" with Shared = new(1m, 1) {
-  seats: List<Seat> = [join("attic", "ann"), join("attic", "bob")]
+  seats: List<Seat> = [join("attic", "ann", home), join("attic", "bob", home)]
   seats[0].act(:start)
   for _ in 0..3 {
     expect table_count() == 1
@@ -139,9 +141,9 @@ test "a table is forgotten once the clock has taken every seat" with Shared = ne
 }
 
 // Starts a game of two at a new table, and Bob drops. Returns Ann's seat and Bob's key.
-fn drop_at(table_name: Str) -> (Seat, SeatKey) {
-  ann = join(table_name, "ann")
-  bob = join(table_name, "bob")
+fn drop_at(table_name: Str, bobs_source: Source = home) -> (Seat, SeatKey) {
+  ann = join(table_name, "ann", home)
+  bob = join(table_name, "bob", bobs_source)
   ann.act(:start)
   (ann, key_sent_to(bob))
 }
@@ -152,16 +154,16 @@ fn key_sent_to(seat: Seat) -> SeatKey {
 
 test "1,000 seats are kept, and another only once one of those is given back"
     with Shared = new(1m, 1) {
-  games = List.filled_by(1000, number => drop_at("table{number}"))
+  games = List.filled_by(1000, number => drop_at("table{number}", Source(u64(number + 1))))
   expect games.all(game => game.0.take_output().text.contains("bob is cut off."))
 
   one_more = drop_at("attic")
   expect one_more.0.take_output().text.contains("bob has left.")
-  expect rejoin(one_more.1) is none
+  expect rejoin(one_more.1, home) is none
 
   var seats = List<Seat>()  // These stay connected.
   if each(false, true) {
-    seats.push(rejoin(games[0].1) else panic("the seat was kept"))
+    seats.push(rejoin(games[0].1, home) else panic("the seat was kept"))
   } else {
     _ = tasks.sleep(1m)
     hurry("table0")
@@ -353,11 +355,11 @@ fn type_line(edit model: Model, seat: Seat, connection: Int, line: Line) {
 // A new connection tries a key, which opens its seat for as long as that lasts.
 fn try_key(edit model: Model, edit seats: List<Seat>, key_number: Int, key: SeatKey) {
   at = model.line.find_where(sitter => sitter.key_number == key_number) else {
-    expect rejoin(key) is none
+    expect rejoin(key, home) is none
     return
   }
 
-  seat = rejoin(key) else panic("the key didn't open its seat")
+  seat = rejoin(key, home) else panic("the key didn't open its seat")
   model.rejoin(at, seats.size)
   sitter = model.line[at]
   told = seat.take_output().text
@@ -379,7 +381,7 @@ test "seats are kept and lost, and warnings given, as in a plain model" (seed: I
     if 0 <= kind < 4 or seats.is_empty() {
       name = "p{rng.below(8)}"
       is_welcome = model.join(seats.size, name)
-      seat: Seat? = join("attic", name) catch _ { none }
+      seat: Seat? = join("attic", name, home) catch _ { none }
       expect (seat is not none) == is_welcome
       if take seat is some(given) {
         keys[seats.size] = key_sent_to(given)
@@ -387,7 +389,8 @@ test "seats are kept and lost, and warnings given, as in a plain model" (seed: I
       }
     } else if kind < 0 and rng.below(3) == 0 {
       connection = pick_connection(model, seats, edit rng)
-      disconnect("attic", seats[connection].name, seats[connection].id)
+      dropped = seats[connection]
+      disconnect("attic", dropped.name, dropped.id, dropped.key, dropped.source)
       if model.place_of(connection) is some(at) { model.drop(at) }
     } else if kind < 0 {
       // Most keys that are tried belong to a seat, and most of those to an away player.
@@ -432,7 +435,7 @@ fn pick_connection(model: Model, seats: [Seat], edit rng: Rng) -> Int {
 }
 
 fn expect_same_table(model: Model, seats: [Seat], keys: Map<Int, SeatKey>) {
-  counts = shared_state.read(Shared, hall => (hall.tables_by_key.size(), hall.away_count))
+  counts = shared_state.read(Shared, hall => (hall.tables_by_key.size(), hall.kept_seats.size()))
   expect counts == (model.line.size, model.away.size)
 
   for connection, seat in seats {

@@ -1423,9 +1423,8 @@ fn hang_up(connection: net.Conn) {
   while connection.next() is not none {}
 }
 
-// Starts a game of two from this address, and drops both connections. Returns their keys.
-fn abandon_game(table_name: Str, address: Str) -> List<Text> {
-  fake_net.at(address)
+// Starts a game of two, and drops both connections. Returns their keys.
+fn abandon_game(table_name: Str) -> List<Text> {
   var players = List<net.Conn>(), keys = List<Text>()
   for name in ["ann", "bob"] {
     player = dial("join {name} {table_name}")
@@ -1435,7 +1434,6 @@ fn abandon_game(table_name: Str, address: Str) -> List<Text> {
 
   players[0].add("start\n".bytes)
   for player in players { hang_up(player) }
-  fake_net.at("127.0.0.1")
   keys
 }
 
@@ -1447,7 +1445,8 @@ fn opens_seat(key: Str) -> Bool {
 test "one address has 100 seats kept at most, and other players can still come back"
     with scenarios {
   with_game(["ann", "bob"], key_of: "bob", (key, _) => {
-    games = List.filled_by(500, number => abandon_game("table{number}", "10.0.1.1"))
+    fake_net.at("10.0.1.1")
+    games = List.filled_by(500, number => abandon_game("table{number}"))
     close("bob")
     expect receive("ann") == cut_off("bob")
     expect rejoin("bob", key).starts_with("Welcome back, bob.")
@@ -1465,18 +1464,22 @@ test "a seat counts against its address until it's no longer kept" with scenario
     expect heard_by("ann", "ann ready; bob ready").contains("The cloths are woven.")
 
     // With Cy's, that makes 100.
-    games = List.filled_by(50, number => abandon_game("table{number}", "127.0.0.1"))
+    games = List.filled_by(50, number => abandon_game("table{number}"))
     expect not opens_seat(games[49][1])
 
     expect send("ann", "start").starts_with("cy has left.")
-    expect abandon_game("attic", "127.0.0.1").map(each_key => opens_seat(each_key)) == [true, false]
+    expect abandon_game("attic").map(each_key => opens_seat(each_key)) == [true, false]
     expect opens_seat(games[49][0]) and not opens_seat(key)
   })
 }
 
 test "once ten addresses have 100 seats kept each, an eleventh has none" with scenarios {
   with_turn_time("1m", () => {
-    games = List.filled_by(501, number => abandon_game("table{number}", "10.0.1.{number / 50}"))
+    games = List.filled_by(501, number => {
+      fake_net.at("10.0.1.{number / 50}")
+      abandon_game("table{number}")
+    })
+
     for number, keys in games {
       for key in keys { expect opens_seat(key) == (number < 500) }
     }
@@ -1504,7 +1507,8 @@ test "a seat is kept just when the address that dropped it has fewer than 100" (
     for step, outage in outages {
       match outage {
         :games_are_abandoned(office, count) => for number in 0..count {
-          for key in abandon_game("t{step}x{number}", office.address()) {
+          fake_net.at(office.address())
+          for key in abandon_game("t{step}x{number}") {
             note_drop(key, office, edit kept, edit lost)
           }
         }

@@ -3,7 +3,7 @@ import net
 import tasks
 import server/listener { Connection }
 import ./command
-import ./hall { Seat }
+import ./hall { Seat, Source }
 import ./help
 import ./outbox
 
@@ -36,6 +36,7 @@ pub fn handle_connection(edit connection: Connection) {
 
 // Returns none if the visitor leaves without sitting down.
 fn find_seat(edit connection: Connection) -> Seat? {
+  source = Source(connection.source())
   var has_given_command = false
   loop {
     connection.mark_idle()
@@ -56,13 +57,13 @@ fn find_seat(edit connection: Connection) -> Seat? {
     has_given_command = true
     match request {
       :join(name, table_name) => {
-        return hall.join(table_name, name) catch refusal {
+        return hall.join(table_name, name, source) catch refusal {
           connection.send("! {refusal.advice}\n")
           continue
         }
       }
       :rejoin(typed) => {
-        if typed is some(key) and take hall.rejoin(key) is some(seat) { return seat }
+        if typed is some(key) and take hall.rejoin(key, source) is some(seat) { return seat }
         connection.send("! That key opens no seat. Type rejoin and your key, or: join NAME\n")
       }
       :act(_) => connection.send("! Sit down first. Type: join NAME\n")

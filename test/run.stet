@@ -7,10 +7,16 @@
 import exec
 import net
 import settings
+import sockets { Sockets }
 import tasks
 
 const table_count = 80
 const baths: [Str] = ["red", "blue", "red", "blue", "yellow"]
+
+const addresses: [net.Host] = [
+  "127.0.0.1", "127.0.0.2", "127.0.0.3", "127.0.0.4", "127.0.0.5", "127.0.0.6", "127.0.0.7",
+  "127.0.0.8", "127.0.0.9", "127.0.0.10", "127.0.0.11",
+]
 
 fn main() {
   port = settings.port("PORT") else panic("PORT isn't set")
@@ -23,12 +29,25 @@ fn main() {
   })
 
   with_server(port, "5m", () => {
-    keys = tasks.map_index(201, max_tasks: 20, number => drop_from("table{number}", port)).join([])
-    returns = tasks.map(keys, max_tasks: 20, key => is_welcomed_back(key, port))
-    if returns.count(is_back => is_back) != 1000 {
+    if seats_kept(201, address_count: 11, port) != 1000 {
       panic("1,000 of the 1,005 seats should be kept")
     }
+
+    if seats_kept(201, address_count: 1, port) != 100 {
+      panic("100 seats should be kept for one address")
+    }
   })
+}
+
+// Cuts off everyone at this many tables, and counts those who can come back. They then quit.
+fn seats_kept(tables: Int, address_count: Int, port: net.Port) -> Int {
+  keys = tasks.map_index(tables, max_tasks: 20, number => {
+    drop_from("table{number}", addresses[number % address_count], port)
+  })
+
+  tasks
+    .map(keys.join([]), max_tasks: 20, key => is_welcomed_back(key, port))
+    .count(is_back => is_back)
 }
 
 fn with_server<E>(port: net.Port, turn_time: Str, run: fn() fails E) {
@@ -42,16 +61,23 @@ fn with_server<E>(port: net.Port, turn_time: Str, run: fn() fails E) {
   if exec.stop(server, :term, 10s) is not :exited(0) { panic("the server didn't stop cleanly") }
 }
 
-fn sit_down(name: Str, table_name: Str, port: net.Port) -> net.Conn {
-  player = net.connect("127.0.0.1", port)
+fn sit_down(
+  name: Str,
+  table_name: Str,
+  port: net.Port,
+  address: net.Host = "127.0.0.1",
+) -> net.Conn {
+  :ok(player) = Sockets.open(:ipv4) else panic("there's no socket")
+  if Sockets.bind(player, address, 0) is not :done { panic("{address} can't be used") }
+  if Sockets.connect(player, "127.0.0.1", port) is not :connected { panic("the server is gone") }
   send(player, "join {name} {table_name}")
   _ = read_until(player, "{name} sits down")
   player
 }
 
-fn fill_table(table_name: Str, port: net.Port) -> List<net.Conn> {
+fn fill_table(table_name: Str, port: net.Port, address: net.Host = "127.0.0.1") -> List<net.Conn> {
   var players = List<net.Conn>()
-  for seat in 0..5 { players.push(sit_down("p{seat}", table_name, port)) }
+  for seat in 0..5 { players.push(sit_down("p{seat}", table_name, port, address)) }
   players
 }
 
@@ -107,8 +133,8 @@ fn walk_away_from(table_name: Str, port: net.Port) {
 }
 
 // Starts a game of five, and drops every connection. Returns their keys.
-fn drop_from(table_name: Str, port: net.Port) -> List<Text> {
-  players = fill_table(table_name, port)
+fn drop_from(table_name: Str, address: net.Host, port: net.Port) -> List<Text> {
+  players = fill_table(table_name, port, address)
   send(players[0], "start")
   keys = players.map(player => {
     (_, game) = read_until(player, "> Bind in secret").cut_text("starts the game")
