@@ -3,7 +3,9 @@
 import fake_net
 import net
 import tasks
-import server/scenarios { checkpoint, close, send_sigterm, start, wait, write_bytes }
+import server/scenarios {
+  checkpoint, close, send_sigterm, start, wait, write_bytes, write_bytes_until,
+}
 import ./helpers { key_in, without_own_key }
 
 fn with_server(scenario: fn()) {
@@ -1542,4 +1544,56 @@ fn note_drop(key: Str, office: Office, edit kept: List<(Text, Office)>, edit los
   } else {
     lost.push(key)
   }
+}
+
+const came_too_late = "! Your ready came too late. Typing it again will count for this step.\n"
+
+const already_ready = "! You've already said that you're ready.\n"
+
+// Bob is ready for the last bath, and Ann runs out of time. The scenario is given her key, and the
+// time when she was marked ready.
+fn with_ann_marked_ready(scenario: fn(Str, MonotonicTime)) {
+  with_game(["ann", "bob"], key_of: "ann", (key, _) => {
+    _ = play("{on_time(["ann", "bob"], four_baths[..3])}; bob ready; ann look")
+    _ = write_bytes_until("ann", "", 62s, reply => reply.bytes().ends_with(warning))
+    scenario(key, Clock.monotonic())
+  })
+}
+
+test "a ready that just missed its step doesn't end the next one" with scenarios {
+  with_ann_marked_ready((_, marked) => {
+    _ = send("bob", "dye blue")
+    expect receive("ann").contains("The cords are off.")
+    wait_until(marked + 2s)
+    expect send("ann", "ready") == came_too_late
+    expect receive("bob") == ""
+    expect send("ann", "slide b right 1").contains("Slides left: 2.")
+    expect send("ann", "ready") == "ann is ready.\nWaiting for bob.\n"
+  })
+}
+
+test "a ready is judged as usual after five seconds, or after one has been refused" with scenarios {
+  with_ann_marked_ready((_, marked) => {
+    if each(true, false) {
+      _ = send("bob", "dye blue")
+      wait_until(marked + 6s)
+    } else {
+      wait_until(marked + 1s)
+      expect send("ann", "ready") == already_ready
+      _ = send("bob", "dye blue")
+    }
+
+    expect send("ann", "ready").ends_with("ann is ready.\nWaiting for bob.\n")
+  })
+}
+
+test "coming back doesn't let a late ready through, and its refusal leaves the warning"
+    with scenarios {
+  with_ann_marked_ready((key, _) => {
+    _ = send("bob", "dye blue")
+    _ = rejoin("ann2", key)
+    expect send("ann2", "ready") == came_too_late
+    wait(62s)
+    expect last_words("ann2").ends_with(too_late)
+  })
 }
