@@ -186,6 +186,7 @@ data Sitter {
   is_ready: Bool = false,
   was_late: Bool = false,
   was_woven: Bool = false,
+  marked_at: Int? = none,  // when the clock marked them ready, until they next say it themselves
 }
 
 type Model {
@@ -268,7 +269,8 @@ fn Model.start(edit self) {
   if @is_playing or @line.size - @away.size < 2 { return }
   @line.retain(sitter => sitter.connection is not none)
   @away = []
-  @line = @line.map(sitter => Sitter { ..sitter, is_ready: false, was_late: false })
+  @line =
+    @line.map(sitter => Sitter { ..sitter, is_ready: false, was_late: false, marked_at: none })
   @is_playing = true
   @baths_left = [4, 6, 4, 5][@line.size - 2]
   @dyer = 0
@@ -288,6 +290,7 @@ fn Model.move(edit self, at: Int, is_late: Bool) {
   }
 
   @line[at].is_ready = true
+  if is_late { @line[at].marked_at = @now }
   if @is_dyeing() { @begin_step() }
 }
 
@@ -345,9 +348,12 @@ fn type_line(edit model: Model, seat: Seat, connection: Int, line: Line) {
     }
     :ready => {
       seat.act(:play(:ready))
-      if place is some(at) and model.is_playing and not model.line[at].is_ready {
-        model.move(at, false)
-      }
+      at = place else return
+      has_just_missed = model.line[at].marked_at is some(time) and model.now - time <= 5
+      model.line[at].marked_at = none
+      if not model.is_playing or model.line[at].is_ready { return }
+      if not has_just_missed { return model.move(at, false) }
+      expect seat.take_output().text.lines().last() is some(last) and last.contains("too late")
     }
   }
 }
@@ -408,10 +414,7 @@ test "seats are kept and lost, and warnings given, as in a plain model" (seed: I
         type_line(edit model, seats[connection], connection, line)
       }
 
-      seconds = 30 * (1 + rng.below(2))
-      _ = tasks.sleep(seconds * 1s)
-      hurry("attic")
-      model.pass(seconds)
+      let_time_pass(edit model, 30 * (1 + rng.below(2)))
     } else {
       connection = pick_connection(model, seats, edit rng)
       if kind > 6 {
@@ -419,6 +422,8 @@ test "seats are kept and lost, and warnings given, as in a plain model" (seed: I
       } else if rng.below(4) == 0 {
         leave("attic", seats[connection].name, seats[connection].id)
         if model.place_of(connection) is some(at) { model.remove(at) }
+      } else {
+        let_time_pass(edit model, 4 + rng.below(3))
       }
     }
 
@@ -426,6 +431,12 @@ test "seats are kept and lost, and warnings given, as in a plain model" (seed: I
     model.just_warned = []
     model.just_woven = []
   }
+}
+
+fn let_time_pass(edit model: Model, seconds: Int) {
+  _ = tasks.sleep(seconds * 1s)
+  hurry("attic")
+  model.pass(seconds)
 }
 
 // This may be a connection that has lost its seat.
@@ -448,6 +459,7 @@ fn expect_same_table(model: Model, seats: [Seat], keys: Map<Int, SeatKey>) {
     told = seat.take_output().text
     key = keys.get(model.line[at].key_number) else panic("it was sent")
     expect told.count("rejoin") == told.count(key.reminder())
+    expect not told.contains("too late")
     expect told.count("twice in a row") == model.just_warned.count(name => name == seat.name)
     expect told.count("'s cloth") == model.just_woven.size
     for name in model.just_woven { expect told.contains("{name}'s cloth") }
