@@ -42,6 +42,10 @@ If you're cut off during a game, your seat is kept for one turn time. Connect ag
 
 The game goes on while you're away. Your threads enter each bath, and you can be late. If it ends, your cloth is scored, and your seat is kept until your time is up or another game starts. `start` needs two players who aren't away.
 
+## Running out of time
+
+If the clock marks you ready, the first `ready` that you send in the next five seconds of that game is refused, so that it can't end your next step by accident. If you're tying or shifting again by then, you're told that it came too late, and that typing it again will count for this step. The refusal changes nothing in the game, and your warning stands. Your next `ready` is judged as usual, however soon it comes.
+
 ## Losing your seat
 
 - **To the clock.** The first time that you run out of time, you're marked ready as you stand, or your bath is drawn by lot, and you're warned. If you also run out of time at the next step that waits for you, you lose your seat and your cloth, just as if you'd quit. Only your own accepted `ready` or `dye` breaks the row, and every game begins with a clean slate.

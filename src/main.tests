@@ -610,7 +610,7 @@ test "secret moves, other commands and refusals don't save a seat" with scenario
 test "a player who is never late twice in a row in one game keeps their seat" with scenarios {
   with_server(() => {
     _ = play("{opening}; ann ready")
-    wait(5m)
+    wait(5m + 6s)
     expect receive("bob").ends_with(warning)
 
     _ = play("ann dye red; ann ready; bob ready")
@@ -1034,7 +1034,7 @@ test "a warning isn't repeated once it's been taken back" with scenarios {
   with_server(() => {
     key = start_game(["ann", "bob"], key_of: "bob")
     _ = play("ann ready")
-    wait(5m)
+    wait(5m + 6s)
     expect rejoin("bob2", key).ends_with(warning)
     _ = play("ann dye red; bob2 ready")
     expect not rejoin("bob3", key).contains(warning)

@@ -15,6 +15,7 @@ const warning = "If you run out of time twice in a row, you'll lose your seat."
 const late_notice = "! You've lost your seat, because you ran out of time twice in a row."
 const gave_way_notice = "! You've been silent for a long time, and a visitor needed your seat."
 const replaced_notice = "! Another connection has taken over your seat, with your key."
+const missed_step_refusal = "! Your ready came too late. Typing it again will count for this step."
 const calm_arrivals = WindowLimit { n: 20, per: 5s }
 
 pub type Action = start | look | look_at(name: Text) | play(Move)
@@ -46,9 +47,13 @@ pub type Room {
   game: Game? = none,
   deadline: MonotonicTime? = none,  // when the game's current step runs out of time
   warned: List<Text> = [],  // who was late for the last step of this game that waited for them
+  marks: List<Mark> = [],  // from this game, each until its player next types `ready`
   drop_count: Int = 0,
   arrivals: Window = Window.new(),  // of those who lately sat down or came back
 }
+
+// The clock marked this player ready.
+data Mark { name: Text, time: MonotonicTime }
 
 // What a game is waiting for. The players are prompted whenever this changes.
 data Step { phase: Phase, chooser: Text? }
@@ -299,7 +304,17 @@ pub fn Room.act(
     action == :play(move) and is_seat_of(game, seat, name)
   }
 
-  claim Game.play.calls.size == if action is :play(_) and old @game is not none { 1 } else { 0 }
+  // Every move is put to the game, except the first `ready` within five seconds of the clock's.
+  claim if action is :play(:ready) and is_just_marked(old self, name, now) {
+    @game == old @game and @warned == old @warned
+  } else {
+    Game.play.calls.size == if action is :play(_) and old @game is not none { 1 } else { 0 }
+  }
+
+  claim if action is :play(:ready) {
+    every mark in @marks { mark.name != name }
+  }
+
   claim keeps_time(old self, self, now)
 
   // Nobody can deal a game afresh, or change it at all, other than by a move.
@@ -335,6 +350,15 @@ pub fn Room.act(
     }
   }
 
+  if action is :play(:ready) {
+    is_too_late = @has_missed_step(name, now)
+    @marks.retain(mark => mark.name != name)
+    if is_too_late {
+      @tell(name, missed_step_refusal)
+      return []
+    }
+  }
+
   match action {
     :start => return @start(name, now, edit rng)
     :look => @tell(name, @overview(name))
@@ -352,6 +376,18 @@ pub fn Room.act(
   []
 }
 
+spec fn is_just_marked(room: Room, name: Str, now: MonotonicTime) -> Bool {
+  any mark in room.marks { mark.name == name and now <= mark.time + 5s }
+}
+
+// Whether a `ready` from this player would end a later step than the one it was likely meant for.
+// While they're still ready, the game refuses it anyway.
+fn Room.has_missed_step(self, name: Str, now: MonotonicTime) -> Bool {
+  game = @game else return false
+  @marks.any(mark => mark.name == name and now - mark.time <= 5s)
+    and not game.board.players[game.board.seat_of(name)].is_ready
+}
+
 fn Room.start(edit self, name: Str, now: MonotonicTime, edit rng: Rng) -> List<Guest> {
   if @refusal_to_start() is some(refusal) {
     @tell(name, refusal)
@@ -362,6 +398,7 @@ fn Room.start(edit self, name: Str, now: MonotonicTime, edit rng: Rng) -> List<G
   @game = Game(@guests.map(guest => guest.name), motif.deal(edit rng))
   @deadline = now + @turn_time
   @warned = []
+  @marks = []
   @announce_start(name)
   leavers
 }
@@ -539,7 +576,9 @@ fn Room.unseat(edit self, name: Str, now: MonotonicTime) -> Guest {
 fn Room.time_out(edit self, name: Str, move: Move, now: MonotonicTime) {
   claim keeps_time(old self, self, now)
   claim every other in @warned { (old @warned).has(other) }
+  claim @marks == old @marks + if move is :ready { [Mark { name, time: now }] } else { [] }
 
+  if move is :ready { @marks.push(Mark { name, time: now }) }
   @tell_everyone("{name} has run out of time.")
   @play(name, move, now) catch _ { panic("the game was waiting for this move") }
 }

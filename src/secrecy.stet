@@ -284,6 +284,7 @@ spec fn look_alike(a: Room, b: Room, viewer: Str) -> Bool {
     and a.turn_time == b.turn_time
     and a.deadline == b.deadline
     and a.warned == b.warned
+    and a.marks == b.marks
     and a.drop_count == b.drop_count
     and guests_look_alike(a.guests, b.guests, viewer)
     and match (a.game, b.game) {
