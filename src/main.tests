@@ -4,7 +4,7 @@ import fake_net
 import net
 import tasks
 import server/scenarios {
-  checkpoint, close, send_sigterm, start, wait, write_bytes, write_bytes_until,
+  checkpoint, close, main_host, send_sigterm, start, wait, write_bytes, write_bytes_until,
 }
 import ./helpers { key_in, without_own_key }
 
@@ -1595,5 +1595,27 @@ test "coming back doesn't let a late ready through, and its refusal leaves the w
     expect send("ann2", "ready") == came_too_late
     wait(62s)
     expect last_words("ann2").ends_with(too_late)
+  })
+}
+
+const your_turn = "> Your turn to choose the bath: dye red, yellow or blue\n"
+
+test "players who answer as the server stalls aren't late, and one who doesn't is" with scenarios {
+  with_turn_time("2s", () => {
+    _ = send("ann", "join ann")
+    _ = send("bob", "join bob\nstart")
+    does_bob_answer = each(true, false)
+    main_host().pause(4s)
+    woken = Clock.monotonic() + 4s
+    _ = write_bytes("ann", "ready\n", 1ms)
+    if does_bob_answer { _ = write_bytes("bob", "ready\n", 1ms) }
+
+    heard = write_bytes_until("ann", "", 8s, reply => reply.bytes().contains(your_turn))
+      .bytes()
+      .utf8_lossy()
+    expect heard.ends_with(your_turn) and Clock.monotonic() < woken + 3s
+    expect not heard.contains("ann has run out of time.")
+    expect heard.contains("bob has run out of time.") == not does_bob_answer
+    expect receive("bob").contains(warning) == not does_bob_answer
   })
 }
