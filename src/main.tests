@@ -1619,3 +1619,48 @@ test "players who answer as the server stalls aren't late, and one who doesn't i
     expect receive("bob").contains(warning) == not does_bob_answer
   })
 }
+
+// What Ann has two seconds to do.
+type Duty = get_ready | choose_bath | come_back
+type Millis = Int where 0 <= it <= 1800
+type Stall = Int where 1 <= it <= 9000
+type Stalls = List<(Stall, Millis)> where 1 <= it.size <= 3  // each with the time awake after it
+
+test "whenever the server stalls, and for however long, an answer that was in time counts" (
+  duty: Duty,
+  start_ms: Millis,
+  answer_ms: Millis,
+  looks: u8,
+  stalls: Stalls,
+) with scenarios {
+  with_turn_time("2s", () => {
+    var ann = dial("join ann")
+    key = key_in(read_until(ann, "type: rejoin "))
+    wait(start_ms * 1ms)
+    bob = dial("join bob\nstart\nready")
+    _ = read_until(ann, "Waiting for ann.")
+    if duty is :choose_bath {
+      ann.add("ready\n".bytes)
+      _ = read_until(ann, your_turn)
+    }
+
+    if duty is :come_back { hang_up(ann) }
+    wait(answer_ms * 1ms)
+
+    (heard, _) = tasks.all(
+      () => {
+        _ = tasks.sleep(1ms)
+        if duty is :come_back { ann = dial("rejoin {key}") }
+        answer = if duty is :choose_bath { "dye red" } else { "ready" }
+        ann.add("{"look nobody\n".repeat(Int(looks))}{answer}\n".bytes)
+        read_until(bob, if duty is :choose_bath { "ann chooses" } else { "Waiting for ann to" })
+      },
+      () => for (stall, awake) in stalls {
+        main_host().pause(stall * 1ms)
+        _ = tasks.sleep((stall + awake) * 1ms)
+      },
+    )
+
+    expect not heard.contains("ann has")
+  })
+}
