@@ -27,6 +27,7 @@
 15. Looking changes nothing in a game, and nobody else is sent anything because of it.
 16. If I read at 10 kB/s, nobody else's coming and going can cut me off.
 17. No one address can use up the seats that are kept for others.
+18. If I answered in time, a stall never makes me late.
 
 ## Other rules that a player would notice
 - A name or a table is 1 to 16 ASCII letters or digits, and case doesn't matter. The default table is `main`. There are no passwords, so anyone who knows a table's name may sit there between games.
@@ -45,7 +46,7 @@
 - A key is 32 letters and digits, drawn by the system and not from `--seed`. It's sent on sitting down and when each game starts, and lasts exactly as long as the seat.
 - A player whose connection ends during a game is away, and their seat is kept for one turn time from each drop. A drop between games gives up the seat at once, and so does one while the server is keeping 1,000 seats, or 100 for that connection's address.
 - A game treats an away player like one who types nothing, even if everyone is away. If it ends first, they're scored, and keep their seat and name for the rest of their time.
-- Seats run out in the order that their players were cut off, and before any step that's also out of time. The clock looks once a second, so a seat and its key may last up to a second longer.
+- Seats run out in the order that their players were cut off, and before any step that's also out of time. The clock takes up to a second to act, so a seat and its key may last that much longer.
 - `start` needs two players who aren't away, and the table is only invited to start when it has them. If it's accepted, those who are away leave first, all together.
 - A player who comes back is sent a welcome, and then what `look` would show. During a game, a warning that still stands comes last. Between games, the last game's results come after the welcome, if that seat's cloth was in them.
 - Coming back doesn't break a row of lateness, or add time to a step. The others hear of it only if the player was away, and between games they're then told whether they can start.

@@ -46,6 +46,8 @@ The game goes on while you're away. Your threads enter each bath, and you can be
 
 If the clock marks you ready, the first `ready` that you send in the next five seconds of that game is refused, so that it can't end your next step by accident. If you're tying or shifting again by then, you're told that it came too late, and that typing it again will count for this step. The refusal changes nothing in the game, and your warning stands. Your next `ready` is judged as usual, however soon it comes.
 
+If the server stalls, the lines that are waiting when it wakes count before the clock acts, and so does a `rejoin`. The clock may hold off for up to two seconds for that. A stall adds no other time to a step.
+
 ## Losing your seat
 
 - **To the clock.** The first time that you run out of time, you're marked ready as you stand, or your bath is drawn by lot, and you're warned. If you also run out of time at the next step that waits for you, you lose your seat and your cloth, just as if you'd quit. Only your own accepted `ready` or `dye` breaks the row, and every game begins with a clean slate.
@@ -91,7 +93,7 @@ The rules:
 
 ## What's only tested
 
-Reading commands, all the text and pictures, dealing motifs, seating and who chooses first in the next game, keeping tables apart, and slow or vanished clients. Random crowds come and go while a player reads at 10 kB/s, who has to keep up. On the wire, a test checks that each of five players, a player at another table and a visitor are sent the same bytes before the weaving, with and without the others' secret moves. Random runs compare who keeps a seat, which keys work, who is warned, who is woven and whose chart is shown with a plain model. They also compare dropping and coming back with staying, and each finished chart with the results. A script plays 80 full tables at once on the built server, and then has everyone walk away from 80 more. It also cuts off more players than either limit allows, and counts those who can come back.
+Reading commands, all the text and pictures, dealing motifs, seating and who chooses first in the next game, keeping tables apart, and slow or vanished clients. Random crowds come and go while a player reads at 10 kB/s, who has to keep up. Random stalls must never make an answer late. On the wire, a test checks that each of five players, a player at another table and a visitor are sent the same bytes before the weaving, with and without the others' secret moves. Random runs compare who keeps a seat, which keys work, who is warned, who is woven and whose chart is shown with a plain model. They also compare dropping and coming back with staying, and each finished chart with the results. A script plays 80 full tables at once on the built server, and then has everyone walk away from 80 more. It also cuts off more players than either limit allows, and counts those who can come back.
 
 ## What's checked as it runs
 

@@ -138,29 +138,51 @@ fn leave(table_name: Str, name: Str, id: GuestId) {
 
 // Runs until the server stops, and moves on each table that has waited too long for a player.
 pub fn keep_time() {
-  while tasks.sleep(1s) is :woke {
-    now = Clock.monotonic()
+  while stand_by(500ms) {
+    due_by = Clock.monotonic()
     overdue = shared_state.read(Shared, hall => {
-      hall.rooms.keys_where((_, room) => room.overstayer(now) is not none or room.is_overdue(now))
+      hall.rooms.keys_where(
+        (_, room) => room.overstayer(due_by) is not none or room.is_overdue(due_by)
+      )
     })
 
+    if overdue.is_empty() { continue }
+
+    // Even a stall that's too short to notice leaves answers unread, so let the connections run
+    // first. It could take up the whole of one sleep, but only of one.
+    for _ in 0..5 {
+      if not stand_by(40ms) { return }
+    }
+
     for table_name in overdue {
-      tasks.isolated(() => hurry(table_name)) catch why {
+      tasks.isolated(() => hurry(table_name, due_by)) catch why {
         Log.line("a table couldn't be hurried: {why}")
       }
     }
   }
 }
 
-fn hurry(table_name: Str) {
+// Sleeps, and returns false if the server is stopping. After a stall it sleeps on, since every
+// connection may have lines waiting.
+fn stand_by(time: Duration) -> Bool {
+  expected = Clock.monotonic() + time
+  if tasks.sleep(time) is not :woke { return false }
+  has_stalled = Clock.monotonic() - expected > 250ms
+  not has_stalled or tasks.sleep(1.5s) is :woke
+}
+
+// Ends only what was out of time at `due_by`, since answers to the rest may still be unread.
+fn hurry(table_name: Str, due_by: MonotonicTime) {
+  claim before Room.hurry(room, _, _) { room.is_overdue(due_by) }
+
   // Seats run out first, since a departure may begin a new step with the full time.
-  claim before Room.hurry(room, now, _) { room.overstayer(now) is none }
+  claim before Room.hurry(room, _, _) { room.overstayer(due_by) is none }
 
   shared_state.change(Shared, (hall, tx) => {
     edit room = hall.rooms.get_to_edit(table_name) else return  // Everyone may just have left.
     now = Clock.monotonic()
-    var unseated = room.expire_seats(now)
-    unseated += room.hurry(now, edit hall.lots)
+    var unseated = room.expire_seats(due_by, now)
+    if room.is_overdue(due_by) { unseated += room.hurry(now, edit hall.lots) }
     if room.is_empty() { hall.rooms.remove(table_name) }
     for guest in take unseated { hall.see_off(guest) }
     tx.wake_all(news_at(table_name))

@@ -17,7 +17,7 @@ fn second_deal(seed: Int, events: [Event]) -> Text {
         :play(is_ann, move) => if is_ann { ann.act(:play(move)) } else { bob.act(:play(move)) }
         :time_passes => {
           _ = tasks.sleep(1m)
-          hurry("attic")
+          hurry("attic", Clock.monotonic())
         }
         :visitor_is_refused => expect join("attic", "you", home) fails :name_is_you
       }
@@ -56,10 +56,10 @@ test "a table that everyone has dropped from is kept for a turn time, if it has 
   if is_playing { seats[0].act(:start) }
   seats.clear()
   _ = tasks.sleep(1m - 1ms)
-  hurry("attic")
+  hurry("attic", Clock.monotonic())
   expect table_count() == if is_playing { 1 } else { 0 }
   _ = tasks.sleep(1ms)
-  hurry("attic")
+  hurry("attic", Clock.monotonic())
   expect table_count() == 0
   expect shared_state.read(Shared, hall => {
     hall.tables_by_key.is_empty() and hall.last_outputs.is_empty() and hall.kept_seats.is_empty()
@@ -76,7 +76,7 @@ test "seats run out in the order of the drops, and before a step that's also out
   for position in [2, 0, 0] { _ = seats.remove(position) }
   _ = seats[0].take_output()
   _ = tasks.sleep(1m)
-  hurry("attic")
+  hurry("attic", Clock.monotonic())
   expect seats[0].take_output().text == """
     cy has left. At table attic: ann, bob, dee.
     Waiting for ann to choose the bath.
@@ -86,6 +86,29 @@ test "seats run out in the order of the drops, and before a step that's also out
     > Your turn to choose the bath: dye red, yellow or blue
 
     """
+}
+
+test "the clock ends only what was due when it looked, and the next step has the full time"
+    with Shared = new(1m, 1) {
+  var seats = ["ann", "bob", "cy"].map(name => join("attic", name, home))
+  seats[0].act(:start)
+  _ = tasks.sleep(1s)
+  _ = seats.remove(2)
+  _ = tasks.sleep(58s)
+  looked = Clock.monotonic()
+  _ = seats[0].take_output()
+
+  _ = tasks.sleep(30s)
+  hurry("attic", looked)
+  expect not seats[0].has_output()
+  hurry("attic", looked + 1s)
+  told = seats[0].take_output().text
+  expect told.count("has run out of time.") == 3 and not told.contains("has left")
+
+  _ = tasks.sleep(1m - 1ms)
+  hurry("attic", Clock.monotonic())
+  told_later = seats[0].take_output().text
+  expect told_later.starts_with("cy has left.") and not told_later.contains("out of time")
 }
 
 test "a seat that was given up has no hold on the next player of that name"
@@ -133,7 +156,7 @@ test "a table is forgotten once the clock has taken every seat" with Shared = ne
   for _ in 0..3 {
     expect table_count() == 1
     _ = tasks.sleep(1m)
-    hurry("attic")
+    hurry("attic", Clock.monotonic())
   }
 
   expect table_count() == 0
@@ -166,7 +189,7 @@ test "1,000 seats are kept, and another only once one of those is given back"
     seats.push(rejoin(games[0].1, home) else panic("the seat was kept"))
   } else {
     _ = tasks.sleep(1m)
-    hurry("table0")
+    hurry("table0", Clock.monotonic())
   }
 
   for (table_name, news) in [("loft", "bob is cut off."), ("shed", "bob has left.")] {
@@ -435,7 +458,7 @@ test "seats are kept and lost, and warnings given, as in a plain model" (seed: I
 
 fn let_time_pass(edit model: Model, seconds: Int) {
   _ = tasks.sleep(seconds * 1s)
-  hurry("attic")
+  hurry("attic", Clock.monotonic())
   model.pass(seconds)
 }
 

@@ -1664,3 +1664,18 @@ test "whenever the server stalls, and for however long, an answer that was in ti
     expect not heard.contains("ann has")
   })
 }
+
+test "the clock acts within a second, or holds off for under two after a stall" with scenarios {
+  with_turn_time("2s", () => {
+    _ = send("ann", "join ann")
+    wait(each(0..5) * 200ms)
+    bob = dial("join bob\nstart")
+    _ = read_until(bob, "> Bind")
+    began = Clock.monotonic()
+    has_stalled = each(false, true)
+    if has_stalled { main_host().pause(4s) }
+    _ = read_until(bob, "has run out of time.")
+    taken = Clock.monotonic() - began
+    expect if has_stalled { 5.5s < taken < 6s } else { 2s <= taken < 3s }
+  })
+}

@@ -491,14 +491,15 @@ spec fn dropped_before(a: Guest, b: Guest) -> Bool {
   a.link is :away(_, first) and b.link is :away(_, second) and first < second
 }
 
-// Returns the players who weren't back in time, and so have left.
-pub fn Room.expire_seats(edit self, now: MonotonicTime) -> List<Guest> {
-  claim before Room.leave(room, name, _) { room.overstayer(now) == name }
+// Returns the players whose seats had run out at `due_by`, and who have now left.
+pub fn Room.expire_seats(edit self, due_by: MonotonicTime, now: MonotonicTime) -> List<Guest> {
+  require due_by <= now
+  claim before Room.leave(room, name, _) { room.overstayer(due_by) == name }
   claim never uses Room.remove_guest except [Room.leave]
-  claim every guest in @guests { not has_overstayed(guest, now) }
+  claim every guest in @guests { not has_overstayed(guest, due_by) }
 
   var leavers = List<Guest>()
-  while @overstayer(now) is some(name) {
+  while @overstayer(due_by) is some(name) {
     leavers.push(@leave(name, now) else panic("an away player has a seat"))
   }
 

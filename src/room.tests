@@ -153,7 +153,7 @@ test "only choosing the first bath sends a player to the end of the line" (games
 fn Room.play_on(edit self, seconds: Int, idler: Str, edit now: MonotonicTime, edit rng: Rng) {
   for _ in 0..seconds {
     now += 1s
-    _ = @expire_seats(now)
+    _ = @expire_seats(now, now)
     _ = @hurry(now, edit rng)
     name = rng.choice(@guests.map(guest => guest.name)) else return
     thread = rng.below(6)
