@@ -1679,3 +1679,21 @@ test "the clock acts within a second, or holds off for under two after a stall" 
     expect if has_stalled { 5.5s < taken < 6s } else { 2s <= taken < 3s }
   })
 }
+
+test "a dyer is asked again when someone leaves, and gets no more time" with scenarios {
+  with_game(["ann", "bob", "cy"], key_of: "ann", (_, _) => {
+    _ = play("ann ready; bob ready")
+    asked = Clock.monotonic()
+    _ = play("cy ready; ann look; bob look")
+    wait_until(asked + 30s)
+    _ = send("cy", "quit")
+    left = "cy has left. At table main: ann, bob.\n"
+    expect receive("ann") == left + your_turn
+    expect receive("bob") == "{left}Waiting for ann to choose the bath.\n"
+
+    wait_until(asked + 58s)
+    expect receive("bob") == ""
+    wait_until(asked + 61s)
+    expect receive("bob").starts_with("ann has run out of time.")
+  })
+}
