@@ -483,6 +483,14 @@ fn expect_same_table(model: Model, seats: [Seat], keys: Map<Int, SeatKey>) {
     key = keys.get(model.line[at].key_number) else panic("it was sent")
     expect told.count("rejoin") == told.count(key.reminder())
     expect not told.contains("too late")
+
+    // A dyer who hears where the game stands is asked to choose, and nobody else is.
+    if model.is_dyeing()
+        and told.lines().last_where(line => line.contains("the bath")) is some(line) {
+      expect line.starts_with("> Your turn") == model.waits_for(at)
+    }
+
+    expect not told.contains("Waiting for {seat.name} to")
     expect told.count("twice in a row") == model.just_warned.count(name => name == seat.name)
     expect told.count("'s cloth") == model.just_woven.size
     for name in model.just_woven { expect told.contains("{name}'s cloth") }
