@@ -21,7 +21,7 @@ Each player connects with a line-by-line client, as in `nc 127.0.0.1 7000`. `--t
 Type `join ann`, or `join ann loft` for a table of your own. The name `you` is refused. Once everyone is seated, anyone types `start`, and five motifs go on offer. `look` shows your game, `help` has the rules and the mixing table, and `quit` leaves.
 
 1. **Tie.** You have six white threads, a to f, of 16 cells each. `tie a-c 5-6` binds a stretch of neighboring threads with one of your five cords, and `untie 1` frees a cord. Then type `ready`.
-2. **Dye.** One player types `dye red`, `dye yellow` or `dye blue`, but not the dye that was just used. Bound cells keep their color. The rest mix like paint, and all three dyes make black. Steps 1 and 2 repeat for at least four baths, until everyone has chosen equally often.
+2. **Dye.** One player types `dye red`, `dye yellow` or `dye blue`, but not the dye that was just used. Bound cells keep their color. The rest mix like paint, and all three dyes make black. If someone leaves meanwhile, the dyer is asked again, but gets no more time. Steps 1 and 2 repeat for at least four baths, until everyone has chosen equally often.
 3. **Shift.** The cords come off, and you get three slides, such as `slide b right 1`. The cloth is the middle 12 cells of the loom, and a thread can end up at most two cells from where it began. Then type `ready`.
 
 A motif shows if its figure is in one color that its ground lacks. It counts once, and double in its prized color. Where motifs overlap, the server picks the best set that shares no cell. The highest score wins.

@@ -432,8 +432,7 @@ test "a player who stops reading delays nobody, and loses their seat" with scena
     wait(1m)
     expect receive("ann") == "bob is cut off. Their seat is kept for 300s.\n"
     wait(5m)
-    expect receive("ann")
-      .ends_with("bob has left. At table main: ann.\nWaiting for ann to choose the bath.\n")
+    expect receive("ann").ends_with("bob has left. At table main: ann.\n{your_turn}")
     heard = heard_by("ann", "{on_time(["ann"], ["red", "blue", "red", "blue"])}; ann ready")
     expect heard.contains("Scores: ann 0.")
   })

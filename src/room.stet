@@ -650,8 +650,8 @@ fn Room.announce_progress(edit self, before: Step, now: MonotonicTime) {
 // What one player is told when the game has moved, but isn't over.
 fn news(game: Game, before: Step, name: Str) -> Text {
   seat = game.board.seat_of(name)
-  if step_of(game) == before { return screen.waiting(game.board) }
   if game.board.phase is :dyeing { return screen.prompt(game.board, seat) }
+  if step_of(game) == before { return screen.waiting(game.board) }
   screen.overview(game.board, seat, game.warp_of(seat))
 }
 
