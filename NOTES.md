@@ -1,7 +1,6 @@
 # Notes
 
 ## Open questions about the spec
-- **May `look NAME` show another player's threads during a game?** Its ticket says "anyone at their table" and "as they stand", but the spec has players bind in secret, and the ticket doesn't lift rule 5. So during a game it shows only your own, and anyone else's name is refused until the cloths are woven.
 - **What is a dyer told, whose `ready` comes just after the clock marked them ready?** A later step is waiting for them, but typing `ready` again wouldn't count for it. So they get the usual "You've already said that you're ready", and it counts as the one that's refused.
 - **What is one network address, on IPv6?** One client often has a great many, so all those in one /48 count as one toward the 100 kept seats.
 - **Is there one round of tying, or one before each bath?** With one, every cloth would have just two colors. So players may tie and untie before each bath, as ikat dyers do.
