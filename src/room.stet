@@ -519,6 +519,7 @@ pub fn Room.hurry(edit self, now: MonotonicTime, edit rng: Rng) -> List<Guest> {
 
   // It takes a seat only from someone who was warned, and is now late again.
   claim before Room.leave(_, name, _) { (old @warned).has(name) and is_awaited(old self, name) }
+  claim before Room.dismiss(_, name) { (old @warned).has(name) and is_awaited(old self, name) }
   claim never uses Room.remove_guest except [Room.leave]
 
   // It warns, and moves for, only those who were late.
@@ -537,7 +538,8 @@ pub fn Room.hurry(edit self, now: MonotonicTime, edit rng: Rng) -> List<Guest> {
 
     if not board.is_waiting_for(seat) { continue }
     if @warned.has(player.name) {
-      unseated.push(@unseat(player.name, now))
+      unseated.push(@dismiss(player.name))
+      @leave(player.name, now)
     } else {
       @time_out(player.name, late_move(board, edit rng), now)
       excused.push(player.name)
@@ -566,11 +568,11 @@ fn Room.warn(edit self, name: Str) {
   @tell(name, warning)
 }
 
-fn Room.unseat(edit self, name: Str, now: MonotonicTime) -> Guest {
+// Tells a player, and the others, why they're about to leave. Returns the guest as they go.
+fn Room.dismiss(edit self, name: Str) -> Guest {
   @guest(name).outbox.close(late_notice)
   guest = @guest(name)
   @tell_everyone("{name} has run out of time.")
-  @leave(name, now)
   guest
 }
 

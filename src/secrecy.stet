@@ -93,8 +93,13 @@ fn Twins.start(edit self, name: Str, now: MonotonicTime) {
 fn Twins.ready(edit self, name: Str, now: MonotonicTime) {
   proved require not is_last_to_finish(@a, name)
 
+  prove @a.has_missed_step(name, now) == @b.has_missed_step(name, now)
   @a.act(name, :play(:ready), now, edit @rng_a)
   @b.act(name, :play(:ready), now, edit @rng_b)
+  prove (@a.game is none) == (@b.game is none)
+  prove if @a.game is some(x) and @b.game is some(y) { x.board == y.board }
+  prove if @a.game is some(x) and @b.game is some(y) { games_look_alike(x, y, @viewer) }
+  prove sit_alike(@a.guests, @b.guests, @viewer)
 }
 
 fn Twins.dye(edit self, name: Str, dye: Dye, now: MonotonicTime) {
@@ -229,13 +234,12 @@ pub fn Twins.leave(edit self, name: Str, now: MonotonicTime) {
   @b.leave(name, now)
 }
 
-// These four are the steps of `Room.hurry`, which chooses them from the board, the warnings and
-// the generator.
-pub fn Twins.unseat(edit self, name: Str, now: MonotonicTime) -> Bool {
-  proved require not is_last_to_finish(@a, name)
+// These four and `leave` are the steps of `Room.hurry`, which chooses them from the board, the
+// warnings and the generator.
+pub fn Twins.dismiss(edit self, name: Str) -> Bool {
   claim result
 
-  last_output(@a.unseat(name, now), @viewer) == last_output(@b.unseat(name, now), @viewer)
+  last_output(@a.dismiss(name), @viewer) == last_output(@b.dismiss(name), @viewer)
 }
 
 pub fn Twins.warn(edit self, name: Str) {
