@@ -70,12 +70,12 @@ These gaps apply to all of the rules below:
 
 - The proofs don't rule out a panic, which would undo that one change to a table.
 - Baths, moves, weaving, scores and turns are proved one move at a time. It's only tested that a table keeps each move's result, takes out a player who leaves, and announces the results that were worked out.
-- The clock is proved never to act early. It's only tested that it does act, by ending a step or taking back an away player's seat once the time is up.
+- The clock is proved never to act early. It's only tested that it does act, by ending a step or taking back an away player's seat once the time is up, and that it lets waiting lines in first.
 
 The rules:
 
 - **Baths.** Every player's bound cells keep their color, and every exposed cell changes by the one mixing table, which adds that bath's dye and no other. No other move changes a color.
-- **Moves.** A move is accepted exactly when the rules allow it, and a refused one changes nothing in the game. Tying and untying come before a bath, sliding comes after the last one, and none of them after saying that you're ready. Each does to your threads just what you asked. A table plays it in the seat that has your name. `start` and `look` never change a game that's under way.
+- **Moves.** Apart from a late `ready` (see below), a move is accepted exactly when the rules allow it, and a refused one changes nothing in the game. Tying and untying come before a bath, sliding comes after the last one, and none of them after saying that you're ready. Each does to your threads just what you asked. A table plays it in the seat that has your name. `start` and `look` never change a game that's under way.
 - **Weaving.** Each row of a cloth is an unbroken run of its thread, in the order that it was dyed, and as far along as it was slid.
 - **Scores.** Every motif that counts is on offer and really shows in your cloth. No cell counts toward two motifs, no motif counts twice, and no other such choice in that cloth scores more. The winners are just those whom nobody outscores. The shapes' pictures and points are taken as src/motif.stet gives them.
 - **Turns.** Only the player whose turn it is can choose a bath, and only once everyone is ready. The turn then passes to the next seat, and everyone has to get ready again.
@@ -87,6 +87,7 @@ The rules:
   - Between games, any line keeps a seat from a visitor, so the others may learn that you typed something.
   - It says nothing of how long a reply takes, or of when a player who has stopped reading is dropped. Both can vary with what that player was shown.
 - **The clock.** Each step gets the full time when it begins, and no command, departure, drop or return during it buys more. If the dyer leaves while choosing, the next dyer's turn is a new step. Nobody is hurried before the step's time is up, and the clock never ties, unties or slides for anyone.
+- **A late `ready`.** The table notes when the clock marks you ready. For five seconds from then, your `ready` changes neither the game nor the warnings. Any `ready` of yours ends that, so the next is judged as usual. That nothing else but a new game ends it, and what you're told, are only tested.
 - **Losing a seat to the clock.** A step that's out of time unseats only a player whom it was waiting for, and who has a warning from this game. It gives a warning only to someone who was late, and queues its text for them. Your own accepted `ready` or `dye` takes back your warning, and no other command, departure, drop or return does. That every late player is in fact warned or unseated, and that an unseated player isn't woven, are only tested.
 - **Losing a seat to a visitor.** A visitor's `join` is accepted exactly when their name is allowed and free, no game is under way, and there's room or someone has been silent for twice the turn time. Nobody is unseated during a game, while there's room, or before they've been silent that long, and a refused visitor changes nothing at the table. The one who goes has been silent longest, or is nearest the front of those who are level. Sitting down, coming back and the end of a game each start your silence again. It's only tested that every line but a blank one does so too, `look` included.
 - **Being away.** When your seat is kept after a drop, it's kept for one turn time. Neither that drop nor your return changes the game, the order of the seats, the keys or anyone else's connection. Seats run out in the order of the drops, and before any step that's also out of time. An accepted `start` removes just those who are away, and leaves at least two. Which drops keep a seat, the limits of 100 and 1,000, and that the game treats an away player like one who types nothing, are only tested.
@@ -95,7 +96,7 @@ The rules:
 
 ## What's only tested
 
-Reading commands, all the text and pictures, dealing motifs, seating and who chooses first in the next game, keeping tables apart, and slow or vanished clients. Random crowds come and go while a player reads at 10 kB/s, who has to keep up. Random stalls must never make an answer late. On the wire, a test checks that each of five players, a player at another table and a visitor are sent the same bytes before the weaving, with and without the others' secret moves. Random runs compare who keeps a seat, which keys work, who is warned, who is woven and whose chart is shown with a plain model. They also compare dropping and coming back with staying, and each finished chart with the results. A script plays 80 full tables at once on the built server, and then has everyone walk away from 80 more. It also cuts off more players than either limit allows, and counts those who can come back.
+Reading commands, all the text and pictures, dealing motifs, seating and who chooses first in the next game, keeping tables apart, and slow or vanished clients. Random crowds come and go while a player reads at 10 kB/s, who has to keep up. Random stalls must never make an answer late. On the wire, a test checks that each of five players, a player at another table and a visitor are sent the same bytes before the weaving, with and without the others' secret moves. Random runs compare who keeps a seat, which keys work, who is warned, whose `ready` is too late, who is asked to dye, who is woven and whose chart is shown with a plain model. They also compare dropping and coming back with staying, and each finished chart with the results. A script plays 80 full tables at once on the built server, and then has everyone walk away from 80 more. It also cuts off more players than either limit allows, and counts those who can come back.
 
 ## What's checked as it runs
 
