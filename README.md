@@ -100,4 +100,4 @@ Reading commands, all the text and pictures, dealing motifs, seating and who cho
 
 ## What's checked as it runs
 
-Numbers that name a thread, a cell or a cord are in range, a game starts with two to five players, whoever acts at a table has a seat there, and so does each key that the server knows. A command that broke one of these would end just its own connection.
+Numbers that name a thread, a cell or a cord are in range, a game starts with two to five players, whoever acts at a table has a seat there, and so does each key that the server knows. A command that broke one of these would end just its own connection. The clock checks that the time by which it judges a kept seat isn't in the future.
