@@ -62,6 +62,8 @@ You also give up your seat if you `quit`, if you aren't back in time, if you're 
 - **Coming and going.** A table answers 20 arrivals in any five seconds at once, counting both `join` and `rejoin`. Each further one gets their seat, but waits a quarter of a second for the answer, and can't leave until then. Nobody is refused for it, and no news is skipped. That keeps such news under 7 kB/s, so it can't cut off a player who reads at 10 kB/s. A player who stops reading is still disconnected.
 - **Kept seats.** The server keeps at most 1,000 seats for away players, and at most 100 for any one network address (for IPv6, one /48). A seat counts against the address of the connection that dropped, for as long as it's kept. A drop beyond either limit gives up the seat at once.
 - **Connections.** A server that's full turns away every new connection, even that of a player with a key.
+- **A late `ready`.** The five seconds run until the server reads the line. A `ready` that's sent within them, but is held up past them by a stall, counts for the next step.
+- **Stalls.** If the server wakes to a backlog that takes longer to read than the clock holds off, a player who answered in time can still be late.
 - **Unfinished lines.** A player who leaves a line unfinished for ten minutes is disconnected. The ten minutes count from that line's latest byte.
 
 ## What's proved
