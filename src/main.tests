@@ -1,5 +1,4 @@
-// These tests run the real main on a simulated network and clock, so a wait takes no time and a
-// race can be repeated.
+// Tests of the whole server, through its connections.
 import fake_net
 import net
 import tasks
@@ -7,22 +6,23 @@ import server/scenarios {
   checkpoint, close, main_host, send_sigterm, start, wait, write_bytes, write_bytes_until,
 }
 import ./helpers { key_in, without_own_key }
-
-fn with_server(scenario: fn()) {
-  scenarios.run(main, settings: ["--listen", "127.0.0.1:8090", "--seed", "1"], scenario)
+import ./scenes/client {
+  come_and_go, dial, hang_up, last_words, read_until, receive, rejoin, send, wait_until,
 }
+import ./scenes/messages {
+  already_ready, cut_off, idle_goodbye, invitation, lost_to_clock, lost_to_visitor, no_chart,
+  no_room, no_such_key, not_a_command, not_at_table, ready_missed_step, reminder, still_secret,
+  taken_over, warning, your_turn,
+}
+import ./scenes/script { all_say, five_players, four_baths, heard_by, on_time, play }
 
-fn with_turn_time(turn_time: Str, scenario: fn()) {
-  settings = ["--listen", "127.0.0.1:8090", "--seed", "1", "--turn-time", turn_time]
+// Runs the real main on a simulated network and clock, so a wait takes no time and a race can be
+// repeated. With no turn time, the server uses its default of five minutes.
+pub fn with_server(turn_time: Str? = none, scenario: fn()) {
+  var settings: List<Str> = ["--listen", "127.0.0.1:8090", "--seed", "1"]
+  if turn_time is some(time) { settings += ["--turn-time", time] }
   scenarios.run(main, settings: settings, scenario)
 }
-
-// Sends a line on the named connection, which stays open, and returns what arrives.
-fn send(connection: Str, line: Str) -> Text {
-  write_bytes(connection, "{line}\n", 1s).bytes().utf8_lossy()
-}
-
-fn receive(connection: Str) -> Text { write_bytes(connection, "", 1s).bytes().utf8_lossy() }
 
 test "players at a table see each other come and go, and other tables don't" with scenarios {
   with_server(() => {
@@ -63,7 +63,7 @@ test "a stranger's bad line closes the connection, and a player's doesn't" with 
     expect reply.is_closed() and not reply.bytes().contains("sits down")
 
     _ = send("ann", "join ann")
-    expect send("ann", "knit") == "! That isn't a command. Type: help\n"
+    expect send("ann", "knit") == not_a_command
     expect send("ann", "x".repeat(5000)) == "! That line is too long.\n"
     expect send("ann", "\njoin bob") == "! You already have a seat.\n"
   })
@@ -72,7 +72,7 @@ test "a stranger's bad line closes the connection, and a player's doesn't" with 
 test "a visitor who has typed a command, even badly, may then mistype" with scenarios {
   with_server(() => {
     expect not write_bytes("ann", "\n{each("help", "join", "start")}\n", 1s).is_closed()
-    expect send("ann", "knit") == "! That isn't a command. Type: help\n"
+    expect send("ann", "knit") == not_a_command
     expect send("ann", "quit") == "Goodbye.\n"
   })
 }
@@ -91,7 +91,7 @@ test "a silent visitor is sent away, and a seated player may wait" with scenario
     _ = send("ann", "join ann")
     expect receive("visitor").starts_with("Welcome")
     wait(15m)
-    expect receive("visitor") == "! You've been silent for too long. Goodbye.\n"
+    expect receive("visitor") == idle_goodbye
     expect send("ann", "quit") == "Goodbye.\n"
   })
 }
@@ -105,7 +105,7 @@ test "a player has ten minutes to finish a line, and hears the news meanwhile" w
     expect receive("ann").starts_with("bob sits down.")
     wait(2m)
     expect receive("bob") == "ann has left. At table main: bob.\n"
-    expect receive("ann") == "! You've been silent for too long. Goodbye.\n"
+    expect receive("ann") == idle_goodbye
   })
 }
 
@@ -119,29 +119,7 @@ test "a shutdown tells the players, and doesn't wait for them" with scenarios {
   })
 }
 
-// Plays lines such as "ann tie a 1", and returns all that each player was sent. With the tests'
-// seed, the first offer has a red chevron, a yellow eye, an hourglass, a hook and an arrow.
-fn play(script: Str) -> Map<Text, Text> {
-  var heard = Map<Text, Text>()
-  for step in script.lines().flat_map(line => line.split(';').list()) {
-    (name, line) = step.trim().cut(' ')
-    heard.get_or_insert(name, "").add(send(name, line else panic("a step needs a command")))
-  }
-
-  for name in heard.keys() { heard.get_or_insert(name, "").add(receive(name)) }
-  heard
-}
-
-fn heard_by(name: Str, script: Str) -> Text { play(script).get(name) else panic("no such player") }
-
 const opening = "ann join ann; bob join bob; ann start"
-
-fn all_say(names: [Str], line: Str) -> Text { names.map(name => "{name} {line}").join(";") }
-
-// Everyone gets ready for each bath and asks for its dye, and all but the dyer are refused.
-fn on_time(names: [Str], dyes: [Str]) -> Text {
-  dyes.map(dye => "{all_say(names, "ready")};{all_say(names, "dye {dye}")}").join(";")
-}
 
 // Ann saves an eye for the yellow bath and a chevron from all but the red. Bob ties one hook.
 const busy_game = """
@@ -182,13 +160,11 @@ test "what bob hears before the weaving doesn't depend on ann's secret moves" wi
   })
 }
 
-const full_table: [Str] = ["ann", "bob", "cy", "dee", "eve"]
-
 // Each of the busy players makes these moves, with their own thread in place of `_`. Then they
 // look, and are refused twice.
 fn secret_steps(busy: [Str], lines: [Str]) -> List<Text> {
   busy.flat_map(name => {
-    thread = "abcde".char_list()[full_table.find(name) else panic("no such player")]
+    thread = "abcde".char_list()[five_players.find(name) else panic("no such player")]
     (lines + ["look", "untie 5", "knit"]).map(line => "{name} {line.replace("_", "{thread}")}")
   })
 }
@@ -197,12 +173,12 @@ fn secret_steps(busy: [Str], lines: [Str]) -> List<Text> {
 // while tying, one runs out of time, and one vanishes while sliding. Fay sits at another table, and
 // Gus comes too late.
 fn heard_at_full_table(viewer: Str, busy: [Str]) -> Text {
-  others = full_table.filter(name => name != viewer)
+  others = five_players.filter(name => name != viewer)
   (quitter, vanisher, sleeper) = (others[0], others[1], others[2])
-  staying = full_table.filter(name => name != quitter)
+  staying = five_players.filter(name => name != quitter)
   still_busy = busy.filter(name => name != quitter)
   var heard = ""
-  act(edit heard, viewer, full_table.map(name => "{name} join {name}") + ["fay join fay loft"])
+  act(edit heard, viewer, five_players.map(name => "{name} join {name}") + ["fay join fay loft"])
   act(edit heard, viewer, ["ann start", "gus join gus"])
   act(edit heard, viewer, secret_steps(busy, ["tie _ 3-9", "tie _ 12"]) + ["{quitter} quit"])
 
@@ -217,8 +193,8 @@ fn heard_at_full_table(viewer: Str, busy: [Str]) -> Text {
   act(edit heard, viewer, secret_steps(still_busy, ["slide _ left", "slide _ left 4"]))
   close(vanisher)
   act(edit heard, viewer, ["{sleeper} ready", "{viewer} look", "{viewer} help"])
-  act(edit heard, viewer, full_table.map(name => "{viewer} look {name}"))
-  for name in full_table.filter(name => name != vanisher) + ["fay", "gus"] { close(name) }
+  act(edit heard, viewer, five_players.map(name => "{viewer} look {name}"))
+  for name in five_players.filter(name => name != vanisher) + ["fay", "gus"] { close(name) }
   if viewer == "gus" { heard } else { without_own_key(heard) }
 }
 
@@ -228,10 +204,9 @@ fn act(edit heard: Text, viewer: Str, steps: [Text]) {
 
 test "at a full table, nobody's secret moves change what anyone else is sent" with scenarios {
   viewer = each("ann", "bob", "cy", "dee", "eve", "fay", "gus")
-  settings = ["--listen", "127.0.0.1:8090", "--seed", "1", "--turn-time", "30s"]
-  scenarios.run(main, settings: settings, () => {
-    heard = heard_at_full_table(viewer, full_table)
-    if full_table.has(viewer) {
+  with_server(turn_time: "30s", () => {
+    heard = heard_at_full_table(viewer, five_players)
+    if five_players.has(viewer) {
       expect heard.count("has left.") == 1 and heard.count("is cut off.") == 1
       expect heard.count("has run out of time.") == 1
       expect heard.contains("Slides left: 2.") and not heard.contains("The cloths are woven.")
@@ -239,7 +214,7 @@ test "at a full table, nobody's secret moves change what anyone else is sent" wi
 
     send_sigterm()
     start([])
-    expect heard_at_full_table(viewer, full_table.filter(name => name == viewer)) == heard
+    expect heard_at_full_table(viewer, five_players.filter(name => name == viewer)) == heard
   })
 }
 
@@ -265,7 +240,7 @@ test "when the dyer leaves the next player chooses, and the last one may finish"
   with_server(() => {
     _ = play("ann join ann; bob join bob; cy join cy; ann start; ann ready; bob ready; cy ready")
     _ = send("ann", "quit")
-    expect receive("bob").ends_with("> Your turn to choose the bath: dye red, yellow or blue\n")
+    expect receive("bob").ends_with(your_turn)
     expect receive("cy").ends_with("Waiting for bob to choose the bath.\n")
 
     _ = send("cy", "quit")
@@ -310,9 +285,6 @@ test "players who all start, get ready and choose at once cause one bath" with s
   })
 }
 
-const warning = "If you run out of time twice in a row, you'll lose your seat.\n"
-const too_late = "! You've lost your seat, because you ran out of time twice in a row.\n"
-
 test "a late player keeps their ties, and a late dyer's bath is drawn" with scenarios {
   with_server(() => {
     _ = play("{opening}; bob tie a 1")
@@ -322,7 +294,7 @@ test "a late player keeps their ties, and a late dyer's bath is drawn" with scen
     expect receive("ann") == ""
     wait(15s)
     late = "bob has run out of time.\nbob is ready.\n"
-    expect receive("ann") == "{late}> Your turn to choose the bath: dye red, yellow or blue\n"
+    expect receive("ann") == "{late}{your_turn}"
     expect receive("bob") == "{late}Waiting for ann to choose the bath.\n{warning}"
 
     wait(4m)
@@ -346,7 +318,7 @@ test "nothing that's typed during a step, and nobody's leaving, puts off its end
 }
 
 test "every table is kept to time, in its second game too" with scenarios {
-  with_turn_time("1m", () => {
+  with_server(turn_time: "1m", () => {
     tables = ["attic", "loft", "shed"]
     players: [Str] = ["attic1", "attic2", "loft1", "loft2", "shed1", "shed2"]
     for name in tables { _ = play("{name}1 join ann {name}; {name}2 join bob {name}") }
@@ -371,10 +343,10 @@ test "a game ends even if nobody moves, and then the table is free" with scenari
     for name in ["ann", "bob"] { expect receive(name).ends_with(warning) }
 
     wait(5m)
-    expect last_words("ann") == too_late
-    expect receive("bob").ends_with("> Your turn to choose the bath: dye red, yellow or blue\n")
+    expect last_words("ann") == lost_to_clock
+    expect receive("bob").ends_with(your_turn)
     wait(5m)
-    expect last_words("bob") == too_late
+    expect last_words("bob") == lost_to_clock
 
     expect send("cy", "join cy").contains("At table main: cy.")
     wait(1h)
@@ -453,26 +425,14 @@ test "a player who falls too far behind is told so, and loses their seat" with s
   })
 }
 
-// Returns what's left to read on a connection that the server has closed.
-fn last_words(connection: Str) -> Text {
-  reply = write_bytes(connection, "", 1s)
-  expect reply.is_closed()
-  reply.bytes().utf8_lossy()
-}
-
 const five_sit_down = "ann join ann; bob join bob; cy join cy; dee join dee; eve join eve"
-const table_full = "! That table is full. Try another: join NAME TABLE\n"
-const gave_way = "! You've been silent for a long time, and a visitor needed your seat.\n"
-const invitation = "> When everyone is here, type: start\n"
-
-fn reminder(key: Str) -> Text { "If you're cut off, connect again and type: rejoin {key}\n" }
 
 test "a full table makes room, by unseating whoever has been silent longest" with scenarios {
-  with_turn_time("1m", () => {
+  with_server(turn_time: "1m", () => {
     _ = play(five_sit_down)
     wait(85s)
     _ = play("ann look; bob look; eve look")
-    expect send("fay", "join fay").ends_with(table_full)
+    expect send("fay", "join fay").ends_with(no_room)
 
     wait(1m)
     expect send("fay", "join {each("eve", "cy")}")
@@ -484,18 +444,18 @@ test "a full table makes room, by unseating whoever has been silent longest" wit
     fay_arrives = "cy has left. At table main: ann, bob, dee, eve.\n{fay_sits}{invitation}"
     expect without_own_key(send("fay", "join fay")) == fay_sits + reminder("KEY") + invitation
     expect receive("ann") == fay_arrives
-    expect last_words("cy") == gave_way
+    expect last_words("cy") == lost_to_visitor
 
     expect send("gus", "join gus").contains("At table main: ann, bob, eve, fay, gus.")
-    expect last_words("dee") == fay_arrives + gave_way
-    expect send("hal", "join hal").ends_with(table_full)
+    expect last_words("dee") == fay_arrives + lost_to_visitor
+    expect send("hal", "join hal").ends_with(no_room)
   })
 }
 
 test "any line but a blank one breaks a silence" with scenarios {
   too_long = "x".repeat(300)
   line = each("look", "look bob", "help", "ready", "tie", "knit", "join ann", too_long, "", " \r")
-  with_turn_time("1m", () => {
+  with_server(turn_time: "1m", () => {
     _ = play(five_sit_down)
     wait(2m)
     _ = send("ann", line)
@@ -505,7 +465,7 @@ test "any line but a blank one breaks a silence" with scenarios {
 }
 
 test "nobody is unseated while the table has room, or during a game" with scenarios {
-  with_turn_time("1m", () => {
+  with_server(turn_time: "1m", () => {
     _ = play("ann join ann; bob join bob; cy join cy; dee join dee")
     wait(1h)
     expect send("eve", "join eve").contains("At table main: ann, bob, cy, dee, eve.")
@@ -516,14 +476,14 @@ test "nobody is unseated while the table has room, or during a game" with scenar
 }
 
 test "silence starts again when a game ends, whatever was typed during it" with scenarios {
-  with_turn_time("1m", () => {
+  with_server(turn_time: "1m", () => {
     _ = play("{five_sit_down}; ann start")
-    _ = play(on_time(full_table, ["red", "blue", "red", "blue", "red"]))
+    _ = play(on_time(five_players, ["red", "blue", "red", "blue", "red"]))
     _ = play("ann ready; cy ready; dee ready; eve ready; bob slide a left")
     wait(1m)
     expect receive("ann").contains("The cloths are woven.")
     wait(105s)
-    expect send("fay", "join fay").ends_with(table_full)
+    expect send("fay", "join fay").ends_with(no_room)
 
     // They're all level, and Ann went to the end of the line for choosing the first bath.
     wait(15s)
@@ -532,24 +492,24 @@ test "silence starts again when a game ends, whatever was typed during it" with 
 }
 
 test "of visitors who come at once, one sits down for each silent player" with scenarios {
-  with_turn_time("1m", () => {
+  with_server(turn_time: "1m", () => {
     _ = play(five_sit_down)
     wait(2m)
     _ = play("ann look; cy look; eve look")
     replies = simulate(only: [], () => tasks.map_index(4, i => send("p{i}", "join p{i}")))
     expect replies.count(reply => reply.contains("sits down")) == 2
-    expect replies.count(reply => reply.ends_with(table_full)) == 2
-    for name in ["bob", "dee"] { expect last_words(name).ends_with(gave_way) }
+    expect replies.count(reply => reply.ends_with(no_room)) == 2
+    for name in ["bob", "dee"] { expect last_words(name).ends_with(lost_to_visitor) }
   })
 }
 
 test "a player who loses their seat partway through a line is told at once" with scenarios {
-  with_turn_time("1m", () => {
+  with_server(turn_time: "1m", () => {
     _ = play(five_sit_down)
     _ = write_bytes("ann", "x".repeat(each(3, 256, 257, 5000)), 1s)
     wait(2m)
     _ = send("fay", "join fay")
-    expect last_words("ann") == gave_way
+    expect last_words("ann") == lost_to_visitor
   })
 }
 
@@ -558,14 +518,13 @@ test "no part of a line that's too long is a command, and it has to end" with sc
     _ = send("ann", "join ann")
     padding = " ".repeat(each(257, 258, 5000))
     _ = write_bytes("ann", padding, 1s)
-    expect send("ann", "quit\nknit")
-      == "! That line is too long.\n! That isn't a command. Type: help\n"
+    expect send("ann", "quit\nknit") == "! That line is too long.\n{not_a_command}"
 
     _ = write_bytes("ann", padding, 1s)
     wait(9m)
     expect receive("ann") == ""
     wait(2m)
-    expect last_words("ann") == "! You've been silent for too long. Goodbye.\n"
+    expect last_words("ann") == idle_goodbye
   })
 }
 
@@ -582,7 +541,7 @@ fn heard_as_bob_goes(lines: [Str]) -> Text {
   wait(5m - 5s)
   expect receive("ann") == ""
   wait(5s)
-  expect last_words("bob") == too_late
+  expect last_words("bob") == lost_to_clock
   receive("ann")
 }
 
@@ -641,8 +600,8 @@ test "a dyer who loses their seat has no bath drawn, and the next has the full t
   with_server(() => {
     _ = play("{three_start}; bob ready; cy ready")
     wait(10m)
-    expect last_words("ann").ends_with(warning + too_late)
-    expect receive("bob").ends_with("> Your turn to choose the bath: dye red, yellow or blue\n")
+    expect last_words("ann").ends_with(warning + lost_to_clock)
+    expect receive("bob").ends_with(your_turn)
     expect send("bob", "look").contains("Baths: (bob) (cy) (bob) (cy) (bob) (cy)\n")
 
     wait(4m + 50s)
@@ -670,7 +629,7 @@ test "a player who loses their seat at the last step isn't woven, wherever they 
       ""
     }
 
-    expect last_words(goer).ends_with("Waiting for ann, bob.\n{meanwhile}{too_late}")
+    expect last_words(goer).ends_with("Waiting for ann, bob.\n{meanwhile}{lost_to_clock}")
     ending = receive(stayer)
     expect ending.count("'s cloth") == 2 and ending.contains("Scores: {stayer} 0, cy 0.")
     expect not ending.contains(warning)
@@ -683,7 +642,7 @@ test "a player who loses their seat at the last step isn't woven, wherever they 
 }
 
 test "a name is free at once, even if its old connection is stuck and ends later" with scenarios {
-  with_turn_time("5s", () => {
+  with_server(turn_time: "5s", () => {
     block_bob()
     _ = send("ann", "start\nready")
     wait(6s)
@@ -694,7 +653,7 @@ test "a name is free at once, even if its old connection is stuck and ends later
     expect send("newcomer", "join bob").contains("At table main: ann, bob.")
 
     if each(false, true) {
-      expect send("bob", "start\nquit").ends_with(too_late)
+      expect send("bob", "start\nquit").ends_with(lost_to_clock)
       close("bob")
     }
 
@@ -703,8 +662,6 @@ test "a name is free at once, even if its old connection is stuck and ends later
     expect send("newcomer", "look").starts_with("At table main: ann, bob.")
   })
 }
-
-const four_baths: [Str] = ["red", "blue", "red", "blue"]
 
 test "a player alone is sent their key, on sitting down and as each game starts" with scenarios {
   with_server(() => {
@@ -737,22 +694,13 @@ test "a seed deals the motifs that it always has, but never the same key" with s
   })
 }
 
-const no_such_key = "! That key opens no seat. Type rejoin and your key, or: join NAME\n"
-const replaced = "! Another connection has taken over your seat, with your key.\n"
-
 // Seats these players in order, has the first start a game, and returns this player's key.
 fn start_game(names: [Str], key_of: Str) -> Text {
   key_in(heard_by(key_of, "{names.map(name => "{name} join {name}").join(";")}; {names[0]} start"))
 }
 
-// Opens a connection, and returns what it's sent after the server's greeting.
-fn rejoin(connection: Str, key: Str) -> Text {
-  _ = receive(connection)
-  send(connection, "rejoin {key}")
-}
-
 test "a key takes over a seat that's still connected, and the others hear nothing" with scenarios {
-  with_turn_time("1m", () => {
+  with_server(turn_time: "1m", () => {
     key = start_game(["ann", "bob"], key_of: "bob")
     _ = play(on_time(["ann", "bob"], four_baths))
     _ = send("bob", "slide b right 1")
@@ -762,7 +710,7 @@ test "a key takes over a seat that's still connected, and the others hear nothin
     for (former, next) in [("bob", "bob2"), ("bob2", "bob3")] {
       expect rejoin(next, key) == "Welcome back, bob.\n{view}"
       reply = write_bytes(former, each("", "slide b left 1\nready\n", "quit\n"), 1s)
-      expect reply.is_closed() and reply.bytes() == replaced.bytes
+      expect reply.is_closed() and reply.bytes() == taken_over.bytes
       close(former)
       expect send(next, "look") == view
       expect receive("ann") == ""
@@ -779,18 +727,18 @@ test "of connections that use one key at once, one is left with the seat" with s
 
     // Reading from a connection that's known to be closed would open a new one.
     endings = List.filled_by(4, i => {
-      if heard[i].ends_with(replaced) { heard[i] } else { heard[i] + receive("p{i}") }
+      if heard[i].ends_with(taken_over) { heard[i] } else { heard[i] + receive("p{i}") }
     })
 
     expect endings.all(text => text.contains("Welcome back, bob."))
-    expect endings.count(text => text.ends_with(replaced)) == 3
-    expect last_words("bob") == replaced
+    expect endings.count(text => text.ends_with(taken_over)) == 3
+    expect last_words("bob") == taken_over
     expect receive("ann") == ""
   })
 }
 
 test "a key opens its own seat at a full table, and coming back breaks a silence" with scenarios {
-  with_turn_time("1m", () => {
+  with_server(turn_time: "1m", () => {
     _ = send("namesake", "join ann loft")
     key = key_in(heard_by("ann", five_sit_down))
     wait(2m)
@@ -833,7 +781,7 @@ test "a key ends with its seat, and the next seat of that name has a new one" wi
 // Starts a game with a turn time of a minute. The scenario is given one player's key, and the time
 // of `start`.
 fn with_game(names: [Str], key_of: Str, scenario: fn(Str, MonotonicTime)) {
-  with_turn_time("1m", () => {
+  with_server(turn_time: "1m", () => {
     key = key_in(heard_by(key_of, names.map(name => "{name} join {name}").join(";")))
     started = Clock.monotonic()
     _ = play(all_say(names[..1], "start"))
@@ -841,13 +789,6 @@ fn with_game(names: [Str], key_of: Str, scenario: fn(Str, MonotonicTime)) {
     scenario(key, started)
   })
 }
-
-fn wait_until(time: MonotonicTime) {
-  expect Clock.monotonic() <= time
-  wait(time - Clock.monotonic())
-}
-
-fn cut_off(name: Str) -> Text { "{name} is cut off. Their seat is kept for 60s.\n" }
 
 test "a player who is cut off comes back to their ties, and has been in the bath" with scenarios {
   with_game(["ann", "bob"], key_of: "bob", (key, _) => {
@@ -891,20 +832,20 @@ test "an away player can be late, and leaves if they aren't back in time" with s
 }
 
 test "coming back repeats a warning, but doesn't break the row or add time" with scenarios {
-  with_game(full_table, key_of: "eve", (key, started) => {
+  with_game(five_players, key_of: "eve", (key, started) => {
     wait_until(started + 50s)
     close("eve")
     wait_until(started + 62s)
-    for name in full_table[..4] { expect receive(name).ends_with(warning) }
+    for name in five_players[..4] { expect receive(name).ends_with(warning) }
 
     wait_until(started + 70s)
-    _ = play("ann dye red; {all_say(full_table[..4], "ready")}")
+    _ = play("ann dye red; {all_say(five_players[..4], "ready")}")
     wait_until(started + 90s)
     expect rejoin("eve", key) == "Welcome back, eve.\n{send("eve", "look")}{warning}"
     wait_until(started + 128s)
     expect receive("eve") == ""
     wait_until(started + 132s)
-    expect last_words("eve") == too_late
+    expect last_words("eve") == lost_to_clock
     expect rejoin("eve", key) == no_such_key
   })
 }
@@ -927,7 +868,7 @@ test "a game goes on while everyone is away, and the table is free if nobody ret
       expect receive("bob")
         == "ann has run out of time.\nann is ready.\nWaiting for ann to choose the bath.\n"
       wait_until(started + 72s)
-      expect receive("bob").ends_with("> Your turn to choose the bath: dye red, yellow or blue\n")
+      expect receive("bob").ends_with(your_turn)
     } else {
       wait_until(started + 85s)
       expect send("cy", "join cy").starts_with("cy sits down. At table main: cy.")
@@ -951,7 +892,7 @@ test "each drop gets a full turn time" with scenarios {
 }
 
 test "a player who is disconnected for an unfinished line may come back" with scenarios {
-  with_turn_time("1h", () => {
+  with_server(turn_time: "1h", () => {
     key = start_game(["ann", "bob"], key_of: "bob")
     _ = write_bytes("bob", "rea", 1s)
     wait(11m)
@@ -965,7 +906,7 @@ test "a connection that's stuck when its seat is taken over can end without harm
     key = block_bob()
     _ = send("ann", "start")
     expect rejoin("bob2", key).starts_with("Welcome back, bob.")
-    if each(false, true) { expect send("bob", "ready\nquit").ends_with(replaced) }
+    if each(false, true) { expect send("bob", "ready\nquit").ends_with(taken_over) }
     wait(2m)
     expect receive("ann") == ""
     expect send("bob2", "ready").starts_with("bob is ready.")
@@ -1095,10 +1036,6 @@ test "a player who connects again is told how to come back" with scenarios {
     }
   })
 }
-
-const not_at_table = "! Nobody at this table has that name.\n"
-const no_chart = "! That player has no chart to show. They haven't played since they sat down.\n"
-const still_secret = "! Other players' threads are secret until the cloths are woven.\n"
 
 // Ann makes a white chevron, and Bob a red one. All that's left is for Ann to be ready.
 const chevron_game = """
@@ -1259,40 +1196,12 @@ test "a player who looks just as the next game starts never sees its ties" with 
   })
 }
 
-// A connection for a test that sets its own pace, since `send` waits for the server to fall silent.
-fn dial(lines: Str) -> net.Conn {
-  connection = net.connect("127.0.0.1", scenarios.port)
-  connection.add("{lines}\n".bytes)
-  connection
-}
-
-// Reads at most `pace` bytes every 10 ms, until the marker has come.
-fn read_until(connection: net.Conn, marker: Str, pace: Int = 1 << 20) -> Text {
-  var heard = List<u8>()
-  loop {
-    start = max(0, heard.size - marker.size)
-    expect Net.read(connection, edit heard, pace) is :ok(_)
-    if heard[start..].contains(marker) { return heard.utf8_lossy() }
-    _ = tasks.sleep(10ms)
-  }
-}
-
-// Sends the lines on one new connection after another, as fast as each gets its answer.
-fn come_and_go(lines: Str, answer: Str, time: Duration) {
-  until = Clock.monotonic() + time
-  while Clock.monotonic() < until {
-    connection = dial(lines)
-    var heard = List<u8>()
-    while not heard.contains(answer) { expect Net.read(connection, edit heard, 4096) is :ok(_) }
-  }
-}
-
 // How many bytes Ann reads every 10 ms, and for how long someone comes and goes.
 const floods = [(1250, 3s), (100, 10s)]
 
 test "a stranger who keeps coming and going can't put a player out of her seat" with scenarios {
   (pace, time) = each(floods)
-  with_turn_time("1m", () => {
+  with_server(turn_time: "1m", () => {
     ann = dial("join ann")
     key = key_in(read_until(ann, "Waiting for another player."))
     _ = tasks.all(
@@ -1310,7 +1219,7 @@ test "a stranger who keeps coming and going can't put a player out of her seat" 
 
 test "an opponent who keeps dropping and coming back cuts off nobody" with scenarios {
   (pace, time) = each(floods)
-  with_turn_time("1m", () => {
+  with_server(turn_time: "1m", () => {
     ann = dial("join ann")
     _ = read_until(ann, "ann sits down.")
     bobs_key = key_in(send("bob", "join bob"))
@@ -1418,12 +1327,6 @@ test "only an arrival after a table's twentieth in five seconds has to wait" wit
   })
 }
 
-// The server closes its own side once it has dealt with the drop.
-fn hang_up(connection: net.Conn) {
-  _ = Net.shutdown(connection)
-  while connection.next() is not none {}
-}
-
 // Starts a game of two, and drops both connections. Returns their keys.
 fn abandon_game(table_name: Str) -> List<Text> {
   var players = List<net.Conn>(), keys = List<Text>()
@@ -1475,7 +1378,7 @@ test "a seat counts against its address until it's no longer kept" with scenario
 }
 
 test "once ten addresses have 100 seats kept each, an eleventh has none" with scenarios {
-  with_turn_time("1m", () => {
+  with_server(turn_time: "1m", () => {
     games = List.filled_by(501, number => {
       fake_net.at("10.0.1.{number / 50}")
       abandon_game("table{number}")
@@ -1503,7 +1406,7 @@ fn Office.address(self) -> Text { "10.0.1.{Int(self)}" }
 
 test "a seat is kept just when the address that dropped it has fewer than 100" (outages: Outages)
     with scenarios {
-  with_turn_time("1m", () => {
+  with_server(turn_time: "1m", () => {
     var kept = List<(Text, Office)>(), lost = List<Text>()
     for step, outage in outages {
       match outage {
@@ -1545,10 +1448,6 @@ fn note_drop(key: Str, office: Office, edit kept: List<(Text, Office)>, edit los
   }
 }
 
-const came_too_late = "! Your ready came too late. Typing it again will count for this step.\n"
-
-const already_ready = "! You've already said that you're ready.\n"
-
 // Bob is ready for the last bath, and Ann runs out of time. The scenario is given her key, and the
 // time when she was marked ready.
 fn with_ann_marked_ready(scenario: fn(Str, MonotonicTime)) {
@@ -1564,7 +1463,7 @@ test "a ready that just missed its step doesn't end the next one" with scenarios
     _ = send("bob", "dye blue")
     expect receive("ann").contains("The cords are off.")
     wait_until(marked + 2s)
-    expect send("ann", "ready") == came_too_late
+    expect send("ann", "ready") == ready_missed_step
     expect receive("bob") == ""
     expect send("ann", "slide b right 1").contains("Slides left: 2.")
     expect send("ann", "ready") == "ann is ready.\nWaiting for bob.\n"
@@ -1591,16 +1490,14 @@ test "coming back doesn't let a late ready through, and its refusal leaves the w
   with_ann_marked_ready((key, _) => {
     _ = send("bob", "dye blue")
     _ = rejoin("ann2", key)
-    expect send("ann2", "ready") == came_too_late
+    expect send("ann2", "ready") == ready_missed_step
     wait(62s)
-    expect last_words("ann2").ends_with(too_late)
+    expect last_words("ann2").ends_with(lost_to_clock)
   })
 }
 
-const your_turn = "> Your turn to choose the bath: dye red, yellow or blue\n"
-
 test "players who answer as the server stalls aren't late, and one who doesn't is" with scenarios {
-  with_turn_time("2s", () => {
+  with_server(turn_time: "2s", () => {
     _ = send("ann", "join ann")
     _ = send("bob", "join bob\nstart")
     does_bob_answer = each(true, false)
@@ -1632,7 +1529,7 @@ test "whenever the server stalls, and for however long, an answer that was in ti
   looks: u8,
   stalls: Stalls,
 ) with scenarios {
-  with_turn_time("2s", () => {
+  with_server(turn_time: "2s", () => {
     var ann = dial("join ann")
     key = key_in(read_until(ann, "type: rejoin "))
     wait(start_ms * 1ms)
@@ -1665,7 +1562,7 @@ test "whenever the server stalls, and for however long, an answer that was in ti
 }
 
 test "the clock acts within a second, or holds off for under two after a stall" with scenarios {
-  with_turn_time("2s", () => {
+  with_server(turn_time: "2s", () => {
     _ = send("ann", "join ann")
     wait(each(0..5) * 200ms)
     bob = dial("join bob\nstart")
