@@ -14,7 +14,10 @@ import ./scenes/messages {
   no_room, no_such_key, not_a_command, not_at_table, ready_missed_step, reminder, still_secret,
   taken_over, warning, your_turn,
 }
-import ./scenes/script { all_say, five_players, four_baths, heard_by, on_time, play }
+import ./scenes/script {
+  all_say, five_players, four_baths, heard_by, on_time, play, sit_down, six_baths, start_game,
+  steps_of, three_players, two_players,
+}
 
 // Runs the real main on a simulated network and clock, so a wait takes no time and a race can be
 // repeated. With no turn time, the server uses its default of five minutes.
@@ -119,8 +122,6 @@ test "a shutdown tells the players, and doesn't wait for them" with scenarios {
   })
 }
 
-const opening = "ann join ann; bob join bob; ann start"
-
 // Ann saves an eye for the yellow bath and a chevron from all but the red. Bob ties one hook.
 const busy_game = """
   ann tie d-f 5; ann tie e 7; bob tie b 8-9; bob tie c 9; ann ready; bob ready; ann dye red
@@ -132,7 +133,7 @@ const busy_game = """
 
 test "a whole game is played and scored, and the table can play again" with scenarios {
   with_server(() => {
-    heard = heard_by("bob", "{opening}\n{busy_game}; bob ready")
+    heard = start_game(two_players, "{busy_game}; bob ready").heard_by("bob")
     expect heard.contains(" 6 for the red chevron at a-c 3-5, in the prized color\n")
     expect heard.contains("10 for the yellow eye at d-f 4-6, in the prized color\n")
     expect heard.contains(" 5 for the black hook at a-c 8-10\n")
@@ -145,17 +146,18 @@ test "a whole game is played and scored, and the table can play again" with scen
 
 test "what bob hears before the weaving doesn't depend on ann's secret moves" with scenarios {
   with_server(() => {
-    heard = heard_by("bob", "{opening}\n{busy_game}; bob look; ann quit; bob quit")
-    for name in ["ann", "bob"] { close(name) }
+    ending = "bob look; ann quit; bob quit"
+    heard = start_game(two_players, "{busy_game}; {ending}").heard_by("bob")
+    for name in two_players { close(name) }
     expect heard.contains("The cords are off.")
 
     // The same game in which ann does nothing in secret, on a server with the same seed.
     send_sigterm()
     start([])
-    steps = busy_game.replace("\n", ";").split(';').map(step => "{step.trim()}")
+    steps = steps_of(busy_game)
     secret = ["ann tie", "ann untie", "ann slide", "ann look"]
     idle_game = steps.filter(step => not secret.any(prefix => step.starts_with(prefix))).join(";")
-    heard_again = heard_by("bob", "{opening}\n{idle_game}; bob look; ann quit; bob quit")
+    heard_again = start_game(two_players, "{idle_game}; {ending}").heard_by("bob")
     expect without_own_key(heard_again) == without_own_key(heard)
   })
 }
@@ -226,7 +228,7 @@ test "a command at the wrong time is refused, and only its sender hears" with sc
     expect send("ann", "ready") == "! The game hasn't started.\n"
     expect send("ann", "look") == "At table main: ann.\nWaiting for another player.\n"
 
-    _ = play("bob join bob; ann start")
+    play("bob join bob; ann start")
     expect send("ann", "start") == "! The game has already started.\n"
     expect send("ann", "untie 1") == "! That cord isn't tied.\n"
     expect send("ann", "slide b right") == "! You can only slide threads after the last bath.\n"
@@ -238,7 +240,7 @@ test "a command at the wrong time is refused, and only its sender hears" with sc
 
 test "when the dyer leaves the next player chooses, and the last one may finish" with scenarios {
   with_server(() => {
-    _ = play("ann join ann; bob join bob; cy join cy; ann start; ann ready; bob ready; cy ready")
+    start_game(three_players, "ann ready; bob ready; cy ready")
     _ = send("ann", "quit")
     expect receive("bob").ends_with(your_turn)
     expect receive("cy").ends_with("Waiting for bob to choose the bath.\n")
@@ -251,9 +253,9 @@ test "when the dyer leaves the next player chooses, and the last one may finish"
 
 test "if the first chooser leaves mid-game, the next in line opens the next game" with scenarios {
   with_server(() => {
-    _ = play("ann join ann; bob join bob; cy join cy; ann start; ann ready; bob ready; cy ready")
-    _ = play("ann dye red; ann quit")
-    _ = play(on_time(["bob", "cy"], ["blue", "red", "blue", "red", "blue"]))
+    start_game(three_players, "ann ready; bob ready; cy ready")
+    play("ann dye red; ann quit")
+    play(on_time(["bob", "cy"], ["blue", "red", "blue", "red", "blue"]))
     wait(1h)
     expect receive("bob").contains("The cloths are woven.")
     expect send("bob", "start").contains("Baths: (bob) (cy) (bob) (cy)")
@@ -262,22 +264,21 @@ test "if the first chooser leaves mid-game, the next in line opens the next game
 
 test "a table that everyone has left in mid-game is free again" with scenarios {
   with_server(() => {
-    _ = play("{opening}; ann quit; bob quit")
+    start_game(two_players, "ann quit; bob quit")
     expect send("cy", "join cy").contains("At table main: cy.")
   })
 }
 
 test "players who all start, get ready and choose at once cause one bath" with scenarios {
   with_server(() => {
-    names = ["ann", "bob", "cy"]
-    _ = play("ann join ann; bob join bob; cy join cy")
+    sit_down(three_players)
     simulate(only: [], () => {
       for line in ["start", "tie a 1\nready", "dye red\ndye blue"] {
-        _ = tasks.map(names, name => send(name, line))
+        _ = tasks.map(three_players, name => send(name, line))
       }
     })
 
-    for name in names {
+    for name in three_players {
       view = send(name, "look")
       expect view.contains("Baths: red (bob) (cy) (ann) (bob) (cy)\n")
       expect view.contains("  a      [.] R | R ")
@@ -287,9 +288,9 @@ test "players who all start, get ready and choose at once cause one bath" with s
 
 test "a late player keeps their ties, and a late dyer's bath is drawn" with scenarios {
   with_server(() => {
-    _ = play("{opening}; bob tie a 1")
+    start_game(two_players, "bob tie a 1")
     wait(4m)
-    _ = play("ann ready; bob tie a 2")  // Moves within a step don't buy more time.
+    play("ann ready; bob tie a 2")  // Moves within a step don't buy more time.
     wait(50s)
     expect receive("ann") == ""
     wait(15s)
@@ -309,9 +310,9 @@ test "a late player keeps their ties, and a late dyer's bath is drawn" with scen
 
 test "nothing that's typed during a step, and nobody's leaving, puts off its end" with scenarios {
   with_server(() => {
-    _ = play("ann join ann; bob join bob; cy join cy; ann start; bob ready")
+    start_game(three_players, "bob ready")
     wait(4m)
-    _ = play("ann start; ann look; ann dye red; ann knit; bob ready; dee join dee; cy quit")
+    play("ann start; ann look; ann dye red; ann knit; bob ready; dee join dee; cy quit")
     wait(65s)
     expect receive("bob").starts_with("ann has run out of time.")
   })
@@ -321,14 +322,14 @@ test "every table is kept to time, in its second game too" with scenarios {
   with_server(turn_time: "1m", () => {
     tables = ["attic", "loft", "shed"]
     players: [Str] = ["attic1", "attic2", "loft1", "loft2", "shed1", "shed2"]
-    for name in tables { _ = play("{name}1 join ann {name}; {name}2 join bob {name}") }
+    for name in tables { sit_down(["{name}1", "{name}2"], table_name: name) }
     for _ in 0..2 {
       for name in tables { _ = send("{name}1", "start") }
       wait(55s)
       for name in tables { expect not receive("{name}2").contains("out of time") }
       wait(10s)
       for name in tables { expect receive("{name}2").count("has run out of time.") == 2 }
-      _ = play(on_time(players, ["red", "blue", "red", "blue"]))
+      play(on_time(players, four_baths))
       wait(1m)
       for name in tables { expect receive("{name}2").contains("The cloths are woven.") }
       wait(3m)
@@ -338,9 +339,9 @@ test "every table is kept to time, in its second game too" with scenarios {
 
 test "a game ends even if nobody moves, and then the table is free" with scenarios {
   with_server(() => {
-    _ = play(opening)
+    start_game(two_players)
     wait(5m + 5s)
-    for name in ["ann", "bob"] { expect receive(name).ends_with(warning) }
+    for name in two_players { expect receive(name).ends_with(warning) }
 
     wait(5m)
     expect last_words("ann") == lost_to_clock
@@ -356,8 +357,8 @@ test "a game ends even if nobody moves, and then the table is free" with scenari
 
 // Starts a game at a new table, and returns the motifs on offer with their prized colors.
 fn offer_at(table_name: Str) -> Text {
-  _ = play("{table_name}1 join ann {table_name}; {table_name}2 join bob {table_name}")
-  send("{table_name}1", "start").split_text("\n\n").get(1) else panic("the game didn't start")
+  game = start_game(["{table_name}1", "{table_name}2"], table_name: table_name)
+  game.heard_by("{table_name}1").split_text("\n\n").get(1) else panic("the game didn't start")
 }
 
 test "a seed deals the same motifs after a dyer has run out of time" with scenarios {
@@ -371,7 +372,7 @@ test "a seed deals the same motifs after a dyer has run out of time" with scenar
     _ = offer_at("shed")
     _ = send("shed1", "ready")
     wait(11m)
-    expect receive("shed2").contains("ann has run out of time.\nann chooses ")
+    expect receive("shed2").contains("shed1 has run out of time.\nshed1 chooses ")
     expect offer_at("barn") == offer
   })
 }
@@ -387,7 +388,7 @@ test "help is there before and after sitting down" with scenarios {
 // Visitors come and go until Bob, who reads nothing, has more news than his socket holds.
 // Returns his key.
 fn block_bob() -> ignorable Text {
-  key = key_in(heard_by("bob", "ann join ann; bob join bob"))
+  key = key_in(sit_down(two_players).get("bob") else panic("he sat down"))
   for visit in 0..500 {
     _ = send("visitor{visit}", "join visitor{visit}\nquit")
     close("visitor{visit}")
@@ -405,7 +406,7 @@ test "a player who stops reading delays nobody, and loses their seat" with scena
     expect receive("ann") == "bob is cut off. Their seat is kept for 300s.\n"
     wait(5m)
     expect receive("ann").ends_with("bob has left. At table main: ann.\n{your_turn}")
-    heard = heard_by("ann", "{on_time(["ann"], ["red", "blue", "red", "blue"])}; ann ready")
+    heard = heard_by("ann", "{on_time(["ann"], four_baths)}; ann ready")
     expect heard.contains("Scores: ann 0.")
   })
 }
@@ -425,13 +426,11 @@ test "a player who falls too far behind is told so, and loses their seat" with s
   })
 }
 
-const five_sit_down = "ann join ann; bob join bob; cy join cy; dee join dee; eve join eve"
-
 test "a full table makes room, by unseating whoever has been silent longest" with scenarios {
   with_server(turn_time: "1m", () => {
-    _ = play(five_sit_down)
+    sit_down(five_players)
     wait(85s)
-    _ = play("ann look; bob look; eve look")
+    play("ann look; bob look; eve look")
     expect send("fay", "join fay").ends_with(no_room)
 
     wait(1m)
@@ -456,7 +455,7 @@ test "any line but a blank one breaks a silence" with scenarios {
   too_long = "x".repeat(300)
   line = each("look", "look bob", "help", "ready", "tie", "knit", "join ann", too_long, "", " \r")
   with_server(turn_time: "1m", () => {
-    _ = play(five_sit_down)
+    sit_down(five_players)
     wait(2m)
     _ = send("ann", line)
     stayer = if line.is_blank() { "bob" } else { "ann" }
@@ -466,7 +465,7 @@ test "any line but a blank one breaks a silence" with scenarios {
 
 test "nobody is unseated while the table has room, or during a game" with scenarios {
   with_server(turn_time: "1m", () => {
-    _ = play("ann join ann; bob join bob; cy join cy; dee join dee")
+    sit_down(five_players[..4])
     wait(1h)
     expect send("eve", "join eve").contains("At table main: ann, bob, cy, dee, eve.")
     _ = send("eve", "start")
@@ -477,9 +476,9 @@ test "nobody is unseated while the table has room, or during a game" with scenar
 
 test "silence starts again when a game ends, whatever was typed during it" with scenarios {
   with_server(turn_time: "1m", () => {
-    _ = play("{five_sit_down}; ann start")
-    _ = play(on_time(five_players, ["red", "blue", "red", "blue", "red"]))
-    _ = play("ann ready; cy ready; dee ready; eve ready; bob slide a left")
+    start_game(five_players)
+    play(on_time(five_players, ["red", "blue", "red", "blue", "red"]))
+    play("ann ready; cy ready; dee ready; eve ready; bob slide a left")
     wait(1m)
     expect receive("ann").contains("The cloths are woven.")
     wait(105s)
@@ -493,9 +492,9 @@ test "silence starts again when a game ends, whatever was typed during it" with 
 
 test "of visitors who come at once, one sits down for each silent player" with scenarios {
   with_server(turn_time: "1m", () => {
-    _ = play(five_sit_down)
+    sit_down(five_players)
     wait(2m)
-    _ = play("ann look; cy look; eve look")
+    play("ann look; cy look; eve look")
     replies = simulate(only: [], () => tasks.map_index(4, i => send("p{i}", "join p{i}")))
     expect replies.count(reply => reply.contains("sits down")) == 2
     expect replies.count(reply => reply.ends_with(no_room)) == 2
@@ -505,7 +504,7 @@ test "of visitors who come at once, one sits down for each silent player" with s
 
 test "a player who loses their seat partway through a line is told at once" with scenarios {
   with_server(turn_time: "1m", () => {
-    _ = play(five_sit_down)
+    sit_down(five_players)
     _ = write_bytes("ann", "x".repeat(each(3, 256, 257, 5000)), 1s)
     wait(2m)
     _ = send("fay", "join fay")
@@ -531,7 +530,7 @@ test "no part of a line that's too long is a command, and it has to end" with sc
 // Bob is late twice, and types these lines during the second tying. Returns what Ann is sent from
 // then on, up to the next bath.
 fn heard_as_bob_goes(lines: [Str]) -> Text {
-  _ = play("{opening}; ann ready")
+  start_game(two_players, "ann ready")
   wait(5m)
   expect receive("bob").ends_with(warning)
   expect not heard_by("ann", "ann dye red; ann ready").contains(warning)
@@ -567,38 +566,36 @@ test "secret moves, other commands and refusals don't save a seat" with scenario
 
 test "a player who is never late twice in a row in one game keeps their seat" with scenarios {
   with_server(() => {
-    _ = play("{opening}; ann ready")
+    start_game(two_players, "ann ready")
     wait(5m + 6s)
     expect receive("bob").ends_with(warning)
 
-    _ = play("ann dye red; ann ready; bob ready")
+    play("ann dye red; ann ready; bob ready")
     wait(5m)
     heard = receive("bob")
     expect heard.starts_with("bob has run out of time.\nbob chooses ") and heard.ends_with(warning)
 
     // Whichever dye was drawn, red is open.
-    _ = play("ann ready; bob ready; ann dye red; ann ready")
+    play("ann ready; bob ready; ann dye red; ann ready")
     wait(5m)
     expect receive("bob").ends_with(warning)
 
-    _ = play("bob dye blue; ann ready")
+    play("bob dye blue; ann ready")
     wait(5m)
     ending = receive("bob")
     expect ending.contains("Scores: ann 0, bob 0.") and not ending.contains(warning)
 
-    _ = play("ann start; ann ready")
+    play("ann start; ann ready")
     wait(5m)
     expect receive("bob").ends_with(warning)
     expect not receive("ann").contains("has left")
   })
 }
 
-const three_start = "ann join ann; bob join bob; cy join cy; ann start"
-
 test "a dyer who loses their seat has no bath drawn, and the next has the full time"
     with scenarios {
   with_server(() => {
-    _ = play("{three_start}; bob ready; cy ready")
+    start_game(three_players, "bob ready; cy ready")
     wait(10m)
     expect last_words("ann").ends_with(warning + lost_to_clock)
     expect receive("bob").ends_with(your_turn)
@@ -616,12 +613,10 @@ test "a player who loses their seat at the last step isn't woven, wherever they 
   // Ann chooses the first bath, so if she stays she goes to the end of the line.
   (goer, stayer, line) = each(("ann", "bob", "bob, cy, ann"), ("bob", "ann", "cy, ann, bob"))
   with_server(() => {
-    _ = play(
-      "{three_start}; {on_time(["ann", "bob", "cy"], ["red", "blue", "red", "blue", "red"])}"
-    )
-    _ = play("{stayer} ready; cy ready")
+    start_game(three_players, on_time(three_players, six_baths[..5]))
+    play("{stayer} ready; cy ready")
     wait(5m)
-    _ = play("cy dye blue; cy ready")
+    play("cy dye blue; cy ready")
     wait(5m)
     meanwhile = if goer == "bob" {
       "ann has run out of time.\nann is ready.\nWaiting for bob.\n"
@@ -649,7 +644,7 @@ test "a name is free at once, even if its old connection is stuck and ends later
     _ = send("ann", "dye red\nready")
     wait(6s)
     expect receive("ann").starts_with("bob has run out of time.\nbob has left.")
-    _ = play("ann dye blue; {on_time(["ann"], ["red", "blue"])}; ann ready")
+    play("ann dye blue; {on_time(["ann"], ["red", "blue"])}; ann ready")
     expect send("newcomer", "join bob").contains("At table main: ann, bob.")
 
     if each(false, true) {
@@ -665,8 +660,8 @@ test "a name is free at once, even if its old connection is stuck and ends later
 
 test "a player alone is sent their key, on sitting down and as each game starts" with scenarios {
   with_server(() => {
-    game = "ann start; {on_time(["ann", "bob"], four_baths)}; ann ready; bob ready"
-    heard = play("ann join ann; bob join bob; {game}; {game}")
+    moves = "{on_time(two_players, four_baths)}; ann ready; bob ready"
+    heard = start_game(two_players, "{moves}; ann start; {moves}").heard
     for name, text in heard {
       key = key_in(text)
       expect key.size >= 16 and key.bytes.all(byte => byte.is_letter() or byte.is_digit())
@@ -679,12 +674,12 @@ test "a player alone is sent their key, on sitting down and as each game starts"
 
 test "a seed deals the motifs that it always has, but never the same key" with scenarios {
   with_server(() => {
-    first = heard_by("ann", opening)
+    first = start_game(two_players).heard_by("ann")
     send_sigterm()
     close("ann")
     close("bob")
     start([])
-    second = heard_by("ann", opening)
+    second = start_game(two_players).heard_by("ann")
     expect key_in(first) != key_in(second)
     expect without_own_key(first) == without_own_key(second)
     expect first.contains("""
@@ -694,15 +689,10 @@ test "a seed deals the motifs that it always has, but never the same key" with s
   })
 }
 
-// Seats these players in order, has the first start a game, and returns this player's key.
-fn start_game(names: [Str], key_of: Str) -> Text {
-  key_in(heard_by(key_of, "{names.map(name => "{name} join {name}").join(";")}; {names[0]} start"))
-}
-
 test "a key takes over a seat that's still connected, and the others hear nothing" with scenarios {
   with_server(turn_time: "1m", () => {
-    key = start_game(["ann", "bob"], key_of: "bob")
-    _ = play(on_time(["ann", "bob"], four_baths))
+    key = start_game(two_players).key_of("bob")
+    play(on_time(two_players, four_baths))
     _ = send("bob", "slide b right 1")
     view = send("bob", "look")
     expect view.contains("Slides left: 2.")
@@ -722,7 +712,7 @@ test "a key takes over a seat that's still connected, and the others hear nothin
 
 test "of connections that use one key at once, one is left with the seat" with scenarios {
   with_server(() => {
-    key = start_game(["ann", "bob"], key_of: "bob")
+    key = start_game(two_players).key_of("bob")
     heard = simulate(only: [], () => tasks.map_index(4, i => send("p{i}", "rejoin {key}")))
 
     // Reading from a connection that's known to be closed would open a new one.
@@ -740,7 +730,7 @@ test "of connections that use one key at once, one is left with the seat" with s
 test "a key opens its own seat at a full table, and coming back breaks a silence" with scenarios {
   with_server(turn_time: "1m", () => {
     _ = send("namesake", "join ann loft")
-    key = key_in(heard_by("ann", five_sit_down))
+    key = key_in(sit_down(five_players).get("ann") else panic("she sat down"))
     wait(2m)
     expect rejoin("ann2", key.upper_ascii())
       == "Welcome back, ann.\nAt table main: ann, bob, cy, dee, eve.\n{invitation}"
@@ -751,7 +741,7 @@ test "a key opens its own seat at a full table, and coming back breaks a silence
 
 test "every key that opens no seat is refused alike, and the visitor may try again" with scenarios {
   with_server(() => {
-    key = start_game(["ann", "bob"], key_of: "ann")
+    key = start_game(two_players).key_of("ann")
     near_miss = "{key[..key.size - 1]}{if key.ends_with("0") { "1" } else { "0" }}"
     for wrong in ["", "ann", near_miss, "{key[..16]}", "{key}00", "{key} main", "löft!"] {
       expect rejoin("visitor", wrong) == no_such_key
@@ -768,31 +758,20 @@ test "every key that opens no seat is refused alike, and the visitor may try aga
 
 test "a key ends with its seat, and the next seat of that name has a new one" with scenarios {
   with_server(() => {
-    key = start_game(["ann", "bob"], key_of: "ann")
+    key = start_game(two_players).key_of("ann")
     _ = send("ann", "quit")
     expect rejoin("ann2", key) == no_such_key
 
-    _ = play("{on_time(["bob"], four_baths)}; bob ready")
+    play("{on_time(["bob"], four_baths)}; bob ready")
     expect key_in(send("ann2", "join ann")) != key
     expect rejoin("ann3", key) == no_such_key
   })
 }
 
-// Starts a game with a turn time of a minute. The scenario is given one player's key, and the time
-// of `start`.
-fn with_game(names: [Str], key_of: Str, scenario: fn(Str, MonotonicTime)) {
-  with_server(turn_time: "1m", () => {
-    key = key_in(heard_by(key_of, names.map(name => "{name} join {name}").join(";")))
-    started = Clock.monotonic()
-    _ = play(all_say(names[..1], "start"))
-    for name in names[1..] { _ = receive(name) }
-    scenario(key, started)
-  })
-}
-
 test "a player who is cut off comes back to their ties, and has been in the bath" with scenarios {
-  with_game(["ann", "bob"], key_of: "bob", (key, _) => {
-    _ = play("bob tie a-c 5-6; bob ready; ann look")
+  with_server(turn_time: "1m", () => {
+    key = start_game(two_players).key_of("bob")
+    play("bob tie a-c 5-6; bob ready; ann look")
     close("bob")
     expect receive("ann") == cut_off("bob")
     expect not heard_by("ann", "ann ready; ann dye red").contains(key)
@@ -807,44 +786,48 @@ test "a player who is cut off comes back to their ties, and has been in the bath
 }
 
 test "an away player can be late, and leaves if they aren't back in time" with scenarios {
-  with_game(["ann", "bob", "cy"], key_of: "bob", (key, started) => {
-    _ = play("ann ready; cy ready")
-    wait_until(started + 40s)
+  with_server(turn_time: "1m", () => {
+    game = start_game(three_players)
+    key = game.key_of("bob")
+    play("ann ready; cy ready")
+    wait_until(game.started + 40s)
     close("bob")
-    wait_until(started + 62s)
+    wait_until(game.started + 62s)
     expect receive("ann").starts_with("{cut_off("bob")}bob has run out of time.\nbob is ready.\n")
 
-    wait_until(started + 70s)
-    _ = play("ann dye red; ann ready; cy ready")
-    wait_until(started + 98s)
+    wait_until(game.started + 70s)
+    play("ann dye red; ann ready; cy ready")
+    wait_until(game.started + 98s)
     expect receive("cy") == ""
-    wait_until(started + 102s)
+    wait_until(game.started + 102s)
     left = "bob has left. At table main: ann, cy.\n"
     expect receive("ann") == "{left}Waiting for cy to choose the bath.\n"
     expect receive("cy") == "{left}> Your turn to choose the bath: dye yellow or blue\n"
     expect rejoin("bob", key) == no_such_key
 
-    wait_until(started + 158s)
+    wait_until(game.started + 158s)
     expect receive("cy") == ""
-    wait_until(started + 162s)
+    wait_until(game.started + 162s)
     expect receive("cy").starts_with("cy has run out of time.")
   })
 }
 
 test "coming back repeats a warning, but doesn't break the row or add time" with scenarios {
-  with_game(five_players, key_of: "eve", (key, started) => {
-    wait_until(started + 50s)
+  with_server(turn_time: "1m", () => {
+    game = start_game(five_players)
+    key = game.key_of("eve")
+    wait_until(game.started + 50s)
     close("eve")
-    wait_until(started + 62s)
+    wait_until(game.started + 62s)
     for name in five_players[..4] { expect receive(name).ends_with(warning) }
 
-    wait_until(started + 70s)
-    _ = play("ann dye red; {all_say(five_players[..4], "ready")}")
-    wait_until(started + 90s)
+    wait_until(game.started + 70s)
+    play("ann dye red; {all_say(five_players[..4], "ready")}")
+    wait_until(game.started + 90s)
     expect rejoin("eve", key) == "Welcome back, eve.\n{send("eve", "look")}{warning}"
-    wait_until(started + 128s)
+    wait_until(game.started + 128s)
     expect receive("eve") == ""
-    wait_until(started + 132s)
+    wait_until(game.started + 132s)
     expect last_words("eve") == lost_to_clock
     expect rejoin("eve", key) == no_such_key
   })
@@ -852,48 +835,52 @@ test "coming back repeats a warning, but doesn't break the row or add time" with
 
 test "a game goes on while everyone is away, and the table is free if nobody returns"
     with scenarios {
-  with_game(["ann", "bob"], key_of: "bob", (key, started) => {
-    wait_until(started + 10s)
+  with_server(turn_time: "1m", () => {
+    game = start_game(two_players)
+    key = game.key_of("bob")
+    wait_until(game.started + 10s)
     close("ann")
-    wait_until(started + 20s)
+    wait_until(game.started + 20s)
     close("bob")
-    wait_until(started + 30s)
+    wait_until(game.started + 30s)
     expect send("cy", "join cy").contains("! That table is in the middle of a game.")
 
     if each(true, false) {
-      wait_until(started + 40s)
+      wait_until(game.started + 40s)
       expect rejoin("bob", key).starts_with("Welcome back, bob.")
       _ = send("bob", "ready")
-      wait_until(started + 68s)
+      wait_until(game.started + 68s)
       expect receive("bob")
         == "ann has run out of time.\nann is ready.\nWaiting for ann to choose the bath.\n"
-      wait_until(started + 72s)
+      wait_until(game.started + 72s)
       expect receive("bob").ends_with(your_turn)
     } else {
-      wait_until(started + 85s)
+      wait_until(game.started + 85s)
       expect send("cy", "join cy").starts_with("cy sits down. At table main: cy.")
     }
   })
 }
 
 test "each drop gets a full turn time" with scenarios {
-  with_game(["ann", "bob"], key_of: "bob", (key, started) => {
+  with_server(turn_time: "1m", () => {
+    game = start_game(two_players)
+    key = game.key_of("bob")
     close("bob")
-    wait_until(started + 40s)
+    wait_until(game.started + 40s)
     _ = rejoin("bob", key)
     _ = send("bob", "ready")
     close("bob")
-    wait_until(started + 98s)
+    wait_until(game.started + 98s)
     heard = receive("ann")
     expect heard.count(cut_off("bob")) == 2 and not heard.contains("has left")
-    wait_until(started + 103s)
+    wait_until(game.started + 103s)
     expect receive("ann").starts_with("bob has left.")
   })
 }
 
 test "a player who is disconnected for an unfinished line may come back" with scenarios {
   with_server(turn_time: "1h", () => {
-    key = start_game(["ann", "bob"], key_of: "bob")
+    key = start_game(two_players).key_of("bob")
     _ = write_bytes("bob", "rea", 1s)
     wait(11m)
     expect receive("ann") == "bob is cut off. Their seat is kept for 3600s.\n"
@@ -916,9 +903,9 @@ test "a connection that's stuck when its seat is taken over can end without harm
 // Bob is ready at the shifting and drops, and ten seconds later the game ends. The scenario is
 // given his key, and the results that Ann was sent.
 fn with_bob_away_at_the_end(scenario: fn(Str, Str)) {
-  names: [Str] = ["ann", "bob", "cy"]
-  with_game(names, key_of: "bob", (key, _) => {
-    _ = play("{on_time(names, ["red", "blue", "red", "blue", "red", "blue"])}; bob ready")
+  with_server(turn_time: "1m", () => {
+    key = start_game(three_players).key_of("bob")
+    play("{on_time(three_players, six_baths)}; bob ready")
     close("bob")
     wait(10s)
     ending = heard_by("ann", "ann ready; cy ready").cut_text("cy is ready.\n").1 else ""
@@ -942,8 +929,8 @@ test "a player who missed the end is sent the results, and a drop then gives up 
 
 test "results are repeated only between games, and only to a seat that was woven" with scenarios {
   with_server(() => {
-    key = start_game(["ann", "bob"], key_of: "ann")
-    _ = play("{on_time(["ann", "bob"], four_baths)}; ann ready; bob ready")
+    key = start_game(two_players).key_of("ann")
+    play("{on_time(two_players, four_baths)}; ann ready; bob ready")
     _ = send("bob", "quit")
     namesake_key = key_in(send("namesake", "join bob"))
     view = "At table main: ann, bob.\n{invitation}"
@@ -954,7 +941,7 @@ test "results are repeated only between games, and only to a seat that was woven
 
     _ = send("bob2", "start")
     expect rejoin("ann4", key) == "Welcome back, ann.\n{send("ann4", "look")}"
-    _ = play("bob2 quit; {on_time(["ann4"], four_baths)}; ann4 ready")
+    play("bob2 quit; {on_time(["ann4"], four_baths)}; ann4 ready")
     heard = rejoin("ann5", key)
     expect heard.count("Scores: ") == 1 and heard.contains("Scores: ann 0. ann wins!")
   })
@@ -962,21 +949,21 @@ test "results are repeated only between games, and only to a seat that was woven
 
 test "a warning from the last game isn't repeated to a namesake" with scenarios {
   with_server(() => {
-    _ = play("{opening}; ann ready")
+    start_game(two_players, "ann ready")
     wait(5m)
     expect send("bob", "quit").contains(warning)
-    _ = play("{on_time(["ann"], four_baths)}; ann ready")
+    play("{on_time(["ann"], four_baths)}; ann ready")
     expect rejoin("bob3", key_in(send("bob2", "join bob"))).ends_with(invitation)
   })
 }
 
 test "a warning isn't repeated once it's been taken back" with scenarios {
   with_server(() => {
-    key = start_game(["ann", "bob"], key_of: "bob")
-    _ = play("ann ready")
+    key = start_game(two_players).key_of("bob")
+    play("ann ready")
     wait(5m + 6s)
     expect rejoin("bob2", key).ends_with(warning)
-    _ = play("ann dye red; bob2 ready")
+    play("ann dye red; bob2 ready")
     expect not rejoin("bob3", key).contains(warning)
   })
 }
@@ -1005,7 +992,7 @@ test "those who are away leave when a game starts" with scenarios {
 
 test "a game needs two players who aren't away" with scenarios {
   with_bob_away_at_the_end((key, _) => {
-    _ = play("ann quit; cy help")
+    play("ann quit; cy help")
     expect send("cy", "start") == "! A game needs at least two players who aren't away.\n"
     expect send("cy", "look") == "At table main: bob, cy.\nWaiting for another player.\n"
 
@@ -1027,7 +1014,7 @@ test "a player who comes back just as a game starts is either in it or refused" 
 
 test "a player who connects again is told how to come back" with scenarios {
   with_server(() => {
-    _ = play(opening)
+    start_game(two_players)
     close("bob")
     expect receive("bob").contains("rejoin KEY")
     for name in ["bob", "robert"] {
@@ -1048,7 +1035,7 @@ const chevron_game = """
 
 test "during a game, a player's own chart shows their threads as they stand" with scenarios {
   with_server(() => {
-    _ = play("{opening}; ann tie a-c 5-6")
+    start_game(two_players, "ann tie a-c 5-6")
     expect send("ann", "look ann") == """
       ann's threads score 0:
                 1  2 | 3  4  5  6  7  8  9 10 11 12 13 14 |15 16
@@ -1062,7 +1049,7 @@ test "during a game, a player's own chart shows their threads as they stand" wit
       """
     expect receive("bob") == ""
 
-    _ = play("{on_time(["ann", "bob"], four_baths)}; ann slide b right 1")
+    play("{on_time(two_players, four_baths)}; ann slide b right 1")
     chart = send("ann", "look ann")
     expect chart.starts_with("ann's threads score 3:\n")
     expect chart.ends_with("\n   3 for the white chevron at a-c 5-7\n")
@@ -1071,9 +1058,9 @@ test "during a game, a player's own chart shows their threads as they stand" wit
 
 test "another player's chart is refused at every step of a game" with scenarios {
   with_server(() => {
-    _ = play(opening)
-    for step in chevron_game.replace("\n", ";").split(';') {
-      _ = play("{step}; ann look; bob look")
+    start_game(two_players)
+    for step in steps_of(chevron_game) {
+      play("{step}; ann look; bob look")
       for (reader, weaver) in [("ann", "bob"), ("bob", "ann")] {
         expect send(reader, "look {weaver}") == still_secret
         expect receive(weaver) == ""
@@ -1086,14 +1073,14 @@ test "another player's chart is refused at every step of a game" with scenarios 
 
 test "nobody has a chart before their first game" with scenarios {
   with_server(() => {
-    _ = play("ann join ann; bob join bob")
-    for name in ["ann", "bob"] { expect send("ann", "look {name}") == no_chart }
+    sit_down(two_players)
+    for name in two_players { expect send("ann", "look {name}") == no_chart }
   })
 }
 
 test "a chart is only for a seated player, and a name at their own table" with scenarios {
   with_server(() => {
-    _ = play("{opening}; {chevron_game}; ann ready")
+    start_game(two_players, "{chevron_game}; ann ready")
     expect send("dee", "look bob").ends_with("\n! Sit down first. Type: join NAME\n")
     expect send("dee", "join dee loft").starts_with("dee sits down.")
     for name in ["bob", "nobody"] { expect send("dee", "look {name}") == not_at_table }
@@ -1122,7 +1109,7 @@ const bobs_chart = """
 
 test "after a game, everyone is shown the same charts, and nobody else hears" with scenarios {
   with_server(() => {
-    _ = play("{opening}; {chevron_game}; ann ready")
+    start_game(two_players, "{chevron_game}; ann ready")
     expect send("ann", "look BOB") == bobs_chart
     expect receive("bob") == ""
 
@@ -1137,7 +1124,7 @@ test "after a game, everyone is shown the same charts, and nobody else hears" wi
 
 test "a newcomer may see a chart, but has none, even with a name that did" with scenarios {
   with_server(() => {
-    _ = play("{opening}; {chevron_game}; ann ready; cy join cy")
+    start_game(two_players, "{chevron_game}; ann ready; cy join cy")
     expect send("cy", "look bob") == bobs_chart
     expect send("ann", "look cy") == no_chart
 
@@ -1145,14 +1132,14 @@ test "a newcomer may see a chart, but has none, even with a name that did" with 
     expect receive("ann").starts_with("bob has left.")
     expect send("ann", "look bob") == not_at_table
 
-    _ = play("namesake join bob; ann look")
+    play("namesake join bob; ann look")
     for name in ["ann", "namesake"] { expect send(name, "look bob") == no_chart }
   })
 }
 
 test "a chart outlasts being away, a refused start and coming back" with scenarios {
   with_server(() => {
-    key = key_in(heard_by("bob", "{opening}; {chevron_game}"))
+    key = start_game(two_players, chevron_game).key_of("bob")
     close("bob")
     expect receive("ann").starts_with("bob is cut off.")
     expect send("ann", "look bob") == still_secret
@@ -1175,19 +1162,19 @@ fn plain_chart(name: Str, symbol: Str) -> Text {
 
 test "the next game's threads take the place of the last game's" with scenarios {
   with_server(() => {
-    _ = play("{opening}; {chevron_game}; ann ready; ann start")
+    start_game(two_players, "{chevron_game}; ann ready; ann start")
     expect send("ann", "look ann") == plain_chart("ann", ".")
     expect send("ann", "look bob") == still_secret
 
-    baths = on_time(["ann", "bob"], ["blue", "yellow", "blue", "yellow"])
-    _ = play("{baths}; ann ready; bob ready")
+    baths = on_time(two_players, ["blue", "yellow", "blue", "yellow"])
+    play("{baths}; ann ready; bob ready")
     expect send("ann", "look bob") == plain_chart("bob", "G")
   })
 }
 
 test "a player who looks just as the next game starts never sees its ties" with scenarios {
   with_server(() => {
-    _ = play("{opening}; {chevron_game}; ann ready")
+    start_game(two_players, "{chevron_game}; ann ready")
     steps = [("ann", "look bob"), ("bob", "start\ntie a 1")]
     heard = simulate(only: [], () => tasks.map(steps, ((name, line)) => send(name, line)))
     told = heard[0] + receive("ann")
@@ -1330,7 +1317,7 @@ test "only an arrival after a table's twentieth in five seconds has to wait" wit
 // Starts a game of two, and drops both connections. Returns their keys.
 fn abandon_game(table_name: Str) -> List<Text> {
   var players = List<net.Conn>(), keys = List<Text>()
-  for name in ["ann", "bob"] {
+  for name in two_players {
     player = dial("join {name} {table_name}")
     keys.push(key_in(read_until(player, "type: rejoin ")))
     players.push(player)
@@ -1348,7 +1335,8 @@ fn opens_seat(key: Str) -> Bool {
 
 test "one address has 100 seats kept at most, and other players can still come back"
     with scenarios {
-  with_game(["ann", "bob"], key_of: "bob", (key, _) => {
+  with_server(turn_time: "1m", () => {
+    key = start_game(two_players).key_of("bob")
     fake_net.at("10.0.1.1")
     games = List.filled_by(500, number => abandon_game("table{number}"))
     close("bob")
@@ -1361,9 +1349,9 @@ test "one address has 100 seats kept at most, and other players can still come b
 }
 
 test "a seat counts against its address until it's no longer kept" with scenarios {
-  names: [Str] = ["ann", "bob", "cy"]
-  with_game(names, key_of: "cy", (key, _) => {
-    _ = play("{on_time(names, ["red", "blue", "red", "blue", "red", "blue"])}; cy ready")
+  with_server(turn_time: "1m", () => {
+    key = start_game(three_players).key_of("cy")
+    play("{on_time(three_players, six_baths)}; cy ready")
     close("cy")
     expect heard_by("ann", "ann ready; bob ready").contains("The cloths are woven.")
 
@@ -1451,8 +1439,9 @@ fn note_drop(key: Str, office: Office, edit kept: List<(Text, Office)>, edit los
 // Bob is ready for the last bath, and Ann runs out of time. The scenario is given her key, and the
 // time when she was marked ready.
 fn with_ann_marked_ready(scenario: fn(Str, MonotonicTime)) {
-  with_game(["ann", "bob"], key_of: "ann", (key, _) => {
-    _ = play("{on_time(["ann", "bob"], four_baths[..3])}; bob ready; ann look")
+  with_server(turn_time: "1m", () => {
+    key = start_game(two_players).key_of("ann")
+    play("{on_time(two_players, four_baths[..3])}; bob ready; ann look")
     _ = write_bytes_until("ann", "", 62s, reply => reply.bytes().ends_with(warning))
     scenario(key, Clock.monotonic())
   })
@@ -1577,10 +1566,11 @@ test "the clock acts within a second, or holds off for under two after a stall" 
 }
 
 test "a dyer is asked again when someone leaves, and gets no more time" with scenarios {
-  with_game(["ann", "bob", "cy"], key_of: "ann", (_, _) => {
-    _ = play("ann ready; bob ready")
+  with_server(turn_time: "1m", () => {
+    start_game(three_players)
+    play("ann ready; bob ready")
     asked = Clock.monotonic()
-    _ = play("cy ready; ann look; bob look")
+    play("cy ready; ann look; bob look")
     wait_until(asked + 30s)
     _ = send("cy", "quit")
     left = "cy has left. At table main: ann, bob.\n"

@@ -1,25 +1,68 @@
-// Plays games from scripts, in which each step is a connection's name and the line that it sends.
+// Plays games from scripts such as "ann tie a 1; bob ready". Each step is the name of a connection,
+// and the line that it sends.
+import ../helpers { key_in }
 import ./client { receive, send }
 
+pub const two_players: [Str] = ["ann", "bob"]
+pub const three_players: [Str] = ["ann", "bob", "cy"]
 pub const five_players: [Str] = ["ann", "bob", "cy", "dee", "eve"]
-
 pub const four_baths: [Str] = ["red", "blue", "red", "blue"]
+pub const six_baths: [Str] = ["red", "blue", "red", "blue", "red", "blue"]
 
-// Plays lines such as "ann tie a 1", and returns all that each player was sent. With the tests'
+// All that each connection in a script was sent.
+pub type Heard = Map<Text, Text>
+
+pub data Game { started: MonotonicTime, heard: Heard }
+
+pub fn Game.heard_by(self, name: Str) -> Text { @heard.get(name) else panic("no such player") }
+
+pub fn Game.key_of(self, name: Str) -> Text { key_in(@heard_by(name)) }
+
+// Seats these players in order, has the first type `start`, and plays the script. With the tests'
 // seed, the first offer has a red chevron, a yellow eye, an hourglass, a hook and an arrow.
-pub fn play(script: Str) -> Map<Text, Text> {
-  var heard = Map<Text, Text>()
-  for step in script.lines().flat_map(line => line.split(';').list()) {
-    (name, line) = step.trim().cut(' ')
-    heard.get_or_insert(name, "").add(send(name, line else panic("a step needs a command")))
-  }
+// This can take a few seconds, so a scene that sets its own pace types `start` itself.
+pub fn start_game(names: [Str], script: Str = "", table_name: Str = "") -> ignorable Game {
+  var heard = Heard()
+  send_steps(edit heard, joins(names, table_name))
+  started = Clock.monotonic()
+  send_steps(edit heard, "{names[0]} start; {script}")
+  catch_up(edit heard)
+  Game { started, heard }
+}
 
-  for name in heard.keys() { heard.get_or_insert(name, "").add(receive(name)) }
+pub fn sit_down(names: [Str], table_name: Str = "") -> ignorable Heard {
+  play(joins(names, table_name))
+}
+
+fn joins(names: [Str], table_name: Str) -> Text {
+  names.map(name => "{name} join {name} {table_name}").join(";")
+}
+
+pub fn play(script: Str) -> ignorable Heard {
+  var heard = Heard()
+  send_steps(edit heard, script)
+  catch_up(edit heard)
   heard
 }
 
 pub fn heard_by(name: Str, script: Str) -> Text {
   play(script).get(name) else panic("no such player")
+}
+
+pub fn steps_of(script: Str) -> List<Text> {
+  script.replace("\n", ";").split(';').map(step => "{step.trim()}").filter(step => step != "")
+}
+
+fn send_steps(edit heard: Heard, script: Str) {
+  for step in steps_of(script) {
+    (name, line) = step.cut(' ')
+    heard.get_or_insert(name, "").add(send(name, line else panic("a step needs a command")))
+  }
+}
+
+// This leaves nothing unread on the script's connections.
+fn catch_up(edit heard: Heard) {
+  for name in heard.keys() { heard.get_or_insert(name, "").add(receive(name)) }
 }
 
 pub fn all_say(names: [Str], line: Str) -> Text { names.map(name => "{name} {line}").join(";") }
