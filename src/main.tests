@@ -10,9 +10,9 @@ import ./scenes/client {
   come_and_go, dial, hang_up, last_words, read_until, receive, rejoin, send, wait_until,
 }
 import ./scenes/messages {
-  already_ready, cut_off, idle_goodbye, invitation, lost_to_clock, lost_to_visitor, no_chart,
-  no_room, no_such_key, not_a_command, not_at_table, ready_missed_step, reminder, still_secret,
-  taken_over, warning, your_turn,
+  already_ready, cut_off, invitation, lost_to_clock, lost_to_visitor, no_chart, no_room,
+  no_such_key, not_at_table, ready_missed_step, reminder, still_secret, taken_over, warning,
+  your_turn,
 }
 import ./scenes/script {
   all_say, five_players, four_baths, heard_by, on_time, play, sit_down, six_baths, start_game,
@@ -27,91 +27,6 @@ pub fn with_server(turn_time: Str? = none, scenario: fn()) {
   scenarios.run(main, settings: settings, scenario)
 }
 
-test "players at a table see each other come and go, and other tables don't" with scenarios {
-  with_server(() => {
-    expect send("ann", "join ann").contains("ann sits down. At table main: ann.")
-    expect send("cy", "join ann loft\r").contains("At table loft: ann.")
-    expect send("bob", "join ann").contains("! Someone at that table has that name.")
-    expect send("bob", "join bob").contains("At table main: ann, bob.")
-    expect receive("ann").contains("bob sits down.")
-
-    close("bob")
-    expect receive("ann").contains("bob has left. At table main: ann.")
-    expect receive("cy") == ""
-    expect send("ann", "quit") == "Goodbye.\n"
-    expect send("dee", "join ann").contains("At table main: ann.")
-  })
-}
-
-test "nobody may be called you, but a table may" with scenarios {
-  with_server(() => {
-    refusal = "! You can't be called \"you\", since the others would think it meant them.\n"
-    expect send("young", "join you").ends_with(refusal)
-    expect send("young", "join YOU loft") == refusal
-    expect send("young", "join young you").starts_with("young sits down. At table you: young.")
-  })
-}
-
-test "of six who join at once, five get seats" with scenarios {
-  with_server(() => {
-    replies = simulate(only: [], () => tasks.map_index(6, i => send("p{i}", "join p{i}")))
-    expect replies.count(reply => reply.contains("sits down")) == 5
-    expect replies.count(reply => reply.contains("! That table is full.")) == 1
-  })
-}
-
-test "a stranger's bad line closes the connection, and a player's doesn't" with scenarios {
-  with_server(() => {
-    reply = write_bytes("stranger", "EHLO example.com\njoin eve\n", 1s)
-    expect reply.is_closed() and not reply.bytes().contains("sits down")
-
-    _ = send("ann", "join ann")
-    expect send("ann", "knit") == not_a_command
-    expect send("ann", "x".repeat(5000)) == "! That line is too long.\n"
-    expect send("ann", "\njoin bob") == "! You already have a seat.\n"
-  })
-}
-
-test "a visitor who has typed a command, even badly, may then mistype" with scenarios {
-  with_server(() => {
-    expect not write_bytes("ann", "\n{each("help", "join", "start")}\n", 1s).is_closed()
-    expect send("ann", "knit") == not_a_command
-    expect send("ann", "quit") == "Goodbye.\n"
-  })
-}
-
-test "a visitor's line may have 256 bytes, and no more" with scenarios {
-  with_server(() => {
-    expect send("ann", "join ann".pad_end(256)).contains("ann sits down.")
-    reply = write_bytes("bob", "{"join bob".pad_end(257)}\n", 1s)
-    expect reply.bytes().ends_with("! That line is too long. Goodbye.\n")
-    expect receive("ann") == ""
-  })
-}
-
-test "a silent visitor is sent away, and a seated player may wait" with scenarios {
-  with_server(() => {
-    _ = send("ann", "join ann")
-    expect receive("visitor").starts_with("Welcome")
-    wait(15m)
-    expect receive("visitor") == idle_goodbye
-    expect send("ann", "quit") == "Goodbye.\n"
-  })
-}
-
-test "a player has ten minutes to finish a line, and hears the news meanwhile" with scenarios {
-  with_server(() => {
-    _ = send("ann", "join ann")
-    _ = write_bytes("ann", "sta", 1s)
-    wait(9m)
-    _ = send("bob", "join bob")
-    expect receive("ann").starts_with("bob sits down.")
-    wait(2m)
-    expect receive("bob") == "ann has left. At table main: bob.\n"
-    expect receive("ann") == idle_goodbye
-  })
-}
-
 test "a shutdown tells the players, and doesn't wait for them" with scenarios {
   with_server(() => {
     _ = send("ann", "join ann")
@@ -119,170 +34,6 @@ test "a shutdown tells the players, and doesn't wait for them" with scenarios {
     send_sigterm()
     expect receive("ann") == "! The server is shutting down.\n"
     expect since.exit_codes() == [0]
-  })
-}
-
-// Ann saves an eye for the yellow bath and a chevron from all but the red. Bob ties one hook.
-const busy_game = """
-  ann tie d-f 5; ann tie e 7; bob tie b 8-9; bob tie c 9; ann ready; bob ready; ann dye red
-  ann tie a-c 3-4; ann ready; bob ready; bob dye blue
-  ann untie 1; ann untie 2; ann look; ann ready; bob ready; ann dye yellow
-  ann tie d-f 5; ann tie e 7; ann ready; bob ready; bob dye red
-  ann slide b right; ann slide e left 1; ann slide e left 4; ann ready
-  """
-
-test "a whole game is played and scored, and the table can play again" with scenarios {
-  with_server(() => {
-    heard = start_game(two_players, "{busy_game}; bob ready").heard_by("bob")
-    expect heard.contains(" 6 for the red chevron at a-c 3-5, in the prized color\n")
-    expect heard.contains("10 for the yellow eye at d-f 4-6, in the prized color\n")
-    expect heard.contains(" 5 for the black hook at a-c 8-10\n")
-    expect heard.contains("Scores: ann 16, bob 5. ann wins!")
-
-    expect send("cy", "join cy").contains("At table main: bob, ann, cy.")
-    expect send("cy", "start").contains("Baths: (bob) (ann) (cy) (bob) (ann) (cy)")
-  })
-}
-
-test "what bob hears before the weaving doesn't depend on ann's secret moves" with scenarios {
-  with_server(() => {
-    ending = "bob look; ann quit; bob quit"
-    heard = start_game(two_players, "{busy_game}; {ending}").heard_by("bob")
-    for name in two_players { close(name) }
-    expect heard.contains("The cords are off.")
-
-    // The same game in which ann does nothing in secret, on a server with the same seed.
-    send_sigterm()
-    start([])
-    steps = steps_of(busy_game)
-    secret = ["ann tie", "ann untie", "ann slide", "ann look"]
-    idle_game = steps.filter(step => not secret.any(prefix => step.starts_with(prefix))).join(";")
-    heard_again = start_game(two_players, "{idle_game}; {ending}").heard_by("bob")
-    expect without_own_key(heard_again) == without_own_key(heard)
-  })
-}
-
-// Each of the busy players makes these moves, with their own thread in place of `_`. Then they
-// look, and are refused twice.
-fn secret_steps(busy: [Str], lines: [Str]) -> List<Text> {
-  busy.flat_map(name => {
-    thread = "abcde".char_list()[five_players.find(name) else panic("no such player")]
-    (lines + ["look", "untie 5", "knit"]).map(line => "{name} {line.replace("_", "{thread}")}")
-  })
-}
-
-// All that the viewer is sent during a game of five, up to the weaving. One other player quits
-// while tying, one runs out of time, and one vanishes while sliding. Fay sits at another table, and
-// Gus comes too late.
-fn heard_at_full_table(viewer: Str, busy: [Str]) -> Text {
-  others = five_players.filter(name => name != viewer)
-  (quitter, vanisher, sleeper) = (others[0], others[1], others[2])
-  staying = five_players.filter(name => name != quitter)
-  still_busy = busy.filter(name => name != quitter)
-  var heard = ""
-  act(edit heard, viewer, five_players.map(name => "{name} join {name}") + ["fay join fay loft"])
-  act(edit heard, viewer, ["ann start", "gus join gus"])
-  act(edit heard, viewer, secret_steps(busy, ["tie _ 3-9", "tie _ 12"]) + ["{quitter} quit"])
-
-  for bath, dye in ["red", "blue", "red", "blue", "yellow"] {
-    act(edit heard, viewer, secret_steps(still_busy, ["untie 1", "tie _ {4 + bath}"]))
-    awake = staying.filter(name => bath > 0 or name != sleeper)
-    act(edit heard, viewer, awake.map(name => "{name} ready"))
-    if bath == 0 { wait(35s) }
-    act(edit heard, viewer, ["{staying[bath % staying.size]} dye {dye}"])
-  }
-
-  act(edit heard, viewer, secret_steps(still_busy, ["slide _ left", "slide _ left 4"]))
-  close(vanisher)
-  act(edit heard, viewer, ["{sleeper} ready", "{viewer} look", "{viewer} help"])
-  act(edit heard, viewer, five_players.map(name => "{viewer} look {name}"))
-  for name in five_players.filter(name => name != vanisher) + ["fay", "gus"] { close(name) }
-  if viewer == "gus" { heard } else { without_own_key(heard) }
-}
-
-fn act(edit heard: Text, viewer: Str, steps: [Text]) {
-  heard.add(play(steps.join(";")).get(viewer) else receive(viewer))
-}
-
-test "at a full table, nobody's secret moves change what anyone else is sent" with scenarios {
-  viewer = each("ann", "bob", "cy", "dee", "eve", "fay", "gus")
-  with_server(turn_time: "30s", () => {
-    heard = heard_at_full_table(viewer, five_players)
-    if five_players.has(viewer) {
-      expect heard.count("has left.") == 1 and heard.count("is cut off.") == 1
-      expect heard.count("has run out of time.") == 1
-      expect heard.contains("Slides left: 2.") and not heard.contains("The cloths are woven.")
-    }
-
-    send_sigterm()
-    start([])
-    expect heard_at_full_table(viewer, five_players.filter(name => name == viewer)) == heard
-  })
-}
-
-test "a command at the wrong time is refused, and only its sender hears" with scenarios {
-  with_server(() => {
-    expect send("ann", "start").ends_with("! Sit down first. Type: join NAME\n")
-    _ = send("ann", "join ann")
-    expect send("ann", "start") == "! A game needs at least two players.\n"
-    expect send("ann", "ready") == "! The game hasn't started.\n"
-    expect send("ann", "look") == "At table main: ann.\nWaiting for another player.\n"
-
-    play("bob join bob; ann start")
-    expect send("ann", "start") == "! The game has already started.\n"
-    expect send("ann", "untie 1") == "! That cord isn't tied.\n"
-    expect send("ann", "slide b right") == "! You can only slide threads after the last bath.\n"
-    expect send("ann", "dye red") == "! A bath is chosen once everyone has finished tying.\n"
-    expect send("cy", "join cy").contains("! That table is in the middle of a game.")
-    expect receive("bob") == ""
-  })
-}
-
-test "when the dyer leaves the next player chooses, and the last one may finish" with scenarios {
-  with_server(() => {
-    start_game(three_players, "ann ready; bob ready; cy ready")
-    _ = send("ann", "quit")
-    expect receive("bob").ends_with(your_turn)
-    expect receive("cy").ends_with("Waiting for bob to choose the bath.\n")
-
-    _ = send("cy", "quit")
-    rounds = "bob dye red; bob ready; bob dye blue; bob ready;".repeat(3)
-    expect heard_by("bob", "{rounds} bob look").contains("Scores: bob 0. bob wins!")
-  })
-}
-
-test "if the first chooser leaves mid-game, the next in line opens the next game" with scenarios {
-  with_server(() => {
-    start_game(three_players, "ann ready; bob ready; cy ready")
-    play("ann dye red; ann quit")
-    play(on_time(["bob", "cy"], ["blue", "red", "blue", "red", "blue"]))
-    wait(1h)
-    expect receive("bob").contains("The cloths are woven.")
-    expect send("bob", "start").contains("Baths: (bob) (cy) (bob) (cy)")
-  })
-}
-
-test "a table that everyone has left in mid-game is free again" with scenarios {
-  with_server(() => {
-    start_game(two_players, "ann quit; bob quit")
-    expect send("cy", "join cy").contains("At table main: cy.")
-  })
-}
-
-test "players who all start, get ready and choose at once cause one bath" with scenarios {
-  with_server(() => {
-    sit_down(three_players)
-    simulate(only: [], () => {
-      for line in ["start", "tie a 1\nready", "dye red\ndye blue"] {
-        _ = tasks.map(three_players, name => send(name, line))
-      }
-    })
-
-    for name in three_players {
-      view = send(name, "look")
-      expect view.contains("Baths: red (bob) (cy) (ann) (bob) (cy)\n")
-      expect view.contains("  a      [.] R | R ")
-    }
   })
 }
 
@@ -374,14 +125,6 @@ test "a seed deals the same motifs after a dyer has run out of time" with scenar
     wait(11m)
     expect receive("shed2").contains("shed1 has run out of time.\nshed1 chooses ")
     expect offer_at("barn") == offer
-  })
-}
-
-test "help is there before and after sitting down" with scenarios {
-  with_server(() => {
-    expect send("ann", "help").contains("Bound cells keep their color")
-    _ = send("ann", "join ann")
-    expect send("ann", "help").contains("Bound cells keep their color")
   })
 }
 
@@ -509,21 +252,6 @@ test "a player who loses their seat partway through a line is told at once" with
     wait(2m)
     _ = send("fay", "join fay")
     expect last_words("ann") == lost_to_visitor
-  })
-}
-
-test "no part of a line that's too long is a command, and it has to end" with scenarios {
-  with_server(() => {
-    _ = send("ann", "join ann")
-    padding = " ".repeat(each(257, 258, 5000))
-    _ = write_bytes("ann", padding, 1s)
-    expect send("ann", "quit\nknit") == "! That line is too long.\n{not_a_command}"
-
-    _ = write_bytes("ann", padding, 1s)
-    wait(9m)
-    expect receive("ann") == ""
-    wait(2m)
-    expect last_words("ann") == idle_goodbye
   })
 }
 
@@ -1562,24 +1290,5 @@ test "the clock acts within a second, or holds off for under two after a stall" 
     _ = read_until(bob, "has run out of time.")
     taken = Clock.monotonic() - began
     expect if has_stalled { 5.5s < taken < 6s } else { 2s <= taken < 3s }
-  })
-}
-
-test "a dyer is asked again when someone leaves, and gets no more time" with scenarios {
-  with_server(turn_time: "1m", () => {
-    start_game(three_players)
-    play("ann ready; bob ready")
-    asked = Clock.monotonic()
-    play("cy ready; ann look; bob look")
-    wait_until(asked + 30s)
-    _ = send("cy", "quit")
-    left = "cy has left. At table main: ann, bob.\n"
-    expect receive("ann") == left + your_turn
-    expect receive("bob") == "{left}Waiting for ann to choose the bath.\n"
-
-    wait_until(asked + 58s)
-    expect receive("bob") == ""
-    wait_until(asked + 61s)
-    expect receive("bob").starts_with("ann has run out of time.")
   })
 }

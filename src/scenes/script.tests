@@ -71,3 +71,12 @@ pub fn all_say(names: [Str], line: Str) -> Text { names.map(name => "{name} {lin
 pub fn on_time(names: [Str], dyes: [Str]) -> Text {
   dyes.map(dye => "{all_say(names, "ready")};{all_say(names, "dye {dye}")}").join(";")
 }
+
+// Ann saves an eye for the yellow bath and a chevron from all but the red. Bob ties one hook.
+pub const busy_game = """
+  ann tie d-f 5; ann tie e 7; bob tie b 8-9; bob tie c 9; ann ready; bob ready; ann dye red
+  ann tie a-c 3-4; ann ready; bob ready; bob dye blue
+  ann untie 1; ann untie 2; ann look; ann ready; bob ready; ann dye yellow
+  ann tie d-f 5; ann tie e 7; ann ready; bob ready; bob dye red
+  ann slide b right; ann slide e left 1; ann slide e left 4; ann ready
+  """
