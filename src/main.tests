@@ -2,21 +2,18 @@
 import fake_net
 import net
 import tasks
-import server/scenarios {
-  checkpoint, close, main_host, send_sigterm, start, wait, write_bytes, write_bytes_until,
-}
+import server/scenarios { checkpoint, close, send_sigterm, start, wait, write_bytes }
 import ./helpers { key_in, without_own_key }
 import ./scenes/client {
   come_and_go, dial, hang_up, last_words, read_until, receive, rejoin, send, wait_until,
 }
 import ./scenes/messages {
-  already_ready, cut_off, invitation, lost_to_clock, lost_to_visitor, no_chart, no_room,
-  no_such_key, not_at_table, ready_missed_step, reminder, still_secret, taken_over, warning,
-  your_turn,
+  cut_off, invitation, lost_to_clock, lost_to_visitor, no_chart, no_room, no_such_key, not_at_table,
+  reminder, still_secret, taken_over, warning, your_turn,
 }
 import ./scenes/script {
-  all_say, five_players, four_baths, heard_by, on_time, play, sit_down, six_baths, start_game,
-  steps_of, three_players, two_players,
+  all_say, block_bob, five_players, four_baths, heard_by, on_time, play, sit_down, six_baths,
+  start_game, steps_of, three_players, two_players,
 }
 
 // Runs the real main on a simulated network and clock, so a wait takes no time and a race can be
@@ -34,75 +31,6 @@ test "a shutdown tells the players, and doesn't wait for them" with scenarios {
     send_sigterm()
     expect receive("ann") == "! The server is shutting down.\n"
     expect since.exit_codes() == [0]
-  })
-}
-
-test "a late player keeps their ties, and a late dyer's bath is drawn" with scenarios {
-  with_server(() => {
-    start_game(two_players, "bob tie a 1")
-    wait(4m)
-    play("ann ready; bob tie a 2")  // Moves within a step don't buy more time.
-    wait(50s)
-    expect receive("ann") == ""
-    wait(15s)
-    late = "bob has run out of time.\nbob is ready.\n"
-    expect receive("ann") == "{late}{your_turn}"
-    expect receive("bob") == "{late}Waiting for ann to choose the bath.\n{warning}"
-
-    wait(4m)
-    expect receive("bob") == ""
-    wait(1m)
-    heard = receive("bob")
-    expect heard.starts_with("ann has run out of time.\nann chooses ")
-    expect heard.contains("  a      [.][.]|") and not heard.contains(warning)
-    expect receive("ann").ends_with(warning)
-  })
-}
-
-test "nothing that's typed during a step, and nobody's leaving, puts off its end" with scenarios {
-  with_server(() => {
-    start_game(three_players, "bob ready")
-    wait(4m)
-    play("ann start; ann look; ann dye red; ann knit; bob ready; dee join dee; cy quit")
-    wait(65s)
-    expect receive("bob").starts_with("ann has run out of time.")
-  })
-}
-
-test "every table is kept to time, in its second game too" with scenarios {
-  with_server(turn_time: "1m", () => {
-    tables = ["attic", "loft", "shed"]
-    players: [Str] = ["attic1", "attic2", "loft1", "loft2", "shed1", "shed2"]
-    for name in tables { sit_down(["{name}1", "{name}2"], table_name: name) }
-    for _ in 0..2 {
-      for name in tables { _ = send("{name}1", "start") }
-      wait(55s)
-      for name in tables { expect not receive("{name}2").contains("out of time") }
-      wait(10s)
-      for name in tables { expect receive("{name}2").count("has run out of time.") == 2 }
-      play(on_time(players, four_baths))
-      wait(1m)
-      for name in tables { expect receive("{name}2").contains("The cloths are woven.") }
-      wait(3m)
-    }
-  })
-}
-
-test "a game ends even if nobody moves, and then the table is free" with scenarios {
-  with_server(() => {
-    start_game(two_players)
-    wait(5m + 5s)
-    for name in two_players { expect receive(name).ends_with(warning) }
-
-    wait(5m)
-    expect last_words("ann") == lost_to_clock
-    expect receive("bob").ends_with(your_turn)
-    wait(5m)
-    expect last_words("bob") == lost_to_clock
-
-    expect send("cy", "join cy").contains("At table main: cy.")
-    wait(1h)
-    expect receive("cy") == ""
   })
 }
 
@@ -126,19 +54,6 @@ test "a seed deals the same motifs after a dyer has run out of time" with scenar
     expect receive("shed2").contains("shed1 has run out of time.\nshed1 chooses ")
     expect offer_at("barn") == offer
   })
-}
-
-// Visitors come and go until Bob, who reads nothing, has more news than his socket holds.
-// Returns his key.
-fn block_bob() -> ignorable Text {
-  key = key_in(sit_down(two_players).get("bob") else panic("he sat down"))
-  for visit in 0..500 {
-    _ = send("visitor{visit}", "join visitor{visit}\nquit")
-    close("visitor{visit}")
-    if visit % 100 == 99 { _ = receive("ann") }
-  }
-
-  key
 }
 
 test "a player who stops reading delays nobody, and loses their seat" with scenarios {
@@ -252,137 +167,6 @@ test "a player who loses their seat partway through a line is told at once" with
     wait(2m)
     _ = send("fay", "join fay")
     expect last_words("ann") == lost_to_visitor
-  })
-}
-
-// Bob is late twice, and types these lines during the second tying. Returns what Ann is sent from
-// then on, up to the next bath.
-fn heard_as_bob_goes(lines: [Str]) -> Text {
-  start_game(two_players, "ann ready")
-  wait(5m)
-  expect receive("bob").ends_with(warning)
-  expect not heard_by("ann", "ann dye red; ann ready").contains(warning)
-
-  // The second tying began a little over a second ago.
-  _ = write_bytes("bob", lines.map(line => "{line}\n").join(""), 1s)
-  wait(5m - 5s)
-  expect receive("ann") == ""
-  wait(5s)
-  expect last_words("bob") == lost_to_clock
-  receive("ann")
-}
-
-test "a player who is late twice in a row loses their seat, and the game goes on" with scenarios {
-  with_server(() => {
-    heard = heard_as_bob_goes([])
-    expect heard.starts_with("bob has run out of time.\nbob has left. At table main: ann.\n")
-    expect heard.ends_with("> Your turn to choose the bath: dye yellow or blue\n")
-    expect send("ann", "look").contains("Baths: red (ann) (ann) (ann)\n")
-
-    ending = heard_by("ann", "ann dye blue; {on_time(["ann"], ["red", "blue"])}; ann ready")
-    expect ending.count("'s cloth") == 1 and ending.contains("Scores: ann 0. ann wins!")
-  })
-}
-
-test "secret moves, other commands and refusals don't save a seat" with scenarios {
-  with_server(() => {
-    heard = heard_as_bob_goes([])
-    _ = send("ann", "quit")
-    expect heard_as_bob_goes(["tie a-c 5-6", "untie 1", "look", "dye blue", "start"]) == heard
-  })
-}
-
-test "a player who is never late twice in a row in one game keeps their seat" with scenarios {
-  with_server(() => {
-    start_game(two_players, "ann ready")
-    wait(5m + 6s)
-    expect receive("bob").ends_with(warning)
-
-    play("ann dye red; ann ready; bob ready")
-    wait(5m)
-    heard = receive("bob")
-    expect heard.starts_with("bob has run out of time.\nbob chooses ") and heard.ends_with(warning)
-
-    // Whichever dye was drawn, red is open.
-    play("ann ready; bob ready; ann dye red; ann ready")
-    wait(5m)
-    expect receive("bob").ends_with(warning)
-
-    play("bob dye blue; ann ready")
-    wait(5m)
-    ending = receive("bob")
-    expect ending.contains("Scores: ann 0, bob 0.") and not ending.contains(warning)
-
-    play("ann start; ann ready")
-    wait(5m)
-    expect receive("bob").ends_with(warning)
-    expect not receive("ann").contains("has left")
-  })
-}
-
-test "a dyer who loses their seat has no bath drawn, and the next has the full time"
-    with scenarios {
-  with_server(() => {
-    start_game(three_players, "bob ready; cy ready")
-    wait(10m)
-    expect last_words("ann").ends_with(warning + lost_to_clock)
-    expect receive("bob").ends_with(your_turn)
-    expect send("bob", "look").contains("Baths: (bob) (cy) (bob) (cy) (bob) (cy)\n")
-
-    wait(4m + 50s)
-    expect receive("bob") == ""
-    wait(10s)
-    expect receive("bob").starts_with("bob has run out of time.\nbob chooses ")
-  })
-}
-
-test "a player who loses their seat at the last step isn't woven, wherever they sit"
-    with scenarios {
-  // Ann chooses the first bath, so if she stays she goes to the end of the line.
-  (goer, stayer, line) = each(("ann", "bob", "bob, cy, ann"), ("bob", "ann", "cy, ann, bob"))
-  with_server(() => {
-    start_game(three_players, on_time(three_players, six_baths[..5]))
-    play("{stayer} ready; cy ready")
-    wait(5m)
-    play("cy dye blue; cy ready")
-    wait(5m)
-    meanwhile = if goer == "bob" {
-      "ann has run out of time.\nann is ready.\nWaiting for bob.\n"
-    } else {
-      ""
-    }
-
-    expect last_words(goer).ends_with("Waiting for ann, bob.\n{meanwhile}{lost_to_clock}")
-    ending = receive(stayer)
-    expect ending.count("'s cloth") == 2 and ending.contains("Scores: {stayer} 0, cy 0.")
-    expect not ending.contains(warning)
-
-    expect send("newcomer", "join {goer}").contains("At table main: {line}.")
-    close(goer)
-    expect receive("newcomer") == ""
-    expect send("newcomer", "start").starts_with("{goer} starts the game.")
-  })
-}
-
-test "a name is free at once, even if its old connection is stuck and ends later" with scenarios {
-  with_server(turn_time: "5s", () => {
-    block_bob()
-    _ = send("ann", "start\nready")
-    wait(6s)
-    _ = send("ann", "dye red\nready")
-    wait(6s)
-    expect receive("ann").starts_with("bob has run out of time.\nbob has left.")
-    play("ann dye blue; {on_time(["ann"], ["red", "blue"])}; ann ready")
-    expect send("newcomer", "join bob").contains("At table main: ann, bob.")
-
-    if each(false, true) {
-      expect send("bob", "start\nquit").ends_with(lost_to_clock)
-      close("bob")
-    }
-
-    wait(2m)
-    expect receive("newcomer") == ""
-    expect send("newcomer", "look").starts_with("At table main: ann, bob.")
   })
 }
 
@@ -1162,133 +946,4 @@ fn note_drop(key: Str, office: Office, edit kept: List<(Text, Office)>, edit los
   } else {
     lost.push(key)
   }
-}
-
-// Bob is ready for the last bath, and Ann runs out of time. The scenario is given her key, and the
-// time when she was marked ready.
-fn with_ann_marked_ready(scenario: fn(Str, MonotonicTime)) {
-  with_server(turn_time: "1m", () => {
-    key = start_game(two_players).key_of("ann")
-    play("{on_time(two_players, four_baths[..3])}; bob ready; ann look")
-    _ = write_bytes_until("ann", "", 62s, reply => reply.bytes().ends_with(warning))
-    scenario(key, Clock.monotonic())
-  })
-}
-
-test "a ready that just missed its step doesn't end the next one" with scenarios {
-  with_ann_marked_ready((_, marked) => {
-    _ = send("bob", "dye blue")
-    expect receive("ann").contains("The cords are off.")
-    wait_until(marked + 2s)
-    expect send("ann", "ready") == ready_missed_step
-    expect receive("bob") == ""
-    expect send("ann", "slide b right 1").contains("Slides left: 2.")
-    expect send("ann", "ready") == "ann is ready.\nWaiting for bob.\n"
-  })
-}
-
-test "a ready is judged as usual after five seconds, or after one has been refused" with scenarios {
-  with_ann_marked_ready((_, marked) => {
-    if each(true, false) {
-      _ = send("bob", "dye blue")
-      wait_until(marked + 6s)
-    } else {
-      wait_until(marked + 1s)
-      expect send("ann", "ready") == already_ready
-      _ = send("bob", "dye blue")
-    }
-
-    expect send("ann", "ready").ends_with("ann is ready.\nWaiting for bob.\n")
-  })
-}
-
-test "coming back doesn't let a late ready through, and its refusal leaves the warning"
-    with scenarios {
-  with_ann_marked_ready((key, _) => {
-    _ = send("bob", "dye blue")
-    _ = rejoin("ann2", key)
-    expect send("ann2", "ready") == ready_missed_step
-    wait(62s)
-    expect last_words("ann2").ends_with(lost_to_clock)
-  })
-}
-
-test "players who answer as the server stalls aren't late, and one who doesn't is" with scenarios {
-  with_server(turn_time: "2s", () => {
-    _ = send("ann", "join ann")
-    _ = send("bob", "join bob\nstart")
-    does_bob_answer = each(true, false)
-    main_host().pause(4s)
-    woken = Clock.monotonic() + 4s
-    _ = write_bytes("ann", "ready\n", 1ms)
-    if does_bob_answer { _ = write_bytes("bob", "ready\n", 1ms) }
-
-    heard = write_bytes_until("ann", "", 8s, reply => reply.bytes().contains(your_turn))
-      .bytes()
-      .utf8_lossy()
-    expect heard.ends_with(your_turn) and Clock.monotonic() < woken + 3s
-    expect not heard.contains("ann has run out of time.")
-    expect heard.contains("bob has run out of time.") == not does_bob_answer
-    expect receive("bob").contains(warning) == not does_bob_answer
-  })
-}
-
-// What Ann has two seconds to do.
-type Duty = get_ready | choose_bath | come_back
-type Millis = Int where 0 <= it <= 1800
-type Stall = Int where 1 <= it <= 9000
-type Stalls = List<(Stall, Millis)> where 1 <= it.size <= 3  // each with the time awake after it
-
-test "whenever the server stalls, and for however long, an answer that was in time counts" (
-  duty: Duty,
-  start_ms: Millis,
-  answer_ms: Millis,
-  looks: u8,
-  stalls: Stalls,
-) with scenarios {
-  with_server(turn_time: "2s", () => {
-    var ann = dial("join ann")
-    key = key_in(read_until(ann, "type: rejoin "))
-    wait(start_ms * 1ms)
-    bob = dial("join bob\nstart\nready")
-    _ = read_until(ann, "Waiting for ann.")
-    if duty is :choose_bath {
-      ann.add("ready\n".bytes)
-      _ = read_until(ann, your_turn)
-    }
-
-    if duty is :come_back { hang_up(ann) }
-    wait(answer_ms * 1ms)
-
-    (heard, _) = tasks.all(
-      () => {
-        _ = tasks.sleep(1ms)
-        if duty is :come_back { ann = dial("rejoin {key}") }
-        answer = if duty is :choose_bath { "dye red" } else { "ready" }
-        ann.add("{"look nobody\n".repeat(Int(looks))}{answer}\n".bytes)
-        read_until(bob, if duty is :choose_bath { "ann chooses" } else { "Waiting for ann to" })
-      },
-      () => for (stall, awake) in stalls {
-        main_host().pause(stall * 1ms)
-        _ = tasks.sleep((stall + awake) * 1ms)
-      },
-    )
-
-    expect not heard.contains("ann has")
-  })
-}
-
-test "the clock acts within a second, or holds off for under two after a stall" with scenarios {
-  with_server(turn_time: "2s", () => {
-    _ = send("ann", "join ann")
-    wait(each(0..5) * 200ms)
-    bob = dial("join bob\nstart")
-    _ = read_until(bob, "> Bind")
-    began = Clock.monotonic()
-    has_stalled = each(false, true)
-    if has_stalled { main_host().pause(4s) }
-    _ = read_until(bob, "has run out of time.")
-    taken = Clock.monotonic() - began
-    expect if has_stalled { 5.5s < taken < 6s } else { 2s <= taken < 3s }
-  })
 }

@@ -1,5 +1,6 @@
 // Plays games from scripts such as "ann tie a 1; bob ready". Each step is the name of a connection,
 // and the line that it sends.
+import server/scenarios { close }
 import ../helpers { key_in }
 import ./client { receive, send }
 
@@ -80,3 +81,16 @@ pub const busy_game = """
   ann tie d-f 5; ann tie e 7; ann ready; bob ready; bob dye red
   ann slide b right; ann slide e left 1; ann slide e left 4; ann ready
   """
+
+// Visitors come and go until Bob, who reads nothing, has more news than his socket holds.
+// Returns his key.
+pub fn block_bob() -> ignorable Text {
+  key = key_in(sit_down(two_players).get("bob") else panic("he sat down"))
+  for visit in 0..500 {
+    _ = send("visitor{visit}", "join visitor{visit}\nquit")
+    close("visitor{visit}")
+    if visit % 100 == 99 { _ = receive("ann") }
+  }
+
+  key
+}
