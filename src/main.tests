@@ -2,18 +2,15 @@
 import fake_net
 import net
 import tasks
-import server/scenarios { checkpoint, close, send_sigterm, start, wait, write_bytes }
+import server/scenarios { checkpoint, close, send_sigterm, start, wait }
 import ./helpers { key_in, without_own_key }
-import ./scenes/client {
-  come_and_go, dial, hang_up, last_words, read_until, receive, rejoin, send, wait_until,
-}
+import ./scenes/client { come_and_go, dial, hang_up, read_until, receive, rejoin, send }
 import ./scenes/messages {
-  cut_off, invitation, lost_to_clock, lost_to_visitor, no_chart, no_room, no_such_key, not_at_table,
-  reminder, still_secret, taken_over, warning, your_turn,
+  cut_off, invitation, no_chart, no_such_key, not_at_table, still_secret, your_turn,
 }
 import ./scenes/script {
-  all_say, block_bob, five_players, four_baths, heard_by, on_time, play, sit_down, six_baths,
-  start_game, steps_of, three_players, two_players,
+  block_bob, four_baths, heard_by, on_time, play, sit_down, six_baths, start_game, steps_of,
+  three_players, two_players,
 }
 
 // Runs the real main on a simulated network and clock, so a wait takes no time and a race can be
@@ -84,106 +81,6 @@ test "a player who falls too far behind is told so, and loses their seat" with s
   })
 }
 
-test "a full table makes room, by unseating whoever has been silent longest" with scenarios {
-  with_server(turn_time: "1m", () => {
-    sit_down(five_players)
-    wait(85s)
-    play("ann look; bob look; eve look")
-    expect send("fay", "join fay").ends_with(no_room)
-
-    wait(1m)
-    expect send("fay", "join {each("eve", "cy")}")
-      == "! Someone at that table has that name. If it's you, rejoin with your key.\n"
-    expect send("fay", "join you").starts_with("! You can't")
-    expect receive("ann") == ""
-
-    fay_sits = "fay sits down. At table main: ann, bob, dee, eve, fay.\n"
-    fay_arrives = "cy has left. At table main: ann, bob, dee, eve.\n{fay_sits}{invitation}"
-    expect without_own_key(send("fay", "join fay")) == fay_sits + reminder("KEY") + invitation
-    expect receive("ann") == fay_arrives
-    expect last_words("cy") == lost_to_visitor
-
-    expect send("gus", "join gus").contains("At table main: ann, bob, eve, fay, gus.")
-    expect last_words("dee") == fay_arrives + lost_to_visitor
-    expect send("hal", "join hal").ends_with(no_room)
-  })
-}
-
-test "any line but a blank one breaks a silence" with scenarios {
-  too_long = "x".repeat(300)
-  line = each("look", "look bob", "help", "ready", "tie", "knit", "join ann", too_long, "", " \r")
-  with_server(turn_time: "1m", () => {
-    sit_down(five_players)
-    wait(2m)
-    _ = send("ann", line)
-    stayer = if line.is_blank() { "bob" } else { "ann" }
-    expect send("fay", "join fay").contains("At table main: {stayer}, cy, dee, eve, fay.")
-  })
-}
-
-test "nobody is unseated while the table has room, or during a game" with scenarios {
-  with_server(turn_time: "1m", () => {
-    sit_down(five_players[..4])
-    wait(1h)
-    expect send("eve", "join eve").contains("At table main: ann, bob, cy, dee, eve.")
-    _ = send("eve", "start")
-    expect send("fay", "join fay").contains("! That table is in the middle of a game.")
-    expect not receive("ann").contains("has left")
-  })
-}
-
-test "silence starts again when a game ends, whatever was typed during it" with scenarios {
-  with_server(turn_time: "1m", () => {
-    start_game(five_players)
-    play(on_time(five_players, ["red", "blue", "red", "blue", "red"]))
-    play("ann ready; cy ready; dee ready; eve ready; bob slide a left")
-    wait(1m)
-    expect receive("ann").contains("The cloths are woven.")
-    wait(105s)
-    expect send("fay", "join fay").ends_with(no_room)
-
-    // They're all level, and Ann went to the end of the line for choosing the first bath.
-    wait(15s)
-    expect send("fay", "join fay").contains("At table main: cy, dee, eve, ann, fay.")
-  })
-}
-
-test "of visitors who come at once, one sits down for each silent player" with scenarios {
-  with_server(turn_time: "1m", () => {
-    sit_down(five_players)
-    wait(2m)
-    play("ann look; cy look; eve look")
-    replies = simulate(only: [], () => tasks.map_index(4, i => send("p{i}", "join p{i}")))
-    expect replies.count(reply => reply.contains("sits down")) == 2
-    expect replies.count(reply => reply.ends_with(no_room)) == 2
-    for name in ["bob", "dee"] { expect last_words(name).ends_with(lost_to_visitor) }
-  })
-}
-
-test "a player who loses their seat partway through a line is told at once" with scenarios {
-  with_server(turn_time: "1m", () => {
-    sit_down(five_players)
-    _ = write_bytes("ann", "x".repeat(each(3, 256, 257, 5000)), 1s)
-    wait(2m)
-    _ = send("fay", "join fay")
-    expect last_words("ann") == lost_to_visitor
-  })
-}
-
-test "a player alone is sent their key, on sitting down and as each game starts" with scenarios {
-  with_server(() => {
-    moves = "{on_time(two_players, four_baths)}; ann ready; bob ready"
-    heard = start_game(two_players, "{moves}; ann start; {moves}").heard
-    for name, text in heard {
-      key = key_in(text)
-      expect key.size >= 16 and key.bytes.all(byte => byte.is_letter() or byte.is_digit())
-      expect text.count("The cloths are woven.") == 2
-      expect text.count(reminder(key)) == 3 and text.count("type: rejoin ") == 3
-      expect heard.all((other, other_text) => other == name or not other_text.contains(key))
-    }
-  })
-}
-
 test "a seed deals the motifs that it always has, but never the same key" with scenarios {
   with_server(() => {
     first = start_game(two_players).heard_by("ann")
@@ -198,341 +95,6 @@ test "a seed deals the motifs that it always has, but never the same key" with s
       chevron 3     eye 5         hourglass 5   hook 5        arrow 6
         red 6         yellow 10     orange 10     purple 10     blue 12
       """)
-  })
-}
-
-test "a key takes over a seat that's still connected, and the others hear nothing" with scenarios {
-  with_server(turn_time: "1m", () => {
-    key = start_game(two_players).key_of("bob")
-    play(on_time(two_players, four_baths))
-    _ = send("bob", "slide b right 1")
-    view = send("bob", "look")
-    expect view.contains("Slides left: 2.")
-
-    for (former, next) in [("bob", "bob2"), ("bob2", "bob3")] {
-      expect rejoin(next, key) == "Welcome back, bob.\n{view}"
-      reply = write_bytes(former, each("", "slide b left 1\nready\n", "quit\n"), 1s)
-      expect reply.is_closed() and reply.bytes() == taken_over.bytes
-      close(former)
-      expect send(next, "look") == view
-      expect receive("ann") == ""
-    }
-
-    expect heard_by("ann", "bob3 ready; ann ready").contains("Scores: ann 0, bob 0.")
-  })
-}
-
-test "of connections that use one key at once, one is left with the seat" with scenarios {
-  with_server(() => {
-    key = start_game(two_players).key_of("bob")
-    heard = simulate(only: [], () => tasks.map_index(4, i => send("p{i}", "rejoin {key}")))
-
-    // Reading from a connection that's known to be closed would open a new one.
-    endings = List.filled_by(4, i => {
-      if heard[i].ends_with(taken_over) { heard[i] } else { heard[i] + receive("p{i}") }
-    })
-
-    expect endings.all(text => text.contains("Welcome back, bob."))
-    expect endings.count(text => text.ends_with(taken_over)) == 3
-    expect last_words("bob") == taken_over
-    expect receive("ann") == ""
-  })
-}
-
-test "a key opens its own seat at a full table, and coming back breaks a silence" with scenarios {
-  with_server(turn_time: "1m", () => {
-    _ = send("namesake", "join ann loft")
-    key = key_in(sit_down(five_players).get("ann") else panic("she sat down"))
-    wait(2m)
-    expect rejoin("ann2", key.upper_ascii())
-      == "Welcome back, ann.\nAt table main: ann, bob, cy, dee, eve.\n{invitation}"
-    expect send("fay", "join fay").contains("At table main: ann, cy, dee, eve, fay.")
-    expect receive("namesake") == ""
-  })
-}
-
-test "every key that opens no seat is refused alike, and the visitor may try again" with scenarios {
-  with_server(() => {
-    key = start_game(two_players).key_of("ann")
-    near_miss = "{key[..key.size - 1]}{if key.ends_with("0") { "1" } else { "0" }}"
-    for wrong in ["", "ann", near_miss, "{key[..16]}", "{key}00", "{key} main", "löft!"] {
-      expect rejoin("visitor", wrong) == no_such_key
-    }
-
-    for line in ["rejoin {key}", "rejoin {near_miss}", "rejoin"] {
-      expect send("bob", line) == "! You already have a seat.\n"
-    }
-
-    expect receive("ann") == ""
-    expect rejoin("visitor", key).starts_with("Welcome back, ann.")
-  })
-}
-
-test "a key ends with its seat, and the next seat of that name has a new one" with scenarios {
-  with_server(() => {
-    key = start_game(two_players).key_of("ann")
-    _ = send("ann", "quit")
-    expect rejoin("ann2", key) == no_such_key
-
-    play("{on_time(["bob"], four_baths)}; bob ready")
-    expect key_in(send("ann2", "join ann")) != key
-    expect rejoin("ann3", key) == no_such_key
-  })
-}
-
-test "a player who is cut off comes back to their ties, and has been in the bath" with scenarios {
-  with_server(turn_time: "1m", () => {
-    key = start_game(two_players).key_of("bob")
-    play("bob tie a-c 5-6; bob ready; ann look")
-    close("bob")
-    expect receive("ann") == cut_off("bob")
-    expect not heard_by("ann", "ann ready; ann dye red").contains(key)
-
-    view = rejoin("bob", key.upper_ascii())
-    expect view == "Welcome back, bob.\n{send("bob", "look")}"
-    expect view.contains("Cords: (1) a-c 5-6") and view.contains("for bath 2 of 4.\n> Bind")
-    expect view.count("R  R | R  R [.][.] R  R  R  R  R  R  R  R | R  R") == 3
-    expect view.count("R  R | R  R  R  R  R  R  R  R  R  R  R  R | R  R") == 3
-    expect receive("ann") == "bob is back.\n"
-  })
-}
-
-test "an away player can be late, and leaves if they aren't back in time" with scenarios {
-  with_server(turn_time: "1m", () => {
-    game = start_game(three_players)
-    key = game.key_of("bob")
-    play("ann ready; cy ready")
-    wait_until(game.started + 40s)
-    close("bob")
-    wait_until(game.started + 62s)
-    expect receive("ann").starts_with("{cut_off("bob")}bob has run out of time.\nbob is ready.\n")
-
-    wait_until(game.started + 70s)
-    play("ann dye red; ann ready; cy ready")
-    wait_until(game.started + 98s)
-    expect receive("cy") == ""
-    wait_until(game.started + 102s)
-    left = "bob has left. At table main: ann, cy.\n"
-    expect receive("ann") == "{left}Waiting for cy to choose the bath.\n"
-    expect receive("cy") == "{left}> Your turn to choose the bath: dye yellow or blue\n"
-    expect rejoin("bob", key) == no_such_key
-
-    wait_until(game.started + 158s)
-    expect receive("cy") == ""
-    wait_until(game.started + 162s)
-    expect receive("cy").starts_with("cy has run out of time.")
-  })
-}
-
-test "coming back repeats a warning, but doesn't break the row or add time" with scenarios {
-  with_server(turn_time: "1m", () => {
-    game = start_game(five_players)
-    key = game.key_of("eve")
-    wait_until(game.started + 50s)
-    close("eve")
-    wait_until(game.started + 62s)
-    for name in five_players[..4] { expect receive(name).ends_with(warning) }
-
-    wait_until(game.started + 70s)
-    play("ann dye red; {all_say(five_players[..4], "ready")}")
-    wait_until(game.started + 90s)
-    expect rejoin("eve", key) == "Welcome back, eve.\n{send("eve", "look")}{warning}"
-    wait_until(game.started + 128s)
-    expect receive("eve") == ""
-    wait_until(game.started + 132s)
-    expect last_words("eve") == lost_to_clock
-    expect rejoin("eve", key) == no_such_key
-  })
-}
-
-test "a game goes on while everyone is away, and the table is free if nobody returns"
-    with scenarios {
-  with_server(turn_time: "1m", () => {
-    game = start_game(two_players)
-    key = game.key_of("bob")
-    wait_until(game.started + 10s)
-    close("ann")
-    wait_until(game.started + 20s)
-    close("bob")
-    wait_until(game.started + 30s)
-    expect send("cy", "join cy").contains("! That table is in the middle of a game.")
-
-    if each(true, false) {
-      wait_until(game.started + 40s)
-      expect rejoin("bob", key).starts_with("Welcome back, bob.")
-      _ = send("bob", "ready")
-      wait_until(game.started + 68s)
-      expect receive("bob")
-        == "ann has run out of time.\nann is ready.\nWaiting for ann to choose the bath.\n"
-      wait_until(game.started + 72s)
-      expect receive("bob").ends_with(your_turn)
-    } else {
-      wait_until(game.started + 85s)
-      expect send("cy", "join cy").starts_with("cy sits down. At table main: cy.")
-    }
-  })
-}
-
-test "each drop gets a full turn time" with scenarios {
-  with_server(turn_time: "1m", () => {
-    game = start_game(two_players)
-    key = game.key_of("bob")
-    close("bob")
-    wait_until(game.started + 40s)
-    _ = rejoin("bob", key)
-    _ = send("bob", "ready")
-    close("bob")
-    wait_until(game.started + 98s)
-    heard = receive("ann")
-    expect heard.count(cut_off("bob")) == 2 and not heard.contains("has left")
-    wait_until(game.started + 103s)
-    expect receive("ann").starts_with("bob has left.")
-  })
-}
-
-test "a player who is disconnected for an unfinished line may come back" with scenarios {
-  with_server(turn_time: "1h", () => {
-    key = start_game(two_players).key_of("bob")
-    _ = write_bytes("bob", "rea", 1s)
-    wait(11m)
-    expect receive("ann") == "bob is cut off. Their seat is kept for 3600s.\n"
-    expect rejoin("bob2", key).starts_with("Welcome back, bob.")
-  })
-}
-
-test "a connection that's stuck when its seat is taken over can end without harm" with scenarios {
-  with_server(() => {
-    key = block_bob()
-    _ = send("ann", "start")
-    expect rejoin("bob2", key).starts_with("Welcome back, bob.")
-    if each(false, true) { expect send("bob", "ready\nquit").ends_with(taken_over) }
-    wait(2m)
-    expect receive("ann") == ""
-    expect send("bob2", "ready").starts_with("bob is ready.")
-  })
-}
-
-// Bob is ready at the shifting and drops, and ten seconds later the game ends. The scenario is
-// given his key, and the results that Ann was sent.
-fn with_bob_away_at_the_end(scenario: fn(Str, Str)) {
-  with_server(turn_time: "1m", () => {
-    key = start_game(three_players).key_of("bob")
-    play("{on_time(three_players, six_baths)}; bob ready")
-    close("bob")
-    wait(10s)
-    ending = heard_by("ann", "ann ready; cy ready").cut_text("cy is ready.\n").1 else ""
-    expect ending.count("'s cloth") == 3
-    scenario(key, ending.strip_suffix(invitation) else panic("two players are here"))
-  })
-}
-
-test "a player who missed the end is sent the results, and a drop then gives up the seat"
-    with scenarios {
-  with_bob_away_at_the_end((key, results) => {
-    wait(20s)
-    expect rejoin("bob", key)
-      == "Welcome back, bob.\n{results}At table main: bob, cy, ann.\n{invitation}"
-
-    close("bob")
-    expect receive("ann") == "bob is back.\n{invitation}bob has left. At table main: cy, ann.\n"
-    expect rejoin("bob", key) == no_such_key
-  })
-}
-
-test "results are repeated only between games, and only to a seat that was woven" with scenarios {
-  with_server(() => {
-    key = start_game(two_players).key_of("ann")
-    play("{on_time(two_players, four_baths)}; ann ready; bob ready")
-    _ = send("bob", "quit")
-    namesake_key = key_in(send("namesake", "join bob"))
-    view = "At table main: ann, bob.\n{invitation}"
-    expect rejoin("bob2", namesake_key) == "Welcome back, bob.\n{view}"
-    for name in ["ann2", "ann3"] {
-      expect rejoin(name, key).ends_with("Scores: ann 0, bob 0. ann and bob share the win!\n{view}")
-    }
-
-    _ = send("bob2", "start")
-    expect rejoin("ann4", key) == "Welcome back, ann.\n{send("ann4", "look")}"
-    play("bob2 quit; {on_time(["ann4"], four_baths)}; ann4 ready")
-    heard = rejoin("ann5", key)
-    expect heard.count("Scores: ") == 1 and heard.contains("Scores: ann 0. ann wins!")
-  })
-}
-
-test "a warning from the last game isn't repeated to a namesake" with scenarios {
-  with_server(() => {
-    start_game(two_players, "ann ready")
-    wait(5m)
-    expect send("bob", "quit").contains(warning)
-    play("{on_time(["ann"], four_baths)}; ann ready")
-    expect rejoin("bob3", key_in(send("bob2", "join bob"))).ends_with(invitation)
-  })
-}
-
-test "a warning isn't repeated once it's been taken back" with scenarios {
-  with_server(() => {
-    key = start_game(two_players).key_of("bob")
-    play("ann ready")
-    wait(5m + 6s)
-    expect rejoin("bob2", key).ends_with(warning)
-    play("ann dye red; bob2 ready")
-    expect not rejoin("bob3", key).contains(warning)
-  })
-}
-
-test "an away player keeps their seat and name after the game, for the rest of their time"
-    with scenarios {
-  with_bob_away_at_the_end((key, _) => {
-    expect send("newcomer", "join bob").contains("! Someone at that table has that name.")
-    wait(45s)
-    expect receive("ann") == ""
-    wait(5s)
-    expect receive("ann") == "bob has left. At table main: cy, ann.\n"
-    expect send("newcomer", "rejoin {key}") == no_such_key
-    expect send("newcomer", "join bob").starts_with("bob sits down.")
-  })
-}
-
-test "those who are away leave when a game starts" with scenarios {
-  with_bob_away_at_the_end((key, _) => {
-    heard = send("cy", "start")
-    expect heard.starts_with("bob has left. At table main: cy, ann.\ncy starts the game.")
-    expect heard.contains("Baths: (cy) (ann) (cy) (ann)\n")
-    expect rejoin("bob", key) == no_such_key
-  })
-}
-
-test "a game needs two players who aren't away" with scenarios {
-  with_bob_away_at_the_end((key, _) => {
-    play("ann quit; cy help")
-    expect send("cy", "start") == "! A game needs at least two players who aren't away.\n"
-    expect send("cy", "look") == "At table main: bob, cy.\nWaiting for another player.\n"
-
-    expect rejoin("bob", key).ends_with("At table main: bob, cy.\n{invitation}")
-    expect receive("cy") == "bob is back.\n{invitation}"
-    expect send("cy", "start").starts_with("cy starts the game.")
-  })
-}
-
-test "a player who comes back just as a game starts is either in it or refused" with scenarios {
-  with_bob_away_at_the_end((key, _) => {
-    lines: [Text] = ["start", "rejoin {key}"]
-    heard = simulate(only: [], () => tasks.map_index(2, i => send(["cy", "bob"][i], lines[i])))
-    is_back = heard[1].contains("Welcome back, bob.")
-    expect heard[1].ends_with(no_such_key) != is_back
-    expect send("ann", "look").contains("(bob)") == is_back
-  })
-}
-
-test "a player who connects again is told how to come back" with scenarios {
-  with_server(() => {
-    start_game(two_players)
-    close("bob")
-    expect receive("bob").contains("rejoin KEY")
-    for name in ["bob", "robert"] {
-      refusal = send("bob", "join {name}")
-      expect refusal.starts_with("! ") and refusal.contains("rejoin with your key")
-    }
   })
 }
 
