@@ -1,7 +1,7 @@
 // Plays a full game at each of many full tables, all at once, on the built server and real sockets.
 // Then it has everyone walk away from as many tables, until they've all lost their seats. Last, it
 // cuts off more players than the server keeps seats for, and has them all try to come back.
-// Tests of behavior, races and failures go in src/main.tests.
+// Tests of behavior, races and failures go in src/scenes/.
 //
 // This runs in an empty folder, with the program's path in PROGRAM and a free port in PORT.
 import exec

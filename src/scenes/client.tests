@@ -52,13 +52,3 @@ pub fn hang_up(connection: net.Conn) {
   _ = Net.shutdown(connection)
   while connection.next() is not none {}
 }
-
-// Sends the lines on one new connection after another, as fast as each gets its answer.
-pub fn come_and_go(lines: Str, answer: Str, time: Duration) {
-  until = Clock.monotonic() + time
-  while Clock.monotonic() < until {
-    connection = dial(lines)
-    var heard = List<u8>()
-    while not heard.contains(answer) { expect Net.read(connection, edit heard, 4096) is :ok(_) }
-  }
-}

@@ -43,11 +43,8 @@ test "players who answer as the server stalls aren't late, and one who doesn't i
 
 // What Ann has two seconds to do.
 type Duty = get_ready | choose_bath | come_back
-
 type Millis = Int where 0 <= it <= 1800
-
 type Stall = Int where 1 <= it <= 9000
-
 type Stalls = List<(Stall, Millis)> where 1 <= it.size <= 3  // each with the time awake after it
 
 test "whenever the server stalls, and for however long, an answer that was in time counts" (
