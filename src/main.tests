@@ -1,5 +1,5 @@
 // Starting and stopping the whole server, and its options. The tests of each rule are in scenes/.
-import server/scenarios { checkpoint, close, send_sigterm, start, wait }
+import server/scenarios { checkpoint, close, run_command, send_sigterm, start, wait }
 import ./helpers { key_in, without_own_key }
 import ./scenes/client { receive, send }
 import ./scenes/script { start_game, two_players }
@@ -10,6 +10,22 @@ pub fn with_server(turn_time: Str? = none, scenario: fn()) {
   var settings: List<Str> = ["--listen", "127.0.0.1:8090", "--seed", "1"]
   if turn_time is some(time) { settings += ["--turn-time", time] }
   scenarios.run(main, settings: settings, scenario)
+}
+
+test "a turn time has to be at least a second" with scenarios {
+  with_server(turn_time: "1s", () => {
+    expect start_game(two_players).heard_by("ann").contains("You have 1s for each step.")
+
+    refused = run_command("--listen 127.0.0.1:8091 --turn-time 999ms")
+    expect refused.exit_code == 2 and refused.stderr.contains("has to be at least 1s")
+  })
+}
+
+test "the exit code is 2 with no address, and 1 if the port is in use" with scenarios {
+  with_server(() => {
+    expect run_command("").exit_code == 2
+    expect run_command("--listen 127.0.0.1:{scenarios.port}").exit_code == 1
+  })
 }
 
 test "a shutdown tells the players, and doesn't wait for them" with scenarios {

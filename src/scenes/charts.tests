@@ -111,6 +111,21 @@ test "after a game, everyone is shown the same charts, and nobody else hears" wi
   })
 }
 
+test "two motifs are both named, as the threads stand and in the finished chart" with scenarios {
+  with_server(() => {
+    start_game(two_players, "ann tie a-c 5-6; ann tie d 9-11; ann tie f 9-11; ann tie e 10")
+    play(on_time(two_players, ["red", "yellow", "red", "yellow"]))
+    expect send("ann", "slide b right 1")
+      .ends_with("\nAs it stands you'd score 8: white chevron 3, white hourglass 5.\n")
+
+    play("ann ready; bob ready")
+    chart = send("bob", "look ann")
+    expect chart.starts_with("ann's threads score 8:\n")
+    expect chart.lines().last_items(2)
+      == ["   3 for the white chevron at a-c 5-7", "   5 for the white hourglass at d-f 9-11"]
+  })
+}
+
 test "a newcomer may see a chart, but has none, even with a name that did" with scenarios {
   with_server(() => {
     start_game(two_players, "{chevron_game}; ann ready; cy join cy")

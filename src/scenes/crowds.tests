@@ -5,7 +5,7 @@ import server/scenarios { close, wait }
 import ../helpers { key_in }
 import ../main { with_server }
 import ./client { dial, read_until, receive, rejoin, send }
-import ./messages { no_such_key, not_at_table, your_turn }
+import ./messages { no_such_key, not_at_table, taken_over, your_turn }
 import ./script { block_bob, four_baths, heard_by, on_time }
 
 // Sends the lines on one new connection after another, as fast as each gets its answer.
@@ -33,6 +33,29 @@ test "only an arrival after a table's twentieth in five seconds has to wait" wit
     expect time_to_visit("loft") < 50ms
     wait(5s)
     expect time_to_visit("main") < 50ms
+  })
+}
+
+test "an arrival who is waiting is let go at once if their seat is taken over" with scenarios {
+  with_server(() => {
+    began = Clock.monotonic()
+    ann = dial("join ann")
+    key = key_in(read_until(ann, "type: rejoin "))
+    for _ in 0..19 { _ = time_to_visit("main") }
+    expect Clock.monotonic() - began < 1s
+
+    second = dial("rejoin {key}")
+    _ = tasks.sleep(50ms)
+    asked = Clock.monotonic()
+    third = dial("rejoin {key}")
+    expect read_until(second, taken_over).ends_with(
+      "Welcome back, ann.\nAt table main: ann.\nWaiting for another player.\n{taken_over}"
+    )
+    expect second.next() is none
+    expect Clock.monotonic() - asked < 50ms
+
+    _ = read_until(third, "Welcome back, ann.")
+    expect 250ms <= Clock.monotonic() - asked < 300ms
   })
 }
 

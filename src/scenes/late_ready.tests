@@ -3,16 +3,20 @@ import server/scenarios { wait, write_bytes_until }
 import ../main { with_server }
 import ./client { last_words, receive, rejoin, send, wait_until }
 import ./messages { already_ready, lost_to_clock, ready_missed_step, warning }
-import ./script { four_baths, on_time, play, start_game, two_players }
+import ./script { four_baths, on_time, start_game, two_players }
+
+// Returns the time when she was marked ready.
+fn let_ann_run_out_of_time() -> MonotonicTime {
+  _ = write_bytes_until("ann", "", 62s, reply => reply.bytes().ends_with(warning))
+  Clock.monotonic()
+}
 
 // Bob is ready for the last bath, and Ann runs out of time. The scenario is given her key, and the
 // time when she was marked ready.
 fn with_ann_marked_ready(scenario: fn(Str, MonotonicTime)) {
   with_server(turn_time: "1m", () => {
-    key = start_game(two_players).key_of("ann")
-    play("{on_time(two_players, four_baths[..3])}; bob ready; ann look")
-    _ = write_bytes_until("ann", "", 62s, reply => reply.bytes().ends_with(warning))
-    scenario(key, Clock.monotonic())
+    game = start_game(two_players, "{on_time(two_players, four_baths[..3])}; bob ready; ann look")
+    scenario(game.key_of("ann"), let_ann_run_out_of_time())
   })
 }
 
@@ -40,6 +44,21 @@ test "a ready is judged as usual after five seconds, or after one has been refus
     }
 
     expect send("ann", "ready").ends_with("ann is ready.\nWaiting for bob.\n")
+  })
+}
+
+test "a dyer's late ready gets the usual refusal, and her next one counts" with scenarios {
+  with_server(turn_time: "1m", () => {
+    start_game(two_players, "bob ready")
+    marked = let_ann_run_out_of_time()
+    expect receive("bob").ends_with("Waiting for ann to choose the bath.\n")
+    wait_until(marked + 1s)
+    expect send("ann", "ready") == already_ready
+    expect receive("bob") == ""
+
+    expect send("ann", "dye red").starts_with("ann chooses red,")
+    expect send("ann", "ready") == "ann is ready.\nWaiting for bob.\n"
+    expect Clock.monotonic() < marked + 4s
   })
 }
 

@@ -1,7 +1,7 @@
 // What the server takes for a line, and how long it waits for one.
 import server/scenarios { wait, write_bytes }
 import ../main { with_server }
-import ./client { last_words, receive, send }
+import ./client { last_words, receive, send, wait_until }
 import ./messages { idle_goodbye, not_a_command }
 
 test "a stranger's bad line closes the connection, and a player's doesn't" with scenarios {
@@ -68,6 +68,27 @@ test "a player has ten minutes to finish a line, and hears the news meanwhile" w
     wait(2m)
     expect receive("bob") == "ann has left. At table main: bob.\n"
     expect receive("ann") == idle_goodbye
+  })
+}
+
+test "the ten minutes for a line count from its latest byte" with scenarios {
+  with_server(() => {
+    _ = send("ann", "join ann")
+    began = Clock.monotonic()
+    _ = write_bytes("ann", "lo", 1s)
+    wait_until(began + 9m)
+    _ = write_bytes("ann", "o", 1s)
+
+    if each(true, false) {
+      wait_until(began + 18m)
+      expect send("ann", "k") == "At table main: ann.\nWaiting for another player.\n"
+    } else {
+      wait_until(began + 18m + 50s)
+      reply = write_bytes("ann", "", 1s)
+      expect reply.bytes().is_empty() and not reply.is_closed()
+      wait_until(began + 19m + 9s)
+      expect last_words("ann") == idle_goodbye
+    }
   })
 }
 
