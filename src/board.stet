@@ -12,13 +12,13 @@ pub type Phase = tying | dyeing | sliding | woven
 
 pub data Player { name: Text, is_ready: Bool = false }
 
-// A seat is a position in `players`.
+// A position is an index into `players`. Those behind a player who leaves each move up one.
 pub type Board {
   pub readonly motifs: List<Motif>,
   pub readonly players: List<Player>,
   pub readonly bath_count: Size,
   pub readonly baths: List<Dye> = [],
-  pub readonly dyer: Size = 0,            // the seat that chooses the next bath
+  pub readonly dyer: Size = 0,            // the position of the next to choose
   pub readonly first_dyer: Text? = none,  // who chose the first bath, even if they've since left
   pub readonly phase: Phase = :tying,
 }
@@ -41,7 +41,9 @@ pub fn Board.new(names: [Text], motifs: [Motif]) -> Board {
   require min_players <= names.size <= max_players
   claim result.players.size == names.size and result.dyer == 0 and result.baths.is_empty()
   claim result.motifs == motifs
-  claim every seat, player in result.players { player.name == names[seat] and not player.is_ready }
+  claim every position, player in result.players {
+    player.name == names[position] and not player.is_ready
+  }
 
   // There are at least four baths, and just enough more for everyone to choose equally often.
   claim 4 <= result.bath_count < 4 + names.size and result.bath_count % names.size == 0
@@ -50,59 +52,59 @@ pub fn Board.new(names: [Text], motifs: [Motif]) -> Board {
   Board { motifs, players, bath_count: min_baths.round_up(names.size) }
 }
 
-pub fn Board.seat_of(self, name: Str) -> Size {
+pub fn Board.position_of(self, name: Str) -> Size {
   claim result < @players.size and @players[result].name == name
 
-  @players.find_where(player => player.name == name) else panic("only a player has a seat")
+  @players.find_where(player => player.name == name) else panic("only a player has a position")
 }
 
 // Whether the game can't go on until this player acts.
-pub fn Board.is_waiting_for(self, seat: Size) -> Bool {
-  if @phase is :dyeing { seat == @dyer } else { not @players[seat].is_ready }
+pub fn Board.is_waiting_for(self, position: Size) -> Bool {
+  if @phase is :dyeing { position == @dyer } else { not @players[position].is_ready }
 }
 
 // A vat rests for one bath after it's used, which leaves the others two dyes to guess between.
 pub fn Board.open_vats(self) -> List<Dye> { Dye.all.filter(dye => @baths.last() != dye) }
 
-pub fn Board.check_may_tie(self, seat: Size) {
+pub fn Board.check_may_tie(self, position: Size) {
   if @phase is not :tying { fail TurnRefusal.not_tying }
-  if @players[seat].is_ready { fail TurnRefusal.already_ready }
+  if @players[position].is_ready { fail TurnRefusal.already_ready }
 }
 
-pub fn Board.check_may_slide(self, seat: Size) {
+pub fn Board.check_may_slide(self, position: Size) {
   if @phase is not :sliding { fail TurnRefusal.not_sliding }
-  if @players[seat].is_ready { fail TurnRefusal.already_ready }
+  if @players[position].is_ready { fail TurnRefusal.already_ready }
 }
 
-pub fn Board.mark_ready(edit self, seat: Size) {
-  claim fails == old @players[seat].is_ready
-  claim @players.size == old @players.size and @players[seat].is_ready
+pub fn Board.mark_ready(edit self, position: Size) {
+  claim fails == old @players[position].is_ready
+  claim @players.size == old @players.size and @players[position].is_ready
   claim every other in 0..@players.size {
-    if other != seat { @players[other] == old @players[other] }
+    if other != position { @players[other] == old @players[other] }
   }
 
   claim @baths == old @baths and @dyer == old @dyer
   claim is_same_game(old self, self)
 
-  if @players[seat].is_ready { fail TurnRefusal.already_ready }
-  @players[seat].is_ready = true
+  if @players[position].is_ready { fail TurnRefusal.already_ready }
+  @players[position].is_ready = true
   @phase = phase_once_ready(@phase, @players)
 }
 
-pub fn Board.choose_bath(edit self, seat: Size, dye: Dye) {
-  claim succeeds == (old @phase is :dyeing and seat == old @dyer and (old @baths).last() != dye)
+pub fn Board.choose_bath(edit self, position: Size, dye: Dye) {
+  claim succeeds == (old @phase is :dyeing and position == old @dyer and (old @baths).last() != dye)
   claim if fails { self == old self }
   claim if succeeds {
-    @baths == old @baths + [dye] and @dyer == (seat + 1) % @players.size
+    @baths == old @baths + [dye] and @dyer == (position + 1) % @players.size
   }
 
   claim is_same_game(old self, self)
 
   if @phase is not :dyeing { fail TurnRefusal.not_dyeing }
-  if seat != @dyer { fail TurnRefusal.not_the_dyer }
+  if position != @dyer { fail TurnRefusal.not_the_dyer }
   if not @open_vats().has(dye) { fail TurnRefusal.vat_is_resting }
 
-  if @baths.is_empty() { @first_dyer = @players[seat].name }
+  if @baths.is_empty() { @first_dyer = @players[position].name }
   @baths.push(dye)
   @dyer = (@dyer + 1) % @players.size
   @players = @players.map(player => Player { name: player.name })
@@ -110,17 +112,19 @@ pub fn Board.choose_bath(edit self, seat: Size, dye: Dye) {
 }
 
 // The others play on with the same number of baths, since they've tied with that number in mind.
-pub fn Board.remove(edit self, seat: Size) {
-  require seat < @players.size, @players.size > 1
-  claim @players == (old @players)[..seat] + (old @players)[seat + 1..]
+pub fn Board.remove(edit self, position: Size) {
+  require position < @players.size, @players.size > 1
+  claim @players == (old @players)[..position] + (old @players)[position + 1..]
   claim @baths == old @baths and @bath_count == old @bath_count and @motifs == old @motifs
 
   // The dyer keeps their turn, or passes it to the next player if they're the one who left.
   claim @players[@dyer]
-    == (old @players)[if seat == old @dyer { (seat + 1) % old @players.size } else { old @dyer }]
+    == (old @players)[
+      if position == old @dyer { (position + 1) % old @players.size } else { old @dyer }
+    ]
 
-  @players.remove(seat)
-  @dyer = if seat < @dyer { @dyer - 1 } else { @dyer % @players.size }
+  @players.remove(position)
+  @dyer = if position < @dyer { @dyer - 1 } else { @dyer % @players.size }
   @phase = phase_once_ready(@phase, @players)
 }
 
@@ -132,10 +136,10 @@ fn phase_once_ready(phase: Phase, players: [Player]) -> Phase {
   }
 }
 
-// The same players sit in the same seats, and the motifs and the number of baths are the same.
+// The same players have the same positions, and the motifs and the number of baths are the same.
 pub spec fn is_same_game(before: Board, after: Board) -> Bool {
   after.motifs == before.motifs
     and after.bath_count == before.bath_count
     and after.players.size == before.players.size
-    and every seat, player in after.players { player.name == before.players[seat].name }
+    and every position, player in after.players { player.name == before.players[position].name }
 }

@@ -1,7 +1,7 @@
 fn board_for(count: Int) -> Board { Board(List.filled_by(count, i => "p{i}"), []) }
 
 fn Board.mark_all_ready(edit self) {
-  for seat in 0..@players.size { @mark_ready(seat) }
+  for position in 0..@players.size { @mark_ready(position) }
 }
 
 test "the players choose the baths in turn, and then slide" {

@@ -23,15 +23,15 @@ pub fn Game.new(names: [Text], motifs: [Motif]) -> Game {
   Game { board: Board(names, motifs), warps: List.filled(names.size, Warp()) }
 }
 
-pub fn Game.warp_of(self, seat: Size) -> read Warp { @warps[seat] }
+pub fn Game.warp_of(self, position: Size) -> read Warp { @warps[position] }
 
-pub fn Game.play(edit self, seat: Size, move: Move) {
-  require seat < @warps.size
+pub fn Game.play(edit self, position: Size, move: Move) {
+  require position < @warps.size
   claim @warps.size == old @warps.size
-  claim succeeds == is_rightful(old self, seat, move)
+  claim succeeds == is_rightful(old self, position, move)
   claim if fails { self == old self }
 
-  // A warp belongs to a seat, so a move that swapped two names would swap their secrets.
+  // A warp belongs to a position, so a move that swapped two names would swap their secrets.
   claim is_same_game(old @board, @board)
 
   // Everyone enters every bath, and nothing else changes a color.
@@ -44,10 +44,13 @@ pub fn Game.play(edit self, seat: Size, move: Move) {
   }
 
   // A move does to the mover's warp what was asked, and no more.
-  claim if succeeds and move is :tie(tie) { is_tied(old @warps[seat], @warps[seat], tie) }
-  claim if succeeds and move is :untie(cord) { is_untied(old @warps[seat], @warps[seat], cord) }
+  claim if succeeds and move is :tie(tie) { is_tied(old @warps[position], @warps[position], tie) }
+  claim if succeeds and move is :untie(cord) {
+    is_untied(old @warps[position], @warps[position], cord)
+  }
+
   claim if succeeds and move is :slide(thread, distance) {
-    is_slid(old @warps[seat], @warps[seat], thread, distance)
+    is_slid(old @warps[position], @warps[position], thread, distance)
   }
 
   claim if move is :ready { @warps == old @warps }
@@ -60,20 +63,20 @@ pub fn Game.play(edit self, seat: Size, move: Move) {
     @board.baths == old @board.baths
       and @board.dyer == old @board.dyer
       and every each, player in @board.players {
-        player.is_ready == (each == seat or old @board.players[each].is_ready)
+        player.is_ready == (each == position or old @board.players[each].is_ready)
       }
   }
 
-  // A bath passes the turn to the next seat, and everyone gets to tie or slide after it.
+  // A bath passes the turn to the next player, and everyone gets to tie or slide after it.
   claim if succeeds and move is :dye(dye) {
     @board.baths == old @board.baths + [dye]
-      and @board.dyer == (seat + 1) % @warps.size
+      and @board.dyer == (position + 1) % @warps.size
       and every player in @board.players { not player.is_ready }
   }
 
   // Only a bath touches another player's warp, and then it leaves their ties for the next one.
   claim every other in 0..@warps.size {
-    if other != seat and move is not :dye(_) { @warps[other] == old @warps[other] }
+    if other != position and move is not :dye(_) { @warps[other] == old @warps[other] }
   }
 
   claim every each in 0..@warps.size {
@@ -93,50 +96,50 @@ pub fn Game.play(edit self, seat: Size, move: Move) {
 
   // Nobody is dipped before they're ready, or gets to change a tie once the dye could be known.
   claim if succeeds and move is :dye(_) {
-    seat == old @board.dyer and every player in old @board.players { player.is_ready }
+    position == old @board.dyer and every player in old @board.players { player.is_ready }
   }
 
   claim if succeeds and move is :tie(_) | :untie(_) {
-    @board.phase is :tying and not @board.players[seat].is_ready
+    @board.phase is :tying and not @board.players[position].is_ready
   }
 
   // Nobody slides a thread while a bath is still to come, or once they've said that they're ready.
   claim if succeeds and move is :slide(_, _) {
-    @board.baths.size == @board.bath_count and not @board.players[seat].is_ready
+    @board.baths.size == @board.bath_count and not @board.players[position].is_ready
   }
 
   // The dyer is never refused a vat that's open.
-  claim if move is :dye(dye) and old @board.phase is :dyeing and seat == old @board.dyer {
+  claim if move is :dye(dye) and old @board.phase is :dyeing and position == old @board.dyer {
     succeeds == ((old @board.baths).last() != dye)
   }
 
   match move {
     :tie(tie) => {
-      @board.check_may_tie(seat)
-      @warps[seat].tie(tie)
+      @board.check_may_tie(position)
+      @warps[position].tie(tie)
     }
     :untie(cord) => {
-      @board.check_may_tie(seat)
-      @warps[seat].untie(cord)
+      @board.check_may_tie(position)
+      @warps[position].untie(cord)
     }
     :slide(thread, distance) => {
-      @board.check_may_slide(seat)
-      @warps[seat].slide(thread, distance)
+      @board.check_may_slide(position)
+      @warps[position].slide(thread, distance)
     }
-    :ready => @board.mark_ready(seat)
+    :ready => @board.mark_ready(position)
     :dye(dye) => {
-      @board.choose_bath(seat, dye)
+      @board.choose_bath(position, dye)
       @warps = @warps.map(warp => after_bath(warp, dye, is_last: @board.phase is :sliding))
     }
   }
 }
 
-spec fn is_rightful(game: Game, seat: Size, move: Move) -> Bool {
-  require seat < game.warps.size
+spec fn is_rightful(game: Game, position: Size, move: Move) -> Bool {
+  require position < game.warps.size
 
   board = game.board
-  warp = game.warps[seat]
-  is_working = not board.players[seat].is_ready
+  warp = game.warps[position]
+  is_working = not board.players[position].is_ready
   match move {
     :tie(_) => board.phase is :tying and is_working and any cord in warp.cords { cord is none }
     :untie(cord) => board.phase is :tying and is_working and warp.cords[cord] is not none
@@ -145,7 +148,7 @@ spec fn is_rightful(game: Game, seat: Size, move: Move) -> Bool {
       and warp.slides_left > 0
       and (warp.offsets[thread] + distance).abs() <= slack
     :ready => is_working
-    :dye(dye) => board.phase is :dyeing and seat == board.dyer and board.baths.last() != dye
+    :dye(dye) => board.phase is :dyeing and position == board.dyer and board.baths.last() != dye
   }
 }
 
@@ -156,16 +159,16 @@ fn after_bath(take warp: Warp, dye: Dye, is_last: Bool) -> Warp {
 }
 
 // A player who leaves takes their warp with them.
-pub fn Game.remove(edit self, seat: Size) {
-  require seat < @warps.size, @warps.size > 1
-  claim @warps == (old @warps)[..seat] + (old @warps)[seat + 1..]
-  claim @board.players == (old @board.players)[..seat] + (old @board.players)[seat + 1..]
+pub fn Game.remove(edit self, position: Size) {
+  require position < @warps.size, @warps.size > 1
+  claim @warps == (old @warps)[..position] + (old @warps)[position + 1..]
+  claim @board.players == (old @board.players)[..position] + (old @board.players)[position + 1..]
 
-  @board.remove(seat)
-  @warps.remove(seat)
+  @board.remove(position)
+  @warps.remove(position)
 }
 
-// Returns everyone's piece, in the order of their seats, or none while the game is still on.
+// Returns everyone's piece, in the order of their positions, or none while the game is still on.
 pub fn Game.pieces(self) -> List<Piece>? {
   claim (result is not none) == (@board.phase is :woven)
   claim if result is some(pieces) {
@@ -177,26 +180,26 @@ pub fn Game.pieces(self) -> List<Piece>? {
   }
 
   claim if result is some(pieces) {
-    every seat, piece in pieces {
-      piece.weaver == @board.players[seat].name and piece.warp == @warps[seat]
+    every position, piece in pieces {
+      piece.weaver == @board.players[position].name and piece.warp == @warps[position]
     }
   }
 
   claim if result is some(pieces) {
-    pieces.size == @warps.size and every seat in 0..pieces.size {
-      pieces[seat].cloth == @warps[seat].weave() and is_fair(pieces[seat].finds)
+    pieces.size == @warps.size and every position in 0..pieces.size {
+      pieces[position].cloth == @warps[position].weave() and is_fair(pieces[position].finds)
     }
   }
 
   if @board.phase is not :woven { return none }
-  List.filled_by(@warps.size, seat => @piece_of(seat))
+  List.filled_by(@warps.size, position => @piece_of(position))
 }
 
 // What a player's threads would make as they stand. Until the weaving, it's as secret as they are.
-pub fn Game.piece_of(self, seat: Size) -> Piece {
-  warp = @warp_of(seat)
+pub fn Game.piece_of(self, position: Size) -> Piece {
+  warp = @warp_of(position)
   cloth = warp.weave()
-  Piece { weaver: @board.players[seat].name, warp, cloth, finds: score(cloth, @board.motifs) }
+  Piece { weaver: @board.players[position].name, warp, cloth, finds: score(cloth, @board.motifs) }
 }
 
 // Players who tie for the highest score share the win.

@@ -5,7 +5,7 @@ import ./helpers { cloth_of }
 const chevron = Motif { shape: :chevron, prized: :red }
 
 fn Game.bathe(edit self, dye: Dye) {
-  for seat in 0..@warps.size { @play(seat, :ready) }
+  for position in 0..@warps.size { @play(position, :ready) }
   @play(@board.dyer, :dye(dye))
 }
 
@@ -18,10 +18,10 @@ test "a red block and one slide make a prized chevron" {
   for dye in [Dye.blue, :red, :blue] { game.bathe(dye) }
 
   expect game.warp_of(0).cords.all(cord => cord is none)
-  for seat in 0..2 {
-    game.play(seat, :slide(1, 1))
+  for position in 0..2 {
+    game.play(position, :slide(1, 1))
     expect game.pieces() is none
-    game.play(seat, :ready)
+    game.play(position, :ready)
   }
 
   pieces = game.pieces() else panic("the game is over")
@@ -36,7 +36,7 @@ test "a thread slides only after the last bath, and before its owner is ready" {
   var game = Game(["ann", "bob"], [])
   for dye in [Dye.red, :blue, :red, :blue] {
     expect game.play(0, :slide(1, 1)) fails TurnRefusal.not_sliding
-    for seat in 0..2 { game.play(seat, :ready) }
+    for position in 0..2 { game.play(position, :ready) }
     expect game.play(0, :slide(1, 1)) fails TurnRefusal.not_sliding
     game.play(game.board.dyer, :dye(dye))
   }
@@ -51,7 +51,7 @@ test "a thread slides only after the last bath, and before its owner is ready" {
 test "equal scores share the win" {
   var game = Game(["ann", "bob"], [chevron])
   for dye in [Dye.red, :blue, :red, :blue] { game.bathe(dye) }
-  for seat in 0..2 { game.play(seat, :ready) }
+  for position in 0..2 { game.play(position, :ready) }
   expect winners(game.pieces() else []) == ["ann", "bob"]
 }
 
@@ -59,15 +59,15 @@ test "the highest scores win, wherever they sit" {
   (points, expected) =
     each(([6, 3, 0], "p0"), ([0, 3, 6], "p2"), ([3, 6, 3], "p1"), ([6, 3, 6], "p0 p2"))
 
-  pieces = List.filled_by(3, seat => {
-    color: Color = if points[seat] == 6 { :red } else { :blue }
-    finds: List<Find> = if points[seat] == 0 {
+  pieces = List.filled_by(3, position => {
+    color: Color = if points[position] == 6 { :red } else { :blue }
+    finds: List<Find> = if points[position] == 0 {
       []
     } else {
       [Find { motif: chevron, top: 0, left: 0, color }]
     }
 
-    Piece { weaver: "p{seat}", warp: Warp(), cloth: cloth_of([]), finds }
+    Piece { weaver: "p{position}", warp: Warp(), cloth: cloth_of([]), finds }
   })
 
   expect winners(pieces).join(" ") == expected
@@ -78,6 +78,6 @@ test "a player keeps their own warp when another leaves" {
   tie = Tie { top: 1, bottom: 1, left: 4, right: 4 }
   game.play(2, :tie(tie))
   game.remove(0)
-  expect game.warp_of(game.board.seat_of("cy")).cords[0] == tie
-  expect game.warp_of(game.board.seat_of("bob")) == Warp()
+  expect game.warp_of(game.board.position_of("cy")).cords[0] == tie
+  expect game.warp_of(game.board.position_of("bob")) == Warp()
 }

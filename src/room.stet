@@ -276,7 +276,7 @@ fn Room.remove_guest(edit self, position: Size) -> Guest {
 
 // Returns the player who left, if they were here.
 pub fn Room.leave(edit self, name: Str, now: MonotonicTime) -> ignorable Guest? {
-  claim before Game.remove(game, seat) { is_seat_of(game, seat, name) }
+  claim before Game.remove(game, position) { is_position_of(game, position, name) }
   claim keeps_time(old self, self, now)
   claim @warned == old @warned
 
@@ -286,7 +286,7 @@ pub fn Room.leave(edit self, name: Str, now: MonotonicTime) -> ignorable Guest? 
 
   edit game = @game else return leaver
   before = step_of(game)
-  game.remove(game.board.seat_of(name))
+  game.remove(game.board.position_of(name))
   @announce_progress(before, now)
   leaver
 }
@@ -299,9 +299,9 @@ pub fn Room.act(
   now: MonotonicTime,
   edit rng: Rng,
 ) -> ignorable List<Guest> {
-  // The move that's played is the one that was asked for, in the seat of the player who asked.
-  claim before Game.play(game, seat, move) {
-    action == :play(move) and is_seat_of(game, seat, name)
+  // The move that's played is the one that was asked for, for the player who asked.
+  claim before Game.play(game, position, move) {
+    action == :play(move) and is_position_of(game, position, name)
   }
 
   // Every move is put to the game, except the first `ready` within five seconds of the clock's.
@@ -385,7 +385,7 @@ spec fn is_just_marked(room: Room, name: Str, now: MonotonicTime) -> Bool {
 fn Room.has_missed_step(self, name: Str, now: MonotonicTime) -> Bool {
   game = @game else return false
   @marks.any(mark => mark.name == name and now - mark.time <= 5s)
-    and not game.board.players[game.board.seat_of(name)].is_ready
+    and not game.board.players[game.board.position_of(name)].is_ready
 }
 
 fn Room.start(edit self, name: Str, now: MonotonicTime, edit rng: Rng) -> List<Guest> {
@@ -447,14 +447,14 @@ fn departure_news(names: [Text], roll_call: Str) -> Text {
 
 fn Room.play(edit self, name: Str, move: Move, now: MonotonicTime) {
   edit game = @game else return @tell(name, "! The game hasn't started.")
-  seat = game.board.seat_of(name)
+  position = game.board.position_of(name)
   before = step_of(game)
-  game.play(seat, move)
+  game.play(position, move)
 
   match move {
     // These are secret, so the others don't even hear that a move was made.
     :tie(_) | :untie(_) | :slide(_, _) => {
-      return @tell(name, screen.threads(game.board, game.warp_of(seat)))
+      return @tell(name, screen.threads(game.board, game.warp_of(position)))
     }
     :ready => @tell_everyone("{name} is ready.")
     :dye(dye) => @tell_everyone("{name} chooses {dye.name}, and all the threads go into the vat.")
@@ -532,11 +532,11 @@ pub fn Room.hurry(edit self, now: MonotonicTime, edit rng: Rng) -> List<Guest> {
   if not @is_overdue(now) { return [] }
   board = (@game else panic("only a game is overdue")).board
   var unseated = List<Guest>(), excused = List<Text>()
-  for seat, player in board.players {
+  for position, player in board.players {
     invariant every name in @warned { (old @warned).has(name) }
     invariant every name in excused { is_awaited(old self, name) }
 
-    if not board.is_waiting_for(seat) { continue }
+    if not board.is_waiting_for(position) { continue }
     if @warned.has(player.name) {
       unseated.push(@dismiss(player.name))
       @leave(player.name, now)
@@ -589,14 +589,14 @@ fn Room.time_out(edit self, name: Str, move: Move, now: MonotonicTime) {
 spec fn is_awaited(room: Room, name: Str) -> Bool {
   game = room.game else return false
   board = game.board
-  any seat, player in board.players {
+  any position, player in board.players {
     player.name == name
-      and if board.phase is :dyeing { seat == board.dyer } else { not player.is_ready }
+      and if board.phase is :dyeing { position == board.dyer } else { not player.is_ready }
   }
 }
 
-spec fn is_seat_of(game: Game, seat: Int, name: Str) -> Bool {
-  game.board.players.get(seat) is some(player) and player.name == name
+spec fn is_position_of(game: Game, position: Int, name: Str) -> Bool {
+  game.board.players.get(position) is some(player) and player.name == name
 }
 
 // Each step gets the full time when it begins, and nothing that's done during it buys any more.
@@ -651,10 +651,10 @@ fn Room.announce_progress(edit self, before: Step, now: MonotonicTime) {
 
 // What one player is told when the game has moved, but isn't over.
 fn news(game: Game, before: Step, name: Str) -> Text {
-  seat = game.board.seat_of(name)
-  if game.board.phase is :dyeing { return screen.prompt(game.board, seat) }
+  position = game.board.position_of(name)
+  if game.board.phase is :dyeing { return screen.prompt(game.board, position) }
   if step_of(game) == before { return screen.waiting(game.board) }
-  screen.overview(game.board, seat, game.warp_of(seat))
+  screen.overview(game.board, position, game.warp_of(position))
 }
 
 fn Room.finish(edit self, board: Board, pieces: [Piece], now: MonotonicTime) {
@@ -663,7 +663,7 @@ fn Room.finish(edit self, board: Board, pieces: [Piece], now: MonotonicTime) {
 
   // Each seat keeps its own piece, out of those that the results are written from.
   claim every guest in @guests {
-    guest.last_piece is some(piece) and piece.value == pieces[board.seat_of(guest.name)]
+    guest.last_piece is some(piece) and piece.value == pieces[board.position_of(guest.name)]
   }
 
   @game = none
@@ -671,7 +671,7 @@ fn Room.finish(edit self, board: Board, pieces: [Piece], now: MonotonicTime) {
   for edit guest in @guests {
     guest.silent_since = now
     guest.last_results = results
-    guest.last_piece = Frozen.of(pieces[board.seat_of(guest.name)])
+    guest.last_piece = Frozen.of(pieces[board.position_of(guest.name)])
   }
 
   // Someone else chooses the first bath next time.
@@ -701,8 +701,8 @@ fn Room.start_news(self, name: Str, reader: Str, key: SeatKey) -> Text {
 
 fn Room.overview(self, name: Str) -> Text {
   game = @game else return "{@roll_call()}\n{@invitation()}"
-  seat = game.board.seat_of(name)
-  screen.overview(game.board, seat, game.warp_of(seat))
+  position = game.board.position_of(name)
+  screen.overview(game.board, position, game.warp_of(position))
 }
 
 fn Room.chart_reply(self, weaver: Str, reader: Str) -> Text {
@@ -713,7 +713,7 @@ fn Room.piece_to_show(self, weaver: Str, reader: Str) -> Piece {
   // During a game, a player is shown their own threads and nobody else's.
   claim if @game is some(game) {
     succeeds == (weaver == reader and has_guest(@guests, weaver))
-      and if succeeds { result.warp == game.warp_of(game.board.seat_of(reader)) }
+      and if succeeds { result.warp == game.warp_of(game.board.position_of(reader)) }
   }
 
   // Between games, anyone is shown the piece that's kept with the seat.
@@ -729,7 +729,7 @@ fn Room.piece_to_show(self, weaver: Str, reader: Str) -> Piece {
   }
 
   if weaver != reader { fail LookRefusal.still_secret }
-  game.piece_of(game.board.seat_of(weaver))
+  game.piece_of(game.board.position_of(weaver))
 }
 
 fn Room.invitation(self) -> Text {

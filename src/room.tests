@@ -46,8 +46,8 @@ test "whatever has happened, a game ends by the clock alone" (events: List<Event
 // Ends a step by the clock, except that whoever has been warned acts just in time.
 fn Room.end_step(edit self, now: MonotonicTime, edit rng: Rng) {
   board = (@game else return).board
-  for seat, player in board.players {
-    if board.is_waiting_for(seat) and @warned.has(player.name) {
+  for position, player in board.players {
+    if board.is_waiting_for(position) and @warned.has(player.name) {
       @act(player.name, :play(late_move(board, edit rng)), now, edit rng)
     }
   }
@@ -190,8 +190,8 @@ test "a player who is back in time has what they'd have had by staying" (seed: I
 // Everyone makes random ties or slides, and then does what the game is waiting for.
 fn Room.play_step(edit self, now: MonotonicTime, edit rng: Rng) {
   board = (@game else panic("a game is under way")).board
-  for seat, player in board.players {
-    if not board.is_waiting_for(seat) { continue }
+  for position, player in board.players {
+    if not board.is_waiting_for(position) { continue }
     for _ in 0..2 {
       (top, left) = (rng.below(4), rng.below(15))
       tie = Tie { top, bottom: top + 2, left, right: left + rng.below(2) }

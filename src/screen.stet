@@ -8,7 +8,7 @@ import ./score { score, total }
 import ./warp { Tie, Warp, slack }
 
 // Everything that one player may know.
-pub fn overview(board: Board, seat: Size, warp: Warp) -> Text {
+pub fn overview(board: Board, position: Size, warp: Warp) -> Text {
   """
 
     Motifs on offer, with their points in any color and in the prized one:
@@ -16,7 +16,7 @@ pub fn overview(board: Board, seat: Size, warp: Warp) -> Text {
 
     {threads(board, warp)}
     {progress(board)}
-    {prompt(board, seat)}
+    {prompt(board, position)}
     """
 }
 
@@ -62,11 +62,11 @@ fn progress(board: Board) -> Text {
 }
 
 // What the game is waiting for, as it concerns one player.
-pub fn prompt(board: Board, seat: Size) -> Text {
-  if not board.is_waiting_for(seat) { return waiting(board) }
+pub fn prompt(board: Board, position: Size) -> Text {
+  if not board.is_waiting_for(position) { return waiting(board) }
   match board.phase {
     :tying => {
-      dyer = if seat == board.dyer { "You" } else { "{board.players[board.dyer].name}" }
+      dyer = if position == board.dyer { "You" } else { "{board.players[board.dyer].name}" }
       """
         {dyer} will choose {vats(board)} for bath {board.baths.size + 1} of {board.bath_count}.
         > Bind in secret (tie a-c 5-6, untie 1), and then type: ready

@@ -7,7 +7,7 @@ test "an overview lists the cords, the score so far and the dyers to come" {
   var board = Board(["ann", "bob"], [reed]), warp = Warp()
   warp.tie(Tie { top: 0, bottom: 2, left: 4, right: 4 })
   warp.tie(Tie { top: 5, bottom: 5, left: 9, right: 15 })
-  for seat in 0..2 { board.mark_ready(seat) }
+  for position in 0..2 { board.mark_ready(position) }
   expect prompt(board, 0) == "> Your turn to choose the bath: dye red, yellow or blue"
   expect prompt(board, 1) == "Waiting for ann to choose the bath."
 

@@ -306,8 +306,8 @@ spec fn guests_look_alike(a: [Guest], b: [Guest], viewer: Str) -> Bool {
 }
 
 spec fn games_look_alike(a: Game, b: Game, viewer: Str) -> Bool {
-  a.board == b.board and every seat, player in a.board.players {
-    if player.name == viewer { a.warp_of(seat) == b.warp_of(seat) }
+  a.board == b.board and every position, player in a.board.players {
+    if player.name == viewer { a.warp_of(position) == b.warp_of(position) }
   }
 }
 

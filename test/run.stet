@@ -77,7 +77,10 @@ fn sit_down(
 
 fn fill_table(table_name: Str, port: net.Port, address: net.Host = "127.0.0.1") -> List<net.Conn> {
   var players = List<net.Conn>()
-  for seat in 0..5 { players.push(sit_down("p{seat}", table_name, port, address)) }
+  for position in 0..5 {
+    players.push(sit_down("p{position}", table_name, port, address))
+  }
+
   players
 }
 
@@ -85,11 +88,11 @@ fn play_at(table_name: Str, port: net.Port) {
   players = fill_table(table_name, port)
   send(players[0], "start")
   for dyer, dye in baths {
-    for seat, player in players {
+    for position, player in players {
       _ = read_until(player, "> Bind in secret")
 
       // Each player keeps a stripe of their own width white.
-      if dyer == 0 { send(player, "tie a-f 3-{3 + seat}") }
+      if dyer == 0 { send(player, "tie a-f 3-{3 + position}") }
       send(player, "ready")
     }
 
