@@ -62,8 +62,8 @@ pub fn new(turn_time: Duration, seed: Int) -> SharedState<Hall> {
   shared_state.new(hall, Hall.visit_tables)
 }
 
-// The right to act as one player. However a connection ends, its Seat is dropped.
-pub unique type Seat { table_name: Text, name: Text, id: GuestId, key: SeatKey, source: Source }
+// A connection's right to act in one seat. However the connection ends, its Pass is dropped.
+pub unique type Pass { table_name: Text, name: Text, id: GuestId, key: SeatKey, source: Source }
   cleanup disconnect(table_name, name, id, key, source)
 
 // Returns none if this guest no longer has their seat, whoever has their name now.
@@ -72,7 +72,7 @@ fn Hall.room_of(edit self, table_name: Str, name: Str, id: GuestId) -> edit Room
   if room.is_seated(name, id) { room } else { none }
 }
 
-pub fn join(table_name: Str, name: Str, source: Source) -> Seat {
+pub fn join(table_name: Str, name: Str, source: Source) -> Pass {
   key = SeatKey.draw()
   given_id = shared_state.change(Shared, (hall, tx) => {
     id = hall.new_id()
@@ -83,13 +83,13 @@ pub fn join(table_name: Str, name: Str, source: Source) -> Seat {
     id
   })
 
-  Seat { table_name, name, id: given_id, key, source }
+  Pass { table_name, name, id: given_id, key, source }
 }
 
 // Returns none if the key opens no seat.
-pub fn rejoin(key: SeatKey, source: Source) -> Seat? {
+pub fn rejoin(key: SeatKey, source: Source) -> Pass? {
   (table_name, name, id) = try shared_state.change(Shared, (hall, tx) => hall.rejoin(edit tx, key))
-  Seat { table_name, name, id, key, source }
+  Pass { table_name, name, id, key, source }
 }
 
 fn Hall.rejoin(edit self, edit tx: Tx, key: SeatKey) -> (Text, Text, GuestId)? {
@@ -192,12 +192,12 @@ fn hurry(table_name: Str, due_by: MonotonicTime) {
 fn news_at(table_name: Str) -> tasks.Notify { output_added.derive_from_text(table_name) }
 
 // This is woken whenever the player may have been sent something.
-pub fn Seat.news(self) -> tasks.Notify { news_at(@table_name) }
+pub fn Pass.news(self) -> tasks.Notify { news_at(@table_name) }
 
 // Call this before serving a new connection. In a rush, it stays in its seat for a moment before it
 // can leave again. A visit makes at most 308 bytes of news, so with four other seats and 4 calm
 // arrivals a second, a player is sent under 7 kB/s of it, however many connections take part.
-pub fn Seat.settle_in(self) {
+pub fn Pass.settle_in(self) {
   claim before Room.count_arrival(room, _) { room.is_seated(@name, @id) }
 
   is_calm = shared_state.change(Shared, (hall, _) => {
@@ -213,7 +213,7 @@ pub fn Seat.settle_in(self) {
   })
 }
 
-pub fn Seat.act(self, action: Action) {
+pub fn Pass.act(self, action: Action) {
   claim before Room.hear(room, name, _) { room.is_seated(name, @id) }
   claim before Room.act(room, name, _, _, _) { room.is_seated(name, @id) }
 
@@ -228,7 +228,7 @@ pub fn Seat.act(self, action: Action) {
 }
 
 // Answers a line that asked nothing of the table.
-pub fn Seat.reply(self, message: Str) {
+pub fn Pass.reply(self, message: Str) {
   claim before Room.hear(room, name, _) { room.is_seated(name, @id) }
   claim before Room.tell(room, name, _) { room.is_seated(name, @id) }
 
@@ -240,21 +240,21 @@ pub fn Seat.reply(self, message: Str) {
 }
 
 // Gives up the seat at once, and returns what its connection had yet to be sent.
-pub fn Seat.quit(take self) -> Outbox {
+pub fn Pass.quit(take self) -> Outbox {
   output = @take_output()
   leave(@table_name, @name, @id)
   @cancel_cleanup()
   output
 }
 
-pub fn Seat.has_output(self) -> Bool {
+pub fn Pass.has_output(self) -> Bool {
   shared_state.read(Shared, hall => {
     hall.last_outputs.has(@id) or hall.rooms.at(@table_name).has_output(@name)
   })
 }
 
 // Once the seat is lost, this gives a closed outbox, which the caller should send and then stop.
-pub fn Seat.take_output(self) -> Outbox {
+pub fn Pass.take_output(self) -> Outbox {
   claim before Room.take_output(room, name) { room.is_seated(name, @id) }
 
   shared_state.change(Shared, (hall, _) => {

@@ -39,11 +39,11 @@ test "nothing that happens in one game changes the next deal" (seed: Int, events
 fn table_count() -> Size { shared_state.read(Shared, hall => hall.rooms.size()) }
 
 test "a table is forgotten once everyone has left, even in mid-game" with Shared = new(1m, 1) {
-  seats: List<Seat> = [join("attic", "ann", home), join("attic", "bob", home)]
-  if each(false, true) { seats[0].act(:start) }
-  for seat in take seats {
+  passes: List<Pass> = [join("attic", "ann", home), join("attic", "bob", home)]
+  if each(false, true) { passes[0].act(:start) }
+  for pass in take passes {
     expect table_count() == 1
-    _ = seat.quit()
+    _ = pass.quit()
   }
 
   expect table_count() == 0
@@ -51,10 +51,10 @@ test "a table is forgotten once everyone has left, even in mid-game" with Shared
 
 test "a table that everyone has dropped from is kept for a turn time, if it has a game"
     with Shared = new(1m, 1) {
-  var seats: List<Seat> = [join("attic", "ann", home), join("attic", "bob", home)]
+  var passes: List<Pass> = [join("attic", "ann", home), join("attic", "bob", home)]
   is_playing = each(false, true)
-  if is_playing { seats[0].act(:start) }
-  seats.clear()
+  if is_playing { passes[0].act(:start) }
+  passes.clear()
   _ = tasks.sleep(1m - 1ms)
   hurry("attic", Clock.monotonic())
   expect table_count() == if is_playing { 1 } else { 0 }
@@ -68,16 +68,16 @@ test "a table that everyone has dropped from is kept for a turn time, if it has 
 
 test "seats run out in the order of the drops, and before a step that's also out of time"
     with Shared = new(1m, 1) {
-  var seats = ["ann", "bob", "cy", "dee"].map(name => join("attic", name, home))
-  seats[0].act(:start)
-  for seat in seats { seat.act(:play(:ready)) }
+  var passes = ["ann", "bob", "cy", "dee"].map(name => join("attic", name, home))
+  passes[0].act(:start)
+  for pass in passes { pass.act(:play(:ready)) }
 
   // These all come at the very time that Ann's turn to choose began.
-  for position in [2, 0, 0] { _ = seats.remove(position) }
-  _ = seats[0].take_output()
+  for position in [2, 0, 0] { _ = passes.remove(position) }
+  _ = passes[0].take_output()
   _ = tasks.sleep(1m)
   hurry("attic", Clock.monotonic())
-  expect seats[0].take_output().text == """
+  expect passes[0].take_output().text == """
     cy has left. At table attic: ann, bob, dee.
     Waiting for ann to choose the bath.
     ann has left. At table attic: bob, dee.
@@ -90,24 +90,24 @@ test "seats run out in the order of the drops, and before a step that's also out
 
 test "the clock ends only what was due when it looked, and the next step has the full time"
     with Shared = new(1m, 1) {
-  var seats = ["ann", "bob", "cy"].map(name => join("attic", name, home))
-  seats[0].act(:start)
+  var passes = ["ann", "bob", "cy"].map(name => join("attic", name, home))
+  passes[0].act(:start)
   _ = tasks.sleep(1s)
-  _ = seats.remove(2)
+  _ = passes.remove(2)
   _ = tasks.sleep(58s)
   looked = Clock.monotonic()
-  _ = seats[0].take_output()
+  _ = passes[0].take_output()
 
   _ = tasks.sleep(30s)
   hurry("attic", looked)
-  expect not seats[0].has_output()
+  expect not passes[0].has_output()
   hurry("attic", looked + 1s)
-  told = seats[0].take_output().text
+  told = passes[0].take_output().text
   expect told.count("has run out of time.") == 3 and not told.contains("has left")
 
   _ = tasks.sleep(1m - 1ms)
   hurry("attic", Clock.monotonic())
-  told_later = seats[0].take_output().text
+  told_later = passes[0].take_output().text
   expect told_later.starts_with("cy has left.") and not told_later.contains("out of time")
 }
 
@@ -130,7 +130,7 @@ test "a seat that was given up has no hold on the next player of that name"
 
 test "a visitor waits for exactly twice the turn time, and the old connection can do nothing"
     with Shared = new(1m, 1) {
-  var seats = ["ann", "bob", "cy", "dee", "eve"].map(name => join("attic", name, home))
+  var passes = ["ann", "bob", "cy", "dee", "eve"].map(name => join("attic", name, home))
   _ = tasks.sleep(2m - 1ms)
   expect join("attic", "fay", home) fails :table_full
   _ = tasks.sleep(1ms)
@@ -138,11 +138,11 @@ test "a visitor waits for exactly twice the turn time, and the old connection ca
   ann = join("attic", "ann", home)
   _ = ann.take_output()
 
-  seats[0].act(:start)
-  seats[0].reply("! That isn't a command.")
-  expect seats[0].take_output().text.ends_with("a visitor needed your seat.\n")
-  _ = seats.remove(0)
-  _ = seats.remove(0)
+  passes[0].act(:start)
+  passes[0].reply("! That isn't a command.")
+  expect passes[0].take_output().text.ends_with("a visitor needed your seat.\n")
+  _ = passes.remove(0)
+  _ = passes.remove(0)
   expect shared_state.read(Shared, hall => hall.last_outputs.is_empty())
   expect not ann.has_output()
 
@@ -151,8 +151,8 @@ test "a visitor waits for exactly twice the turn time, and the old connection ca
 }
 
 test "a table is forgotten once the clock has taken every seat" with Shared = new(1m, 1) {
-  seats: List<Seat> = [join("attic", "ann", home), join("attic", "bob", home)]
-  seats[0].act(:start)
+  passes: List<Pass> = [join("attic", "ann", home), join("attic", "bob", home)]
+  passes[0].act(:start)
   for _ in 0..3 {
     expect table_count() == 1
     _ = tasks.sleep(1m)
@@ -160,19 +160,19 @@ test "a table is forgotten once the clock has taken every seat" with Shared = ne
   }
 
   expect table_count() == 0
-  for seat in seats { expect seat.has_output() and seat.take_output().is_closed }
+  for pass in passes { expect pass.has_output() and pass.take_output().is_closed }
 }
 
-// Starts a game of two at a new table, and Bob drops. Returns Ann's seat and Bob's key.
-fn drop_at(table_name: Str, bobs_source: Source = home) -> (Seat, SeatKey) {
+// Starts a game of two at a new table, and Bob drops. Returns Ann's pass and Bob's key.
+fn drop_at(table_name: Str, bobs_source: Source = home) -> (Pass, SeatKey) {
   ann = join(table_name, "ann", home)
   bob = join(table_name, "bob", bobs_source)
   ann.act(:start)
   (ann, key_sent_to(bob))
 }
 
-fn key_sent_to(seat: Seat) -> SeatKey {
-  SeatKey.parse(key_in(seat.take_output().text)) else panic("that's a key")
+fn key_sent_to(pass: Pass) -> SeatKey {
+  SeatKey.parse(key_in(pass.take_output().text)) else panic("that's a key")
 }
 
 test "1,000 seats are kept, and another only once one of those is given back"
@@ -184,9 +184,9 @@ test "1,000 seats are kept, and another only once one of those is given back"
   expect one_more.0.take_output().text.contains("bob has left.")
   expect rejoin(one_more.1, home) is none
 
-  var seats = List<Seat>()  // These stay connected.
+  var passes = List<Pass>()  // These stay connected.
   if each(false, true) {
-    seats.push(rejoin(games[0].1, home) else panic("the seat was kept"))
+    passes.push(rejoin(games[0].1, home) else panic("the seat was kept"))
   } else {
     _ = tasks.sleep(1m)
     hurry("table0", Clock.monotonic())
@@ -195,7 +195,7 @@ test "1,000 seats are kept, and another only once one of those is given back"
   for (table_name, news) in [("loft", "bob is cut off."), ("shed", "bob has left.")] {
     (ann, _) = drop_at(table_name)
     expect ann.take_output().text.contains(news)
-    seats.push(ann)
+    passes.push(ann)
   }
 }
 
@@ -349,76 +349,76 @@ fn Model.answer_to_look(self, at: Int, name: Str) -> Text {
 type Line = nonsense | look_at_everyone | untie | start | dye | ready
 
 // One connection types a line, which only counts while it has its seat.
-fn type_line(edit model: Model, seat: Seat, connection: Int, line: Line) {
+fn type_line(edit model: Model, pass: Pass, connection: Int, line: Line) {
   place = model.place_of(connection)
   if place is some(at) { model.line[at].heard_at = model.now }
   match line {
-    :nonsense => seat.reply("! That isn't a command.")
+    :nonsense => pass.reply("! That isn't a command.")
     :look_at_everyone => for number in 0..8 {
-      seat.act(:look_at("p{number}"))
+      pass.act(:look_at("p{number}"))
       if place is some(at) {
-        expect seat.take_output().text.starts_with(model.answer_to_look(at, "p{number}"))
+        expect pass.take_output().text.starts_with(model.answer_to_look(at, "p{number}"))
       }
     }
-    :untie => seat.act(:play(:untie(0)))
+    :untie => pass.act(:play(:untie(0)))
     :start => {
-      seat.act(:start)
+      pass.act(:start)
       if place is not none { model.start() }
     }
     :dye => {
-      for dye in [Dye.red, :blue] { seat.act(:play(:dye(dye))) }  // One of these vats is open.
+      for dye in [Dye.red, :blue] { pass.act(:play(:dye(dye))) }  // One of these vats is open.
       if place is some(at) and model.is_dyeing() and model.waits_for(at) { model.move(at, false) }
     }
     :ready => {
-      seat.act(:play(:ready))
+      pass.act(:play(:ready))
       at = place else return
       has_just_missed = model.line[at].marked_at is some(time) and model.now - time <= 5
       model.line[at].marked_at = none
       if not model.is_playing or model.line[at].is_ready { return }
       if not has_just_missed { return model.move(at, false) }
-      expect seat.take_output().text.lines().last() is some(last) and last.contains("too late")
+      expect pass.take_output().text.lines().last() is some(last) and last.contains("too late")
     }
   }
 }
 
 // A new connection tries a key, which opens its seat for as long as that lasts.
-fn try_key(edit model: Model, edit seats: List<Seat>, key_number: Int, key: SeatKey) {
+fn try_key(edit model: Model, edit passes: List<Pass>, key_number: Int, key: SeatKey) {
   at = model.line.find_where(sitter => sitter.key_number == key_number) else {
     expect rejoin(key, home) is none
     return
   }
 
-  seat = rejoin(key, home) else panic("the key didn't open its seat")
-  model.rejoin(at, seats.size)
+  pass = rejoin(key, home) else panic("the key didn't open its seat")
+  model.rejoin(at, passes.size)
   sitter = model.line[at]
-  told = seat.take_output().text
+  told = pass.take_output().text
   expect told.starts_with("Welcome back, {sitter.name}.\n")
   expect told.contains("twice in a row") == (model.is_playing and sitter.was_late)
   has_results = sitter.was_woven and not model.is_playing
   expect told.count("'s cloth") == if has_results { model.last_woven.size } else { 0 }
-  seats.push(seat)
+  passes.push(pass)
 }
 
 test "seats are kept and lost, and warnings given, as in a plain model" (seed: Int)
     with Shared = new(1m, 1) {
-  var rng = random.new(seed), model = Model {}, seats = List<Seat>()
+  var rng = random.new(seed), model = Model {}, passes = List<Pass>()
   var keys = Map<Int, SeatKey>()
   typing = 2 + rng.below(30)  // Some tables are much quieter than others.
   dropping = rng.below(4)     // At some, nobody is ever cut off.
   for _ in 0..600 {
     kind = rng.below(7 + typing + dropping) - dropping
-    if 0 <= kind < 4 or seats.is_empty() {
+    if 0 <= kind < 4 or passes.is_empty() {
       name = "p{rng.below(8)}"
-      is_welcome = model.join(seats.size, name)
-      seat: Seat? = join("attic", name, home) catch _ { none }
-      expect (seat is not none) == is_welcome
-      if take seat is some(given) {
-        keys[seats.size] = key_sent_to(given)
-        seats.push(given)
+      is_welcome = model.join(passes.size, name)
+      pass: Pass? = join("attic", name, home) catch _ { none }
+      expect (pass is not none) == is_welcome
+      if take pass is some(given) {
+        keys[passes.size] = key_sent_to(given)
+        passes.push(given)
       }
     } else if kind < 0 and rng.below(3) == 0 {
-      connection = pick_connection(model, seats, edit rng)
-      dropped = seats[connection]
+      connection = pick_connection(model, passes, edit rng)
+      dropped = passes[connection]
       disconnect("attic", dropped.name, dropped.id, dropped.key, dropped.source)
       if model.place_of(connection) is some(at) { model.drop(at) }
     } else if kind < 0 {
@@ -427,30 +427,30 @@ test "seats are kept and lost, and warnings given, as in a plain model" (seed: I
       numbers = (model.line + away + away + away).map(sitter => sitter.key_number)
       any_number = keys.keys()[rng.below(keys.size)]
       number = rng.choice(numbers + [any_number]) else panic("there's a choice")
-      try_key(edit model, edit seats, number, keys.get(number) else panic("it was sent"))
+      try_key(edit model, edit passes, number, keys.get(number) else panic("it was sent"))
     } else if kind < 6 {
       // Most players are on time, or few games would get as far as the weaving.
       for sitter in copy model.line {
         if rng.below(4) == 0 or not model.is_playing { continue }
         connection = sitter.connection else continue
         line: Line = if model.is_dyeing() { :dye } else { :ready }
-        type_line(edit model, seats[connection], connection, line)
+        type_line(edit model, passes[connection], connection, line)
       }
 
       let_time_pass(edit model, 30 * (1 + rng.below(2)))
     } else {
-      connection = pick_connection(model, seats, edit rng)
+      connection = pick_connection(model, passes, edit rng)
       if kind > 6 {
-        type_line(edit model, seats[connection], connection, Line.all[rng.below(Line.all.size)])
+        type_line(edit model, passes[connection], connection, Line.all[rng.below(Line.all.size)])
       } else if rng.below(4) == 0 {
-        leave("attic", seats[connection].name, seats[connection].id)
+        leave("attic", passes[connection].name, passes[connection].id)
         if model.place_of(connection) is some(at) { model.remove(at) }
       } else {
         let_time_pass(edit model, 4 + rng.below(3))
       }
     }
 
-    expect_same_table(model, seats, keys)
+    expect_same_table(model, passes, keys)
     model.just_warned = []
     model.just_woven = []
   }
@@ -463,23 +463,23 @@ fn let_time_pass(edit model: Model, seconds: Int) {
 }
 
 // This may be a connection that has lost its seat.
-fn pick_connection(model: Model, seats: [Seat], edit rng: Rng) -> Int {
-  rng.choice(model.line.filter_map(sitter => sitter.connection) + [rng.below(seats.size)])
+fn pick_connection(model: Model, passes: [Pass], edit rng: Rng) -> Int {
+  rng.choice(model.line.filter_map(sitter => sitter.connection) + [rng.below(passes.size)])
     else panic("there's a choice")
 }
 
-fn expect_same_table(model: Model, seats: [Seat], keys: Map<Int, SeatKey>) {
+fn expect_same_table(model: Model, passes: [Pass], keys: Map<Int, SeatKey>) {
   counts = shared_state.read(Shared, hall => (hall.tables_by_key.size(), hall.kept_seats.size()))
   expect counts == (model.line.size, model.away.size)
 
-  for connection, seat in seats {
+  for connection, pass in passes {
     has_seat = shared_state.read(Shared, hall => {
-      hall.rooms.get("attic") is some(room) and room.is_seated(seat.name, seat.id)
+      hall.rooms.get("attic") is some(room) and room.is_seated(pass.name, pass.id)
     })
 
     expect has_seat == (model.place_of(connection) is not none)
     at = model.place_of(connection) else continue
-    told = seat.take_output().text
+    told = pass.take_output().text
     key = keys.get(model.line[at].key_number) else panic("it was sent")
     expect told.count("rejoin") == told.count(key.reminder())
     expect not told.contains("too late")
@@ -490,8 +490,8 @@ fn expect_same_table(model: Model, seats: [Seat], keys: Map<Int, SeatKey>) {
       expect line.starts_with("> Your turn") == model.waits_for(at)
     }
 
-    expect not told.contains("Waiting for {seat.name} to")
-    expect told.count("twice in a row") == model.just_warned.count(name => name == seat.name)
+    expect not told.contains("Waiting for {pass.name} to")
+    expect told.count("twice in a row") == model.just_warned.count(name => name == pass.name)
     expect told.count("'s cloth") == model.just_woven.size
     for name in model.just_woven { expect told.contains("{name}'s cloth") }
   }

@@ -3,7 +3,7 @@ import net
 import tasks
 import server/listener { Connection }
 import ./command
-import ./hall { Seat, Source }
+import ./hall { Pass, Source }
 import ./help
 import ./outbox
 
@@ -25,17 +25,17 @@ pub const options: listener.Options = listener.Options {
 
 pub fn handle_connection(edit connection: Connection) {
   connection.send("{welcome}\n")
-  seat = find_seat(edit connection) else return
-  seat.settle_in()
+  pass = find_seat(edit connection) else return
+  pass.settle_in()
 
   // A player may wait a long time for the others. TCP keepalive drops one who is gone.
   connection.read_timeout = connection.idle_timeout
   connection.idle_timeout = forever
-  serve_seat(edit connection, seat)
+  serve_seat(edit connection, pass)
 }
 
 // Returns none if the visitor leaves without sitting down.
-fn find_seat(edit connection: Connection) -> Seat? {
+fn find_seat(edit connection: Connection) -> Pass? {
   source = Source(connection.source())
   var has_given_command = false
   loop {
@@ -63,7 +63,7 @@ fn find_seat(edit connection: Connection) -> Seat? {
         }
       }
       :rejoin(typed) => {
-        if typed is some(key) and take hall.rejoin(key, source) is some(seat) { return seat }
+        if typed is some(key) and take hall.rejoin(key, source) is some(pass) { return pass }
         connection.send("! That key opens no seat. Type rejoin and your key, or: join NAME\n")
       }
       :act(_) => connection.send("! Sit down first. Type: join NAME\n")
@@ -77,18 +77,18 @@ fn find_seat(edit connection: Connection) -> Seat? {
 }
 
 // Every reply goes through the player's outbox, to keep its place among the table's news.
-fn serve_seat(edit connection: Connection, take seat: Seat) {
+fn serve_seat(edit connection: Connection, take pass: Pass) {
   var is_line_too_long = false
   loop {
-    output = seat.take_output()
+    output = pass.take_output()
     connection.send(output.text)
     if output.is_closed { return }
 
     connection.mark_idle()
     arrived = connection.read_line_or(
       max_line_size,
-      seat.news(),
-      () => seat.has_output(),
+      pass.news(),
+      () => pass.has_output(),
     ) catch :too_long {
       // Waiting here for the line's end would hold up the player's news, even of a lost seat. One
       // byte stays, so that the rest of the line still has to come within `read_timeout`.
@@ -100,23 +100,23 @@ fn serve_seat(edit connection: Connection, take seat: Seat) {
     line = arrived else continue
     if is_line_too_long {
       is_line_too_long = false
-      seat.reply("! That line is too long.")
+      pass.reply("! That line is too long.")
       continue
     }
 
     if line.trim().is_empty() { continue }
     request = command.parse(line) catch bad {
-      seat.reply("! {bad.advice()}")
+      pass.reply("! {bad.advice()}")
       continue
     }
 
     match request {
-      :join(_, _) | :rejoin(_) => seat.reply("! You already have a seat.")
-      :act(action) => seat.act(action)
-      :help => seat.reply(help.text())
+      :join(_, _) | :rejoin(_) => pass.reply("! You already have a seat.")
+      :act(action) => pass.act(action)
+      :help => pass.reply(help.text())
       :quit => {
         // If the seat was already lost, the line that says why stays the last.
-        var last_output = seat.quit()
+        var last_output = pass.quit()
         last_output.close(farewell)
         return connection.send(last_output.text)
       }
