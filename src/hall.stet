@@ -4,7 +4,7 @@ import random { Rng }
 import shared_state { SharedState, Table, Tx, Visitor }
 import tasks
 import ./outbox { Outbox }
-import ./room { Action, Guest, GuestId, Room }
+import ./room { Action, ConnectionId, Room, Seat }
 import ./seat_key { SeatKey }
 
 const max_kept_seats = 1000
@@ -21,10 +21,11 @@ pub type Source = distinct u64
 // ends, so the listener's limit on connections and `max_kept_seats` bound these.
 pub type Hall {
   rooms: Table<Text, Room> = Table(),
-  tables_by_key: Table<SeatKey, Text> = Table(),   // has a row for each seat
-  last_outputs: Table<GuestId, Outbox> = Table(),  // for connections that have lost their seats
-  kept_seats: Table<SeatKey, Source> = Table(),    // where each away player dropped from
-  guest_count: Int = 0,                            // how many connections have ever had a seat
+  tables_by_key: Table<SeatKey, Text> = Table(),  // has a row for each seat
+  // for connections that have lost their seats
+  last_outputs: Table<ConnectionId, Outbox> = Table(),
+  kept_seats: Table<SeatKey, Source> = Table(),  // where each away player dropped from
+  connection_count: Int = 0,                     // how many connections have ever had a seat
   turn_time: Duration,
   deals: Rng,  // Only a game's start draws from this, so a seed gives the same series of offers.
   lots: Rng,   // for late dyers' baths
@@ -37,22 +38,22 @@ fn Hall.visit_tables(edit self, edit visitor: Visitor) {
   @kept_seats.visit(edit visitor)
 }
 
-fn Hall.new_id(edit self) -> GuestId {
-  @guest_count += 1
-  GuestId(@guest_count - 1)
+fn Hall.new_id(edit self) -> ConnectionId {
+  @connection_count += 1
+  ConnectionId(@connection_count - 1)
 }
 
-// For a guest who has lost their seat, other than by their own connection leaving it.
-fn Hall.see_off(edit self, take guest: Guest) {
-  @tables_by_key.remove(guest.key)
-  @release(guest)
+// For a seat that was lost, other than by its own connection leaving it.
+fn Hall.see_off(edit self, take seat: Seat) {
+  @tables_by_key.remove(seat.key)
+  @release(seat)
 }
 
 // Ends a seat's link with its connection, or its wait for one.
-fn Hall.release(edit self, take guest: Guest) {
-  match guest.link {
-    :connected(id) => @last_outputs.put(id, guest.outbox)
-    :away(_, _) => @kept_seats.remove(guest.key)
+fn Hall.release(edit self, take seat: Seat) {
+  match seat.link {
+    :connected(id) => @last_outputs.put(id, seat.outbox)
+    :away(_, _) => @kept_seats.remove(seat.key)
   }
 }
 
@@ -63,11 +64,16 @@ pub fn new(turn_time: Duration, seed: Int) -> SharedState<Hall> {
 }
 
 // A connection's right to act in one seat. However the connection ends, its Pass is dropped.
-pub unique type Pass { table_name: Text, name: Text, id: GuestId, key: SeatKey, source: Source }
-  cleanup disconnect(table_name, name, id, key, source)
+pub unique type Pass {
+  table_name: Text,
+  name: Text,
+  id: ConnectionId,
+  key: SeatKey,
+  source: Source,
+} cleanup disconnect(table_name, name, id, key, source)
 
-// Returns none if this guest no longer has their seat, whoever has their name now.
-fn Hall.room_of(edit self, table_name: Str, name: Str, id: GuestId) -> edit Room? {
+// Returns none if this connection no longer has the seat, whoever has its name now.
+fn Hall.room_of(edit self, table_name: Str, name: Str, id: ConnectionId) -> edit Room? {
   edit room = try @rooms.get_to_edit(table_name)
   if room.is_seated(name, id) { room } else { none }
 }
@@ -92,7 +98,7 @@ pub fn rejoin(key: SeatKey, source: Source) -> Pass? {
   Pass { table_name, name, id, key, source }
 }
 
-fn Hall.rejoin(edit self, edit tx: Tx, key: SeatKey) -> (Text, Text, GuestId)? {
+fn Hall.rejoin(edit self, edit tx: Tx, key: SeatKey) -> (Text, Text, ConnectionId)? {
   claim before Room.rejoin(room, name, _, _) { room.holder_of(key) == name }
 
   table_name = copy try @tables_by_key.get(key)
@@ -104,12 +110,12 @@ fn Hall.rejoin(edit self, edit tx: Tx, key: SeatKey) -> (Text, Text, GuestId)? {
   (table_name, name, id)
 }
 
-fn disconnect(table_name: Str, name: Str, id: GuestId, key: SeatKey, source: Source) {
+fn disconnect(table_name: Str, name: Str, id: ConnectionId, key: SeatKey, source: Source) {
   if not keep_seat(table_name, name, id, key, source) { leave(table_name, name, id) }
 }
 
 // Returns whether the seat is kept for its player to come back to.
-fn keep_seat(table_name: Str, name: Str, id: GuestId, key: SeatKey, source: Source) -> Bool {
+fn keep_seat(table_name: Str, name: Str, id: ConnectionId, key: SeatKey, source: Source) -> Bool {
   claim before Room.cut_off(room, dropped, _) { room.is_seated(dropped, id) }
 
   shared_state.change(Shared, (hall, tx) => {
@@ -123,7 +129,7 @@ fn keep_seat(table_name: Str, name: Str, id: GuestId, key: SeatKey, source: Sour
   })
 }
 
-fn leave(table_name: Str, name: Str, id: GuestId) {
+fn leave(table_name: Str, name: Str, id: ConnectionId) {
   claim before Room.leave(room, leaver, _) { room.is_seated(leaver, id) }
 
   shared_state.change(Shared, (hall, tx) => {
@@ -184,7 +190,7 @@ fn hurry(table_name: Str, due_by: MonotonicTime) {
     var unseated = room.expire_seats(due_by, now)
     if room.is_overdue(due_by) { unseated += room.hurry(now, edit hall.lots) }
     if room.is_empty() { hall.rooms.remove(table_name) }
-    for guest in take unseated { hall.see_off(guest) }
+    for seat in take unseated { hall.see_off(seat) }
     tx.wake_all(news_at(table_name))
   })
 }
@@ -222,7 +228,7 @@ pub fn Pass.act(self, action: Action) {
     now = Clock.monotonic()
     room.hear(@name, now)
     leavers = room.act(@name, action, now, edit hall.deals)
-    for guest in take leavers { hall.see_off(guest) }
+    for seat in take leavers { hall.see_off(seat) }
     tx.wake_all(@news())
   })
 }

@@ -21,13 +21,13 @@ const calm_arrivals = WindowLimit { n: 20, per: 5s }
 pub type Action = start | look | look_at(name: Text) | play(Move)
 
 // A name can pass to someone else, but an id belongs to one connection and is never used again.
-pub type GuestId = distinct Int
+pub type ConnectionId = distinct Int
 
 // A seat answers to one connection, or to none while its player is away. `drop` counts the drops at
 // this table, since two can come at the same time.
-pub type Link = connected(GuestId) | away(kept_until: MonotonicTime, drop: Int)
+pub type Link = connected(ConnectionId) | away(kept_until: MonotonicTime, drop: Int)
 
-pub type Guest {
+pub type Seat {
   pub readonly link: Link,
   pub readonly key: SeatKey,
   name: Text,
@@ -37,13 +37,13 @@ pub type Guest {
   pub readonly outbox: Outbox = Outbox(),
 }
 
-fn Guest.is_away(self) -> Bool { @link is :away(_, _) }
+fn Seat.is_away(self) -> Bool { @link is :away(_, _) }
 
-// While there's a game, its players are exactly the guests.
+// While there's a game, its players are exactly those in the seats.
 pub type Room {
   name: Text,
   turn_time: Duration,  // how long a game waits at each step
-  guests: List<Guest> = [],
+  seats: List<Seat> = [],
   game: Game? = none,
   deadline: MonotonicTime? = none,  // when the game's current step runs out of time
   warned: List<Text> = [],  // who was late for the last step of this game that waited for them
@@ -73,95 +73,100 @@ table LookRefusal | advice: Str {
 
 pub fn Room.new(name: Str, turn_time: Duration) -> Room { Room { name, turn_time } }
 
-pub fn Room.is_empty(self) -> Bool { @guests.is_empty() }
+pub fn Room.is_empty(self) -> Bool { @seats.is_empty() }
 
 pub fn Room.is_playing(self) -> Bool { @game is not none }
 
-pub fn Room.is_seated(self, name: Str, id: GuestId) -> Bool {
+pub fn Room.is_seated(self, name: Str, id: ConnectionId) -> Bool {
   claim if result {
-    any guest in @guests { guest.name == name and guest.link == :connected(id) }
+    any seat in @seats { seat.name == name and seat.link == :connected(id) }
   }
 
-  @guests.first_where(guest => guest.name == name)?.link == Link.connected(id)
+  @seats.first_where(seat => seat.name == name)?.link == Link.connected(id)
 }
 
 pub fn Room.holder_of(self, key: SeatKey) -> Text? {
-  claim (result is not none) == any guest in @guests { guest.key == key }
+  claim (result is not none) == any seat in @seats { seat.key == key }
   claim if result is some(name) {
-    any guest in @guests { guest.name == name and guest.key == key }
+    any seat in @seats { seat.name == name and seat.key == key }
   }
 
-  @guests.first_where(guest => guest.key == key)?.name
+  @seats.first_where(seat => seat.key == key)?.name
 }
 
 // Returns the player who lost their seat to make room, if any.
-pub fn Room.join(edit self, name: Str, id: GuestId, key: SeatKey, now: MonotonicTime) -> Guest? {
+pub fn Room.join(
+  edit self,
+  name: Str,
+  id: ConnectionId,
+  key: SeatKey,
+  now: MonotonicTime,
+) -> Seat? {
   claim if old @game is not none { fails and self == old self }
   claim if fails { self == old self }
   claim succeeds
     == (name != "you"
-      and not has_guest(old @guests, name)
+      and not has_seat(old @seats, name)
       and old @game is none
-      and (old @guests.size < 5
-        or any guest in old @guests { has_walked_away(old self, guest, now) }))
+      and (old @seats.size < 5 or any seat in old @seats { has_walked_away(old self, seat, now) }))
 
   // Nobody loses their seat while there's room, or before they've been silent for long enough.
-  claim every guest in old @guests {
-    if old @guests.size < 5 or not has_walked_away(old self, guest, now) {
-      has_guest(@guests, guest.name)
+  claim every seat in old @seats {
+    if old @seats.size < 5 or not has_walked_away(old self, seat, now) {
+      has_seat(@seats, seat.name)
     }
   }
 
   claim if succeeds {
-    @guests.last() is some(last) and last.name == name and last.silent_since == now
+    @seats.last() is some(last) and last.name == name and last.silent_since == now
   }
 
   if name == "you" { fail JoinRefusal.name_is_you }
-  if @guests.any(guest => guest.name == name) { fail JoinRefusal.name_taken }
+  if @seats.any(seat => seat.name == name) { fail JoinRefusal.name_taken }
   if @game is not none { fail JoinRefusal.game_under_way }
-  unseated: Guest? = if @guests.size >= max_players { @make_room(now) } else { none }
-  @guests.push(Guest { link: :connected(id), key, name, silent_since: now })
+  unseated: Seat? = if @seats.size >= max_players { @make_room(now) } else { none }
+  @seats.push(Seat { link: :connected(id), key, name, silent_since: now })
   @announce_arrival(name)
   unseated
 }
 
 fn Room.announce_arrival(edit self, name: Str) {
-  claim self == Room { ..old self, guests: @guests } and @guests.size == old @guests.size
-  claim every at, guest in @guests {
-    is_told(old @guests[at], guest, (old self).arrival_news(name, old @guests[at]))
+  claim self == Room { ..old self, seats: @seats } and @seats.size == old @seats.size
+  claim every at, seat in @seats {
+    is_told(old @seats[at], seat, (old self).arrival_news(name, old @seats[at]))
   }
 
-  @tell_each(@guests.map(guest => @arrival_news(name, guest)))
+  @tell_each(@seats.map(seat => @arrival_news(name, seat)))
 }
 
-fn Room.arrival_news(self, name: Str, reader: Guest) -> Text {
+fn Room.arrival_news(self, name: Str, reader: Seat) -> Text {
   reminder = if reader.name == name { "{reader.key.reminder()}\n" } else { "" }
   "{name} sits down. {@roll_call()}\n{reminder}{@invitation()}"
 }
 
-spec fn has_guest(guests: [Guest], name: Str) -> Bool {
-  any guest in guests { guest.name == name }
+spec fn has_seat(seats: [Seat], name: Str) -> Bool {
+  any seat in seats { seat.name == name }
 }
 
-spec fn names_of(guests: [Guest]) -> [Text] { guests.map(guest => guest.name) }
+spec fn names_of(seats: [Seat]) -> [Text] { seats.map(seat => seat.name) }
 
-spec fn has_walked_away(room: Room, guest: Guest, now: MonotonicTime) -> Bool {
-  now - guest.silent_since >= room.turn_time + room.turn_time
+spec fn has_walked_away(room: Room, seat: Seat, now: MonotonicTime) -> Bool {
+  now - seat.silent_since >= room.turn_time + room.turn_time
 }
 
-fn Room.make_room(edit self, now: MonotonicTime) -> Guest {
+fn Room.make_room(edit self, now: MonotonicTime) -> Seat {
   // It's whoever has been silent longest, and of those the one nearest the front.
-  claim before Room.remove_guest(_, chosen) {
-    every at, guest in old @guests {
-      since = old @guests[chosen].silent_since
-      if at < chosen { guest.silent_since > since } else { guest.silent_since >= since }
+  claim before Room.remove_seat(_, chosen) {
+    every at, seat in old @seats {
+      since = old @seats[chosen].silent_since
+      if at < chosen { seat.silent_since > since } else { seat.silent_since >= since }
     }
   }
 
-  position = @guests.find_min_by(guest => guest.silent_since) else panic("the table is full")
-  if now - @guests[position].silent_since < @turn_time * 2 { fail JoinRefusal.table_full }
-  @guests[position].outbox.close(gave_way_notice)
-  @remove_guest(position)
+  position = @seats.find_min_by(seat => seat.silent_since) else panic("the table is full")
+  if now - @seats[position].silent_since < @turn_time * 2 { fail JoinRefusal.table_full }
+  @seats[position].outbox.close(gave_way_notice)
+  @remove_seat(position)
 }
 
 // Counts someone who has sat down or come back. Returns false if the table has had too many lately.
@@ -171,77 +176,77 @@ pub fn Room.count_arrival(edit self, now: MonotonicTime) -> Bool {
 
 // Keeps the seat of a player whose connection has ended.
 pub fn Room.cut_off(edit self, name: Str, now: MonotonicTime) {
-  claim self == Room { ..old self, guests: @guests, drop_count: old @drop_count + 1 }
-  claim keeps_line(old @guests, @guests, name)
-  claim @guest(name).link is :away(kept_until, drop)
+  claim self == Room { ..old self, seats: @seats, drop_count: old @drop_count + 1 }
+  claim keeps_line(old @seats, @seats, name)
+  claim @seat(name).link is :away(kept_until, drop)
     and kept_until == now + @turn_time
     and drop == old @drop_count
 
-  edit guest = @guest(name)
-  guest.link = :away(now + @turn_time, @drop_count)
-  guest.outbox = Outbox.closed()
+  edit seat = @seat(name)
+  seat.link = :away(now + @turn_time, @drop_count)
+  seat.outbox = Outbox.closed()
   @drop_count += 1
   @tell_everyone("{name} is cut off. Their seat is kept for {@turn_time}.")
 }
 
-// Gives a player's seat to a new connection. Returns the guest as their old connection leaves them.
-pub fn Room.rejoin(edit self, name: Str, id: GuestId, now: MonotonicTime) -> Guest {
-  claim self == Room { ..old self, guests: @guests }
-  claim keeps_line(old @guests, @guests, name)
+// Gives a player's seat to a new connection. Returns the seat as its old connection leaves it.
+pub fn Room.rejoin(edit self, name: Str, id: ConnectionId, now: MonotonicTime) -> Seat {
+  claim self == Room { ..old self, seats: @seats }
+  claim keeps_line(old @seats, @seats, name)
 
   // The seat now answers to the new connection and no other.
-  claim every each: GuestId { @is_seated(name, each) == (each == id) }
-  claim @guest(name).silent_since == now
-  claim result.link == (old self).guest(name).link and result.outbox.is_closed
+  claim every each: ConnectionId { @is_seated(name, each) == (each == id) }
+  claim @seat(name).silent_since == now
+  claim result.link == (old self).seat(name).link and result.outbox.is_closed
 
   // The others hear nothing, unless the player was away.
   claim if result.link is :connected(_) {
-    every at, guest in @guests { guest.name == name or guest == old @guests[at] }
+    every at, seat in @seats { seat.name == name or seat == old @seats[at] }
   }
 
   spec untold = reseated(old self, name, id, now)
-  claim every at, guest in @guests {
+  claim every at, seat in @seats {
     if result.is_away() {
-      is_told(untold.guests[at], guest, untold.return_news(name, guest.name))
-    } else if (old @guests).find_where(each => each.name == name) == at {
-      is_told(untold.guests[at], guest, untold.welcome_back(name))
+      is_told(untold.seats[at], seat, untold.return_news(name, seat.name))
+    } else if (old @seats).find_where(each => each.name == name) == at {
+      is_told(untold.seats[at], seat, untold.welcome_back(name))
     } else {
-      guest == untold.guests[at]
+      seat == untold.seats[at]
     }
   }
 
-  var former = @guest(name)
+  var former = @seat(name)
   former.outbox.close(replaced_notice)
-  @guest(name) = Guest { ..former, link: :connected(id), silent_since: now, outbox: Outbox() }
+  @seat(name) = Seat { ..former, link: :connected(id), silent_since: now, outbox: Outbox() }
   prove identical(self, untold)
   if former.is_away() { @announce_return(name) } else { @tell(name, @welcome_back(name)) }
   former
 }
 
 // The table once a player has their seat back, and before anyone is told.
-spec fn reseated(room: Room, name: Str, id: GuestId, now: MonotonicTime) -> Room {
-  at = room.guests.find_where(guest => guest.name == name) else return room
-  returner = Guest { ..room.guests[at], link: :connected(id), silent_since: now, outbox: Outbox() }
-  Room { ..room, guests: room.guests.with_item_at(at, returner) }
+spec fn reseated(room: Room, name: Str, id: ConnectionId, now: MonotonicTime) -> Room {
+  at = room.seats.find_where(seat => seat.name == name) else return room
+  returner = Seat { ..room.seats[at], link: :connected(id), silent_since: now, outbox: Outbox() }
+  Room { ..room, seats: room.seats.with_item_at(at, returner) }
 }
 
 fn Room.announce_return(edit self, name: Str) {
-  claim self == Room { ..old self, guests: @guests } and @guests.size == old @guests.size
-  claim every at, guest in @guests {
-    is_told(old @guests[at], guest, (old self).return_news(name, guest.name))
+  claim self == Room { ..old self, seats: @seats } and @seats.size == old @seats.size
+  claim every at, seat in @seats {
+    is_told(old @seats[at], seat, (old self).return_news(name, seat.name))
   }
 
-  @tell_each(@guests.map(guest => @return_news(name, guest.name)))
+  @tell_each(@seats.map(seat => @return_news(name, seat.name)))
 }
 
 // The same players sit in the same order with the same keys and pieces, and only this one's link
 // may differ.
-spec fn keeps_line(before: [Guest], after: [Guest], name: Str) -> Bool {
-  after.size == before.size and every at, guest in after {
-    guest.name == before[at].name
-      and guest.key == before[at].key
-      and guest.last_piece == before[at].last_piece
-      and (guest.name == name or guest.link == before[at].link)
+spec fn keeps_line(before: [Seat], after: [Seat], name: Str) -> Bool {
+  after.size == before.size and every at, seat in after {
+    seat.name == before[at].name
+      and seat.key == before[at].key
+      and seat.last_piece == before[at].last_piece
+      and (seat.name == name or seat.link == before[at].link)
   }
 }
 
@@ -254,7 +259,7 @@ fn Room.return_news(self, name: Str, reader: Str) -> Text {
 
 fn Room.welcome_back(self, name: Str) -> Text {
   var text = "Welcome back, {name}.\n"
-  if @game is none and @guest(name).last_results is some(results) { text.add("{results}\n") }
+  if @game is none and @seat(name).last_results is some(results) { text.add("{results}\n") }
   text.add(@overview(name))
   if @game is not none and @warned.has(name) { text.add("\n{warning}") }
   text
@@ -263,26 +268,26 @@ fn Room.welcome_back(self, name: Str) -> Text {
 // The player has sent a line that wasn't blank. What's typed during a game is secret, and leaves
 // no mark here, since everyone's silence starts again when the game ends.
 pub fn Room.hear(edit self, name: Str, now: MonotonicTime) {
-  claim if @game is none { @guest(name).silent_since == now }
+  claim if @game is none { @seat(name).silent_since == now }
 
-  if @game is none { @guest(name).silent_since = now }
+  if @game is none { @seat(name).silent_since = now }
 }
 
-fn Room.remove_guest(edit self, position: Size) -> Guest {
-  guest = @guests.remove(position)
-  @tell_everyone(departure_news([guest.name], @roll_call()))
-  guest
+fn Room.remove_seat(edit self, position: Size) -> Seat {
+  seat = @seats.remove(position)
+  @tell_everyone(departure_news([seat.name], @roll_call()))
+  seat
 }
 
 // Returns the player who left, if they were here.
-pub fn Room.leave(edit self, name: Str, now: MonotonicTime) -> ignorable Guest? {
+pub fn Room.leave(edit self, name: Str, now: MonotonicTime) -> ignorable Seat? {
   claim before Game.remove(game, position) { is_position_of(game, position, name) }
   claim keeps_time(old self, self, now)
   claim @warned == old @warned
 
-  position = @guests.find_where(guest => guest.name == name) else return none
-  leaver = @remove_guest(position)
-  if @guests.is_empty() { @game = none }
+  position = @seats.find_where(seat => seat.name == name) else return none
+  leaver = @remove_seat(position)
+  if @seats.is_empty() { @game = none }
 
   edit game = @game else return leaver
   before = step_of(game)
@@ -298,7 +303,7 @@ pub fn Room.act(
   action: Action,
   now: MonotonicTime,
   edit rng: Rng,
-) -> ignorable List<Guest> {
+) -> ignorable List<Seat> {
   // The move that's played is the one that was asked for, for the player who asked.
   claim before Game.play(game, position, move) {
     action == :play(move) and is_position_of(game, position, name)
@@ -322,22 +327,22 @@ pub fn Room.act(
 
   // Looking changes nothing at the table, except what's queued for the one who looks.
   claim if action is :look | :look_at(_) {
-    self == Room { ..old self, guests: @guests }
+    self == Room { ..old self, seats: @seats }
       and rng == old rng
-      and @guests.size == old @guests.size
-      and every at, guest in @guests {
-        guest == Guest { ..old @guests[at], outbox: guest.outbox }
-          and (guest.name == name or guest.outbox == old @guests[at].outbox)
+      and @seats.size == old @seats.size
+      and every at, seat in @seats {
+        seat == Seat { ..old @seats[at], outbox: seat.outbox }
+          and (seat.name == name or seat.outbox == old @seats[at].outbox)
       }
   }
 
   // An accepted `start` takes the seats of just those who are away, and a refused one takes none.
   claim if old @game is none and @game is not none {
-    result == (old @guests).filter(guest => guest.is_away())
-      and names_of(@guests) == names_of((old @guests).filter(guest => not guest.is_away()))
-      and @guests.size >= 2
+    result == (old @seats).filter(seat => seat.is_away())
+      and names_of(@seats) == names_of((old @seats).filter(seat => not seat.is_away()))
+      and @seats.size >= 2
   } else {
-    result.is_empty() and if action is :start { names_of(@guests) == names_of(old @guests) }
+    result.is_empty() and if action is :start { names_of(@seats) == names_of(old @seats) }
   }
 
   // A game begins with a clean slate. After that, only a player's own accepted `ready` or `dye`
@@ -388,14 +393,14 @@ fn Room.has_missed_step(self, name: Str, now: MonotonicTime) -> Bool {
     and not game.board.players[game.board.position_of(name)].is_ready
 }
 
-fn Room.start(edit self, name: Str, now: MonotonicTime, edit rng: Rng) -> List<Guest> {
+fn Room.start(edit self, name: Str, now: MonotonicTime, edit rng: Rng) -> List<Seat> {
   if @refusal_to_start() is some(refusal) {
     @tell(name, refusal)
     return []
   }
 
-  leavers = @remove_away_guests()
-  @game = Game(@guests.map(guest => guest.name), motif.deal(edit rng))
+  leavers = @remove_away_seats()
+  @game = Game(@seats.map(seat => seat.name), motif.deal(edit rng))
   @deadline = now + @turn_time
   @warned = []
   @marks = []
@@ -405,7 +410,7 @@ fn Room.start(edit self, name: Str, now: MonotonicTime, edit rng: Rng) -> List<G
 
 fn Room.refusal_to_start(self) -> Text? {
   if @game is not none { return "! The game has already started." }
-  if @guests.size < min_players { return "! A game needs at least two players." }
+  if @seats.size < min_players { return "! A game needs at least two players." }
   if not @has_enough_players() {
     return "! A game needs at least two players who aren't away."
   }
@@ -413,31 +418,29 @@ fn Room.refusal_to_start(self) -> Text? {
   none
 }
 
-fn Room.has_enough_players(self) -> Bool {
-  @guests.count(guest => not guest.is_away()) >= min_players
-}
+fn Room.has_enough_players(self) -> Bool { @seats.count(seat => not seat.is_away()) >= min_players }
 
-fn Room.remove_away_guests(edit self) -> List<Guest> {
-  claim self == Room { ..old self, guests: @guests }
-  claim result == (old @guests).filter(guest => guest.is_away())
-  spec stayers = Room { ..old self, guests: (old @guests).filter(guest => not guest.is_away()) }
-  claim names_of(@guests) == names_of(stayers.guests)
-  claim @guests.size == stayers.guests.size and every at, guest in @guests {
+fn Room.remove_away_seats(edit self) -> List<Seat> {
+  claim self == Room { ..old self, seats: @seats }
+  claim result == (old @seats).filter(seat => seat.is_away())
+  spec stayers = Room { ..old self, seats: (old @seats).filter(seat => not seat.is_away()) }
+  claim names_of(@seats) == names_of(stayers.seats)
+  claim @seats.size == stayers.seats.size and every at, seat in @seats {
     if result.is_empty() {
-      guest == stayers.guests[at]
+      seat == stayers.seats[at]
     } else {
       is_told(
-        stayers.guests[at],
-        guest,
+        stayers.seats[at],
+        seat,
         departure_news(result.map(leaver => leaver.name), stayers.roll_call()),
       )
     }
   }
 
-  leavers = @guests.filter(guest => guest.is_away())
+  leavers = @seats.filter(seat => seat.is_away())
   if leavers.is_empty() { return [] }
-  @guests.retain(guest => not guest.is_away())
-  @tell_everyone(departure_news(leavers.map(guest => guest.name), @roll_call()))
+  @seats.retain(seat => not seat.is_away())
+  @tell_everyone(departure_news(leavers.map(seat => seat.name), @roll_call()))
   leavers
 }
 
@@ -466,39 +469,39 @@ fn Room.play(edit self, name: Str, move: Move, now: MonotonicTime) {
 
 // Returns the away player whose seat is the next to have run out, if any has.
 pub fn Room.overstayer(self, now: MonotonicTime) -> Text? {
-  claim (result is not none) == any guest in @guests { has_overstayed(guest, now) }
+  claim (result is not none) == any seat in @seats { has_overstayed(seat, now) }
   claim if result is some(name) {
-    any guest in @guests {
-      guest.name == name and has_overstayed(guest, now) and every other in @guests {
-        if has_overstayed(other, now) { not dropped_before(other, guest) }
+    any seat in @seats {
+      seat.name == name and has_overstayed(seat, now) and every other in @seats {
+        if has_overstayed(other, now) { not dropped_before(other, seat) }
       }
     }
   }
 
-  overstayers = @guests.filter_map(guest => {
-    :away(kept_until, drop) = guest.link else return none
-    if now >= kept_until { (drop, guest.name) } else { none }
+  overstayers = @seats.filter_map(seat => {
+    :away(kept_until, drop) = seat.link else return none
+    if now >= kept_until { (drop, seat.name) } else { none }
   })
 
   overstayers.min()?.1
 }
 
-spec fn has_overstayed(guest: Guest, now: MonotonicTime) -> Bool {
-  guest.link is :away(kept_until, _) and now >= kept_until
+spec fn has_overstayed(seat: Seat, now: MonotonicTime) -> Bool {
+  seat.link is :away(kept_until, _) and now >= kept_until
 }
 
-spec fn dropped_before(a: Guest, b: Guest) -> Bool {
+spec fn dropped_before(a: Seat, b: Seat) -> Bool {
   a.link is :away(_, first) and b.link is :away(_, second) and first < second
 }
 
 // Returns the players whose seats had run out at `due_by`, and who have now left.
-pub fn Room.expire_seats(edit self, due_by: MonotonicTime, now: MonotonicTime) -> List<Guest> {
+pub fn Room.expire_seats(edit self, due_by: MonotonicTime, now: MonotonicTime) -> List<Seat> {
   require due_by <= now
   claim before Room.leave(room, name, _) { room.overstayer(due_by) == name }
-  claim never uses Room.remove_guest except [Room.leave]
-  claim every guest in @guests { not has_overstayed(guest, due_by) }
+  claim never uses Room.remove_seat except [Room.leave]
+  claim every seat in @seats { not has_overstayed(seat, due_by) }
 
-  var leavers = List<Guest>()
+  var leavers = List<Seat>()
   while @overstayer(due_by) is some(name) {
     leavers.push(@leave(name, now) else panic("an away player has a seat"))
   }
@@ -511,7 +514,7 @@ pub fn Room.is_overdue(self, now: MonotonicTime) -> Bool {
 }
 
 // Ends a step that's out of time, and returns the players who lose their seats.
-pub fn Room.hurry(edit self, now: MonotonicTime, edit rng: Rng) -> List<Guest> {
+pub fn Room.hurry(edit self, now: MonotonicTime, edit rng: Rng) -> List<Seat> {
   // Nobody is hurried early, and the clock never ties, unties or slides for anyone.
   claim if not (old @deadline is some(deadline) and now >= deadline) { self == old self }
   claim before Game.play(_, _, move) { move is :ready | :dye(_) }
@@ -520,7 +523,7 @@ pub fn Room.hurry(edit self, now: MonotonicTime, edit rng: Rng) -> List<Guest> {
   // It takes a seat only from someone who was warned, and is now late again.
   claim before Room.leave(_, name, _) { (old @warned).has(name) and is_awaited(old self, name) }
   claim before Room.dismiss(_, name) { (old @warned).has(name) and is_awaited(old self, name) }
-  claim never uses Room.remove_guest except [Room.leave]
+  claim never uses Room.remove_seat except [Room.leave]
 
   // It warns, and moves for, only those who were late.
   claim every name in @warned {
@@ -531,7 +534,7 @@ pub fn Room.hurry(edit self, now: MonotonicTime, edit rng: Rng) -> List<Guest> {
 
   if not @is_overdue(now) { return [] }
   board = (@game else panic("only a game is overdue")).board
-  var unseated = List<Guest>(), excused = List<Text>()
+  var unseated = List<Seat>(), excused = List<Text>()
   for position, player in board.players {
     invariant every name in @warned { (old @warned).has(name) }
     invariant every name in excused { is_awaited(old self, name) }
@@ -568,12 +571,12 @@ fn Room.warn(edit self, name: Str) {
   @tell(name, warning)
 }
 
-// Tells a player, and the others, why they're about to leave. Returns the guest as they go.
-fn Room.dismiss(edit self, name: Str) -> Guest {
-  @guest(name).outbox.close(late_notice)
-  guest = @guest(name)
+// Tells a player, and the others, why they're about to leave. Returns their seat as they go.
+fn Room.dismiss(edit self, name: Str) -> Seat {
+  @seat(name).outbox.close(late_notice)
+  seat = @seat(name)
   @tell_everyone("{name} has run out of time.")
-  guest
+  seat
 }
 
 fn Room.time_out(edit self, name: Str, move: Move, now: MonotonicTime) {
@@ -635,18 +638,16 @@ fn step_of(game: Game) -> Step {
 // Tells the players where the game has got to, after a move or a departure that they all saw.
 fn Room.announce_progress(edit self, before: Step, now: MonotonicTime) {
   claim if old @game is some(game) and game.board.phase is not :woven {
-    self == Room { ..old self, guests: @guests, deadline: @deadline }
+    self == Room { ..old self, seats: @seats, deadline: @deadline }
       and @deadline == (if step_of(game) == before { old @deadline } else { now + @turn_time })
-      and @guests.size == old @guests.size
-      and every at, guest in @guests {
-        is_told(old @guests[at], guest, news(game, before, guest.name))
-      }
+      and @seats.size == old @seats.size
+      and every at, seat in @seats { is_told(old @seats[at], seat, news(game, before, seat.name)) }
   }
 
   game = @game else panic("only a game makes progress")
   if game.pieces() is some(pieces) { return @finish(game.board, pieces, now) }
   if step_of(game) != before { @deadline = now + @turn_time }
-  @tell_each(@guests.map(guest => news(game, before, guest.name)))
+  @tell_each(@seats.map(seat => news(game, before, seat.name)))
 }
 
 // What one player is told when the game has moved, but isn't over.
@@ -658,37 +659,37 @@ fn news(game: Game, before: Step, name: Str) -> Text {
 }
 
 fn Room.finish(edit self, board: Board, pieces: [Piece], now: MonotonicTime) {
-  claim self == Room { ..old self, guests: @guests, game: none }
-  claim every guest in @guests { guest.silent_since == now }
+  claim self == Room { ..old self, seats: @seats, game: none }
+  claim every seat in @seats { seat.silent_since == now }
 
   // Each seat keeps its own piece, out of those that the results are written from.
-  claim every guest in @guests {
-    guest.last_piece is some(piece) and piece.value == pieces[board.position_of(guest.name)]
+  claim every seat in @seats {
+    seat.last_piece is some(piece) and piece.value == pieces[board.position_of(seat.name)]
   }
 
   @game = none
   results = Frozen.of(screen.results(pieces))
-  for edit guest in @guests {
-    guest.silent_since = now
-    guest.last_results = results
-    guest.last_piece = Frozen.of(pieces[board.position_of(guest.name)])
+  for edit seat in @seats {
+    seat.silent_since = now
+    seat.last_results = results
+    seat.last_piece = Frozen.of(pieces[board.position_of(seat.name)])
   }
 
   // Someone else chooses the first bath next time.
-  if @guests.find_where(guest => guest.name == board.first_dyer) is some(position) {
-    @guests.push(@guests.remove(position))
+  if @seats.find_where(seat => seat.name == board.first_dyer) is some(position) {
+    @seats.push(@seats.remove(position))
   }
 
   @tell_everyone("{results}\n{@invitation()}")
 }
 
 fn Room.announce_start(edit self, name: Str) {
-  claim self == Room { ..old self, guests: @guests } and @guests.size == old @guests.size
-  claim every at, guest in @guests {
-    is_told(old @guests[at], guest, (old self).start_news(name, guest.name, guest.key))
+  claim self == Room { ..old self, seats: @seats } and @seats.size == old @seats.size
+  claim every at, seat in @seats {
+    is_told(old @seats[at], seat, (old self).start_news(name, seat.name, seat.key))
   }
 
-  @tell_each(@guests.map(guest => @start_news(name, guest.name, guest.key)))
+  @tell_each(@seats.map(seat => @start_news(name, seat.name, seat.key)))
 }
 
 fn Room.start_news(self, name: Str, reader: Str, key: SeatKey) -> Text {
@@ -712,19 +713,19 @@ fn Room.chart_reply(self, weaver: Str, reader: Str) -> Text {
 fn Room.piece_to_show(self, weaver: Str, reader: Str) -> Piece {
   // During a game, a player is shown their own threads and nobody else's.
   claim if @game is some(game) {
-    succeeds == (weaver == reader and has_guest(@guests, weaver))
+    succeeds == (weaver == reader and has_seat(@seats, weaver))
       and if succeeds { result.warp == game.warp_of(game.board.position_of(reader)) }
   }
 
   // Between games, anyone is shown the piece that's kept with the seat.
-  spec kept = @guests.first_where(each => each.name == weaver)?.last_piece
+  spec kept = @seats.first_where(each => each.name == weaver)?.last_piece
   claim if @game is none {
     if kept is some(piece) { succeeds and result == piece.value } else { fails }
   }
 
-  guest = @guests.first_where(each => each.name == weaver) else fail LookRefusal.not_at_table
+  seat = @seats.first_where(each => each.name == weaver) else fail LookRefusal.not_at_table
   game = @game else {
-    last_piece = guest.last_piece else fail LookRefusal.no_chart
+    last_piece = seat.last_piece else fail LookRefusal.no_chart
     return last_piece.value
   }
 
@@ -741,49 +742,49 @@ fn Room.invitation(self) -> Text {
 }
 
 fn Room.roll_call(self) -> Text {
-  "At table {@name}: {@guests.map(guest => guest.name).join(", ")}."
+  "At table {@name}: {@seats.map(seat => seat.name).join(", ")}."
 }
 
-fn Room.guest(self, name: Str) -> edit Guest {
-  @guests.first_where(guest => guest.name == name) else panic("only a seated player acts")
+fn Room.seat(self, name: Str) -> edit Seat {
+  @seats.first_where(seat => seat.name == name) else panic("only a seated player acts")
 }
 
 pub fn Room.tell(edit self, name: Str, message: Str) {
-  claim self == Room { ..old self, guests: @guests } and @guests.size == old @guests.size
-  claim every at, guest in @guests {
-    if (old @guests).find_where(each => each.name == name) == at {
-      is_told(old @guests[at], guest, message)
+  claim self == Room { ..old self, seats: @seats } and @seats.size == old @seats.size
+  claim every at, seat in @seats {
+    if (old @seats).find_where(each => each.name == name) == at {
+      is_told(old @seats[at], seat, message)
     } else {
-      guest == old @guests[at]
+      seat == old @seats[at]
     }
   }
 
-  @guest(name).outbox.add(message)
+  @seat(name).outbox.add(message)
 }
 
 fn Room.tell_everyone(edit self, message: Str) {
-  claim self == Room { ..old self, guests: @guests } and @guests.size == old @guests.size
-  claim every at, guest in @guests { is_told(old @guests[at], guest, message) }
+  claim self == Room { ..old self, seats: @seats } and @seats.size == old @seats.size
+  claim every at, seat in @seats { is_told(old @seats[at], seat, message) }
 
-  for edit guest in @guests { guest.outbox.add(message) }
+  for edit seat in @seats { seat.outbox.add(message) }
 }
 
-// There's one message for each guest, in the order that they sit.
+// There's one message for each seat, in the order of the line.
 fn Room.tell_each(edit self, messages: [Text]) {
-  require messages.size == @guests.size
-  claim self == Room { ..old self, guests: @guests } and @guests.size == old @guests.size
-  claim every at, guest in @guests { is_told(old @guests[at], guest, messages[at]) }
+  require messages.size == @seats.size
+  claim self == Room { ..old self, seats: @seats } and @seats.size == old @seats.size
+  claim every at, seat in @seats { is_told(old @seats[at], seat, messages[at]) }
 
-  for at, edit guest in @guests { guest.outbox.add(messages[at]) }
+  for at, edit seat in @seats { seat.outbox.add(messages[at]) }
 }
 
-spec fn is_told(before: Guest, after: Guest, message: [u8]) -> Bool {
-  after == Guest { ..before, outbox: after.outbox }
+spec fn is_told(before: Seat, after: Seat, message: [u8]) -> Bool {
+  after == Seat { ..before, outbox: after.outbox }
     and is_added(before.outbox, after.outbox, message)
 }
 
-pub fn Room.has_output(self, name: Str) -> Bool { not @guest(name).outbox.text.is_empty() }
+pub fn Room.has_output(self, name: Str) -> Bool { not @seat(name).outbox.text.is_empty() }
 
 pub fn Room.take_output(edit self, name: Str) -> Outbox {
-  replace(edit @guest(name).outbox, Outbox())
+  replace(edit @seat(name).outbox, Outbox())
 }

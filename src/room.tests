@@ -4,7 +4,7 @@ import ./warp { Tie }
 
 // These tests tell players apart by their names.
 fn Room.sit(edit self, name: Str) {
-  _ = @join(name, GuestId(0), SeatKey.draw(), Clock.monotonic())
+  _ = @join(name, ConnectionId(0), SeatKey.draw(), Clock.monotonic())
 }
 
 // With few names, random steps often meet the same player.
@@ -17,7 +17,7 @@ test "whatever has happened, a game ends by the clock alone" (events: List<Event
   room.act("ann", :start, now, edit rng)
 
   for event in events {
-    seated = room.guests.map(guest => guest.name)
+    seated = room.seats.map(seat => seat.name)
     match event {
       :join(who) => room.sit(who.name) catch _ {}
       :leave(who) => room.leave(who.name, now)
@@ -30,7 +30,7 @@ test "whatever has happened, a game ends by the clock alone" (events: List<Event
     }
 
     if room.game is some(game) {
-      expect game.board.players.map(player => player.name) == room.guests.map(guest => guest.name)
+      expect game.board.players.map(player => player.name) == room.seats.map(seat => seat.name)
     }
   }
 
@@ -145,7 +145,7 @@ test "only choosing the first bath sends a player to the end of the line" (games
     }
 
     line = line.filter(name => name != first_chooser) + line.filter(name => name == first_chooser)
-    expect room.guests.map(guest => guest.name) == line
+    expect room.seats.map(seat => seat.name) == line
   }
 }
 
@@ -155,7 +155,7 @@ fn Room.play_on(edit self, seconds: Int, idler: Str, edit now: MonotonicTime, ed
     now += 1s
     _ = @expire_seats(now, now)
     _ = @hurry(now, edit rng)
-    name = rng.choice(@guests.map(guest => guest.name)) else return
+    name = rng.choice(@seats.map(seat => seat.name)) else return
     thread = rng.below(6)
     tie = Tie { top: thread, bottom: thread, left: rng.below(8), right: 8 }
     moves = [Move.tie(tie), :slide(thread, 1), :dye(Dye.all[rng.below(3)]), :ready]
@@ -170,7 +170,7 @@ test "a player who is back in time has what they'd have had by staying" (seed: I
   room.act("ann", :start, now, edit rng)
   loop {
     room.play_on(rng.below(30), "nobody", edit now, edit rng)
-    if room.game is none or room.guests.all(guest => guest.name != "bob") { return }
+    if room.game is none or room.seats.all(seat => seat.name != "bob") { return }
 
     seconds = rng.below(60)
     var dropped = copy room, dropped_now = now, dropped_rng = copy rng
@@ -178,8 +178,8 @@ test "a player who is back in time has what they'd have had by staying" (seed: I
     dropped.cut_off("bob", now)
     dropped.play_on(seconds, "bob", edit dropped_now, edit dropped_rng)
     stayed.play_on(seconds, "bob", edit stayed_now, edit rng)
-    if stayed.guests.any(guest => guest.name == "bob") {
-      _ = dropped.rejoin("bob", GuestId(1), dropped_now)
+    if stayed.seats.any(seat => seat.name == "bob") {
+      _ = dropped.rejoin("bob", ConnectionId(1), dropped_now)
     }
 
     expect dropped.game == stayed.game and dropped.roll_call() == stayed.roll_call()
@@ -226,7 +226,7 @@ test "a finished chart has the colors, score and motifs that the results gave" (
     while room.is_playing() { room.play_step(now, edit rng) }
 
     results = room.take_output("p0").text
-    for name in room.guests.map(guest => guest.name) {
+    for name in room.seats.map(seat => seat.name) {
       room.act("p0", :look_at(name), now, edit rng)
       chart = room.take_output("p0").text
       expect chart.starts_with("{name}'s threads") and results.contains(results_from_chart(chart))

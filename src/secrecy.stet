@@ -71,22 +71,22 @@ pub fn Twins.act(edit self, name: Str, action: Action, now: MonotonicTime) {
 }
 
 fn Twins.start(edit self, name: Str, now: MonotonicTime) {
-  proof filters_are_alike(@a.guests, @b.guests, @viewer)
+  proof filters_are_alike(@a.seats, @b.seats, @viewer)
   proof table_reads_alike(@a, @b, @viewer)
-  prove names_of(@a.guests.filter(guest => not guest.is_away()))
-    == names_of(@b.guests.filter(guest => not guest.is_away()))
+  prove names_of(@a.seats.filter(seat => not seat.is_away()))
+    == names_of(@b.seats.filter(seat => not seat.is_away()))
   a = @a.act(name, :start, now, edit @rng_a)
   b = @b.act(name, :start, now, edit @rng_b)
   prove names_of(a) == names_of(b)
   prove (@a.game is none) == (@b.game is none)
   prove @rng_a == @rng_b
   prove if @a.game is some(x) and @b.game is some(y) { x.board.motifs == y.board.motifs }
-  prove sit_alike(@a.guests, @b.guests, @viewer)
+  prove sit_alike(@a.seats, @b.seats, @viewer)
   proof table_reads_alike(@a, @b, @viewer)
   prove if @a.game is some(x) and @b.game is some(y) { x.board == y.board }
   prove if @a.game is some(x) and @b.game is some(y) { games_look_alike(x, y, @viewer) }
-  prove every at, guest in @a.guests {
-    if guest.name == @viewer { guest.outbox == @b.guests[at].outbox }
+  prove every at, seat in @a.seats {
+    if seat.name == @viewer { seat.outbox == @b.seats[at].outbox }
   }
 }
 
@@ -99,7 +99,7 @@ fn Twins.ready(edit self, name: Str, now: MonotonicTime) {
   prove (@a.game is none) == (@b.game is none)
   prove if @a.game is some(x) and @b.game is some(y) { x.board == y.board }
   prove if @a.game is some(x) and @b.game is some(y) { games_look_alike(x, y, @viewer) }
-  prove sit_alike(@a.guests, @b.guests, @viewer)
+  prove sit_alike(@a.seats, @b.seats, @viewer)
 }
 
 fn Twins.dye(edit self, name: Str, dye: Dye, now: MonotonicTime) {
@@ -132,7 +132,7 @@ fn Twins.untie(edit self, cord: Cord, now: MonotonicTime) {
   // Without this step, the proof takes a much longer search.
   prove if @a.game is some(x) and @b.game is some(y) { x.board == y.board }
   prove if @a.game is some(x) and @b.game is some(y) { games_look_alike(x, y, @viewer) }
-  prove sit_alike(@a.guests, @b.guests, @viewer)
+  prove sit_alike(@a.seats, @b.seats, @viewer)
 }
 
 fn Twins.slide(edit self, thread: Thread, distance: Int, now: MonotonicTime) {
@@ -146,7 +146,7 @@ fn Twins.slide(edit self, thread: Thread, distance: Int, now: MonotonicTime) {
 pub fn Twins.join(
   edit self,
   name: Str,
-  id: GuestId,
+  id: ConnectionId,
   key_a: SeatKey,
   key_b: SeatKey,
   now: MonotonicTime,
@@ -166,7 +166,7 @@ type JoinOutcome = refused(JoinRefusal) | seated(Outbox?)
 fn try_to_join(
   edit room: Room,
   name: Str,
-  id: GuestId,
+  id: ConnectionId,
   key: SeatKey,
   now: MonotonicTime,
   viewer: Str,
@@ -176,9 +176,9 @@ fn try_to_join(
 }
 
 // What the viewer's connection is left to send, if they're the one who lost their seat.
-fn last_output(unseated: Guest?, viewer: Str) -> Outbox? {
-  guest = try unseated
-  if guest.name == viewer { guest.outbox } else { none }
+fn last_output(unseated: Seat?, viewer: Str) -> Outbox? {
+  seat = try unseated
+  if seat.name == viewer { seat.outbox } else { none }
 }
 
 pub fn Twins.count_arrival(edit self, now: MonotonicTime) {
@@ -191,11 +191,11 @@ pub fn Twins.cut_off(edit self, name: Str, now: MonotonicTime) {
   @b.cut_off(name, now)
 }
 
-pub fn Twins.rejoin(edit self, name: Str, id: GuestId, now: MonotonicTime) -> Bool {
+pub fn Twins.rejoin(edit self, name: Str, id: ConnectionId, now: MonotonicTime) -> Bool {
   claim result
 
-  prove @a.guests.find_where(guest => guest.name == name)
-    == @b.guests.find_where(guest => guest.name == name)
+  prove @a.seats.find_where(seat => seat.name == name)
+    == @b.seats.find_where(seat => seat.name == name)
   spec reseated_a = reseated(@a, name, id, now)
   spec reseated_b = reseated(@b, name, id, now)
   proof welcome_is_alike(reseated_a, reseated_b, @viewer)
@@ -204,18 +204,18 @@ pub fn Twins.rejoin(edit self, name: Str, id: GuestId, now: MonotonicTime) -> Bo
   b = @b.rejoin(name, id, now)
   prove a.link == b.link and a.name == name and b.name == name
   prove if name == @viewer { a.outbox == b.outbox }
-  prove sit_alike(@a.guests, @b.guests, @viewer)
+  prove sit_alike(@a.seats, @b.seats, @viewer)
   proof table_reads_alike(@a, @b, @viewer)
-  prove every at, guest in @a.guests {
-    if guest.name == @viewer and name != @viewer { guest.outbox == @b.guests[at].outbox }
+  prove every at, seat in @a.seats {
+    if seat.name == @viewer and name != @viewer { seat.outbox == @b.seats[at].outbox }
   }
 
-  prove every at, guest in @a.guests {
-    if guest.name == @viewer and not a.is_away() { guest.outbox == @b.guests[at].outbox }
+  prove every at, seat in @a.seats {
+    if seat.name == @viewer and not a.is_away() { seat.outbox == @b.seats[at].outbox }
   }
 
-  prove every at, guest in @a.guests {
-    if guest.name == @viewer { guest.outbox == @b.guests[at].outbox }
+  prove every at, seat in @a.seats {
+    if seat.name == @viewer { seat.outbox == @b.seats[at].outbox }
   }
 
   last_output(a, @viewer) == last_output(b, @viewer)
@@ -290,7 +290,7 @@ spec fn look_alike(a: Room, b: Room, viewer: Str) -> Bool {
     and a.warned == b.warned
     and a.marks == b.marks
     and a.drop_count == b.drop_count
-    and guests_look_alike(a.guests, b.guests, viewer)
+    and seats_look_alike(a.seats, b.seats, viewer)
     and match (a.game, b.game) {
       (some(x), some(y)) => games_look_alike(x, y, viewer)
       (none, none) => true
@@ -298,9 +298,9 @@ spec fn look_alike(a: Room, b: Room, viewer: Str) -> Bool {
     }
 }
 
-spec fn guests_look_alike(a: [Guest], b: [Guest], viewer: Str) -> Bool {
+spec fn seats_look_alike(a: [Seat], b: [Seat], viewer: Str) -> Bool {
   a.size == b.size and every at in 0..a.size {
-    a[at] == Guest { ..b[at], key: a[at].key, outbox: a[at].outbox }
+    a[at] == Seat { ..b[at], key: a[at].key, outbox: a[at].outbox }
       and if a[at].name == viewer { a[at].key == b[at].key and a[at].outbox == b[at].outbox }
   }
 }
@@ -324,35 +324,35 @@ proof fn welcome_is_alike(a: Room, b: Room, viewer: Str) {
   claim if a.welcome_back(viewer) returns x and b.welcome_back(viewer) returns y { x == y }
 
   table_reads_alike(a, b, viewer)
-  prove a.guests.find_where(guest => guest.name == viewer)
-    == b.guests.find_where(guest => guest.name == viewer)
+  prove a.seats.find_where(seat => seat.name == viewer)
+    == b.seats.find_where(seat => seat.name == viewer)
 }
 
-// The guests look alike, leaving aside what they've been told.
-spec fn sit_alike(a: [Guest], b: [Guest], viewer: Str) -> Bool {
+// The seats look alike, leaving aside what they've been told.
+spec fn sit_alike(a: [Seat], b: [Seat], viewer: Str) -> Bool {
   a.size == b.size and every at in 0..a.size {
-    a[at] == Guest { ..b[at], key: a[at].key, outbox: a[at].outbox }
+    a[at] == Seat { ..b[at], key: a[at].key, outbox: a[at].outbox }
       and if a[at].name == viewer { a[at].key == b[at].key }
   }
 }
 
 // These are all that the roll call and the invitation depend on.
 proof fn table_reads_alike(a: Room, b: Room, viewer: Str) {
-  require sit_alike(a.guests, b.guests, viewer)
+  require sit_alike(a.seats, b.seats, viewer)
 
-  claim names_of(a.guests) == names_of(b.guests)
+  claim names_of(a.seats) == names_of(b.seats)
   claim a.has_enough_players() == b.has_enough_players()
 }
 
-proof fn filters_are_alike(a: [Guest], b: [Guest], viewer: Str) {
-  require guests_look_alike(a, b, viewer)
+proof fn filters_are_alike(a: [Seat], b: [Seat], viewer: Str) {
+  require seats_look_alike(a, b, viewer)
 
-  spec a_away = a.filter(guest => guest.is_away())
-  spec b_away = b.filter(guest => guest.is_away())
-  spec a_here = a.filter(guest => not guest.is_away())
-  spec b_here = b.filter(guest => not guest.is_away())
-  claim guests_look_alike(a_away, b_away, viewer) and names_of(a_away) == names_of(b_away)
-  claim guests_look_alike(a_here, b_here, viewer) and names_of(a_here) == names_of(b_here)
+  spec a_away = a.filter(seat => seat.is_away())
+  spec b_away = b.filter(seat => seat.is_away())
+  spec a_here = a.filter(seat => not seat.is_away())
+  spec b_here = b.filter(seat => not seat.is_away())
+  claim seats_look_alike(a_away, b_away, viewer) and names_of(a_away) == names_of(b_away)
+  claim seats_look_alike(a_here, b_here, viewer) and names_of(a_here) == names_of(b_here)
 
   if a.size > 0 { filters_are_alike(a[..a.size - 1], b[..b.size - 1], viewer) }
 }
