@@ -63,19 +63,16 @@ pub fn new(turn_time: Duration, seed: Int) -> SharedState<Hall> {
   shared_state.new(hall, Hall.visit_tables)
 }
 
+// A connection, and the seat that it was given. It may have lost that seat since.
+data Holder { table_name: Text, name: Text, id: ConnectionId, key: SeatKey, source: Source }
+
 // A connection's right to act in one seat. However the connection ends, its Pass is dropped.
-pub unique type Pass {
-  table_name: Text,
-  name: Text,
-  id: ConnectionId,
-  key: SeatKey,
-  source: Source,
-} cleanup disconnect(table_name, name, id, key, source)
+pub unique type Pass { holder: Holder } cleanup disconnect(holder)
 
 // Returns none if this connection no longer has the seat, whoever has its name now.
-fn Hall.room_of(edit self, table_name: Str, name: Str, id: ConnectionId) -> edit Room? {
-  edit room = try @rooms.get_to_edit(table_name)
-  if room.is_seated(name, id) { room } else { none }
+fn Hall.room_of(edit self, holder: Holder) -> edit Room? {
+  edit room = try @rooms.get_to_edit(holder.table_name)
+  if room.is_seated(holder.name, holder.id) { room } else { none }
 }
 
 pub fn join(table_name: Str, name: Str, source: Source) -> Pass {
@@ -89,16 +86,15 @@ pub fn join(table_name: Str, name: Str, source: Source) -> Pass {
     id
   })
 
-  Pass { table_name, name, id: given_id, key, source }
+  Pass { holder: Holder { table_name, name, id: given_id, key, source } }
 }
 
 // Returns none if the key opens no seat.
 pub fn rejoin(key: SeatKey, source: Source) -> Pass? {
-  (table_name, name, id) = try shared_state.change(Shared, (hall, tx) => hall.rejoin(edit tx, key))
-  Pass { table_name, name, id, key, source }
+  Pass { holder: try shared_state.change(Shared, (hall, tx) => hall.rejoin(edit tx, key, source)) }
 }
 
-fn Hall.rejoin(edit self, edit tx: Tx, key: SeatKey) -> (Text, Text, ConnectionId)? {
+fn Hall.rejoin(edit self, edit tx: Tx, key: SeatKey, source: Source) -> Holder? {
   claim before Room.rejoin(room, name, _, _) { room.holder_of(key) == name }
 
   table_name = copy try @tables_by_key.get(key)
@@ -107,38 +103,39 @@ fn Hall.rejoin(edit self, edit tx: Tx, key: SeatKey) -> (Text, Text, ConnectionI
   name = room.holder_of(key) else panic("a key lasts only as long as its seat")
   @release(room.rejoin(name, id, Clock.monotonic()))
   tx.wake_all(news_at(table_name))
-  (table_name, name, id)
+  Holder { table_name, name, id, key, source }
 }
 
-fn disconnect(table_name: Str, name: Str, id: ConnectionId, key: SeatKey, source: Source) {
-  if not keep_seat(table_name, name, id, key, source) { leave(table_name, name, id) }
+fn disconnect(holder: Holder) {
+  if not keep_seat(holder) { leave(holder) }
 }
 
 // Returns whether the seat is kept for its player to come back to.
-fn keep_seat(table_name: Str, name: Str, id: ConnectionId, key: SeatKey, source: Source) -> Bool {
-  claim before Room.cut_off(room, dropped, _) { room.is_seated(dropped, id) }
+fn keep_seat(holder: Holder) -> Bool {
+  claim before Room.cut_off(room, name, _) { room.is_seated(name, holder.id) }
 
   shared_state.change(Shared, (hall, tx) => {
-    edit room = hall.room_of(table_name, name, id) else return false
+    edit room = hall.room_of(holder) else return false
     if not room.is_playing() or hall.kept_seats.size() >= max_kept_seats { return false }
-    if hall.kept_seats.count((_, each) => each == source) >= max_kept_per_source { return false }
-    room.cut_off(name, Clock.monotonic())
-    hall.kept_seats.put(key, source)
-    tx.wake_all(news_at(table_name))
+    kept_for_source = hall.kept_seats.count((_, source) => source == holder.source)
+    if kept_for_source >= max_kept_per_source { return false }
+    room.cut_off(holder.name, Clock.monotonic())
+    hall.kept_seats.put(holder.key, holder.source)
+    tx.wake_all(news_at(holder.table_name))
     true
   })
 }
 
-fn leave(table_name: Str, name: Str, id: ConnectionId) {
-  claim before Room.leave(room, leaver, _) { room.is_seated(leaver, id) }
+fn leave(holder: Holder) {
+  claim before Room.leave(room, name, _) { room.is_seated(name, holder.id) }
 
   shared_state.change(Shared, (hall, tx) => {
-    hall.last_outputs.remove(id)
-    edit room = hall.room_of(table_name, name, id) else return
-    leaver = room.leave(name, Clock.monotonic()) else panic("they have a seat")
-    if room.is_empty() { hall.rooms.remove(table_name) }
+    hall.last_outputs.remove(holder.id)
+    edit room = hall.room_of(holder) else return
+    leaver = room.leave(holder.name, Clock.monotonic()) else panic("they have a seat")
+    if room.is_empty() { hall.rooms.remove(holder.table_name) }
     hall.tables_by_key.remove(leaver.key)
-    tx.wake_all(news_at(table_name))
+    tx.wake_all(news_at(holder.table_name))
   })
 }
 
@@ -198,16 +195,16 @@ fn hurry(table_name: Str, due_by: MonotonicTime) {
 fn news_at(table_name: Str) -> tasks.Notify { output_added.derive_from_text(table_name) }
 
 // This is woken whenever the player may have been sent something.
-pub fn Pass.news(self) -> tasks.Notify { news_at(@table_name) }
+pub fn Pass.news(self) -> tasks.Notify { news_at(@holder.table_name) }
 
 // Call this before serving a new connection. In a rush, it stays in its seat for a moment before it
 // can leave again. A visit makes at most 308 bytes of news, so with four other seats and 4 calm
 // arrivals a second, a player is sent under 7 kB/s of it, however many connections take part.
 pub fn Pass.settle_in(self) {
-  claim before Room.count_arrival(room, _) { room.is_seated(@name, @id) }
+  claim before Room.count_arrival(room, _) { room.is_seated(@holder.name, @holder.id) }
 
   is_calm = shared_state.change(Shared, (hall, _) => {
-    edit room = hall.room_of(@table_name, @name, @id) else return true
+    edit room = hall.room_of(@holder) else return true
     room.count_arrival(Clock.monotonic())
   })
 
@@ -215,19 +212,19 @@ pub fn Pass.settle_in(self) {
 
   // One that's replaced needn't wait, or a rush of those would fill the server.
   _ = @news().wait_until(settling_time, () => {
-    shared_state.read(Shared, hall => hall.last_outputs.has(@id))
+    shared_state.read(Shared, hall => hall.last_outputs.has(@holder.id))
   })
 }
 
 pub fn Pass.act(self, action: Action) {
-  claim before Room.hear(room, name, _) { room.is_seated(name, @id) }
-  claim before Room.act(room, name, _, _, _) { room.is_seated(name, @id) }
+  claim before Room.hear(room, name, _) { room.is_seated(name, @holder.id) }
+  claim before Room.act(room, name, _, _, _) { room.is_seated(name, @holder.id) }
 
   shared_state.change(Shared, (hall, tx) => {
-    edit room = hall.room_of(@table_name, @name, @id) else return
+    edit room = hall.room_of(@holder) else return
     now = Clock.monotonic()
-    room.hear(@name, now)
-    leavers = room.act(@name, action, now, edit hall.deals)
+    room.hear(@holder.name, now)
+    leavers = room.act(@holder.name, action, now, edit hall.deals)
     for seat in take leavers { hall.see_off(seat) }
     tx.wake_all(@news())
   })
@@ -235,36 +232,36 @@ pub fn Pass.act(self, action: Action) {
 
 // Answers a line that asked nothing of the table.
 pub fn Pass.reply(self, message: Str) {
-  claim before Room.hear(room, name, _) { room.is_seated(name, @id) }
-  claim before Room.tell(room, name, _) { room.is_seated(name, @id) }
+  claim before Room.hear(room, name, _) { room.is_seated(name, @holder.id) }
+  claim before Room.tell(room, name, _) { room.is_seated(name, @holder.id) }
 
   shared_state.change(Shared, (hall, _) => {
-    edit room = hall.room_of(@table_name, @name, @id) else return
-    room.hear(@name, Clock.monotonic())
-    room.tell(@name, message)
+    edit room = hall.room_of(@holder) else return
+    room.hear(@holder.name, Clock.monotonic())
+    room.tell(@holder.name, message)
   })
 }
 
 // Gives up the seat at once, and returns what its connection had yet to be sent.
 pub fn Pass.quit(take self) -> Outbox {
   output = @take_output()
-  leave(@table_name, @name, @id)
+  leave(@holder)
   @cancel_cleanup()
   output
 }
 
 pub fn Pass.has_output(self) -> Bool {
   shared_state.read(Shared, hall => {
-    hall.last_outputs.has(@id) or hall.rooms.at(@table_name).has_output(@name)
+    hall.last_outputs.has(@holder.id) or hall.rooms.at(@holder.table_name).has_output(@holder.name)
   })
 }
 
 // Once the seat is lost, this gives a closed outbox, which the caller should send and then stop.
 pub fn Pass.take_output(self) -> Outbox {
-  claim before Room.take_output(room, name) { room.is_seated(name, @id) }
+  claim before Room.take_output(room, name) { room.is_seated(name, @holder.id) }
 
   shared_state.change(Shared, (hall, _) => {
-    edit room = hall.room_of(@table_name, @name, @id) else return hall.last_outputs.at(@id)
-    room.take_output(@name)
+    edit room = hall.room_of(@holder) else return hall.last_outputs.at(@holder.id)
+    room.take_output(@holder.name)
   })
 }

@@ -114,14 +114,14 @@ test "the clock ends only what was due when it looked, and the next step has the
 test "a seat that was given up has no hold on the next player of that name"
     with Shared = new(1m, 1) {
   old_ann = join("attic", "ann", home)
-  leave("attic", "ann", old_ann.id)
+  leave(old_ann.holder)
   ann = join("attic", "ann", home)
   bob = join("attic", "bob", home)
   _ = ann.take_output()
 
   old_ann.act(:start)
   old_ann.reply("! That isn't a command.")
-  leave("attic", "ann", old_ann.id)
+  leave(old_ann.holder)
   expect not ann.has_output()
 
   bob.act(:start)
@@ -418,8 +418,7 @@ test "seats are kept and lost, and warnings given, as in a plain model" (seed: I
       }
     } else if kind < 0 and rng.below(3) == 0 {
       connection = pick_connection(model, passes, edit rng)
-      dropped = passes[connection]
-      disconnect("attic", dropped.name, dropped.id, dropped.key, dropped.source)
+      disconnect(passes[connection].holder)
       if model.place_of(connection) is some(at) { model.drop(at) }
     } else if kind < 0 {
       // Most keys that are tried belong to a seat, and most of those to an away player.
@@ -443,7 +442,7 @@ test "seats are kept and lost, and warnings given, as in a plain model" (seed: I
       if kind > 6 {
         type_line(edit model, passes[connection], connection, Line.all[rng.below(Line.all.size)])
       } else if rng.below(4) == 0 {
-        leave("attic", passes[connection].name, passes[connection].id)
+        leave(passes[connection].holder)
         if model.place_of(connection) is some(at) { model.remove(at) }
       } else {
         let_time_pass(edit model, 4 + rng.below(3))
@@ -474,7 +473,7 @@ fn expect_same_table(model: Model, passes: [Pass], keys: Map<Int, SeatKey>) {
 
   for connection, pass in passes {
     has_seat = shared_state.read(Shared, hall => {
-      hall.rooms.get("attic") is some(room) and room.is_seated(pass.name, pass.id)
+      hall.rooms.get("attic") is some(room) and room.is_seated(pass.holder.name, pass.holder.id)
     })
 
     expect has_seat == (model.place_of(connection) is not none)
@@ -490,8 +489,8 @@ fn expect_same_table(model: Model, passes: [Pass], keys: Map<Int, SeatKey>) {
       expect line.starts_with("> Your turn") == model.waits_for(at)
     }
 
-    expect not told.contains("Waiting for {pass.name} to")
-    expect told.count("twice in a row") == model.just_warned.count(name => name == pass.name)
+    expect not told.contains("Waiting for {pass.holder.name} to")
+    expect told.count("twice in a row") == model.just_warned.count(name => name == pass.holder.name)
     expect told.count("'s cloth") == model.just_woven.size
     for name in model.just_woven { expect told.contains("{name}'s cloth") }
   }
