@@ -43,14 +43,11 @@ fn Hall.new_id(edit self) -> ConnectionId {
   ConnectionId(@connection_count - 1)
 }
 
-// For a seat that was lost, other than by its own connection leaving it.
-fn Hall.see_off(edit self, take seat: Seat) {
+// Clears all that a seat leaves behind, whether it was given up, lost or taken over. What its
+// connection had yet to be sent waits in `last_outputs`, until that connection leaves.
+fn Hall.see_off(edit self, table_name: Str, take seat: Seat) {
+  if @rooms.get(table_name) is some(room) and room.is_empty() { @rooms.remove(table_name) }
   @tables_by_key.remove(seat.key)
-  @release(seat)
-}
-
-// Ends a seat's link with its connection, or its wait for one.
-fn Hall.release(edit self, take seat: Seat) {
   match seat.link {
     :connected(id) => @last_outputs.put(id, seat.outbox)
     :away(_, _) => @kept_seats.remove(seat.key)
@@ -80,7 +77,10 @@ pub fn join(table_name: Str, name: Str, source: Source) -> Pass {
   given_id = shared_state.change(Shared, (hall, tx) => {
     id = hall.new_id()
     edit room = hall.rooms.get_or_insert(table_name, Room(table_name, hall.turn_time))
-    if room.join(name, id, key, Clock.monotonic()) is some(unseated) { hall.see_off(unseated) }
+    if room.join(name, id, key, Clock.monotonic()) is some(unseated) {
+      hall.see_off(table_name, unseated)
+    }
+
     hall.tables_by_key.put(key, table_name)
     tx.wake_all(news_at(table_name))
     id
@@ -101,7 +101,11 @@ fn Hall.rejoin(edit self, edit tx: Tx, key: SeatKey, source: Source) -> Holder? 
   id = @new_id()
   edit room = @rooms.at_to_edit(table_name)
   name = room.holder_of(key) else panic("a key lasts only as long as its seat")
-  @release(room.rejoin(name, id, Clock.monotonic()))
+  former = room.rejoin(name, id, Clock.monotonic())
+
+  // The seat as it was ends like any other, and the key then opens the new one.
+  @see_off(table_name, former)
+  @tables_by_key.put(key, table_name)
   tx.wake_all(news_at(table_name))
   Holder { table_name, name, id, key, source }
 }
@@ -126,16 +130,18 @@ fn keep_seat(holder: Holder) -> Bool {
   })
 }
 
+// Gives up the seat, unless it's already lost. Nothing more will be sent on this connection.
 fn leave(holder: Holder) {
   claim before Room.leave(room, name, _) { room.is_seated(name, holder.id) }
 
   shared_state.change(Shared, (hall, tx) => {
+    if edit hall.room_of(holder) is some(room) {
+      seat = room.leave(holder.name, Clock.monotonic()) else panic("they have a seat")
+      hall.see_off(holder.table_name, seat)
+      tx.wake_all(news_at(holder.table_name))
+    }
+
     hall.last_outputs.remove(holder.id)
-    edit room = hall.room_of(holder) else return
-    leaver = room.leave(holder.name, Clock.monotonic()) else panic("they have a seat")
-    if room.is_empty() { hall.rooms.remove(holder.table_name) }
-    hall.tables_by_key.remove(leaver.key)
-    tx.wake_all(news_at(holder.table_name))
   })
 }
 
@@ -186,8 +192,7 @@ fn hurry(table_name: Str, due_by: MonotonicTime) {
     now = Clock.monotonic()
     var unseated = room.expire_seats(due_by, now)
     if room.is_overdue(due_by) { unseated += room.hurry(now, edit hall.lots) }
-    if room.is_empty() { hall.rooms.remove(table_name) }
-    for seat in take unseated { hall.see_off(seat) }
+    for seat in take unseated { hall.see_off(table_name, seat) }
     tx.wake_all(news_at(table_name))
   })
 }
@@ -225,7 +230,7 @@ pub fn Pass.act(self, action: Action) {
     now = Clock.monotonic()
     room.hear(@holder.name, now)
     leavers = room.act(@holder.name, action, now, edit hall.deals)
-    for seat in take leavers { hall.see_off(seat) }
+    for seat in take leavers { hall.see_off(@holder.table_name, seat) }
     tx.wake_all(@news())
   })
 }
