@@ -6,10 +6,10 @@ import tasks
 import ./outbox { Outbox }
 import ./room { Action, ConnectionId, Room, Seat }
 import ./seat_key { SeatKey }
+import ./timing
 
 const max_kept_seats = 1000
 const max_kept_per_source = 100
-const settling_time = 250ms
 const output_added = tasks.Notify.new()
 
 pub shared port Shared = SharedState<Hall>
@@ -147,7 +147,7 @@ fn leave(holder: Holder) {
 
 // Runs until the server stops, and moves on each table that has waited too long for a player.
 pub fn keep_time() {
-  while stand_by(500ms) {
+  while stand_by(timing.look_interval) {
     due_by = Clock.monotonic()
     overdue = shared_state.read(Shared, hall => {
       hall.rooms.keys_where(
@@ -157,10 +157,9 @@ pub fn keep_time() {
 
     if overdue.is_empty() { continue }
 
-    // Even a stall that's too short to notice leaves answers unread, so let the connections run
-    // first. It could take up the whole of one sleep, but only of one.
-    for _ in 0..5 {
-      if not stand_by(40ms) { return }
+    // This lets in any answers that are waiting to be read.
+    for _ in 0..timing.nap_count {
+      if not stand_by(timing.nap) { return }
     }
 
     for table_name in overdue {
@@ -176,8 +175,8 @@ pub fn keep_time() {
 fn stand_by(time: Duration) -> Bool {
   expected = Clock.monotonic() + time
   if tasks.sleep(time) is not :woke { return false }
-  has_stalled = Clock.monotonic() - expected > 250ms
-  not has_stalled or tasks.sleep(1.5s) is :woke
+  has_stalled = Clock.monotonic() - expected > timing.longest_overrun
+  not has_stalled or tasks.sleep(timing.stall_hold_off) is :woke
 }
 
 // Ends only what was out of time at `due_by`, since answers to the rest may still be unread.
@@ -203,8 +202,7 @@ fn news_at(table_name: Str) -> tasks.Notify { output_added.derive_from_text(tabl
 pub fn Pass.news(self) -> tasks.Notify { news_at(@holder.table_name) }
 
 // Call this before serving a new connection. In a rush, it stays in its seat for a moment before it
-// can leave again. A visit makes at most 308 bytes of news, so with four other seats and 4 calm
-// arrivals a second, a player is sent under 7 kB/s of it, however many connections take part.
+// can leave again, which limits the news that the others are sent.
 pub fn Pass.settle_in(self) {
   claim before Room.count_arrival(room, _) { room.is_seated(@holder.name, @holder.id) }
 
@@ -216,7 +214,7 @@ pub fn Pass.settle_in(self) {
   if is_calm { return }
 
   // One that's replaced needn't wait, or a rush of those would fill the server.
-  _ = @news().wait_until(settling_time, () => {
+  _ = @news().wait_until(timing.settling_time, () => {
     shared_state.read(Shared, hall => hall.last_outputs.has(@holder.id))
   })
 }

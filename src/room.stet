@@ -2,13 +2,14 @@
 part secrecy
 
 import random { Rng }
-import rate_limit { Window, WindowLimit }
+import rate_limit { Window }
 import ./board { Board, Phase, TurnRefusal, max_players, min_players }
 import ./game { Game, Move, Piece }
 import ./motif
 import ./outbox { Outbox, is_added }
 import ./screen
 import ./seat_key { SeatKey }
+import ./timing
 import ./warp { WarpRefusal }
 
 const warning = "If you run out of time twice in a row, you'll lose your seat."
@@ -16,7 +17,6 @@ const late_notice = "! You've lost your seat, because you ran out of time twice 
 const gave_way_notice = "! You've been silent for a long time, and a visitor needed your seat."
 const replaced_notice = "! Another connection has taken over your seat, with your key."
 const missed_step_refusal = "! Your ready came too late. Typing it again will count for this step."
-const calm_arrivals = WindowLimit { n: 20, per: 5s }
 
 pub type Action = start | look | look_at(name: Text) | play(Move)
 
@@ -171,7 +171,7 @@ fn Room.make_room(edit self, now: MonotonicTime) -> Seat {
 
 // Counts someone who has sat down or come back. Returns false if the table has had too many lately.
 pub fn Room.count_arrival(edit self, now: MonotonicTime) -> Bool {
-  @arrivals.try_take(calm_arrivals, now) is :allowed
+  @arrivals.try_take(timing.calm_arrivals, now) is :allowed
 }
 
 // Keeps the seat of a player whose connection has ended.
@@ -389,7 +389,7 @@ spec fn is_just_marked(room: Room, name: Str, now: MonotonicTime) -> Bool {
 // While they're still ready, the game refuses it anyway.
 fn Room.has_missed_step(self, name: Str, now: MonotonicTime) -> Bool {
   game = @game else return false
-  @marks.any(mark => mark.name == name and now - mark.time <= 5s)
+  @marks.any(mark => mark.name == name and now - mark.time <= timing.late_ready_window)
     and not game.board.players[game.board.position_of(name)].is_ready
 }
 
