@@ -8,7 +8,7 @@ test "seats run out in the order of the drops, and before a step that's also out
   for position in [2, 0, 0] { _ = passes.remove(position) }
   _ = passes[0].take_output()
   _ = tasks.sleep(1m)
-  hurry("attic", Clock.monotonic())
+  run_clock("attic")
   expect passes[0].take_output().text == """
     cy has left. At table attic: ann, bob, dee.
     Waiting for ann to choose the bath.
@@ -38,7 +38,7 @@ test "the clock ends only what was due when it looked, and the next step has the
   expect told.count("has run out of time.") == 3 and not told.contains("has left")
 
   _ = tasks.sleep(1m - 1ms)
-  hurry("attic", Clock.monotonic())
+  run_clock("attic")
   told_later = passes[0].take_output().text
   expect told_later.starts_with("cy has left.") and not told_later.contains("out of time")
 }
@@ -49,7 +49,7 @@ test "a table is forgotten once the clock has taken every seat" with Shared = ne
   for _ in 0..3 {
     expect table_count() == 1
     _ = tasks.sleep(1m)
-    hurry("attic", Clock.monotonic())
+    run_clock("attic")
   }
 
   expect table_count() == 0
