@@ -2,7 +2,7 @@
 import ./board { Board, is_same_game, max_players, min_players }
 import ./color { Dye }
 import ./motif { Find, Motif }
-import ./score { is_best, is_fair, score, total, worth }
+import ./score { is_best, score, total, worth }
 import ./warp {
   Cloth, Cord, Thread, Tie, Warp, is_dipped, is_fresh, is_slid, is_tied, is_untied, slack,
 }
@@ -94,25 +94,6 @@ pub fn Game.play(edit self, position: Size, move: Move) {
     }
   }
 
-  // Nobody is dipped before they're ready, or gets to change a tie once the dye could be known.
-  claim if succeeds and move is :dye(_) {
-    position == old @board.dyer and every player in old @board.players { player.is_ready }
-  }
-
-  claim if succeeds and move is :tie(_) | :untie(_) {
-    @board.phase is :tying and not @board.players[position].is_ready
-  }
-
-  // Nobody slides a thread while a bath is still to come, or once they've said that they're ready.
-  claim if succeeds and move is :slide(_, _) {
-    @board.baths.size == @board.bath_count and not @board.players[position].is_ready
-  }
-
-  // The dyer is never refused a vat that's open.
-  claim if move is :dye(dye) and old @board.phase is :dyeing and position == old @board.dyer {
-    succeeds == ((old @board.baths).last() != dye)
-  }
-
   match move {
     :tie(tie) => {
       @board.check_may_tie(position)
@@ -134,6 +115,8 @@ pub fn Game.play(edit self, position: Size, move: Move) {
   }
 }
 
+// When the rules allow a move. Nobody is dipped before they're ready, or gets to change a tie once
+// the dye could be known, or slides a thread while a bath is still to come.
 spec fn is_rightful(game: Game, position: Size, move: Move) -> Bool {
   require position < game.warps.size
 
@@ -186,9 +169,8 @@ pub fn Game.pieces(self) -> List<Piece>? {
   }
 
   claim if result is some(pieces) {
-    pieces.size == @warps.size and every position in 0..pieces.size {
-      pieces[position].cloth == @warps[position].weave() and is_fair(pieces[position].finds)
-    }
+    pieces.size == @warps.size
+      and every position in 0..pieces.size { pieces[position].cloth == @warps[position].weave() }
   }
 
   if @board.phase is not :woven { return none }

@@ -68,7 +68,7 @@ spec fn are_separate(a: Find, b: Find) -> Bool {
 }
 
 // No cell counts toward two motifs, and no motif counts twice.
-pub spec fn is_fair(finds: [Find]) -> Bool {
+spec fn is_fair(finds: [Find]) -> Bool {
   every i in 0..finds.size, j in 0..finds.size {
     if i != j { are_separate(finds[i], finds[j]) }
   }

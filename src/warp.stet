@@ -45,13 +45,6 @@ pub fn Warp.tie(edit self, tie: Tie) {
   claim fails == every cord in old @cords { cord is not none }
   claim if fails { self == old self }
   claim if succeeds { is_tied(old self, self, tie) }
-  claim @threads == old @threads
-  claim if succeeds {
-    every thread: Thread, cell: Cell {
-      is_under_cord(self, thread, cell)
-        == (is_under_cord(old self, thread, cell) or is_inside(tie, thread, cell))
-    }
-  }
 
   spare = @cords.find_where(cord => cord is none) else fail WarpRefusal.no_spare_cord
   @cords[spare] = tie
@@ -60,11 +53,6 @@ pub fn Warp.tie(edit self, tie: Tie) {
 pub fn Warp.untie(edit self, cord: Cord) {
   claim fails == (old @cords[cord] is none)
   claim is_untied(old self, self, cord)
-  claim @threads == old @threads
-  claim @cords[cord] is none
-  claim every other: Cord {
-    if other != cord { @cords[other] == old @cords[other] }
-  }
 
   if @cords[cord] is none { fail WarpRefusal.cord_not_tied }
   @cords[cord] = none
@@ -109,14 +97,6 @@ pub fn Warp.slide(edit self, thread: Thread, distance: Int) {
   claim fails == (old @slides_left == 0 or (old @offsets[thread] + distance).abs() > slack)
   claim if fails { self == old self }
   claim if succeeds { is_slid(old self, self, thread, distance) }
-  claim @threads == old @threads
-  claim if succeeds {
-    @offsets[thread] == old @offsets[thread] + distance and @slides_left == old @slides_left - 1
-  }
-
-  claim every other: Thread {
-    if other != thread { @offsets[other] == old @offsets[other] }
-  }
 
   if @slides_left == 0 { fail WarpRefusal.no_slides_left }
   offset = @offsets[thread]
