@@ -279,11 +279,14 @@ fn Room.remove_seat(edit self, position: Size) -> Seat {
   seat
 }
 
-// Returns the player who left, if they were here.
+// Returns the seat of the player who left, if they were here.
 pub fn Room.leave(edit self, name: Str, now: MonotonicTime) -> ignorable Seat? {
   claim before Game.remove(game, position) { is_position_of(game, position, name) }
   claim keeps_time(old self, self, now)
   claim @warned == old @warned
+
+  // The seat goes as it stood, so its connection is told nothing of what follows.
+  claim result == (old @seats).first_where(seat => seat.name == name)
 
   position = @seats.find_where(seat => seat.name == name) else return none
   leaver = @remove_seat(position)
@@ -522,7 +525,7 @@ pub fn Room.hurry(edit self, now: MonotonicTime, edit rng: Rng) -> List<Seat> {
 
   // It takes a seat only from someone who was warned, and is now late again.
   claim before Room.leave(_, name, _) { (old @warned).has(name) and is_awaited(old self, name) }
-  claim before Room.dismiss(_, name) { (old @warned).has(name) and is_awaited(old self, name) }
+  claim before Room.dismiss(_, name, _) { (old @warned).has(name) and is_awaited(old self, name) }
   claim never uses Room.remove_seat except [Room.leave]
 
   // It warns, and moves for, only those who were late.
@@ -541,8 +544,7 @@ pub fn Room.hurry(edit self, now: MonotonicTime, edit rng: Rng) -> List<Seat> {
 
     if not board.is_waiting_for(position) { continue }
     if @warned.has(player.name) {
-      unseated.push(@dismiss(player.name))
-      @leave(player.name, now)
+      unseated.push(@dismiss(player.name, now))
     } else {
       @time_out(player.name, late_move(board, edit rng), now)
       excused.push(player.name)
@@ -571,12 +573,18 @@ fn Room.warn(edit self, name: Str) {
   @tell(name, warning)
 }
 
-// Tells a player, and the others, why they're about to leave. Returns their seat as they go.
-fn Room.dismiss(edit self, name: Str) -> Seat {
+// Takes the seat of a player who is late again, and returns it.
+fn Room.dismiss(edit self, name: Str, now: MonotonicTime) -> Seat {
+  claim keeps_time(old self, self, now)
+  claim @warned == old @warned
+
+  @announce_dismissal(name)
+  @leave(name, now) else panic("a late player has a seat")
+}
+
+fn Room.announce_dismissal(edit self, name: Str) {
   @seat(name).outbox.close(late_notice)
-  seat = @seat(name)
   @tell_everyone("{name} has run out of time.")
-  seat
 }
 
 fn Room.time_out(edit self, name: Str, move: Move, now: MonotonicTime) {

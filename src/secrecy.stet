@@ -234,12 +234,18 @@ pub fn Twins.leave(edit self, name: Str, now: MonotonicTime) {
   @b.leave(name, now)
 }
 
-// These four and `leave` are the steps of `Room.hurry`, which chooses them from the board, the
-// warnings and the generator.
-pub fn Twins.dismiss(edit self, name: Str) -> Bool {
+// These four are the steps of `Room.hurry`, which chooses them from the board, the warnings and the
+// generator. `Room.dismiss` is this and then `leave`, which returns the seat as it stands here.
+pub fn Twins.announce_dismissal(edit self, name: Str) {
+  @a.announce_dismissal(name)
+  @b.announce_dismissal(name)
+}
+
+pub fn Twins.dismiss(edit self, name: Str, now: MonotonicTime) -> Bool {
+  proved require not is_last_to_finish(@a, name)
   claim result
 
-  last_output(@a.dismiss(name), @viewer) == last_output(@b.dismiss(name), @viewer)
+  last_output(@a.dismiss(name, now), @viewer) == last_output(@b.dismiss(name, now), @viewer)
 }
 
 pub fn Twins.warn(edit self, name: Str) {
