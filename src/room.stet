@@ -16,7 +16,6 @@ const warning = "If you run out of time twice in a row, you'll lose your seat."
 const late_notice = "! You've lost your seat, because you ran out of time twice in a row."
 const gave_way_notice = "! You've been silent for a long time, and a visitor needed your seat."
 const replaced_notice = "! Another connection has taken over your seat, with your key."
-const missed_step_refusal = "! Your ready came too late. Typing it again will count for this step."
 
 pub type Action = start | look | look_at(name: Text) | play(Move)
 
@@ -65,10 +64,16 @@ pub table JoinRefusal | advice: Str {
   game_under_way      | "That table is in the middle of a game. If you're in it, rejoin with your key, or else try another: join NAME TABLE"
 }
 
-table LookRefusal | advice: Str {
-  not_at_table    | "Nobody at this table has that name."
-  no_chart        | "That player has no chart to show. They haven't played since they sat down."
-  still_secret    | "Other players' threads are secret until the cloths are woven."
+// Why the table refuses a seated player. The board and the warp have their own reasons too.
+table TableRefusal | advice: Str {
+  already_started  | "The game has already started."
+  too_few_players  | "A game needs at least two players."
+  too_few_present  | "A game needs at least two players who aren't away."
+  not_started      | "The game hasn't started."
+  missed_step      | "Your ready came too late. Typing it again will count for this step."
+  not_at_table     | "Nobody at this table has that name."
+  no_chart         | "That player has no chart to show. They haven't played since they sat down."
+  still_secret     | "Other players' threads are secret until the cloths are woven."
 }
 
 pub fn Room.new(name: Str, turn_time: Duration) -> Room { Room { name, turn_time } }
@@ -299,7 +304,8 @@ pub fn Room.leave(edit self, name: Str, now: MonotonicTime) -> ignorable Seat? {
   leaver
 }
 
-// Returns the away players who left because a game started.
+// Does what a player asks, or tells them why not. Returns the seats of the away players who left
+// because a game started.
 pub fn Room.act(
   edit self,
   name: Str,
@@ -307,81 +313,102 @@ pub fn Room.act(
   now: MonotonicTime,
   edit rng: Rng,
 ) -> ignorable List<Seat> {
-  // The move that's played is the one that was asked for, for the player who asked.
+  claim keeps_time(old self, self, now)
+  claim if action is :look | :look_at(_) { tells_only(old self, self, name) and rng == old rng }
+
+  // A move is played as it was asked for, and nothing else changes a game or deals it afresh.
   claim before Game.play(game, position, move) {
     action == :play(move) and is_position_of(game, position, name)
   }
 
+  claim if old @game is not none and action is not :play(_) { @game == old @game }
+
   // Every move is put to the game, except the first `ready` within five seconds of the clock's.
+  claim if action is :play(:ready) { not is_marked(self, name) }
   claim if action is :play(:ready) and is_just_marked(old self, name, now) {
     @game == old @game and @warned == old @warned
   } else {
     Game.play.calls.size == if action is :play(_) and old @game is not none { 1 } else { 0 }
   }
 
-  claim if action is :play(:ready) {
-    every mark in @marks { mark.name != name }
-  }
-
-  claim keeps_time(old self, self, now)
-
-  // Nobody can deal a game afresh, or change it at all, other than by a move.
-  claim if old @game is not none and action is not :play(_) { @game == old @game }
-
-  // Looking changes nothing at the table, except what's queued for the one who looks.
-  claim if action is :look | :look_at(_) {
-    self == Room { ..old self, seats: @seats }
-      and rng == old rng
-      and @seats.size == old @seats.size
-      and every at, seat in @seats {
-        seat == Seat { ..old @seats[at], outbox: seat.outbox }
-          and (seat.name == name or seat.outbox == old @seats[at].outbox)
-      }
-  }
-
-  // An accepted `start` takes the seats of just those who are away, and a refused one takes none.
+  // Only an accepted `start` takes anyone's seat.
   claim if old @game is none and @game is not none {
-    result == (old @seats).filter(seat => seat.is_away())
-      and names_of(@seats) == names_of((old @seats).filter(seat => not seat.is_away()))
-      and @seats.size >= 2
+    starts_afresh(old self, self, result)
   } else {
     result.is_empty() and if action is :start { names_of(@seats) == names_of(old @seats) }
   }
 
-  // A game begins with a clean slate. After that, only a player's own accepted `ready` or `dye`
-  // takes back their warning.
-  claim if old @game is none and @game is not none { @warned.is_empty() }
+  // During a game, only a player's own accepted `ready` or `dye` takes back their warning.
   claim if old @game is not none {
     is_forgiven = action is :play(:ready | :dye(_)) and Game.play returned _
-    every other: Text {
-      @warned.has(other) == ((old @warned).has(other) and not (is_forgiven and other == name))
-    }
+    keeps_warnings(old self, self, name, is_forgiven)
   }
 
-  if action is :play(:ready) {
-    is_too_late = @has_missed_step(name, now)
-    @marks.retain(mark => mark.name != name)
-    if is_too_late {
-      @tell(name, missed_step_refusal)
-      return []
+  @try_to_act(name, action, now, edit rng) catch refusal {
+    advice = match refusal {
+      TableRefusal(room) => room.advice
+      TurnRefusal(turn) => turn.advice
+      WarpRefusal(warp) => warp.advice
     }
-  }
 
+    @tell(name, "! {advice}")
+    []
+  }
+}
+
+fn Room.try_to_act(
+  edit self,
+  name: Str,
+  action: Action,
+  now: MonotonicTime,
+  edit rng: Rng,
+) -> List<Seat> {
   match action {
     :start => return @start(name, now, edit rng)
     :look => @tell(name, @overview(name))
-    :look_at(weaver) => @tell(name, @chart_reply(weaver, name))
-    :play(move) => @play(name, move, now) catch refusal {
-      advice = match refusal {
-        TurnRefusal(turn) => turn.advice
-        WarpRefusal(warp) => warp.advice
-      }
-
-      @tell(name, "! {advice}")
-    }
+    :look_at(weaver) => @tell(name, screen.scored_chart(@piece_to_show(weaver, name)))
+    :play(:ready) => @say_ready(name, now)
+    :play(move) => @play(name, move, now)
   }
 
   []
+}
+
+// A player's own `ready` uses up the clock's mark on them, even if it's refused.
+fn Room.say_ready(edit self, name: Str, now: MonotonicTime) {
+  is_too_late = @has_missed_step(name, now)
+  @marks.retain(mark => mark.name != name)
+  if is_too_late { fail TableRefusal.missed_step }
+  @play(name, :ready, now)
+}
+
+// Nothing has changed at the table, except what's queued for this player.
+spec fn tells_only(before: Room, after: Room, name: Str) -> Bool {
+  after == Room { ..before, seats: after.seats }
+    and after.seats.size == before.seats.size
+    and every at, seat in after.seats {
+      seat == Seat { ..before.seats[at], outbox: seat.outbox }
+        and (seat.name == name or seat.outbox == before.seats[at].outbox)
+    }
+}
+
+// Just those who were away have left, and at least two begin the game with a clean slate.
+spec fn starts_afresh(before: Room, after: Room, leavers: [Seat]) -> Bool {
+  leavers == before.seats.filter(seat => seat.is_away())
+    and names_of(after.seats) == names_of(before.seats.filter(seat => not seat.is_away()))
+    and after.seats.size >= 2
+    and after.warned.is_empty()
+}
+
+// The same players have warnings, except for this one if they're forgiven.
+spec fn keeps_warnings(before: Room, after: Room, name: Str, is_forgiven: Bool) -> Bool {
+  every other: Text {
+    after.warned.has(other) == (before.warned.has(other) and not (is_forgiven and other == name))
+  }
+}
+
+spec fn is_marked(room: Room, name: Str) -> Bool {
+  any mark in room.marks { mark.name == name }
 }
 
 spec fn is_just_marked(room: Room, name: Str, now: MonotonicTime) -> Bool {
@@ -397,10 +424,9 @@ fn Room.has_missed_step(self, name: Str, now: MonotonicTime) -> Bool {
 }
 
 fn Room.start(edit self, name: Str, now: MonotonicTime, edit rng: Rng) -> List<Seat> {
-  if @refusal_to_start() is some(refusal) {
-    @tell(name, refusal)
-    return []
-  }
+  if @game is not none { fail TableRefusal.already_started }
+  if @seats.size < min_players { fail TableRefusal.too_few_players }
+  if not @has_enough_players() { fail TableRefusal.too_few_present }
 
   leavers = @remove_away_seats()
   @game = Game(@seats.map(seat => seat.name), motif.deal(edit rng))
@@ -409,16 +435,6 @@ fn Room.start(edit self, name: Str, now: MonotonicTime, edit rng: Rng) -> List<S
   @marks = []
   @announce_start(name)
   leavers
-}
-
-fn Room.refusal_to_start(self) -> Text? {
-  if @game is not none { return "! The game has already started." }
-  if @seats.size < min_players { return "! A game needs at least two players." }
-  if not @has_enough_players() {
-    return "! A game needs at least two players who aren't away."
-  }
-
-  none
 }
 
 fn Room.has_enough_players(self) -> Bool { @seats.count(seat => not seat.is_away()) >= min_players }
@@ -452,7 +468,7 @@ fn departure_news(names: [Text], roll_call: Str) -> Text {
 }
 
 fn Room.play(edit self, name: Str, move: Move, now: MonotonicTime) {
-  edit game = @game else return @tell(name, "! The game hasn't started.")
+  edit game = @game else fail TableRefusal.not_started
   position = game.board.position_of(name)
   before = step_of(game)
   game.play(position, move)
@@ -714,10 +730,6 @@ fn Room.overview(self, name: Str) -> Text {
   screen.overview(game.board, position, game.warp_of(position))
 }
 
-fn Room.chart_reply(self, weaver: Str, reader: Str) -> Text {
-  screen.scored_chart(@piece_to_show(weaver, reader)) catch refusal { "! {refusal.advice}" }
-}
-
 fn Room.piece_to_show(self, weaver: Str, reader: Str) -> Piece {
   // During a game, a player is shown their own threads and nobody else's.
   claim if @game is some(game) {
@@ -731,13 +743,13 @@ fn Room.piece_to_show(self, weaver: Str, reader: Str) -> Piece {
     if kept is some(piece) { succeeds and result == piece.value } else { fails }
   }
 
-  seat = @seats.first_where(each => each.name == weaver) else fail LookRefusal.not_at_table
+  seat = @seats.first_where(each => each.name == weaver) else fail TableRefusal.not_at_table
   game = @game else {
-    last_piece = seat.last_piece else fail LookRefusal.no_chart
+    last_piece = seat.last_piece else fail TableRefusal.no_chart
     return last_piece.value
   }
 
-  if weaver != reader { fail LookRefusal.still_secret }
+  if weaver != reader { fail TableRefusal.still_secret }
   game.piece_of(game.board.position_of(weaver))
 }
 
