@@ -131,17 +131,8 @@ pub fn Room.join(
   if @game is not none { fail JoinRefusal.game_under_way }
   unseated: Seat? = if @seats.size >= max_players { @make_room(now) } else { none }
   @seats.push(Seat { link: :connected(id), key, name, silent_since: now })
-  @announce_arrival(name)
+  @announce((room, reader) => room.arrival_news(name, reader))
   unseated
-}
-
-fn Room.announce_arrival(edit self, name: Str) {
-  claim self == Room { ..old self, seats: @seats } and @seats.size == old @seats.size
-  claim every at, seat in @seats {
-    is_told(old @seats[at], seat, (old self).arrival_news(name, old @seats[at]))
-  }
-
-  @tell_each(@seats.map(seat => @arrival_news(name, seat)))
 }
 
 fn Room.arrival_news(self, name: Str, reader: Seat) -> Text {
@@ -196,7 +187,7 @@ pub fn Room.cut_off(edit self, name: Str, now: MonotonicTime) {
 
 // Gives a player's seat to a new connection. Returns the seat as its old connection leaves it.
 pub fn Room.rejoin(edit self, name: Str, id: ConnectionId, now: MonotonicTime) -> Seat {
-  claim self == Room { ..old self, seats: @seats }
+  claim changes_only_seats(old self, self)
   claim keeps_line(old @seats, @seats, name)
 
   // The seat now answers to the new connection and no other.
@@ -224,7 +215,12 @@ pub fn Room.rejoin(edit self, name: Str, id: ConnectionId, now: MonotonicTime) -
   former.outbox.close(replaced_notice)
   @seat(name) = Seat { ..former, link: :connected(id), silent_since: now, outbox: Outbox() }
   prove identical(self, untold)
-  if former.is_away() { @announce_return(name) } else { @tell(name, @welcome_back(name)) }
+  if former.is_away() {
+    @announce((room, reader) => room.return_news(name, reader.name))
+  } else {
+    @tell(name, @welcome_back(name))
+  }
+
   former
 }
 
@@ -233,15 +229,6 @@ spec fn reseated(room: Room, name: Str, id: ConnectionId, now: MonotonicTime) ->
   at = room.seats.find_where(seat => seat.name == name) else return room
   returner = Seat { ..room.seats[at], link: :connected(id), silent_since: now, outbox: Outbox() }
   Room { ..room, seats: room.seats.with_item_at(at, returner) }
-}
-
-fn Room.announce_return(edit self, name: Str) {
-  claim self == Room { ..old self, seats: @seats } and @seats.size == old @seats.size
-  claim every at, seat in @seats {
-    is_told(old @seats[at], seat, (old self).return_news(name, seat.name))
-  }
-
-  @tell_each(@seats.map(seat => @return_news(name, seat.name)))
 }
 
 // The same players sit in the same order with the same keys and pieces, and only this one's link
@@ -384,12 +371,10 @@ fn Room.say_ready(edit self, name: Str, now: MonotonicTime) {
 
 // Nothing has changed at the table, except what's queued for this player.
 spec fn tells_only(before: Room, after: Room, name: Str) -> Bool {
-  after == Room { ..before, seats: after.seats }
-    and after.seats.size == before.seats.size
-    and every at, seat in after.seats {
-      seat == Seat { ..before.seats[at], outbox: seat.outbox }
-        and (seat.name == name or seat.outbox == before.seats[at].outbox)
-    }
+  changes_only_seats(before, after) and every at, seat in after.seats {
+    seat == Seat { ..before.seats[at], outbox: seat.outbox }
+      and (seat.name == name or seat.outbox == before.seats[at].outbox)
+  }
 }
 
 // Just those who were away have left, and at least two begin the game with a clean slate.
@@ -433,7 +418,7 @@ fn Room.start(edit self, name: Str, now: MonotonicTime, edit rng: Rng) -> List<S
   @deadline = now + @turn_time
   @warned = []
   @marks = []
-  @announce_start(name)
+  @announce((room, reader) => room.start_news(name, reader.name, reader.key))
   leavers
 }
 
@@ -707,15 +692,6 @@ fn Room.finish(edit self, board: Board, pieces: [Piece], now: MonotonicTime) {
   @tell_everyone("{results}\n{@invitation()}")
 }
 
-fn Room.announce_start(edit self, name: Str) {
-  claim self == Room { ..old self, seats: @seats } and @seats.size == old @seats.size
-  claim every at, seat in @seats {
-    is_told(old @seats[at], seat, (old self).start_news(name, seat.name, seat.key))
-  }
-
-  @tell_each(@seats.map(seat => @start_news(name, seat.name, seat.key)))
-}
-
 fn Room.start_news(self, name: Str, reader: Str, key: SeatKey) -> Text {
   """
     {name} starts the game. You have {@turn_time} for each step.
@@ -770,7 +746,7 @@ fn Room.seat(self, name: Str) -> edit Seat {
 }
 
 pub fn Room.tell(edit self, name: Str, message: Str) {
-  claim self == Room { ..old self, seats: @seats } and @seats.size == old @seats.size
+  claim changes_only_seats(old self, self)
   claim every at, seat in @seats {
     if (old @seats).find_where(each => each.name == name) == at {
       is_told(old @seats[at], seat, message)
@@ -783,19 +759,34 @@ pub fn Room.tell(edit self, name: Str, message: Str) {
 }
 
 fn Room.tell_everyone(edit self, message: Str) {
-  claim self == Room { ..old self, seats: @seats } and @seats.size == old @seats.size
+  claim changes_only_seats(old self, self)
   claim every at, seat in @seats { is_told(old @seats[at], seat, message) }
 
   for edit seat in @seats { seat.outbox.add(message) }
 }
 
+// Tells each player what `news_for` makes of the table and their seat.
+fn Room.announce(edit self, news_for: pure fn(Room, Seat) -> Text) {
+  claim changes_only_seats(old self, self)
+  claim every at, seat in @seats {
+    is_told(old @seats[at], seat, news_for(old self, old @seats[at]))
+  }
+
+  @tell_each(@seats.map(seat => news_for(self, seat)))
+}
+
 // There's one message for each seat, in the order of the line.
 fn Room.tell_each(edit self, messages: [Text]) {
   require messages.size == @seats.size
-  claim self == Room { ..old self, seats: @seats } and @seats.size == old @seats.size
+  claim changes_only_seats(old self, self)
   claim every at, seat in @seats { is_told(old @seats[at], seat, messages[at]) }
 
   for at, edit seat in @seats { seat.outbox.add(messages[at]) }
+}
+
+// There are as many seats as before, and the rest of the table is as it was.
+spec fn changes_only_seats(before: Room, after: Room) -> Bool {
+  after == Room { ..before, seats: after.seats } and after.seats.size == before.seats.size
 }
 
 spec fn is_told(before: Seat, after: Seat, message: [u8]) -> Bool {

@@ -199,23 +199,19 @@ pub fn Twins.rejoin(edit self, name: Str, id: ConnectionId, now: MonotonicTime) 
   spec reseated_a = reseated(@a, name, id, now)
   spec reseated_b = reseated(@b, name, id, now)
   proof welcome_is_alike(reseated_a, reseated_b, @viewer)
+  proof return_news_is_alike(reseated_a, reseated_b, name, @viewer)
   proof table_reads_alike(reseated_a, reseated_b, @viewer)
   a = @a.rejoin(name, id, now)
   b = @b.rejoin(name, id, now)
   prove a.link == b.link and a.name == name and b.name == name
   prove if name == @viewer { a.outbox == b.outbox }
   prove sit_alike(@a.seats, @b.seats, @viewer)
-  proof table_reads_alike(@a, @b, @viewer)
   prove every at, seat in @a.seats {
-    if seat.name == @viewer and name != @viewer { seat.outbox == @b.seats[at].outbox }
+    if seat.name == @viewer and a.is_away() { seat.outbox == @b.seats[at].outbox }
   }
 
   prove every at, seat in @a.seats {
     if seat.name == @viewer and not a.is_away() { seat.outbox == @b.seats[at].outbox }
-  }
-
-  prove every at, seat in @a.seats {
-    if seat.name == @viewer { seat.outbox == @b.seats[at].outbox }
   }
 
   last_output(a, @viewer) == last_output(b, @viewer)
@@ -332,6 +328,17 @@ proof fn welcome_is_alike(a: Room, b: Room, viewer: Str) {
   table_reads_alike(a, b, viewer)
   prove a.seats.find_where(seat => seat.name == viewer)
     == b.seats.find_where(seat => seat.name == viewer)
+}
+
+proof fn return_news_is_alike(a: Room, b: Room, name: Str, viewer: Str) {
+  require look_alike(a, b, viewer)
+
+  claim if a.return_news(name, viewer) returns x and b.return_news(name, viewer) returns y {
+    x == y
+  }
+
+  table_reads_alike(a, b, viewer)
+  welcome_is_alike(a, b, viewer)
 }
 
 // The seats look alike, leaving aside what they've been told.
