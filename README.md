@@ -82,7 +82,7 @@ The rules:
 - **Scores.** Every motif that counts is on offer and really shows in your cloth. No cell counts toward two motifs, no motif counts twice, and no other such choice in that cloth scores more. The winners are just those whom nobody outscores. The shapes' pictures and points are taken as src/motif.stet gives them.
 - **Turns.** Only the player whose turn it is can choose a bath, and only once everyone is ready. The turn then passes to the next seat, and everyone has to get ready again.
 - **Looking.** `look` and `look NAME` change nothing in a game, and the table queues nothing for anyone else. During a game, they can't show you another player's threads (see Secrecy). When a game ends, each seat keeps the threads that its cloth was woven from, and a drop or a return leaves them alone. It's only tested that nothing else changes them, and that `look NAME` shows the player you named, with the colors, score and motifs that the results gave.
-- **Secrecy.** Until the cloths are woven, other players' keys, ties, unties and slides make no difference to your threads, or to any text that your table queues for you, refusals included. That holds for every seat, through any run of commands, arrivals, departures, drops, returns, late players' moves, warnings and lost seats (src/secrecy.stet). It stops in five places:
+- **Secrecy.** Until the cloths are woven, other players' keys, ties, unties and slides make no difference to your threads, or to any text that your table queues for you, refusals included. That holds for every seat, through any run of commands, arrivals, departures, drops, returns, late players' moves, warnings and lost seats (src/room/secrecy.stet). It stops in five places:
   - For keys, it leaves out the move that ends a game. The compiler checks that a key is put into words only by `join` and by a player's command.
   - It ends at the table's queue for each player. Getting that to the right connection is only tested.
   - For the clock, it covers each late player's move, warning or unseating, and each seat that runs out. The loops that pick those players aren't part of it, but the compiler checks that they ask for nobody's threads or key text.

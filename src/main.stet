@@ -12,7 +12,7 @@ import ./room { Room }
 import ./seat_key { SeatKey }
 import ./talk
 
-// A warp is only read, or played on, inside the calls that secrecy.stet proves to keep it secret.
+// A warp is only read, or played on, inside the calls that room/secrecy.stet proves keep it secret.
 claim never uses Game.warp_of except [Room.act, Room.leave, Room.rejoin, Room.time_out]
 claim never uses Game.play except [Room.act, Room.time_out]
 

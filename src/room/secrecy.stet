@@ -2,8 +2,8 @@
 // or key. Nothing calls this code. If Room gets another way to change, give Twins a method for it.
 part of room
 
-import ./color { Dye }
-import ./warp { Cord, Thread, Tie }
+import ../color { Dye }
+import ../warp { Cord, Thread, Tie }
 
 // One table in two worlds. Other players make what secret moves they like in each, and all else
 // happens in both. Every method has to keep the claims, so they hold after any sequence of them.
