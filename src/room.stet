@@ -1,9 +1,10 @@
 // One table: who sits there, the game that they're playing, and what each of them is told.
-part room/secrecy, room/specs
+part room/output, room/secrecy, room/specs, room/wording
 
 import random { Rng }
 import rate_limit { Window }
 import ./board { Board, Phase, TurnRefusal, max_players, min_players }
+import ./color { Dye }
 import ./game { Game, Move, Piece }
 import ./motif
 import ./outbox { Outbox, is_added }
@@ -11,11 +12,6 @@ import ./screen
 import ./seat_key { SeatKey }
 import ./timing
 import ./warp { WarpRefusal }
-
-const warning = "If you run out of time twice in a row, you'll lose your seat."
-const late_notice = "! You've lost your seat, because you ran out of time twice in a row."
-const gave_way_notice = "! You've been silent for a long time, and a visitor needed your seat."
-const replaced_notice = "! Another connection has taken over your seat, with your key."
 
 pub type Action = start | look | look_at(name: Text) | play(Move)
 
@@ -56,25 +52,6 @@ data Mark { name: Text, time: MonotonicTime }
 
 // What a game is waiting for. The players are prompted whenever this changes.
 data Step { phase: Phase, chooser: Text? }
-
-pub table JoinRefusal | advice: Str {
-  name_is_you         | "You can't be called \"you\", since the others would think it meant them."
-  name_taken          | "Someone at that table has that name. If it's you, rejoin with your key."
-  table_full          | "That table is full. Try another: join NAME TABLE"
-  game_under_way      | "That table is in the middle of a game. If you're in it, rejoin with your key, or else try another: join NAME TABLE"
-}
-
-// Why the table refuses a seated player. The board and the warp have their own reasons too.
-table TableRefusal | advice: Str {
-  already_started  | "The game has already started."
-  too_few_players  | "A game needs at least two players."
-  too_few_present  | "A game needs at least two players who aren't away."
-  not_started      | "The game hasn't started."
-  missed_step      | "Your ready came too late. Typing it again will count for this step."
-  not_at_table     | "Nobody at this table has that name."
-  no_chart         | "That player has no chart to show. They haven't played since they sat down."
-  still_secret     | "Other players' threads are secret until the cloths are woven."
-}
 
 pub fn Room.new(name: Str, turn_time: Duration) -> Room { Room { name, turn_time } }
 
@@ -135,11 +112,6 @@ pub fn Room.join(
   unseated
 }
 
-fn Room.arrival_news(self, name: Str, reader: Seat) -> Text {
-  reminder = if reader.name == name { "{reader.key.reminder()}\n" } else { "" }
-  "{name} sits down. {@roll_call()}\n{reminder}{@invitation()}"
-}
-
 fn Room.make_room(edit self, now: MonotonicTime) -> Seat {
   // It's whoever has been silent longest, and of those the one nearest the front.
   claim before Room.remove_seat(_, chosen) {
@@ -172,7 +144,7 @@ pub fn Room.cut_off(edit self, name: Str, now: MonotonicTime) {
   seat.link = :away(now + @turn_time, @drop_count)
   seat.outbox = Outbox.closed()
   @drop_count += 1
-  @tell_everyone("{name} is cut off. Their seat is kept for {@turn_time}.")
+  @tell_everyone(@cut_off_news(name))
 }
 
 // Gives a player's seat to a new connection. Returns the seat as its old connection leaves it.
@@ -212,21 +184,6 @@ pub fn Room.rejoin(edit self, name: Str, id: ConnectionId, now: MonotonicTime) -
   }
 
   former
-}
-
-fn Room.return_news(self, name: Str, reader: Str) -> Text {
-  if reader == name { return @welcome_back(name) }
-
-  // Between games, a return may be what lets the others start.
-  if @game is none { "{name} is back.\n{@invitation()}" } else { "{name} is back." }
-}
-
-fn Room.welcome_back(self, name: Str) -> Text {
-  var text = "Welcome back, {name}.\n"
-  if @game is none and @seat(name).last_results is some(results) { text.add("{results}\n") }
-  text.add(@overview(name))
-  if @game is not none and @warned.has(name) { text.add("\n{warning}") }
-  text
 }
 
 // The player has sent a line that wasn't blank. What's typed during a game is secret, and leaves
@@ -389,10 +346,6 @@ fn Room.remove_away_seats(edit self) -> List<Seat> {
   leavers
 }
 
-fn departure_news(names: [Text], roll_call: Str) -> Text {
-  names.map(name => "{name} has left. {roll_call}").join("\n")
-}
-
 fn Room.play(edit self, name: Str, move: Move, now: MonotonicTime) {
   edit game = @game else fail TableRefusal.not_started
   position = game.board.position_of(name)
@@ -404,8 +357,8 @@ fn Room.play(edit self, name: Str, move: Move, now: MonotonicTime) {
     :tie(_) | :untie(_) | :slide(_, _) => {
       return @tell(name, screen.threads(game.board, game.warp_of(position)))
     }
-    :ready => @tell_everyone("{name} is ready.")
-    :dye(dye) => @tell_everyone("{name} chooses {dye.name}, and all the threads go into the vat.")
+    :ready => @tell_everyone(ready_news(name))
+    :dye(dye) => @tell_everyone(bath_news(name, dye))
   }
 
   @warned.retain(other => other != name)
@@ -518,7 +471,7 @@ fn Room.dismiss(edit self, name: Str, now: MonotonicTime) -> Seat {
 
 fn Room.announce_dismissal(edit self, name: Str) {
   @seat(name).outbox.close(late_notice)
-  @tell_everyone("{name} has run out of time.")
+  @tell_everyone(lateness_news(name))
 }
 
 fn Room.time_out(edit self, name: Str, move: Move, now: MonotonicTime) {
@@ -527,7 +480,7 @@ fn Room.time_out(edit self, name: Str, move: Move, now: MonotonicTime) {
   claim @marks == old @marks + if move is :ready { [Mark { name, time: now }] } else { [] }
 
   if move is :ready { @marks.push(Mark { name, time: now }) }
-  @tell_everyone("{name} has run out of time.")
+  @tell_everyone(lateness_news(name))
   @play(name, move, now) catch _ { panic("the game was waiting for this move") }
 }
 
@@ -545,21 +498,15 @@ fn Room.announce_progress(edit self, before: Step, now: MonotonicTime) {
     self == Room { ..old self, seats: @seats, deadline: @deadline }
       and @deadline == (if step_of(game) == before { old @deadline } else { now + @turn_time })
       and @seats.size == old @seats.size
-      and every at, seat in @seats { is_told(old @seats[at], seat, news(game, before, seat.name)) }
+      and every at, seat in @seats {
+        is_told(old @seats[at], seat, progress_news(game, before, seat.name))
+      }
   }
 
   game = @game else panic("only a game makes progress")
   if game.pieces() is some(pieces) { return @finish(game.board, pieces, now) }
   if step_of(game) != before { @deadline = now + @turn_time }
-  @tell_each(@seats.map(seat => news(game, before, seat.name)))
-}
-
-// What one player is told when the game has moved, but isn't over.
-fn news(game: Game, before: Step, name: Str) -> Text {
-  position = game.board.position_of(name)
-  if game.board.phase is :dyeing { return screen.prompt(game.board, position) }
-  if step_of(game) == before { return screen.waiting(game.board) }
-  screen.overview(game.board, position, game.warp_of(position))
+  @tell_each(@seats.map(seat => progress_news(game, before, seat.name)))
 }
 
 fn Room.finish(edit self, board: Board, pieces: [Piece], now: MonotonicTime) {
@@ -587,20 +534,6 @@ fn Room.finish(edit self, board: Board, pieces: [Piece], now: MonotonicTime) {
   @tell_everyone("{results}\n{@invitation()}")
 }
 
-fn Room.start_news(self, name: Str, reader: Str, key: SeatKey) -> Text {
-  """
-    {name} starts the game. You have {@turn_time} for each step.
-    {key.reminder()}
-    {@overview(reader)}
-    """
-}
-
-fn Room.overview(self, name: Str) -> Text {
-  game = @game else return "{@roll_call()}\n{@invitation()}"
-  position = game.board.position_of(name)
-  screen.overview(game.board, position, game.warp_of(position))
-}
-
 fn Room.piece_to_show(self, weaver: Str, reader: Str) -> Piece {
   // During a game, a player is shown their own threads and nobody else's.
   claim if @game is some(game) {
@@ -624,63 +557,6 @@ fn Room.piece_to_show(self, weaver: Str, reader: Str) -> Piece {
   game.piece_of(game.board.position_of(weaver))
 }
 
-fn Room.invitation(self) -> Text {
-  if @has_enough_players() {
-    "> When everyone is here, type: start"
-  } else {
-    "Waiting for another player."
-  }
-}
-
-fn Room.roll_call(self) -> Text {
-  "At table {@name}: {@seats.map(seat => seat.name).join(", ")}."
-}
-
 fn Room.seat(self, name: Str) -> edit Seat {
   @seats.first_where(seat => seat.name == name) else panic("only a seated player acts")
-}
-
-pub fn Room.tell(edit self, name: Str, message: Str) {
-  claim changes_only_seats(old self, self)
-  claim every at, seat in @seats {
-    if (old @seats).find_where(each => each.name == name) == at {
-      is_told(old @seats[at], seat, message)
-    } else {
-      seat == old @seats[at]
-    }
-  }
-
-  @seat(name).outbox.add(message)
-}
-
-fn Room.tell_everyone(edit self, message: Str) {
-  claim changes_only_seats(old self, self)
-  claim every at, seat in @seats { is_told(old @seats[at], seat, message) }
-
-  for edit seat in @seats { seat.outbox.add(message) }
-}
-
-// Tells each player what `news_for` makes of the table and their seat.
-fn Room.announce(edit self, news_for: pure fn(Room, Seat) -> Text) {
-  claim changes_only_seats(old self, self)
-  claim every at, seat in @seats {
-    is_told(old @seats[at], seat, news_for(old self, old @seats[at]))
-  }
-
-  @tell_each(@seats.map(seat => news_for(self, seat)))
-}
-
-// There's one message for each seat, in the order of the line.
-fn Room.tell_each(edit self, messages: [Text]) {
-  require messages.size == @seats.size
-  claim changes_only_seats(old self, self)
-  claim every at, seat in @seats { is_told(old @seats[at], seat, messages[at]) }
-
-  for at, edit seat in @seats { seat.outbox.add(messages[at]) }
-}
-
-pub fn Room.has_output(self, name: Str) -> Bool { not @seat(name).outbox.text.is_empty() }
-
-pub fn Room.take_output(edit self, name: Str) -> Outbox {
-  replace(edit @seat(name).outbox, Outbox())
 }

@@ -2,7 +2,6 @@
 // or key. Nothing calls this code. If Room gets another way to change, give Twins a method for it.
 part of room
 
-import ../color { Dye }
 import ../warp { Cord, Thread, Tie }
 
 // One table in two worlds. Other players make what secret moves they like in each, and all else
@@ -313,11 +312,16 @@ spec fn games_look_alike(a: Game, b: Game, viewer: Str) -> Bool {
   }
 }
 
-proof fn news_is_alike(a: Game, b: Game, before: Step, viewer: Str) {
+proof fn progress_news_is_alike(a: Game, b: Game, before: Step, viewer: Str) {
   require games_look_alike(a, b, viewer)
 
-  about games_look_alike(a, b, viewer), news(a, before, viewer), news(b, before, viewer)
-  claim if news(a, before, viewer) returns x and news(b, before, viewer) returns y { x == y }
+  about games_look_alike(a, b, viewer),
+    progress_news(a, before, viewer),
+    progress_news(b, before, viewer)
+  claim if progress_news(a, before, viewer) returns x
+      and progress_news(b, before, viewer) returns y {
+    x == y
+  }
 }
 
 proof fn welcome_is_alike(a: Room, b: Room, viewer: Str) {
