@@ -1,5 +1,5 @@
 // One table: who sits there, the game that they're playing, and what each of them is told.
-part room/output, room/secrecy, room/specs, room/wording
+part room/away, room/output, room/seating, room/secrecy, room/specs, room/wording
 
 import random { Rng }
 import rate_limit { Window }
@@ -74,150 +74,6 @@ pub fn Room.holder_of(self, key: SeatKey) -> Text? {
   }
 
   @seats.first_where(seat => seat.key == key)?.name
-}
-
-// Returns the player who lost their seat to make room, if any.
-pub fn Room.join(
-  edit self,
-  name: Str,
-  id: ConnectionId,
-  key: SeatKey,
-  now: MonotonicTime,
-) -> Seat? {
-  claim if old @game is not none { fails and self == old self }
-  claim if fails { self == old self }
-  claim succeeds
-    == (name != "you"
-      and not has_seat(old @seats, name)
-      and old @game is none
-      and (old @seats.size < 5 or any seat in old @seats { has_walked_away(old self, seat, now) }))
-
-  // Nobody loses their seat while there's room, or before they've been silent for long enough.
-  claim every seat in old @seats {
-    if old @seats.size < 5 or not has_walked_away(old self, seat, now) {
-      has_seat(@seats, seat.name)
-    }
-  }
-
-  claim if succeeds {
-    @seats.last() is some(last) and last.name == name and last.silent_since == now
-  }
-
-  if name == "you" { fail JoinRefusal.name_is_you }
-  if @seats.any(seat => seat.name == name) { fail JoinRefusal.name_taken }
-  if @game is not none { fail JoinRefusal.game_under_way }
-  unseated: Seat? = if @seats.size >= max_players { @make_room(now) } else { none }
-  @seats.push(Seat { link: :connected(id), key, name, silent_since: now })
-  @announce((room, reader) => room.arrival_news(name, reader))
-  unseated
-}
-
-fn Room.make_room(edit self, now: MonotonicTime) -> Seat {
-  // It's whoever has been silent longest, and of those the one nearest the front.
-  claim before Room.remove_seat(_, chosen) {
-    every at, seat in old @seats {
-      since = old @seats[chosen].silent_since
-      if at < chosen { seat.silent_since > since } else { seat.silent_since >= since }
-    }
-  }
-
-  position = @seats.find_min_by(seat => seat.silent_since) else panic("the table is full")
-  if now - @seats[position].silent_since < @turn_time * 2 { fail JoinRefusal.table_full }
-  @seats[position].outbox.close(gave_way_notice)
-  @remove_seat(position)
-}
-
-// Counts someone who has sat down or come back. Returns false if the table has had too many lately.
-pub fn Room.count_arrival(edit self, now: MonotonicTime) -> Bool {
-  @arrivals.try_take(timing.calm_arrivals, now) is :allowed
-}
-
-// Keeps the seat of a player whose connection has ended.
-pub fn Room.cut_off(edit self, name: Str, now: MonotonicTime) {
-  claim self == Room { ..old self, seats: @seats, drop_count: old @drop_count + 1 }
-  claim keeps_line(old @seats, @seats, name)
-  claim @seat(name).link is :away(kept_until, drop)
-    and kept_until == now + @turn_time
-    and drop == old @drop_count
-
-  edit seat = @seat(name)
-  seat.link = :away(now + @turn_time, @drop_count)
-  seat.outbox = Outbox.closed()
-  @drop_count += 1
-  @tell_everyone(@cut_off_news(name))
-}
-
-// Gives a player's seat to a new connection. Returns the seat as its old connection leaves it.
-pub fn Room.rejoin(edit self, name: Str, id: ConnectionId, now: MonotonicTime) -> Seat {
-  claim changes_only_seats(old self, self)
-  claim keeps_line(old @seats, @seats, name)
-
-  // The seat now answers to the new connection and no other.
-  claim every each: ConnectionId { @is_seated(name, each) == (each == id) }
-  claim @seat(name).silent_since == now
-  claim result.link == (old self).seat(name).link and result.outbox.is_closed
-
-  // The others hear nothing, unless the player was away.
-  claim if result.link is :connected(_) {
-    every at, seat in @seats { seat.name == name or seat == old @seats[at] }
-  }
-
-  spec untold = reseated(old self, name, id, now)
-  claim every at, seat in @seats {
-    if result.is_away() {
-      is_told(untold.seats[at], seat, untold.return_news(name, seat.name))
-    } else if (old @seats).find_where(each => each.name == name) == at {
-      is_told(untold.seats[at], seat, untold.welcome_back(name))
-    } else {
-      seat == untold.seats[at]
-    }
-  }
-
-  var former = @seat(name)
-  former.outbox.close(replaced_notice)
-  @seat(name) = Seat { ..former, link: :connected(id), silent_since: now, outbox: Outbox() }
-  prove identical(self, untold)
-  if former.is_away() {
-    @announce((room, reader) => room.return_news(name, reader.name))
-  } else {
-    @tell(name, @welcome_back(name))
-  }
-
-  former
-}
-
-// The player has sent a line that wasn't blank. What's typed during a game is secret, and leaves
-// no mark here, since everyone's silence starts again when the game ends.
-pub fn Room.hear(edit self, name: Str, now: MonotonicTime) {
-  claim if @game is none { @seat(name).silent_since == now }
-
-  if @game is none { @seat(name).silent_since = now }
-}
-
-fn Room.remove_seat(edit self, position: Size) -> Seat {
-  seat = @seats.remove(position)
-  @tell_everyone(departure_news([seat.name], @roll_call()))
-  seat
-}
-
-// Returns the seat of the player who left, if they were here.
-pub fn Room.leave(edit self, name: Str, now: MonotonicTime) -> ignorable Seat? {
-  claim before Game.remove(game, position) { is_position_of(game, position, name) }
-  claim keeps_time(old self, self, now)
-  claim @warned == old @warned
-
-  // The seat goes as it stood, so its connection is told nothing of what follows.
-  claim result == (old @seats).first_where(seat => seat.name == name)
-
-  position = @seats.find_where(seat => seat.name == name) else return none
-  leaver = @remove_seat(position)
-  if @seats.is_empty() { @game = none }
-
-  edit game = @game else return leaver
-  before = step_of(game)
-  game.remove(game.board.position_of(name))
-  @announce_progress(before, now)
-  leaver
 }
 
 // Does what a player asks, or tells them why not. Returns the seats of the away players who left
@@ -322,30 +178,6 @@ fn Room.start(edit self, name: Str, now: MonotonicTime, edit rng: Rng) -> List<S
 
 fn Room.has_enough_players(self) -> Bool { @seats.count(seat => not seat.is_away()) >= min_players }
 
-fn Room.remove_away_seats(edit self) -> List<Seat> {
-  claim self == Room { ..old self, seats: @seats }
-  claim result == (old @seats).filter(seat => seat.is_away())
-  spec stayers = Room { ..old self, seats: (old @seats).filter(seat => not seat.is_away()) }
-  claim names_of(@seats) == names_of(stayers.seats)
-  claim @seats.size == stayers.seats.size and every at, seat in @seats {
-    if result.is_empty() {
-      seat == stayers.seats[at]
-    } else {
-      is_told(
-        stayers.seats[at],
-        seat,
-        departure_news(result.map(leaver => leaver.name), stayers.roll_call()),
-      )
-    }
-  }
-
-  leavers = @seats.filter(seat => seat.is_away())
-  if leavers.is_empty() { return [] }
-  @seats.retain(seat => not seat.is_away())
-  @tell_everyone(departure_news(leavers.map(seat => seat.name), @roll_call()))
-  leavers
-}
-
 fn Room.play(edit self, name: Str, move: Move, now: MonotonicTime) {
   edit game = @game else fail TableRefusal.not_started
   position = game.board.position_of(name)
@@ -363,40 +195,6 @@ fn Room.play(edit self, name: Str, move: Move, now: MonotonicTime) {
 
   @warned.retain(other => other != name)
   @announce_progress(before, now)
-}
-
-// Returns the away player whose seat is the next to have run out, if any has.
-pub fn Room.overstayer(self, now: MonotonicTime) -> Text? {
-  claim (result is not none) == any seat in @seats { has_overstayed(seat, now) }
-  claim if result is some(name) {
-    any seat in @seats {
-      seat.name == name and has_overstayed(seat, now) and every other in @seats {
-        if has_overstayed(other, now) { not dropped_before(other, seat) }
-      }
-    }
-  }
-
-  overstayers = @seats.filter_map(seat => {
-    :away(kept_until, drop) = seat.link else return none
-    if now >= kept_until { (drop, seat.name) } else { none }
-  })
-
-  overstayers.min()?.1
-}
-
-// Returns the players whose seats had run out at `due_by`, and who have now left.
-pub fn Room.expire_seats(edit self, due_by: MonotonicTime, now: MonotonicTime) -> List<Seat> {
-  require due_by <= now
-  claim before Room.leave(room, name, _) { room.overstayer(due_by) == name }
-  claim never uses Room.remove_seat except [Room.leave]
-  claim every seat in @seats { not has_overstayed(seat, due_by) }
-
-  var leavers = List<Seat>()
-  while @overstayer(due_by) is some(name) {
-    leavers.push(@leave(name, now) else panic("an away player has a seat"))
-  }
-
-  leavers
 }
 
 pub fn Room.is_overdue(self, now: MonotonicTime) -> Bool {
