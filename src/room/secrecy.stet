@@ -1,5 +1,7 @@
 // Proves that until the weaving, what a table tells a player doesn't depend on anyone else's warp
 // or key. Nothing calls this code. If Room gets another way to change, give Twins a method for it.
+//
+// Without any one of the steps here, a proof fails or takes a much longer search.
 part of room
 
 import ../warp { Cord, Thread, Tie }
@@ -70,42 +72,29 @@ pub fn Twins.act(edit self, name: Str, action: Action, now: MonotonicTime) {
 }
 
 fn Twins.start(edit self, name: Str, now: MonotonicTime) {
+  // The same players leave in both worlds, and the same ones are enough to start.
   proof filters_are_alike(@a.seats, @b.seats, @viewer)
   proof table_reads_alike(@a, @b, @viewer)
-  prove names_of(@a.seats.filter(seat => not seat.is_away()))
-    == names_of(@b.seats.filter(seat => not seat.is_away()))
-  a = @a.act(name, :start, now, edit @rng_a)
-  b = @b.act(name, :start, now, edit @rng_b)
-  prove names_of(a) == names_of(b)
-  prove (@a.game is none) == (@b.game is none)
-  prove @rng_a == @rng_b
+  @a.act(name, :start, now, edit @rng_a)
+  @b.act(name, :start, now, edit @rng_b)
+
+  // The generators were the same, so the deals are.
   prove if @a.game is some(x) and @b.game is some(y) { x.board.motifs == y.board.motifs }
-  prove sit_alike(@a.seats, @b.seats, @viewer)
-  proof table_reads_alike(@a, @b, @viewer)
-  prove if @a.game is some(x) and @b.game is some(y) { x.board == y.board }
-  prove if @a.game is some(x) and @b.game is some(y) { games_look_alike(x, y, @viewer) }
-  prove every at, seat in @a.seats {
-    if seat.name == @viewer { seat.outbox == @b.seats[at].outbox }
-  }
 }
 
 fn Twins.ready(edit self, name: Str, now: MonotonicTime) {
   proved require not is_last_to_finish(@a, name)
 
-  prove @a.has_missed_step(name, now) == @b.has_missed_step(name, now)
   @a.act(name, :play(:ready), now, edit @rng_a)
   @b.act(name, :play(:ready), now, edit @rng_b)
-  prove (@a.game is none) == (@b.game is none)
-  prove if @a.game is some(x) and @b.game is some(y) { x.board == y.board }
-  prove if @a.game is some(x) and @b.game is some(y) { games_look_alike(x, y, @viewer) }
-  prove sit_alike(@a.seats, @b.seats, @viewer)
 }
 
 fn Twins.dye(edit self, name: Str, dye: Dye, now: MonotonicTime) {
   @a.act(name, :play(:dye(dye)), now, edit @rng_a)
   @b.act(name, :play(:dye(dye)), now, edit @rng_b)
-  prove if @a.game is some(x) and @b.game is some(y) { x.board == y.board }
-  prove if @a.game is some(x) and @b.game is some(y) { games_look_alike(x, y, @viewer) }
+
+  // After a bath, the viewer's news is written from their dipped warp.
+  prove show_same_game(@a, @b, @viewer)
 }
 
 fn Twins.look(edit self, now: MonotonicTime) {
@@ -121,23 +110,22 @@ fn Twins.look_at(edit self, weaver: Str, now: MonotonicTime) {
 fn Twins.tie(edit self, tie: Tie, now: MonotonicTime) {
   @a.act(@viewer, :play(:tie(tie)), now, edit @rng_a)
   @b.act(@viewer, :play(:tie(tie)), now, edit @rng_b)
-  prove if @a.game is some(x) and @b.game is some(y) { games_look_alike(x, y, @viewer) }
+
+  // Here and in the next two, this leaves just the viewer's outbox to compare. Without it, the
+  // search is much longer.
+  prove sit_alike(@a.seats, @b.seats, @viewer)
 }
 
 fn Twins.untie(edit self, cord: Cord, now: MonotonicTime) {
   @a.act(@viewer, :play(:untie(cord)), now, edit @rng_a)
   @b.act(@viewer, :play(:untie(cord)), now, edit @rng_b)
-
-  // Without this step, the proof takes a much longer search.
-  prove if @a.game is some(x) and @b.game is some(y) { x.board == y.board }
-  prove if @a.game is some(x) and @b.game is some(y) { games_look_alike(x, y, @viewer) }
   prove sit_alike(@a.seats, @b.seats, @viewer)
 }
 
 fn Twins.slide(edit self, thread: Thread, distance: Int, now: MonotonicTime) {
   @a.act(@viewer, :play(:slide(thread, distance)), now, edit @rng_a)
   @b.act(@viewer, :play(:slide(thread, distance)), now, edit @rng_b)
-  prove if @a.game is some(x) and @b.game is some(y) { games_look_alike(x, y, @viewer) }
+  prove sit_alike(@a.seats, @b.seats, @viewer)
 }
 
 // A refusal to join doesn't go through an outbox, and an unseated player's outbox leaves the table,
@@ -155,6 +143,8 @@ pub fn Twins.join(
 
   a = try_to_join(edit @a, name, id, key_a, now, @viewer)
   b = try_to_join(edit @b, name, id, key_b, now, @viewer)
+
+  // The visitor sits down in both worlds or in neither, so the roll call is the same.
   prove (a is :refused(_)) == (b is :refused(_))
   proof table_reads_alike(@a, @b, @viewer)
   a == b
@@ -193,26 +183,18 @@ pub fn Twins.cut_off(edit self, name: Str, now: MonotonicTime) {
 pub fn Twins.rejoin(edit self, name: Str, id: ConnectionId, now: MonotonicTime) -> Bool {
   claim result
 
-  prove @a.seats.find_where(seat => seat.name == name)
-    == @b.seats.find_where(seat => seat.name == name)
+  // What the viewer is told is written once the player has their seat back.
   spec reseated_a = reseated(@a, name, id, now)
   spec reseated_b = reseated(@b, name, id, now)
   proof welcome_is_alike(reseated_a, reseated_b, @viewer)
-  proof return_news_is_alike(reseated_a, reseated_b, name, @viewer)
   proof table_reads_alike(reseated_a, reseated_b, @viewer)
   a = @a.rejoin(name, id, now)
   b = @b.rejoin(name, id, now)
+
+  // The old connection is left with the same text, and the table with the same seats.
   prove a.link == b.link and a.name == name and b.name == name
   prove if name == @viewer { a.outbox == b.outbox }
   prove sit_alike(@a.seats, @b.seats, @viewer)
-  prove every at, seat in @a.seats {
-    if seat.name == @viewer and a.is_away() { seat.outbox == @b.seats[at].outbox }
-  }
-
-  prove every at, seat in @a.seats {
-    if seat.name == @viewer and not a.is_away() { seat.outbox == @b.seats[at].outbox }
-  }
-
   last_output(a, @viewer) == last_output(b, @viewer)
 }
 
@@ -229,18 +211,26 @@ pub fn Twins.leave(edit self, name: Str, now: MonotonicTime) {
   @b.leave(name, now)
 }
 
-// These four are the steps of `Room.hurry`, which chooses them from the board, the warnings and the
-// generator. `Room.dismiss` is this and then `leave`, which returns the seat as it stands here.
+// This holds even if the dismissal goes on to end the game. `Room.leave` then returns the seat as
+// it stands here, so its connection is sent nothing more.
 pub fn Twins.announce_dismissal(edit self, name: Str) {
   @a.announce_dismissal(name)
   @b.announce_dismissal(name)
 }
 
+// These four are the steps of `Room.hurry`, which chooses them from the board, the warnings and the
+// generator.
 pub fn Twins.dismiss(edit self, name: Str, now: MonotonicTime) -> Bool {
   proved require not is_last_to_finish(@a, name)
   claim result
 
-  last_output(@a.dismiss(name, now), @viewer) == last_output(@b.dismiss(name, now), @viewer)
+  // Taking its two halves on a copy shows the prover that each keeps secrets, and so both do.
+  var in_steps = copy self
+  in_steps.announce_dismissal(name)
+  in_steps.leave(name, now)
+  a = @a.dismiss(name, now)
+  b = @b.dismiss(name, now)
+  last_output(a, @viewer) == last_output(b, @viewer)
 }
 
 pub fn Twins.warn(edit self, name: Str) {
@@ -253,14 +243,14 @@ pub fn Twins.time_out_worker(edit self, name: Str, now: MonotonicTime) {
 
   @a.time_out(name, :ready, now)
   @b.time_out(name, :ready, now)
-  prove if @a.game is some(x) and @b.game is some(y) { games_look_alike(x, y, @viewer) }
 }
 
 pub fn Twins.time_out_dyer(edit self, name: Str, dye: Dye, now: MonotonicTime) {
   @a.time_out(name, :dye(dye), now)
   @b.time_out(name, :dye(dye), now)
-  prove if @a.game is some(x) and @b.game is some(y) { x.board == y.board }
-  prove if @a.game is some(x) and @b.game is some(y) { games_look_alike(x, y, @viewer) }
+
+  // After a bath, the viewer's news is written from their dipped warp.
+  prove show_same_game(@a, @b, @viewer)
 }
 
 pub fn Twins.tell(edit self, name: Str, message: Str) {
@@ -274,6 +264,11 @@ pub fn Twins.take_output(edit self) -> Bool {
 
   @a.has_output(@viewer) == @b.has_output(@viewer)
     and @a.take_output(@viewer) == @b.take_output(@viewer)
+}
+
+// Any game looks the same to the viewer at both tables.
+spec fn show_same_game(a: Room, b: Room, viewer: Str) -> Bool {
+  if a.game is some(x) and b.game is some(y) { games_look_alike(x, y, viewer) }
 }
 
 // The baths are over and everyone else is ready, so the cloths are woven once this player is too.
@@ -312,6 +307,7 @@ spec fn games_look_alike(a: Game, b: Game, viewer: Str) -> Bool {
   }
 }
 
+// No step cites this, since `about` has the prover use it wherever the two are compared.
 proof fn progress_news_is_alike(a: Game, b: Game, before: Step, viewer: Str) {
   require games_look_alike(a, b, viewer)
 
@@ -328,21 +324,6 @@ proof fn welcome_is_alike(a: Room, b: Room, viewer: Str) {
   require look_alike(a, b, viewer)
 
   claim if a.welcome_back(viewer) returns x and b.welcome_back(viewer) returns y { x == y }
-
-  table_reads_alike(a, b, viewer)
-  prove a.seats.find_where(seat => seat.name == viewer)
-    == b.seats.find_where(seat => seat.name == viewer)
-}
-
-proof fn return_news_is_alike(a: Room, b: Room, name: Str, viewer: Str) {
-  require look_alike(a, b, viewer)
-
-  claim if a.return_news(name, viewer) returns x and b.return_news(name, viewer) returns y {
-    x == y
-  }
-
-  table_reads_alike(a, b, viewer)
-  welcome_is_alike(a, b, viewer)
 }
 
 // The seats look alike, leaving aside what they've been told.
