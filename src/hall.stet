@@ -97,12 +97,12 @@ pub fn rejoin(key: SeatKey, source: Source) -> Pass? {
 }
 
 fn Hall.rejoin(edit self, edit tx: Tx, key: SeatKey, source: Source) -> Holder? {
-  claim before Room.rejoin(room, name, _, _) { room.holder_of(key) == name }
+  claim before Room.rejoin(room, name, _, _) { room.owner_of(key) == name }
 
   table_name = copy try @tables_by_key.get(key)
   id = @new_id()
   edit room = @rooms.at_to_edit(table_name)
-  name = room.holder_of(key) else panic("a key lasts only as long as its seat")
+  name = room.owner_of(key) else panic("a key lasts only as long as its seat")
   former = room.rejoin(name, id, Clock.monotonic())
 
   // The seat as it was ends like any other, and the key then opens the new one.

@@ -71,7 +71,7 @@ pub fn Room.is_seated(self, name: Str, id: ConnectionId) -> Bool {
   @seats.first_where(seat => seat.name == name)?.link == Link.connected(id)
 }
 
-pub fn Room.holder_of(self, key: SeatKey) -> Text? {
+pub fn Room.owner_of(self, key: SeatKey) -> Text? {
   claim (result is not none) == any seat in @seats { seat.key == key }
   claim if result is some(name) {
     any seat in @seats { seat.name == name and seat.key == key }
