@@ -1,32 +1,65 @@
 # Tie, Dye and Shift
 
-A pattern game based on ikat cloth, for two to five players. You bind your threads in secret, take turns choosing dye baths that everyone must enter, and then slide threads until motifs appear.
+This is a server for a pattern game that two to five people play by typing lines of text. It's based on ikat cloth, whose threads are tied off and dyed before they're woven. You bind your threads in secret, take turns choosing dye baths that everyone must enter, and then slide threads until motifs appear.
 
-      a --|########....########################~~~~########|--
-        --|#########....########################~~~~#######|--
-      b --|###....########################~~~~#############|--
-        --|####....########################~~~~############|--
-      c --|#########....########################~~~~#######|--
-        --|#######....########################~~~~#########|--
+      a --|OOOOOOOO........OOOOOOOOOOOOOOOOOOOOOOOOOOOOOOOO|--
+        --|OOOOOOOOO........OOOOOOOOOOOOOOOOOOOOOOOOOOOOOOO|--
+      b --|OOOOOOOOOOO........OOOOOOOOOOOOOOOOOOOOOOOOOOOOO|--
+        --|OOOOOOOOOOOO........OOOOOOOOOOOOOOOOOOOOOOOOOOOO|--
+      c --|OOOOOOOOO........OOOOOOOOOOOOOOOOOOOOOOOOOOOOOOO|--
+        --|OOOOOOO........OOOOOOOOOOOOOOOOOOOOOOOOOOOOOOOOO|--
 
-## Running it
+That's the top half of the cloth that Ann weaves in the game below. Each thread, here a to c, is drawn as two strands that don't lie quite level, which blurs the edges as in real ikat. `O` is orange, and the dots are a stretch that she bound, so it stayed white. She then slid thread b to the right, which turned the white block into a motif, the chevron.
+
+## A first game
+
+Build the server and start it. With this seed, the first game always has a chevron on offer.
 
     stet build
-    tmp/main --listen 127.0.0.1:7000
+    tmp/main --listen 127.0.0.1:7000 --seed 1
 
-Each player connects with a line-by-line client, as in `nc 127.0.0.1 7000`. `--turn-time 2m` changes how long a game waits at each step, which is five minutes by default. `--seed 1` deals the same motifs on every run, in the order that games start. Games are kept only in memory.
+Open two more terminals, one for Ann and one for Bob, and connect in each with `nc 127.0.0.1 7000`. Then type these lines, one at a time, from the top down.
+
+| Who | Types | What happens |
+|-|-|-|
+| Ann | `join ann` | She sits down. |
+| Bob | `join bob` | He sits down. |
+| Ann | `start` | Both are shown five motifs, and their own white threads. |
+| Ann | `tie a-c 5-6` | She binds cells 5 and 6 of threads a to c. |
+| Both | `ready` | |
+| Ann | `dye red` | All but her bound cells turn red. |
+| Bob | `tie d-f 9-10` | He binds a block that's now red. |
+| Both | `ready` | |
+| Bob | `dye yellow` | All the exposed cells turn orange. |
+| Both | `ready` | |
+| Ann | `dye red` | Orange already has red in it, so nothing changes. |
+| Both | `ready` | |
+| Bob | `dye yellow` | That's the last bath, and the cords come off. |
+| Ann | `slide b right 1` | Her block becomes a white chevron, worth 3. |
+| Bob | `slide e right 1` | His becomes a red one. Red is its prized color, so it's worth 6. |
+| Both | `ready` | The cloths are woven. |
+
+Both players are shown both cloths, and then the result:
+
+    Scores: ann 3, bob 6. bob wins!
+
+## Running the server
+
+- `--listen HOST:PORT` says where players connect, and is required.
+- `--turn-time 2m` changes how long a game waits at each step. It's five minutes by default, and has to be at least a second.
+- `--seed 1` deals the same motifs on every run, in the order that games start.
+
+The exit code is 2 for a bad option, and 1 for any other failure, such as a port that's in use. Games are kept only in memory, so a restart ends them all.
 
 ## Playing
 
-Type `join ann`, or `join ann loft` for a table of your own. The name `you` is refused. Once everyone is seated, anyone types `start`, and five motifs go on offer. `look` shows your game, `help` has the rules and the mixing table, and `quit` leaves.
+Type `join ann` to sit at the main table, or `join ann loft` for a table of your own. The name `you` is refused. Once everyone is seated, anyone types `start`, and five motifs go on offer. `look` shows your game, `help` has the rules and the mixing table, and `quit` leaves.
 
 1. **Tie.** You have six white threads, a to f, of 16 cells each. `tie a-c 5-6` binds a stretch of neighboring threads with one of your five cords, and `untie 1` frees a cord. Then type `ready`.
 2. **Dye.** One player types `dye red`, `dye yellow` or `dye blue`, but not the dye that was just used. Bound cells keep their color. The rest mix like paint, and all three dyes make black. If someone leaves meanwhile, the dyer is asked again, but gets no more time. Steps 1 and 2 repeat for at least four baths, until everyone has chosen equally often.
 3. **Shift.** The cords come off, and you get three slides, such as `slide b right 1`. The cloth is the middle 12 cells of the loom, and a thread can end up at most two cells from where it began. Then type `ready`.
 
 A motif shows if its figure is in one color that its ground lacks. It counts once, and double in its prized color. Where motifs overlap, the server picks the best set that shares no cell. The highest score wins.
-
-For a first try, `tie a-c 5-6` before the first bath and `slide b right 1` after the last one make a white chevron.
 
 ## Looking at a chart
 
@@ -46,7 +79,7 @@ The game goes on while you're away. Your threads enter each bath, and you can be
 
 If the clock marks you ready, the first `ready` that you send in the next five seconds of that game is refused, so that it can't end your next step by accident. If you're tying or shifting again by then, you're told that it came too late, and that typing it again will count for this step. The refusal changes nothing in the game, and your warning stands. Your next `ready` is judged as usual, however soon it comes.
 
-If the server stalls, the lines that are waiting when it wakes count before the clock acts, and so does a `rejoin`. The clock may hold off for up to two seconds for that. A stall adds no other time to a step.
+The clock acts within a second of the time running out. If the server stalls, the lines that are waiting when it wakes count before the clock acts, and so does a `rejoin`. The clock may hold off for up to two seconds for that. A stall adds no other time to a step.
 
 ## Losing your seat
 
@@ -66,40 +99,33 @@ You also give up your seat if you `quit`, if you aren't back in time, if you're 
 - **Stalls.** If the server wakes to a backlog that takes longer to read than the clock holds off, a player who answered in time can still be late.
 - **Unfinished lines.** A player who leaves a line unfinished for ten minutes is disconnected. The ten minutes count from that line's latest byte.
 
-## What's proved
+## What's proved and what's only tested
 
-These gaps apply to all of the rules below:
+`stet prove --thorough` checks the proofs, and `stet test --thorough --scripts` runs the tests. Apart from secrecy, which holds through any run of events, a rule is proved one move or one change at a time. No proof rules out a panic, which would undo that change. The motifs' pictures and points are taken as src/motif.stet gives them.
 
-- The proofs don't rule out a panic, which would undo that one change to a table.
-- Baths, moves, weaving, scores and turns are proved one move at a time. It's only tested that a table keeps each move's result, takes out a player who leaves, and announces the results that were worked out.
-- The clock is proved never to act early. It's only tested that it does act, by ending a step or taking back an away player's seat once the time is up, and that it lets waiting lines in first.
+| Rule | Proved | Only tested |
+|-|-|-|
+| Baths | Bound cells keep their color, and all the others change by the one mixing table. No other move changes a color. | The table keeps each move's result. |
+| Moves | Apart from a late `ready`, a move is accepted exactly when the rules allow it. It does just what you asked, and a refused one changes nothing in the game. | Commands are read correctly. |
+| Turns | Only the dyer chooses a bath, once everyone is ready, and the turn then passes on. | A player who leaves is taken out, and the right player opens the next game. |
+| Weaving | Each row is an unbroken run of its thread, as far along as it was slid. | The pictures and text are right. |
+| Scores | The motifs that count are on offer, show in the cloth and share no cell. None counts twice, no other choice scores more, and the highest scores win. | Motifs are dealt as described, and the results are announced as they were worked out. |
+| Secrecy | Until the weaving, others' ties, unties, slides and keys make no difference to your threads, or to the text that's queued for you. The gaps are listed below. | That text reaches the right connection, and tables are kept apart. |
+| Looking | It changes nothing in a game, and queues nothing for anyone else. | `look NAME` shows the player you named, as the results gave them. |
+| The clock | Each step gets the full time, nothing that's done during it buys more, and nobody is hurried early. The clock never ties, unties or slides for anyone. | It does act, and soon enough, and it lets waiting lines in first. |
+| A late `ready` | Your first one within five seconds of the clock's changes neither the game nor the warnings, and your next is judged as usual. | You're told why, and only your `ready` or a new game ends those seconds early. |
+| Lateness | A step that's out of time warns only those who are late, and unseats only those of them who already have a warning. During a game, no command but your own accepted `ready` or `dye` takes back your warning. | Every late player is warned or unseated, and one who is unseated isn't woven. |
+| Visitors | A `join` is accepted exactly when the rules allow it. It only unseats whoever has been silent longest at a full table, between games, after twice the turn time. | Every line but a blank one breaks a silence. |
+| Being away | A kept seat gets one turn time. A drop or a return changes neither the game nor the line, and `start` removes just those who are away. | The right drops keep a seat, within both limits, and an away player fares like one who types nothing. |
+| Keys | `rejoin` opens only a seat that has that key, which then answers to the new connection alone. | Every live key works, keys differ and end with their seats, and you're shown the right things. |
+| Old connections | A connection can only act on a table while it holds its seat there. | No two get the same number, and each is told why it's closed. |
+| Crowds | Nothing is proved. | A player who reads at 10 kB/s keeps up, and one who stops reading delays nobody. |
 
-The rules:
+The proof of secrecy has four gaps:
 
-- **Baths.** Every player's bound cells keep their color, and every exposed cell changes by the one mixing table, which adds that bath's dye and no other. No other move changes a color.
-- **Moves.** Apart from a late `ready` (see below), a move is accepted exactly when the rules allow it, and a refused one changes nothing in the game. Tying and untying come before a bath, sliding comes after the last one, and none of them after saying that you're ready. Each does to your threads just what you asked. A table plays it in the seat that has your name. `start` and `look` never change a game that's under way.
-- **Weaving.** Each row of a cloth is an unbroken run of its thread, in the order that it was dyed, and as far along as it was slid.
-- **Scores.** Every motif that counts is on offer and really shows in your cloth. No cell counts toward two motifs, no motif counts twice, and no other such choice in that cloth scores more. The winners are just those whom nobody outscores. The shapes' pictures and points are taken as src/motif.stet gives them.
-- **Turns.** Only the player whose turn it is can choose a bath, and only once everyone is ready. The turn then passes to the next seat, and everyone has to get ready again.
-- **Looking.** `look` and `look NAME` change nothing in a game, and the table queues nothing for anyone else. During a game, they can't show you another player's threads (see Secrecy). When a game ends, each seat keeps the threads that its cloth was woven from, and a drop or a return leaves them alone. It's only tested that nothing else changes them, and that `look NAME` shows the player you named, with the colors, score and motifs that the results gave.
-- **Secrecy.** Until the cloths are woven, other players' keys, ties, unties and slides make no difference to your threads, or to any text that your table queues for you, refusals included. That holds for every seat, through any run of commands, arrivals, departures, drops, returns, late players' moves, warnings and lost seats (src/room/secrecy.stet). It stops in five places:
-  - For keys, it leaves out the move that ends a game. The compiler checks that a key is put into words only by `join` and by a player's command.
-  - It ends at the table's queue for each player. Getting that to the right connection is only tested.
-  - For the clock, it covers each late player's move, warning or unseating, and each seat that runs out. The loops that pick those players aren't part of it, but the compiler checks that they ask for nobody's threads or key text.
-  - Between games, any line keeps a seat from a visitor, so the others may learn that you typed something.
-  - It says nothing of how long a reply takes, or of when a player who has stopped reading is dropped. Both can vary with what that player was shown.
-- **The clock.** Each step gets the full time when it begins, and no command, departure, drop or return during it buys more. If the dyer leaves while choosing, the next dyer's turn is a new step. Nobody is hurried before the step's time is up, and the clock never ties, unties or slides for anyone.
-- **A late `ready`.** The table notes when the clock marks you ready. For five seconds from then, your `ready` changes neither the game nor the warnings. Any `ready` of yours ends that, so the next is judged as usual. That nothing else but a new game ends it, and what you're told, are only tested.
-- **Losing a seat to the clock.** A step that's out of time unseats only a player whom it was waiting for, and who has a warning from this game. It gives a warning only to someone who was late, and queues its text for them. Your own accepted `ready` or `dye` takes back your warning, and no other command, departure, drop or return does. That every late player is in fact warned or unseated, and that an unseated player isn't woven, are only tested.
-- **Losing a seat to a visitor.** A visitor's `join` is accepted exactly when their name is allowed and free, no game is under way, and there's room or someone has been silent for twice the turn time. Nobody is unseated during a game, while there's room, or before they've been silent that long, and a refused visitor changes nothing at the table. The one who goes has been silent longest, or is nearest the front of those who are level. Sitting down, coming back and the end of a game each start your silence again. It's only tested that every line but a blank one does so too, `look` included.
-- **Being away.** When your seat is kept after a drop, it's kept for one turn time. Neither that drop nor your return changes the game, the order of the seats, the keys or anyone else's connection. Seats run out in the order of the drops, and before any step that's also out of time. An accepted `start` removes just those who are away, and leaves at least two. Which drops keep a seat, the limits of 100 and 1,000, and that the game treats an away player like one who types nothing, are only tested.
-- **Coming back.** `rejoin` only opens the seat of a player who has that key. That seat then answers to the new connection and no other, and if it was connected, nothing is queued for the other players. That every live key is accepted, that keys differ and end with their seats, and what you're shown, are only tested.
-- **After losing a seat, or being replaced in it.** Nothing that a connection does reaches a table, not even its closing, unless it still holds the seat there. The server tells connections apart by number. That no number is used twice, and that the old connection is told why and closed, are only tested.
+- For keys, it leaves out the move that ends a game.
+- It covers each thing that the clock does to a player, but not the loops that pick those players. The compiler checks that they ask for nobody's threads or key text.
+- Between games, any line keeps your seat from a visitor, so the others may learn that you typed something.
+- It says nothing of how long a reply takes, or of when a player who has stopped reading is dropped.
 
-## What's only tested
-
-Reading commands, all the text and pictures, dealing motifs, seating and who chooses first in the next game, keeping tables apart, and slow or vanished clients. Random crowds come and go while a player reads at 10 kB/s, who has to keep up. Random stalls must never make an answer late. On the wire, a test checks that each of five players, a player at another table and a visitor are sent the same bytes before the weaving, with and without the others' secret moves. Random runs compare who keeps a seat, which keys work, who is warned, whose `ready` is too late, who is asked to dye, who is woven and whose chart is shown with a plain model. They also compare dropping and coming back with staying, and each finished chart with the results. A script plays 80 full tables at once on the built server, and then has everyone walk away from 80 more. It also cuts off more players than either limit allows, and counts those who can come back.
-
-## What's checked as it runs
-
-Numbers that name a thread, a cell or a cord are in range, a game starts with two to five players, whoever acts at a table has a seat there, and so does each key that the server knows. A command that broke one of these would end just its own connection. The clock checks that the time by which it judges a kept seat isn't in the future.
+A few things are checked as the server runs: numbers are in range, a game starts with two to five players, whoever acts and each known key has a seat, and the clock never judges by a time in the future. A command that failed one of these checks would end just its own connection.

@@ -4,16 +4,9 @@ import server/scenarios { close }
 import ../main { with_server }
 import ./client { receive, rejoin, send }
 import ./messages { invitation, no_chart, not_at_table, still_secret }
-import ./script { four_baths, on_time, play, sit_down, start_game, steps_of, two_players }
-
-// Ann makes a white chevron, and Bob a red one. All that's left is for Ann to be ready.
-const chevron_game = """
-  ann tie a-c 5-6; ann ready; bob ready; ann dye red
-  bob tie d-f 9-10; ann ready; bob ready; bob dye yellow
-  ann ready; bob ready; ann dye red
-  ann ready; bob ready; bob dye yellow
-  ann slide b right 1; bob slide e right 1; bob ready
-  """
+import ./script {
+  chevron_game, four_baths, on_time, play, sit_down, start_game, steps_of, two_players,
+}
 
 const bobs_chart = """
   bob's threads score 6:

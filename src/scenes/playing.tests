@@ -5,7 +5,26 @@ import ../main { with_server }
 import ./client { receive, send, wait_until }
 import ./messages { your_turn }
 import ./script {
-  busy_game, heard_by, on_time, play, sit_down, start_game, three_players, two_players,
+  busy_game, chevron_game, heard_by, on_time, play, sit_down, start_game, three_players,
+  two_players,
+}
+
+test "README.md's first game goes as it says" with scenarios {
+  with_server(() => {
+    game = start_game(two_players, "{chevron_game}; ann ready")
+    for name in two_players {
+      expect game.heard_by(name).contains("\nScores: ann 3, bob 6. bob wins!\n")
+      expect game.heard_by(name).contains("""
+        ann's cloth scores 3:
+          a --|OOOOOOOO........OOOOOOOOOOOOOOOOOOOOOOOOOOOOOOOO|--
+            --|OOOOOOOOO........OOOOOOOOOOOOOOOOOOOOOOOOOOOOOOO|--
+          b --|OOOOOOOOOOO........OOOOOOOOOOOOOOOOOOOOOOOOOOOOO|--
+            --|OOOOOOOOOOOO........OOOOOOOOOOOOOOOOOOOOOOOOOOOO|--
+          c --|OOOOOOOOO........OOOOOOOOOOOOOOOOOOOOOOOOOOOOOOO|--
+            --|OOOOOOO........OOOOOOOOOOOOOOOOOOOOOOOOOOOOOOOOO|--
+        """)
+    }
+  })
 }
 
 test "a whole game is played and scored, and the table can play again" with scenarios {

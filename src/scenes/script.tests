@@ -94,3 +94,12 @@ pub fn block_bob() -> ignorable Text {
 
   key
 }
+
+// Ann makes a white chevron, and Bob a red one. All that's left is for Ann to be ready.
+pub const chevron_game = """
+  ann tie a-c 5-6; ann ready; bob ready; ann dye red
+  bob tie d-f 9-10; ann ready; bob ready; bob dye yellow
+  ann ready; bob ready; ann dye red
+  ann ready; bob ready; bob dye yellow
+  ann slide b right 1; bob slide e right 1; bob ready
+  """
